@@ -1,0 +1,15 @@
+# Notes
+
+## Open questions about the spec
+- **What is the bytecode?** SPEC.md calls it invented and doesn't give it. Here it's a register
+  machine with relative jumps, so rules are strung together by joining their bytes. It allows loops.
+- **Does the limit bound the copies, or the net growth?** SPEC.md speaks of both. Here it bounds the
+  copies, which is stricter: removing other code earns no room for more of them.
+
+## Rules that must always hold
+1. Every order gets the same actions, with the same values and in the same order, as it did before.
+2. A test is skipped only when what's known on that path forces its result, and nothing has changed
+   its operands since.
+3. Duplicated code never exceeds the byte limit, and the code never grows by more than that.
+4. No order takes more instructions, or more tests, than it did before.
+5. Damaged bytecode is refused with the place of the damage, and never turned into other code.
