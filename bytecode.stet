@@ -1,0 +1,226 @@
+// The instructions of a machine with 256 registers of 64 bits, and their encoding as bytes.
+//
+//   opcode      instruction   what follows the opcode
+//   00          stop
+//   02          jump          distance
+//   04          set           destination, operand
+//   06          act           action, operand
+//   08          ask           destination, action, operand
+//   0a 0c 0e    + - *         destination, register, operand
+//   10 to 1a    test          register, operand, distance if true, distance if false
+//
+// A register is one byte, an action is a u16 and a distance is an i32, all little-endian. An
+// operand is a register, or an i32 if 1 is added to the opcode. A distance counts bytes from the
+// end of its instruction, and code stops at its end, so joining two programs' bytes runs one after
+// the other.
+
+pub module
+
+import cursor { Cursor }
+
+pub const register_count = 256
+
+// This is the longest distance that a jump can hold.
+pub const max_code_size = 0x7fff_ffff
+
+pub type Register = u8
+pub type Action = u16
+pub type Operand = register(Register) | constant(i32)
+
+// The position of an instruction in its list. The list's size stands for the end of the code.
+pub type Target = u32
+
+// Arithmetic wraps at 64 bits.
+pub table Operation | symbol: Str {
+  add               | "+"
+  subtract          | "-"
+  multiply          | "*"
+}
+
+// The last three columns say whether it's true when the left side is below, at or above the right.
+pub table Comparison | symbol: Str | if_less: Bool | if_equal: Bool | if_greater: Bool {
+  equal              | "=="        | false         | true           | false
+  unequal            | "!="        | true          | false          | true
+  less               | "<"         | true          | false          | false
+  at_least           | ">="        | false         | true           | true
+  greater            | ">"         | false         | false          | true
+  at_most            | "<="        | true          | true           | false
+}
+
+pub data Condition { left: Register, comparison: Comparison, right: Operand }
+
+// An instruction that always goes on to the next. `act` has the host perform an action on a value,
+// and `ask` does the same and keeps the host's answer. A destination always comes first.
+pub type Statement =
+  | set(Register, Operand)
+  | compute(Register, Register, Operation, Operand)
+  | act(Action, Operand)
+  | ask(Register, Action, Operand)
+
+// A test goes to its first target if the condition is true, and otherwise to its second.
+pub type Instruction = statement(Statement) | test(Condition, Target, Target) | jump(Target) | stop
+
+// Each offset is that of the first byte of the damaged instruction.
+pub type Damaged = truncated(Size) | unknown_opcode(Size) | bad_target(Size) | too_large
+
+Damaged is Shown {
+  fn text(self) -> Text {
+    match self {
+      :truncated(offset) => "the instruction at byte {offset} is incomplete"
+      :unknown_opcode(offset) => "byte {offset} isn't an opcode"
+      :bad_target(offset) => "the instruction at byte {offset} leads to no instruction"
+      :too_large => "the code is longer than {max_code_size} bytes"
+    }
+  }
+}
+
+// Returns the register that the statement changes.
+pub fn Statement.destination(self) -> Register? {
+  match self {
+    :set(register, _) | :compute(register, _, _, _) | :ask(register, _, _) => register
+    :act(_, _) => none
+  }
+}
+
+pub fn Instruction.byte_size(self) -> Size {
+  match self {
+    :stop => 1
+    :jump(_) => 5
+    :test(condition, _, _) => 10 + condition.right.byte_size()
+    :statement(:set(_, operand)) => 2 + operand.byte_size()
+    :statement(:compute(_, _, _, operand) | :act(_, operand)) => 3 + operand.byte_size()
+    :statement(:ask(_, _, operand)) => 4 + operand.byte_size()
+  }
+}
+
+fn Operand.byte_size(self) -> Size {
+  if self is :constant(_) { 4 } else { 1 }
+}
+
+// Returns the byte at which each instruction starts, and then the size of the code.
+pub fn offsets_of(program: [Instruction]) -> List<Size> {
+  var offsets: List<Size> = [0], offset: Size = 0
+  for instruction in program {
+    offset += instruction.byte_size()
+    offsets.push(offset)
+  }
+
+  offsets
+}
+
+// Panics if a target is beyond the end of the program, or if the code would exceed max_code_size.
+pub fn encode(program: [Instruction]) -> List<u8> {
+  offsets = offsets_of(program)
+  if offsets[program.size] > max_code_size { panic("the program is too large to encode") }
+
+  var code = List<u8>()
+  for at, instruction in program {
+    end = offsets[at + 1]
+    match instruction {
+      :stop => code.push(0x00)
+      :statement(statement) => put_statement(edit code, statement)
+      :jump(target) => {
+        code.push(0x02)
+        put_i32(edit code, i32(offsets[target] - end))
+      }
+      :test(Condition { left, comparison, right }, if_true, if_false) => {
+        put_with_operand(edit code, u8(0x10 + 2 * Int(comparison)), [left], right)
+        put_i32(edit code, i32(offsets[if_true] - end))
+        put_i32(edit code, i32(offsets[if_false] - end))
+      }
+    }
+  }
+
+  code
+}
+
+fn put_statement(edit code: List<u8>, statement: Statement) {
+  match statement {
+    :set(destination, value) => put_with_operand(edit code, 0x04, [destination], value)
+    :act(action, value) => put_with_operand(edit code, 0x06, action.le_bytes(), value)
+    :ask(destination, action, value) => {
+      [low, high] = action.le_bytes()
+      put_with_operand(edit code, 0x08, [destination, low, high], value)
+    }
+    :compute(destination, left, operation, right) => {
+      put_with_operand(edit code, u8(0x0a + 2 * Int(operation)), [destination, left], right)
+    }
+  }
+}
+
+fn put_with_operand(edit code: List<u8>, opcode: u8, fields: [u8], operand: Operand) {
+  code.push(if operand is :constant(_) { opcode | 1 } else { opcode })
+  code.extend(fields)
+  match operand {
+    :register(register) => code.push(register)
+    :constant(value) => put_i32(edit code, value)
+  }
+}
+
+fn put_i32(edit code: List<u8>, value: i32) { code.put_le32(u32.wrap(value)) }
+
+// Checks all of the code, even parts that can't be reached.
+pub fn decode(code: [u8]) -> List<Instruction> fails Damaged {
+  if code.size > max_code_size { fail :too_large }
+
+  // A target can be ahead, so the first reading only finds where the instructions start.
+  var positions = List.filled(code.size + 1, no_position), count: Target = 0
+  var reader = cursor.new(code)
+  while not reader.is_at_end() {
+    positions[reader.position()] = count
+    _ = read_instruction(edit reader, _ => 0)
+    count += 1
+  }
+
+  positions[code.size] = count
+  reader = cursor.new(code)
+  List.filled_by(count, _ => read_instruction(edit reader, offset => {
+    position = try positions.get(offset)
+    if position == no_position { none } else { position }
+  }))
+}
+
+// Marks a byte in the middle of an instruction.
+const no_position: Target = 0xffff_ffff
+
+// target_at finds the instruction that starts at an offset.
+fn read_instruction(edit reader: Cursor, target_at: fn(Int) -> Target?) -> Instruction
+    fails Damaged {
+  start = reader.position()
+  read_fields(edit reader, target_at) catch cursor.Error(_) { fail Damaged.truncated(start) }
+}
+
+fn read_fields(edit reader: Cursor, target_at: fn(Int) -> Target?) -> Instruction {
+  start = reader.position()
+  opcode = reader.u8()
+  match opcode {
+    0x00 => :stop
+    0x02 => {
+      distance = read_i32(edit reader)
+      :jump(target_at(reader.position() + distance) else fail Damaged.bad_target(start))
+    }
+    0x04..=0x05 => :statement(:set(reader.u8(), read_operand(edit reader, opcode)))
+    0x06..=0x07 => :statement(:act(reader.le16(), read_operand(edit reader, opcode)))
+    0x08..=0x09 => :statement(:ask(reader.u8(), reader.le16(), read_operand(edit reader, opcode)))
+    0x0a..=0x0f => {
+      operation = Operation.all[(opcode - 0x0a) / 2]
+      :statement(:compute(reader.u8(), reader.u8(), operation, read_operand(edit reader, opcode)))
+    }
+    0x10..=0x1b => {
+      comparison = Comparison.all[(opcode - 0x10) / 2]
+      left = reader.u8()
+      right = read_operand(edit reader, opcode)
+      distances = (read_i32(edit reader), read_i32(edit reader))
+      if_true = target_at(reader.position() + distances.0) else fail Damaged.bad_target(start)
+      if_false = target_at(reader.position() + distances.1) else fail Damaged.bad_target(start)
+      :test(Condition { left, comparison, right }, if_true, if_false)
+    }
+    else => fail Damaged.unknown_opcode(start)
+  }
+}
+
+fn read_operand(edit reader: Cursor, opcode: u8) -> Operand {
+  if (opcode & 1) == 1 { :constant(read_i32(edit reader)) } else { :register(reader.u8()) }
+}
+
+fn read_i32(edit reader: Cursor) -> i32 { i32.wrap(reader.le32()) }
