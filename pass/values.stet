@@ -1,0 +1,143 @@
+// The values that a register may hold: a range, less some gaps. Every operation may keep a value
+// that's impossible, but never loses one that's possible.
+
+import ../bytecode { Operation }
+import ./orders { Orders }
+
+// Further gaps are forgotten, so that a long list of unequal tests isn't quadratic. There's room
+// to rule out every country.
+const max_gaps = 256
+
+type Gap { first: Int, last: Int }
+
+// The gaps are in order, and touch neither each other nor the ends. Only precision depends on that.
+pub type Values { low: Int, high: Int, gaps: List<Gap> = [] }
+
+pub const anything = Values.between(Int.min_value(), Int.max_value())
+
+pub fn Values.between(low: Int, high: Int) -> Values { Values { low, high } }
+
+pub fn Values.only(value: Int) -> Values { Values.between(value, value) }
+
+fn Gap.has(self, value: Int) -> Bool { @first <= value <= @last }
+
+fn Gap.touches(self, other: Gap) -> Bool {
+  @first <= i128(other.last) + 1 and other.first <= i128(@last) + 1
+}
+
+pub fn Values.has(self, value: Int) -> Bool {
+  @low <= value <= @high and not @gaps.any(gap => gap.has(value))
+}
+
+// How one of these values may stand to a number.
+pub fn Values.orders_to(self, number: Int) -> Orders {
+  nearest = @gaps.get(@gaps.partition_point(gap => gap.last < number))
+  is_in_gap = nearest is some(found) and found.has(number)
+  Orders {
+    less: @low < number,
+    equal: @low <= number <= @high and not is_in_gap,
+    greater: @high > number,
+  }
+}
+
+// How one of these values may stand to one of the others.
+pub fn Values.orders(self, other: Values) -> Orders {
+  var common = copy self
+  common.intersect(other)
+  Orders { less: @low < other.high, equal: common.low <= common.high, greater: @high > other.low }
+}
+
+// Keeps the values that stand in one of these orders to one of the others.
+pub fn Values.narrow(edit self, orders: Orders, other: Values) {
+  if not orders.less and not orders.greater {
+    @intersect(other)
+  } else if not orders.less {
+    @keep_between(other.low, Int.max_value())
+    if not orders.equal { @remove(Gap { first: other.low, last: other.low }) }
+  } else if not orders.greater {
+    @keep_between(Int.min_value(), other.high)
+    if not orders.equal { @remove(Gap { first: other.high, last: other.high }) }
+  } else if not orders.equal and other.low == other.high {
+    @remove(Gap { first: other.low, last: other.low })
+  }
+}
+
+fn Values.intersect(edit self, other: Values) {
+  @keep_between(other.low, other.high)
+  for gap in other.gaps { @remove(gap) }
+}
+
+fn Values.keep_between(edit self, low: Int, high: Int) {
+  if low > @low { @remove(Gap { first: @low, last: low - 1 }) }
+  if high < @high { @remove(Gap { first: high + 1, last: @high }) }
+}
+
+fn Values.remove(edit self, removed: Gap) {
+  if removed.last < @low or removed.first > @high { return }
+
+  var joined = removed
+  for gap in @gaps {
+    if gap.touches(joined) {
+      joined = Gap { first: min(gap.first, joined.first), last: max(gap.last, joined.last) }
+    }
+  }
+
+  @gaps.retain(gap => not joined.has(gap.first))
+  if joined.first <= @low and joined.last >= @high {
+    self = Values.between(1, 0)  // Nothing is left.
+  } else if joined.first <= @low {
+    @low = joined.last + 1
+  } else if joined.last >= @high {
+    @high = joined.first - 1
+  } else if @gaps.size < max_gaps {
+    @gaps.insert(@gaps.partition_point(gap => gap.first < joined.first), joined)
+  }
+}
+
+pub fn Values.union(self, other: Values) -> Values {
+  (low, high) = (min(@low, other.low), max(@high, other.high))
+  var gaps = List<Gap>(), mine = @first_exclusion(), theirs = other.first_exclusion()
+  while gaps.size < max_gaps {
+    a = @exclusion(mine) else break
+    b = other.exclusion(theirs) else break
+    common = Gap { first: max(a.first, b.first), last: min(a.last, b.last) }
+    if low < common.first <= common.last < high { gaps.push(common) }
+    if a.last < b.last { mine += 1 } else { theirs += 1 }
+  }
+
+  Values { low, high, gaps }
+}
+
+// Numbers the runs of impossible values: -1 is below the range, then the gaps, and then above it.
+fn Values.exclusion(self, at: Int) -> Gap? {
+  if at == -1 and @low > Int.min_value() { return Gap { first: Int.min_value(), last: @low - 1 } }
+  if at == @gaps.size and @high < Int.max_value() {
+    return Gap { first: @high + 1, last: Int.max_value() }
+  }
+
+  @gaps.get(at)
+}
+
+fn Values.first_exclusion(self) -> Int {
+  if @low > Int.min_value() { -1 } else { 0 }
+}
+
+// The results of an operation on one of these values and one of the others. If it might wrap,
+// nothing is known.
+pub fn Values.combined(self, operation: Operation, other: Values) -> Values {
+  (a, b) = (i128(@low), i128(@high))
+  (low, high) = match operation {
+    :add => (a + other.low, b + other.high)
+    :subtract => (a - other.high, b - other.low)
+    :multiply => {
+      (p, q, r, s) = (a * other.low, a * other.high, b * other.low, b * other.high)
+      (min(min(p, q), min(r, s)), max(max(p, q), max(r, s)))
+    }
+  }
+
+  if low < Int.min_value() or high > Int.max_value() {
+    anything
+  } else {
+    Values.between(Int(low), Int(high))
+  }
+}
