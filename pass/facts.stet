@@ -1,0 +1,203 @@
+// What's known about the registers at one point on a path.
+
+import ../bytecode { Condition, Operand, Register, Statement }
+import ./orders { Orders, any_order, only_equal }
+import ./values { Values, anything }
+
+// Older relations are forgotten, since the list is searched and copied at every test.
+const max_relations = 64
+
+type Range { register: Register, values: Values }
+type Relation { left: Register, right: Register, orders: Orders }
+
+// Registers that are known to be equal have the same leader, which is one of them. The ranges and
+// relations name only leaders, so what's learned about one register applies to all of its equals.
+pub type Facts {
+  leaders: List<Register> = [],  // A register beyond the end of this list leads itself.
+  ranges: List<Range> = [],      // These are sorted by register.
+  relations: List<Relation> = [],
+}
+
+pub fn Facts.unknown() -> Facts { Facts {} }
+
+// Returns the condition's result if these facts force it.
+pub fn Facts.answer(self, condition: Condition) -> Bool? {
+  @orders(condition.left, condition.right).answer(condition.comparison)
+}
+
+// Records the result of a test.
+pub fn Facts.assume(edit self, condition: Condition, answer: Bool) {
+  possible = @orders(condition.left, condition.right)
+    .intersection(Orders.giving(condition.comparison, answer))
+  left = @leader(condition.left)
+  @narrow(left, possible, condition.right)
+
+  :register(register) = condition.right else return
+  right = @leader(register)
+  if possible == only_equal {
+    if left != right { @replace_leader(right, left) }
+  } else {
+    @narrow(right, possible.flipped(), :register(left))
+    @relate(Relation { left, right, orders: possible })
+  }
+}
+
+// Moves past a statement.
+pub fn Facts.apply(edit self, statement: Statement) {
+  match statement {
+    :act(_, _) => {}
+    :ask(destination, _, _) => @forget(destination)
+    :set(destination, :constant(value)) => @assign(destination, Values.only(value))
+    :set(destination, :register(source)) => {
+      if @leader(destination) == @leader(source) { return }
+      @forget(destination)
+      @set_leader(destination, @leader(source))
+    }
+    :compute(destination, left, operation, right) => {
+      @assign(destination, @values(left).combined(operation, @operand_values(right)))
+    }
+  }
+}
+
+// Drops all that's known of a register. If it had equals, one of them inherits that.
+pub fn Facts.forget(edit self, register: Register) {
+  if @follower(register) is some(heir) {
+    @set_values(heir, copy @values(register))
+    @replace_leader(register, heir)
+  }
+
+  if register < @leaders.size { @leaders[register] = register }
+  @set_values(register, anything)
+  @relations.retain(relation => relation.left != register and relation.right != register)
+}
+
+// Returns facts that hold on both of two paths.
+pub fn Facts.joined(self, other: Facts) -> Facts {
+  var joined = Facts {}, new_leaders = List<Register>()
+  for at, leader in @leaders {
+    register = Register(at)
+    if leader == register { continue }
+    if other.are_equal(register, leader) {
+      joined.set_leader(register, leader)
+    } else if new_leaders.first_where(
+      known => @are_equal(register, known) and other.are_equal(register, known)
+    ) is some(found) {
+      joined.set_leader(register, found)
+    } else {
+      new_leaders.push(register)
+      joined.set_values(register, @values(register).union(other.values(register)))
+    }
+  }
+
+  for range in @ranges {
+    joined.set_values(range.register, range.values.union(other.values(range.register)))
+  }
+
+  for relation in @relations { joined.relate(relation.widened(other)) }
+  for relation in other.relations { joined.relate(relation.widened(self)) }
+
+  joined
+}
+
+// Weakens a relation until it holds on another path too.
+fn Relation.widened(self, path: Facts) -> Relation {
+  Relation { ..self, orders: @orders.union(path.orders(@left, :register(@right))) }
+}
+
+fn Facts.orders(self, left: Register, right: Operand) -> Orders {
+  match right {
+    :constant(value) => @values(left).orders_to(value)
+    :register(other) if @are_equal(left, other) => only_equal
+    :register(other) => {
+      @values(left).orders(@values(other)).intersection(@related(@leader(left), @leader(other)))
+    }
+  }
+}
+
+// What the relations alone say about two leaders.
+fn Facts.related(self, left: Register, right: Register) -> Orders {
+  var possible = any_order
+  for relation in @relations {
+    if relation.left == left and relation.right == right {
+      possible = possible.intersection(relation.orders)
+    } else if relation.left == right and relation.right == left {
+      possible = possible.intersection(relation.orders.flipped())
+    }
+  }
+
+  possible
+}
+
+// Adds a relation, unless it says nothing new.
+fn Facts.relate(edit self, relation: Relation) {
+  (left, right) = (@leader(relation.left), @leader(relation.right))
+  known = @related(left, right)
+  if known.intersection(relation.orders) == known { return }
+  if @relations.size >= max_relations { @relations.remove(0) }
+  @relations.push(Relation { left, right, orders: relation.orders })
+}
+
+fn Facts.leader(self, register: Register) -> Register { @leaders.get(register) else register }
+
+fn Facts.are_equal(self, a: Register, b: Register) -> Bool { @leader(a) == @leader(b) }
+
+// Returns another register that this one leads.
+fn Facts.follower(self, register: Register) -> Register? {
+  for at, leader in @leaders {
+    if leader == register and at != register { return Register(at) }
+  }
+
+  none
+}
+
+fn Facts.set_leader(edit self, register: Register, leader: Register) {
+  for at in @leaders.size..=Int(register) { @leaders.push(Register(at)) }
+
+  @leaders[register] = leader
+}
+
+// Gives a leader's followers and relations to an equal register, and drops its range.
+fn Facts.replace_leader(edit self, former: Register, heir: Register) {
+  @set_values(former, anything)
+  @set_leader(former, heir)
+  for edit leader in @leaders {
+    if leader == former { leader = heir }
+  }
+
+  for edit relation in @relations {
+    if relation.left == former { relation.left = heir }
+    if relation.right == former { relation.right = heir }
+  }
+}
+
+fn Facts.values(self, register: Register) -> read Values {
+  leader = @leader(register)
+  at = @ranges.partition_point(range => range.register < leader)
+  if at < @ranges.size and @ranges[at].register == leader { @ranges[at].values } else { anything }
+}
+
+fn Facts.operand_values(self, operand: Operand) -> Values {
+  match operand {
+    :register(register) => @values(register)
+    :constant(value) => Values.only(value)
+  }
+}
+
+fn Facts.set_values(edit self, leader: Register, take known: Values) {
+  at = @ranges.partition_point(range => range.register < leader)
+  if at < @ranges.size and @ranges[at].register == leader { @ranges.remove(at) }
+  if known != anything {
+    @ranges.insert(at, Range { register: leader, values: known })
+  }
+}
+
+fn Facts.assign(edit self, register: Register, take known: Values) {
+  @forget(register)
+  @set_values(register, known)
+}
+
+fn Facts.narrow(edit self, leader: Register, possible: Orders, other: Operand) {
+  var narrowed = copy @values(leader)
+  narrowed.narrow(possible, @operand_values(other))
+  @set_values(leader, narrowed)
+}

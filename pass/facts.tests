@@ -1,0 +1,127 @@
+import random { Rng }
+import ../assembly
+import ../bytecode { Comparison, Operation, register_count }
+import ../machine { Registers }
+
+// Follows a path such as "if r0 < 5; r1 = r0", on which each test comes out true.
+fn after(path: Str) -> Facts {
+  var facts = Facts.unknown()
+  for step in path.split(';') {
+    if step.trim().strip_prefix("if ") is some(condition) {
+      facts.assume(condition_of(condition), true)
+    } else {
+      [:statement(statement)] = bytecode.decode(assembly.assemble(step)) else panic("a statement")
+      facts.apply(statement)
+    }
+  }
+
+  facts
+}
+
+fn condition_of(text: Str) -> Condition {
+  program = bytecode.decode(assembly.assemble("if {text} goto end\nend:"))
+  [:test(condition, _, _)] = program else panic("a test")
+  condition
+}
+
+fn Facts.says(self, condition: Str) -> Bool? { @answer(condition_of(condition)) }
+
+test "a range answers the tests that lie outside it, to the exact edge" {
+  facts = after("if r0 >= 50; if r0 < 100; if r0 != 70")
+  expect facts.says("r0 > 49") == true and facts.says("r0 > 50") is none
+  expect facts.says("r0 >= 100") == false and facts.says("r0 >= 99") is none
+  expect facts.says("r0 == 70") == false and facts.says("r0 == 71") is none
+  expect facts.says("r1 > 49") is none
+}
+
+test "equal registers share what's learned, and keep it when one of them changes" {
+  expect after("r1 = r0; if r1 < 5").says("r0 < 5") == true
+  expect after("if r0 > 3; if r1 < 5; if r0 == r1").says("r1 == 4") == true
+  expect after("if r0 <= r1; if r0 >= r1; if r1 == r2").says("r2 == r0") == true
+
+  facts = after("r1 = r0; r2 = r0; if r0 < 5; if r0 < r3; r0 = ask 1 0")
+  expect facts.says(each("r1 == r2", "r2 < 5", "r3 > r1")) == true
+  expect facts.says(each("r0 == r2", "r0 < 5", "r3 > r0")) is none
+}
+
+test "a change to either operand unsettles a test, and an action doesn't" {
+  expect after("if r0 < r1; act 1 r0; r2 = 0").says("r1 <= r0") == false
+  change = each("r0 = ask 1 0", "r1 = r2", "r1 = r1 - 1", "r0 = 7")
+  expect after("if r0 < r1; {change}").says("r1 <= r0") is none
+}
+
+test "a range is carried through arithmetic, unless that could wrap" {
+  expect after("if r0 > 10; if r0 < 99; r0 = r0 + 5").says("r0 > 15") == true
+  expect after("if r0 > 10; r0 = r0 + 5").says("r0 > 15") is none
+}
+
+test "where paths meet, just what holds on both is kept" {
+  facts =
+    after("if r0 == 1; if r1 < r2; r4 = r3; r5 = r3").joined(after("if r0 == 3; r1 = r2; r4 = r5"))
+  expect facts.says(each("r0 != 2", "r0 <= 3", "r1 <= r2", "r4 == r5")) == true
+  expect facts.says(each("r0 == 1", "r1 < r2", "r1 == r2", "r3 == r4")) is none
+}
+
+test "past the limit on relations, the oldest is forgotten" {
+  facts = after(List.filled_by(max_relations + 1, i => "if r255 != r{i}").join(";"))
+  expect facts.says("r255 != r0") is none and facts.says("r255 != r1") == true
+}
+
+fn is_true(condition: Condition, registers: Registers) -> Bool {
+  right = machine.value_of(condition.right, registers)
+  machine.compare(registers[condition.left], condition.comparison, right)
+}
+
+const operands: List<Operand> = List.filled_by(4, i => Operand.register(u8(i)))
+  + List.filled_by(5, i => Operand.constant(i32(i - 2)))
+
+// Takes a few random steps, in both the facts and the real registers.
+fn wander(edit rng: Rng, edit facts: Facts, edit registers: Registers) {
+  for _ in 0..rng.below(8) {
+    (a, b, right) = (u8(rng.below(4)), u8(rng.below(4)), operands[rng.below(operands.size)])
+    if rng.chance(0.6) {
+      condition = Condition { left: a, comparison: Comparison.all[rng.below(6)], right }
+      facts.assume(condition, is_true(condition, registers))
+    } else {
+      statement: Statement = match rng.below(4) {
+        0 => :ask(a, 0, right)
+        1 => :compute(a, b, Operation.all[rng.below(3)], right)
+        else => :set(a, right)
+      }
+
+      facts.apply(statement)
+      _ = machine.run([:statement(statement)], edit registers, 1, (_, _) => rng.below(5) - 2)
+    }
+  }
+}
+
+test "no answer contradicts the real registers" (seed: u32) {
+  var rng = random.new(seed)
+  for _ in 0..10 {
+    var facts = Facts.unknown(), registers = [0; register_count]
+    starts = [Int.min_value(), -1, 0, 1, 2, Int.max_value()]
+    for i in 0..4 { registers[i] = starts[rng.below(starts.size)] }
+
+    for _ in 0..4 {
+      var other = copy facts, other_registers = copy registers
+      wander(edit rng, edit other, edit other_registers)
+      wander(edit rng, edit facts, edit registers)
+      match rng.below(3) {
+        0 => facts = facts.joined(other)
+        1 => facts = other.joined(facts)
+        else => {}
+      }
+
+      for left in 0..4 {
+        for comparison in Comparison.all {
+          for right in operands {
+            condition = Condition { left: u8(left), comparison, right }
+            if facts.answer(condition) is some(answer) {
+              expect answer == is_true(condition, registers)
+            }
+          }
+        }
+      }
+    }
+  }
+}
