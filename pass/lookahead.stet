@@ -1,0 +1,115 @@
+// Finds the tests that lie ahead of each block, so that paths that answer them differently can be
+// kept apart. This only guides what's copied: a wrong question can waste bytes, but skips no test.
+
+import ../bytecode { Comparison, Condition, Instruction, Operand, Statement }
+import ./blocks { Block, BlockId, statement_at }
+import ./loops { Loops }
+
+// Each block keeps this many different questions, the nearest ones.
+pub const max_questions = 16
+
+// A later test, in terms of the registers as they are at the start of a block. The distance is the
+// fewest bytes between the two.
+pub data Question { condition: Condition, distance: Size }
+
+// The questions of block id are from bounds[id + 1] up to bounds[id], since they're found backward.
+pub type Lookahead { questions: List<Question>, bounds: List<Size> }
+
+// Looks at most reach bytes ahead, and not past a loop's head, which is never copied.
+pub fn Lookahead.of(graph: [Block], input: [Instruction], found: Loops, reach: Size) -> Lookahead {
+  var ahead = Lookahead { questions: [], bounds: List.filled(graph.size + 1, Size(0)) }
+  var at_exit = List<Question>()
+  for id, block in reverse graph {
+    at_exit.clear()
+    if not found.is_head[id] {
+      if block.exit is :test(condition, _, _) {
+        at_exit.push(Question { condition, distance: block.body_size })
+      }
+
+      block.exit.each_target(target => {
+        if target <= id { return }
+        for later in ahead.at(target) {
+          at_exit.push(Question { ..later, distance: later.distance + block.byte_size() })
+        }
+      })
+    }
+
+    at_exit.sort_by(question => question.distance)
+    first = ahead.questions.size
+    for question in at_exit {
+      if question.distance > reach or ahead.questions.size - first == max_questions { break }
+      condition = before_body(question.condition, block, input) else continue
+      if not ahead.questions[first..].any(kept => kept.condition == condition) {
+        ahead.questions.push(Question { ..question, condition })
+      }
+    }
+
+    ahead.bounds[id] = ahead.questions.size
+  }
+
+  ahead
+}
+
+// Returns a block's questions, nearest first.
+pub fn Lookahead.at(self, id: BlockId) -> [Question] { @questions[@bounds[id + 1]..@bounds[id]] }
+
+fn before_body(at_exit: Condition, block: Block, input: [Instruction]) -> Condition? {
+  var condition = at_exit
+  for at in reverse block.start..block.end {
+    condition = try before(condition, statement_at(input, at))
+  }
+
+  condition
+}
+
+// Returns what to ask before a statement, to learn a condition's answer after it.
+fn before(condition: Condition, statement: Statement) -> Condition? {
+  changed = statement.destination() else return condition
+  (changes_left, changes_right) = (condition.left == changed, condition.right == :register(changed))
+  if not changes_left and not changes_right { return condition }
+
+  if statement is :set(_, value) {
+    left: Operand = if changes_left { value } else { :register(condition.left) }
+    return comparing(
+      left,
+      condition.comparison,
+      if changes_right { value } else { condition.right },
+    )
+  }
+
+  :compute(_, source, operation, :constant(amount)) = statement else return none
+  :constant(bound) = condition.right else return none
+  moved = match operation {
+    :add => bound.checked_sub(amount)
+    :subtract => bound.checked_add(amount)
+    :multiply => bound_before_multiplying(bound, amount, condition.comparison)
+  }
+
+  Condition { ..condition, left: source, right: :constant(try moved) }
+}
+
+// Returns the number that x compares with in the way that x * factor does with bound.
+fn bound_before_multiplying(bound: Int, factor: Int, comparison: Comparison) -> i32? {
+  if factor <= 0 { return none }
+  match comparison {
+    :less | :at_least => i32.of(bound.ceil_div(factor))
+    :greater | :at_most => i32.of(bound.floor_div(factor))
+    :equal | :unequal => if bound % factor == 0 { i32.of(bound / factor) } else { none }
+  }
+}
+
+// Returns none for two constants, since every path gives those the same answer.
+fn comparing(left: Operand, comparison: Comparison, right: Operand) -> Condition? {
+  if left is :register(register) { return Condition { left: register, comparison, right } }
+  :register(register) = right else return none
+  Condition { left: register, comparison: mirrored(comparison), right: left }
+}
+
+table mirrored(comparison: Comparison) -> Comparison {
+  :equal    => :equal
+  :unequal  => :unequal
+  :less     => :greater
+  :at_least => :at_most
+  :greater  => :less
+  :at_most  => :at_least
+}
