@@ -5,19 +5,31 @@ pub module
 
 import ./bytecode { Damaged, Target }
 import ./pass/blocks
+import ./pass/copies
 import ./pass/layout
 import ./pass/sweep
 
 pub data Optimized {
   code: List<u8>,
+  // The bytes of the new code that repeat an instruction, including jumps that replace a copied
+  // test.
+  copied_bytes: Size,
   // For each instruction of the new code, the position of the old one that it stands for.
   origins: List<Target>,
 }
 
 // Returns code that performs the same actions in the same order, and in which no path is longer.
-pub fn optimize(code: [u8]) -> Optimized fails Damaged {
+// It has at most byte_limit bytes of copies, and so is at most that much larger.
+pub fn optimize(code: [u8], byte_limit: Size) -> Optimized fails Damaged {
   input = bytecode.decode(code)
-  graph = layout.tidy(sweep.skip_answered_tests(blocks.divide(input), input))
+
+  // The result has to fit the format too.
+  room = min(byte_limit, bytecode.max_code_size - code.size)
+  graph = layout.tidy(sweep.skip_answered_tests(blocks.divide(input), input, room, room))
   output = blocks.flatten(graph, input)
-  Optimized { code: bytecode.encode(output.program), origins: output.origins }
+  Optimized {
+    code: bytecode.encode(output.program),
+    copied_bytes: copies.in_program(output, input.size),
+    origins: output.origins,
+  }
 }

@@ -7,7 +7,9 @@ fn code_of(source: Str) -> List<u8> {
 
 fn listing(source: Str) -> Text { assembly.disassemble(code_of(source)) }
 
-fn optimized(source: Str) -> Text { assembly.disassemble(optimize(code_of(source)).code) }
+fn optimized(source: Str, byte_limit: Size = 0) -> Text {
+  assembly.disassemble(optimize(code_of(source), byte_limit).code)
+}
 
 test "a test that's simply repeated disappears" {
   expect optimized("if r0 < 50 goto a; act 1 0; a: if r0 < 50 goto b; act 2 0; b:")
@@ -22,7 +24,7 @@ test "only the path that settles a test skips it" {
 test "a test stays if its operand has changed" {
   change = each("r0 = ask 3 0", "r0 = r0 - 1", "r1 = r2")
   source = "if r0 < r1 goto a; act 1 0; a: {change}; if r0 < r1 goto b; act 2 0; b:"
-  expect optimized(source) == listing(source)
+  expect optimized(source, each(0, 999)) == listing(source)
 }
 
 test "a loop keeps the facts about what it doesn't change, and only those" {
@@ -45,5 +47,43 @@ test "a loop that never ends still doesn't" {
   expect optimized("a: if r0 == r0 goto a; act 1 0") == listing("a: goto a")
 }
 
-expect optimize([]).code.is_empty()
-expect optimize([0, 0xff]) fails :unknown_opcode(1)
+test "the instructions between two tests are copied, if they fit" {
+  source = "if r0 < 50 goto a; act 1 0; a: act 2 0; if r0 < 90 goto b; act 3 0; b:"
+
+  // The copy is an action of seven bytes, and a jump of five.
+  expect optimize(code_of(source), each(12, 999)).copied_bytes == 12
+  expect optimized(source, 11) == listing(source)
+  expect optimized(source, 12) == listing("""
+    if r0 < 50 goto small else large
+    small: act 2 0; goto end
+    large: act 1 0; act 2 0; if r0 < 90 goto end; act 3 0
+    end:
+    """)
+}
+
+test "a whole rule about something else is copied, with its own test" {
+  source = """
+    if r0 < 50 goto a; act 1 0; a:
+    if r1 != 7 goto b; act 2 0; b:
+    r2 = r0; if r2 < 50 goto c; act 3 0; c:
+    """
+
+  expect optimized(source, 999) == listing("""
+    if r0 < 50 goto small else large
+    small: if r1 != 7 goto small_3 else small_2
+    large: act 1 0; if r1 != 7 goto large_3 else large_2
+    small_2: act 2 0; small_3: r2 = r0; goto end
+    large_2: act 2 0; large_3: r2 = r0; act 3 0
+    end:
+    """)
+}
+
+test "a loop's body is copied like any other code" {
+  source = "top: r0 = ask 1 0; if r0 < 5 goto a; act 2 0; a: act 3 0; if r0 < 5 goto top"
+  expect optimized(source, 999) == listing(
+    "top: r0 = ask 1 0; if r0 < 5 goto a else b; a: act 3 0; goto top; b: act 2 0; act 3 0"
+  )
+}
+
+expect optimize([], 99).code.is_empty()
+expect optimize([0, 0xff], 99) fails :unknown_opcode(1)

@@ -1,9 +1,11 @@
 // Goes through the blocks in order, carrying facts along each edge, and builds new blocks in which
-// a path skips the tests that it has already answered.
+// a path skips the tests that it has already answered. Where paths meet that answer later tests
+// differently, each gets its own version of the block, for as long as there's room.
 
 import ../bytecode { Instruction }
 import ./blocks { Block, BlockId, Exit, statement_at }
 import ./facts { Facts }
+import ./lookahead { Lookahead, Question, max_questions }
 import ./loops { Loop, Loops }
 
 // An edge is followed past this many blocks, and then travels on with the others that get there.
@@ -13,13 +15,16 @@ const max_skips = 256
 // One way out of a new block. Only a test has a false side.
 type Edge { source: BlockId, is_false_side: Bool = false }
 
-// Edges that lead to one block, and what's known on all of them.
-type Arrival { edges: List<Edge>, facts: Facts }
+// Edges that lead to one block, and what's known on all of them. They're grouped by their answers.
+type Arrival { edges: List<Edge>, facts: Facts, answers: u64 = 0 }
 
 type Sweep {
   input: [Instruction],
   graph: [Block],
   is_head: [Bool],
+  ahead: Lookahead,
+  // How many more bytes may be copied.
+  room: Size,
   // For each block that's still to be visited, the paths that have reached it.
   arrivals: List<List<Arrival>>,
   // For each loop head that has been visited, its one new block.
@@ -27,13 +32,21 @@ type Sweep {
   output: List<Block> = [],
 }
 
+// Copies at most room bytes, for the sake of tests that are at most reach bytes ahead.
 // The result has to be tidied before it's flattened or swept again.
-pub fn skip_answered_tests(graph: [Block], input: [Instruction]) -> List<Block> {
+pub fn skip_answered_tests(
+  graph: [Block],
+  input: [Instruction],
+  room: Size,
+  reach: Size,
+) -> List<Block> {
   found = Loops.of(graph)
   var sweep = Sweep {
     input,
     graph,
     is_head: found.is_head,
+    ahead: Lookahead.of(graph, input, found, reach),
+    room,
     arrivals: List.filled(graph.size, List<Arrival>()),
   }
 
@@ -53,8 +66,56 @@ pub fn skip_answered_tests(graph: [Block], input: [Instruction]) -> List<Block> 
 }
 
 fn Sweep.visit(edit self, id: BlockId) {
-  arrival = merged(@arrivals[id].take()) else return
-  @add_block(id, arrival)
+  questions = @ahead.at(id)
+  affordable = questions.partition_point(question => question.distance <= @room)
+  var groups = grouped(@arrivals[id].take(), questions[..affordable])
+  for edit group in groups { @run_body(id, edit group.facts) }
+
+  // The group that knows least keeps the original, and shares it with any that get no copy.
+  var original = groups.pop() else return
+  block = @graph[id]
+  for group in take groups {
+    size = Block { ..block, exit: settled(block.exit, group.facts) }.byte_size()
+    if size <= @room {
+      @room -= size
+      @add_version(id, group)
+    } else {
+      original.absorb(group)
+    }
+  }
+
+  @add_version(id, original)
+}
+
+// Merges the arrivals that give the same answers. Those that answer the nearest questions come
+// first.
+fn grouped(take arrivals: List<Arrival>, questions: [Question]) -> List<Arrival> {
+  if arrivals.size <= 1 { return arrivals }
+  for edit arrival in arrivals { arrival.answers = answer_bits(arrival.facts, questions) }
+  arrivals.sort_by(arrival => arrival.answers)
+
+  var groups = List<Arrival>()
+  while arrivals.pop() is some(arrival) {
+    if edit groups.last() is some(group) and group.answers == arrival.answers {
+      group.absorb(arrival)
+    } else {
+      groups.push(arrival)
+    }
+  }
+
+  groups
+}
+
+// The high bits say which questions are answered, and the low bits which of those are true.
+fn answer_bits(known: Facts, questions: [Question]) -> u64 {
+  var answered: u64 = 0, affirmed: u64 = 0
+  for question in questions {
+    answer = known.answer(question.condition)
+    answered = (answered << 1) | u64(answer is not none)
+    affirmed = (affirmed << 1) | u64(answer == true)
+  }
+
+  (answered << max_questions) | affirmed
 }
 
 // A head is built before the edges that lead back to it are seen. So it can only assume what held
@@ -68,7 +129,9 @@ fn Sweep.visit_loop(edit self, visited: Loop) {
     if @is_head[id] {
       @new_heads[id] = BlockId(@output.size)
       edges = @arrivals[id].take().flat_map(arrival => arrival.edges)
-      @add_block(id, Arrival { edges, facts: lasting })
+      var arrival = Arrival { edges, facts: lasting }
+      @run_body(id, edit arrival.facts)
+      @add_version(id, arrival)
     } else {
       @visit(id)
     }
@@ -77,15 +140,14 @@ fn Sweep.visit_loop(edit self, visited: Loop) {
 
 // Returns none if no path enters the loop.
 fn Sweep.facts_on_entry(self, entered: Loop) -> Facts? {
-  waiting = @arrivals[entered.first..=entered.last].flat_map(arrivals => arrivals)
-  (try merged(waiting)).facts
-}
+  var common: Facts? = none
+  for waiting in @arrivals[entered.first..=entered.last] {
+    for arrival in waiting {
+      common = if common is some(so_far) { so_far.joined(arrival.facts) } else { arrival.facts }
+    }
+  }
 
-fn merged(take arrivals: List<Arrival>) -> Arrival? {
-  var all = try arrivals.pop()
-  for arrival in arrivals { all.absorb(arrival) }
-
-  all
+  common
 }
 
 fn Arrival.absorb(edit self, other: Arrival) {
@@ -93,17 +155,17 @@ fn Arrival.absorb(edit self, other: Arrival) {
   @facts = @facts.joined(other.facts)
 }
 
-fn Sweep.add_block(edit self, id: BlockId, take arrival: Arrival) {
-  block = @graph[id]
-  var known = take arrival.facts
-  for at in block.start..block.end { known.apply(statement_at(@input, at)) }
+fn Sweep.run_body(self, id: BlockId, edit known: Facts) {
+  for at in @graph[id].start..@graph[id].end { known.apply(statement_at(@input, at)) }
+}
 
-  exit = settled(block.exit, known)
+// The arrival's facts are those at the end of the block's body.
+fn Sweep.add_version(edit self, id: BlockId, take arrival: Arrival) {
   source = BlockId(@output.size)
-  @output.push(Block { ..block, exit })
+  @output.push(Block { ..@graph[id], exit: settled(@graph[id].exit, arrival.facts) })
   for edge in arrival.edges { @connect(edge, source) }
 
-  @leave(id, source, known)
+  @leave(id, source, take arrival.facts)
 }
 
 // Sends a new block's paths on. Until they're connected, its exit still names the old blocks.

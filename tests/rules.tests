@@ -34,14 +34,41 @@ fn expect_same_run(input: [Instruction], output: [Instruction], origins: [u32], 
   }
 }
 
-fn expect_rules(seed: Int, shape: Shape) {
+// Counts the bytes that are left once one instruction has been set aside for each old one.
+fn duplicated_bytes(output: [Instruction], origins: [u32]) -> Int {
+  var sizes = Map<u32, List<Int>>(), total = 0
+  for at, instruction in output {
+    sizes.get_or_insert(origins[at], []).push(instruction.byte_size())
+  }
+
+  for _, versions in sizes { total += versions.sorted()[..versions.size - 1].sum() }
+
+  total
+}
+
+fn expect_rules(seed: Int, shape: Shape, byte_limit: Size) {
   var rng = random.new(seed)
   input = programs.random_program(edit rng, shape)
-  optimized = shortcut.optimize(bytecode.encode(input))
+  code = bytecode.encode(input)
+  optimized = shortcut.optimize(code, byte_limit)
   output = bytecode.decode(optimized.code)
+  expect duplicated_bytes(output, optimized.origins) == optimized.copied_bytes
+  expect optimized.copied_bytes <= byte_limit
+  expect optimized.code.size <= code.size + optimized.copied_bytes
   for _ in 0..20 {
     expect_same_run(input, output, optimized.origins, programs.random_registers(edit rng))
   }
 }
 
-test "random programs keep the rules" (seed: u32, shape: Shape) { expect_rules(seed, shape) }
+test "random programs keep the rules" (seed: u32, shape: Shape, tight_limit: u8) {
+  for byte_limit in [0, Int(tight_limit), 5000] { expect_rules(seed, shape, byte_limit) }
+}
+
+// Generated seeds often repeat, so this makes sure of many different programs.
+test "a thousand programs of each shape keep the rules" {
+  set_time_limit(120s)
+  shape = each(Shape.all)
+  for seed in 0..1000 {
+    expect_rules(seed, shape, if seed % 2 == 0 { 5000 } else { seed % 97 })
+  }
+}
