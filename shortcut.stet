@@ -9,6 +9,10 @@ import ./pass/copies
 import ./pass/layout
 import ./pass/sweep
 
+// How many bytes ahead each sweep looks. Near tests are the cheapest to skip, so all over the
+// program they get their copies before any far ones do.
+const reaches = [0, 16, 32, 64, 256, bytecode.max_code_size]
+
 pub data Optimized {
   code: List<u8>,
   // The bytes of the new code that repeat an instruction, including jumps that replace a copied
@@ -24,8 +28,16 @@ pub fn optimize(code: [u8], byte_limit: Size) -> Optimized fails Damaged {
   input = bytecode.decode(code)
 
   // The result has to fit the format too.
-  room = min(byte_limit, bytecode.max_code_size - code.size)
-  graph = layout.tidy(sweep.skip_answered_tests(blocks.divide(input), input, room, room))
+  limit = min(byte_limit, bytecode.max_code_size - code.size)
+  var graph = blocks.divide(input), room: Size = limit
+  for reach in reaches {
+    graph = layout.tidy(sweep.skip_answered_tests(graph, input, room, min(reach, room)))
+
+    // Counting afresh gives back the room of copies that were merged again.
+    room = Size.of(limit - copies.in_blocks(graph, input.size)) else panic("a sweep overspent")
+    if room <= reach { break }
+  }
+
   output = blocks.flatten(graph, input)
   Optimized {
     code: bytecode.encode(output.program),

@@ -85,5 +85,26 @@ test "a loop's body is copied like any other code" {
   )
 }
 
+test "a tight limit goes to two cheap copies, though a dear one comes first" {
+  rules = [(0, 3), (1, 1), (2, 1)].map(((register, actions)) => {
+    between = "act 2 0;".repeat(actions)
+    code_of(
+      "if r{register} < 5 goto a; act 1 0; a: {between} if r{register} < 9 goto b; act 3 0; b:"
+    )
+  })
+
+  // The first rule's copy takes 26 bytes, and each of the others takes 12.
+  expect optimize(rules[0], 26).copied_bytes == 26
+  expect optimize(rules[0] + rules[1] + rules[2], 26).code
+    == rules[0] + optimize(rules[1], 12).code + optimize(rules[2], 12).code
+}
+
+test "a far test is skipped when there's room" {
+  between = "act 2 0;".repeat(1000)
+  code = code_of("if r0 < 5 goto a; act 1 0; a: {between} if r0 < 9 goto b; act 3 0; b:")
+  expect optimize(code, 7004).code == code
+  expect optimize(code, each(7005, 1 << 56)).copied_bytes == 7005
+}
+
 expect optimize([], 99).code.is_empty()
 expect optimize([0, 0xff], 99) fails :unknown_opcode(1)

@@ -1,7 +1,12 @@
 // Measures duplicated code. Of the pieces that have one origin, all but the largest are copies.
 
 import ../bytecode { Target }
-import ./blocks { Flattened }
+import ./blocks { Block, Flattened }
+
+// This counts jumps that flattening may leave off, so it's never less than in_program.
+pub fn in_blocks(graph: [Block], input_size: Size) -> Size {
+  copied_bytes(graph.size, input_size, id => (graph[id].start, graph[id].byte_size()))
+}
 
 pub fn in_program(output: Flattened, input_size: Size) -> Size {
   copied_bytes(
