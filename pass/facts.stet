@@ -93,8 +93,13 @@ pub fn Facts.joined(self, other: Facts) -> Facts {
     joined.set_values(range.register, range.values.union(other.values(range.register)))
   }
 
-  for relation in @relations { joined.relate(relation.widened(other)) }
-  for relation in other.relations { joined.relate(relation.widened(self)) }
+  // Paths that split and rejoin usually keep their relations, and comparing each pair is slow.
+  if @relations == other.relations {
+    joined.relations = @relations
+  } else {
+    for relation in @relations { joined.relate(relation.widened(other)) }
+    for relation in other.relations { joined.relate(relation.widened(self)) }
+  }
 
   joined
 }

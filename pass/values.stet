@@ -31,17 +31,22 @@ pub fn Values.has(self, value: Int) -> Bool {
 
 // How one of these values may stand to a number.
 pub fn Values.orders_to(self, number: Int) -> Orders {
-  nearest = @gaps.get(@gaps.partition_point(gap => gap.last < number))
-  is_in_gap = nearest is some(found) and found.has(number)
   Orders {
     less: @low < number,
-    equal: @low <= number <= @high and not is_in_gap,
+    equal: @low <= number <= @high and not @is_in_gap(number),
     greater: @high > number,
   }
 }
 
+fn Values.is_in_gap(self, number: Int) -> Bool {
+  @gaps.get(@gaps.partition_point(gap => gap.last < number)) is some(nearest)
+    and nearest.has(number)
+}
+
 // How one of these values may stand to one of the others.
 pub fn Values.orders(self, other: Values) -> Orders {
+  if other.low == other.high { return @orders_to(other.low) }
+
   var common = copy self
   common.intersect(other)
   Orders { less: @low < other.high, equal: common.low <= common.high, greater: @high > other.low }
@@ -75,14 +80,14 @@ fn Values.keep_between(edit self, low: Int, high: Int) {
 fn Values.remove(edit self, removed: Gap) {
   if removed.last < @low or removed.first > @high { return }
 
-  var joined = removed
-  for gap in @gaps {
-    if gap.touches(joined) {
-      joined = Gap { first: min(gap.first, joined.first), last: max(gap.last, joined.last) }
-    }
+  first = @gaps.partition_point(gap => i128(gap.last) + 1 < removed.first)
+  var joined = removed, end = first
+  while @gaps.get(end) is some(gap) and gap.touches(joined) {
+    joined = Gap { first: min(gap.first, joined.first), last: max(gap.last, joined.last) }
+    end += 1
   }
 
-  @gaps.retain(gap => not joined.has(gap.first))
+  @gaps.remove_range(first, end)
   if joined.first <= @low and joined.last >= @high {
     self = Values.between(1, 0)  // Nothing is left.
   } else if joined.first <= @low {
