@@ -1,4 +1,5 @@
 import ./assembly
+import ./machine
 
 // Assembles lines that are separated by semicolons, where a label can share its line.
 fn code_of(source: Str) -> List<u8> {
@@ -104,6 +105,15 @@ test "a far test is skipped when there's room" {
   code = code_of("if r0 < 5 goto a; act 1 0; a: {between} if r0 < 9 goto b; act 3 0; b:")
   expect optimize(code, 7004).code == code
   expect optimize(code, each(7005, 1 << 56)).copied_bytes == 7005
+}
+
+test "room isn't wasted on more copies than can be finished" {
+  // Skipping all of the second round of tests would take 2^16 versions of a block.
+  round =
+    List.filled_by(16, i => code_of("if r{i} == 0 goto a; act 1 r0; a:")).flat_map(rule => rule)
+  program = bytecode.decode(optimize(round + round, 3000).code)
+  var registers = [0; bytecode.register_count]
+  expect machine.run(program, edit registers, 99, (_, _) => 0).tests < 32
 }
 
 expect optimize([], 99).code.is_empty()

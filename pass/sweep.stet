@@ -66,9 +66,7 @@ pub fn skip_answered_tests(
 }
 
 fn Sweep.visit(edit self, id: BlockId) {
-  questions = @ahead.at(id)
-  affordable = questions.partition_point(question => question.distance <= @room)
-  var groups = grouped(@arrivals[id].take(), questions[..affordable])
+  var groups = grouped(@arrivals[id].take(), @ahead.at(id), @room)
   for edit group in groups { @run_body(id, edit group.facts) }
 
   // The group that knows least keeps the original, and shares it with any that get no copy.
@@ -87,16 +85,17 @@ fn Sweep.visit(edit self, id: BlockId) {
   @add_version(id, original)
 }
 
-// Merges the arrivals that give the same answers. Those that answer the nearest questions come
-// first.
-fn grouped(take arrivals: List<Arrival>, questions: [Question]) -> List<Arrival> {
+// Merges the arrivals that give the same answers, to the questions that there's room to reach.
+// Those that answer the nearest questions come first.
+fn grouped(take arrivals: List<Arrival>, questions: [Question], room: Size) -> List<Arrival> {
   if arrivals.size <= 1 { return arrivals }
   for edit arrival in arrivals { arrival.answers = answer_bits(arrival.facts, questions) }
   arrivals.sort_by(arrival => arrival.answers)
+  affordable = affordable_questions(arrivals, questions, room)
 
   var groups = List<Arrival>()
   while arrivals.pop() is some(arrival) {
-    if edit groups.last() is some(group) and group.answers == arrival.answers {
+    if edit groups.last() is some(group) and shared_answers(group, arrival) >= affordable {
       group.absorb(arrival)
     } else {
       groups.push(arrival)
@@ -106,17 +105,37 @@ fn grouped(take arrivals: List<Arrival>, questions: [Question]) -> List<Arrival>
   groups
 }
 
-// The high bits say which questions are answered, and the low bits which of those are true.
-fn answer_bits(known: Facts, questions: [Question]) -> u64 {
-  var answered: u64 = 0, affirmed: u64 = 0
-  for question in questions {
-    answer = known.answer(question.condition)
-    answered = (answered << 1) | u64(answer is not none)
-    affirmed = (affirmed << 1) | u64(answer == true)
+// Two paths that differ on a question need separate copies all the way to it. Starting more of
+// those than there's room to finish would use up the room, and skip no test.
+fn affordable_questions(sorted: [Arrival], questions: [Question], room: Size) -> Size {
+  var splits = [0; max_questions], cost = 0
+  for at in 1..sorted.size {
+    differing = shared_answers(sorted[at - 1], sorted[at])
+    if differing < questions.size { splits[differing] += 1 }
   }
 
-  (answered << max_questions) | affirmed
+  for at, question in questions {
+    cost += splits[at] * question.distance
+    if cost > room { return at }
+  }
+
+  questions.size
 }
+
+// Packs two bits for each question, with the nearest at the top.
+fn answer_bits(known: Facts, questions: [Question]) -> u64 {
+  var bits: u64 = 0
+  for at, question in questions {
+    if known.answer(question.condition) is some(answer) {
+      bits |= (u64(answer) + 1) << (62 - 2 * at)
+    }
+  }
+
+  bits
+}
+
+// Counts the questions before the first one that two arrivals answer differently.
+fn shared_answers(a: Arrival, b: Arrival) -> Int { (a.answers ^ b.answers).leading_zeros() / 2 }
 
 // A head is built before the edges that lead back to it are seen. So it can only assume what held
 // on every way into the loop, about registers that the loop never changes.
