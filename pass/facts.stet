@@ -95,7 +95,7 @@ pub fn Facts.joined(self, other: Facts) -> Facts {
 
   // Paths that split and rejoin usually keep their relations, and comparing each pair is slow.
   if @relations == other.relations {
-    joined.relations = @relations
+    joined.relations = copy @relations
   } else {
     for relation in @relations { joined.relate(relation.widened(other)) }
     for relation in other.relations { joined.relate(relation.widened(self)) }

@@ -1,7 +1,7 @@
 // A plain interpreter that records everything that a run does. It shares no code with the package,
 // and is the judge of whether new code behaves like the old.
 
-import ../bytecode { Instruction, Operand }
+import ../bytecode { Condition, Instruction, Operand }
 
 // The registers are as the instruction found them. An action is its number and its value.
 pub data Step { position: Int, registers: List<Int>, action: (Int, Int)? = none }
@@ -17,17 +17,7 @@ pub fn run(program: [Instruction], start: [Int], max_steps: Int) -> Run {
       :stop => at = program.size
       :jump(target) => at = target
       :test(condition, if_true, if_false) => {
-        (a, b) = (registers[condition.left], value(condition.right, registers))
-        is_true = match condition.comparison {
-          :equal => a == b
-          :unequal => a != b
-          :less => a < b
-          :at_least => a >= b
-          :greater => a > b
-          :at_most => a <= b
-        }
-
-        at = if is_true { if_true } else { if_false }
+        at = if is_true(condition, registers) { if_true } else { if_false }
       }
       :statement(:set(to, operand)) => registers[to] = value(operand, registers)
       :statement(:compute(to, left, operation, right)) => {
@@ -52,6 +42,18 @@ pub fn run(program: [Instruction], start: [Int], max_steps: Int) -> Run {
   }
 
   Run { steps, registers, has_stopped: at == program.size }
+}
+
+pub fn is_true(condition: Condition, registers: [Int]) -> Bool {
+  (a, b) = (registers[condition.left], value(condition.right, registers))
+  match condition.comparison {
+    :equal => a == b
+    :unequal => a != b
+    :less => a < b
+    :at_least => a >= b
+    :greater => a > b
+    :at_most => a <= b
+  }
 }
 
 fn value(operand: Operand, registers: [Int]) -> Int {

@@ -24,6 +24,25 @@ pub fn random_program(edit rng: Rng, shape: Shape) -> List<Instruction> {
   })
 }
 
+// Seven rules, each of which compares r0 or r1 with one or two numbers from 0 to 4, and then acts.
+pub fn random_guarded_actions(edit rng: Rng) -> List<Instruction> {
+  var program = List<Instruction>()
+  for rule in 0..7 {
+    guards = 1 + rng.below(2)
+    end = u32(program.size + guards + 1)
+    for _ in 0..guards {
+      (left, comparison, bound) =
+        (u8(rng.below(2)), Comparison.all[rng.below(6)], i32(rng.below(5)))
+      condition = Condition { left, comparison, right: :constant(bound) }
+      program.push(:test(condition, end, u32(program.size + 1)))
+    }
+
+    program.push(:statement(:act(u16(rule), :register(0))))
+  }
+
+  program
+}
+
 // Mostly values around the programs' constants, and sometimes ones that make arithmetic wrap.
 pub fn random_registers(edit rng: Rng) -> List<Int> {
   choices = [Int.min_value(), -2, -1, 0, 1, 2, 3, Int.max_value()]

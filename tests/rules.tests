@@ -1,7 +1,7 @@
 // Checks the rules in NOTES.md on random programs, by running the old and new code in the model.
 
 import random
-import ../bytecode { Instruction }
+import ../bytecode { Condition, Instruction }
 import ../shortcut { Optimized }
 import ./model { Step }
 import ./programs { Shape }
@@ -71,4 +71,27 @@ test "a thousand programs of each shape keep the rules" {
   for seed in 0..1000 {
     expect_rules(seed, shape, if seed % 2 == 0 { 5000 } else { seed % 97 })
   }
+}
+
+// A pass that changed nothing would keep every rule, so this checks that it does its job.
+test "with enough room, no test is left that an earlier one on its path settles" (seed: u32) {
+  var rng = random.new(seed)
+  input = programs.random_guarded_actions(edit rng)
+  output = bytecode.decode(shortcut.optimize(bytecode.encode(input), 100_000).code)
+  orders = List.filled_by(49, i => [i / 7 - 1, i % 7 - 1])
+  for order in orders {
+    var passed = List<Condition>()
+    for step in model.run(output, order, max_steps).steps {
+      :test(later, _, _) = output[step.position] else continue
+      for earlier in passed {
+        expect orders.any(other => agree(earlier, order, other) and not agree(later, order, other))
+      }
+
+      passed.push(later)
+    }
+  }
+}
+
+fn agree(condition: Condition, a: [Int], b: [Int]) -> Bool {
+  model.is_true(condition, a) == model.is_true(condition, b)
 }
