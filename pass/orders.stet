@@ -1,6 +1,7 @@
 // The ways in which one number may stand to another.
 
 import ../bytecode { Comparison }
+import ../machine
 
 pub data Orders { less: Bool, equal: Bool, greater: Bool }
 
@@ -9,6 +10,12 @@ pub const only_equal = Orders { less: false, equal: true, greater: false }
 
 // The orders in which a comparison has this answer.
 pub fn Orders.giving(comparison: Comparison, answer: Bool) -> Orders {
+  claim every x: Int {
+    every y: Int {
+      result.allows(x, y) == (machine.compare(x, comparison, y) == answer)
+    }
+  }
+
   Orders {
     less: comparison.if_less == answer,
     equal: comparison.if_equal == answer,
@@ -22,6 +29,12 @@ pub fn Orders.allows(self, left: Int, right: Int) -> Bool {
 
 // Returns the comparison's answer, if it's the same in all of these orders.
 pub fn Orders.answer(self, comparison: Comparison) -> Bool? {
+  claim every x: Int {
+    every y: Int {
+      if @allows(x, y) and result is some(forced) { machine.compare(x, comparison, y) == forced }
+    }
+  }
+
   if @intersection(Orders.giving(comparison, true)) == self { return true }
   if @intersection(Orders.giving(comparison, false)) == self { return false }
   none

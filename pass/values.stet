@@ -2,6 +2,7 @@
 // that's impossible, but never loses one that's possible.
 
 import ../bytecode { Operation }
+import ../machine
 import ./orders { Orders }
 
 // Further gaps are forgotten, so that a long list of unequal tests isn't quadratic. There's room
@@ -31,6 +32,10 @@ pub fn Values.has(self, value: Int) -> Bool {
 
 // How one of these values may stand to a number.
 pub fn Values.orders_to(self, number: Int) -> Orders {
+  claim every x: Int {
+    if @has(x) { result.allows(x, number) }
+  }
+
   Orders {
     less: @low < number,
     equal: @low <= number <= @high and not @is_in_gap(number),
@@ -45,6 +50,12 @@ fn Values.is_in_gap(self, number: Int) -> Bool {
 
 // How one of these values may stand to one of the others.
 pub fn Values.orders(self, other: Values) -> Orders {
+  claim every x: Int {
+    every y: Int {
+      if @has(x) and other.has(y) { result.allows(x, y) }
+    }
+  }
+
   if other.low == other.high { return @orders_to(other.low) }
 
   var common = copy self
@@ -54,6 +65,12 @@ pub fn Values.orders(self, other: Values) -> Orders {
 
 // Keeps the values that stand in one of these orders to one of the others.
 pub fn Values.narrow(edit self, orders: Orders, other: Values) {
+  claim every x: Int {
+    every y: Int {
+      if (old self).has(x) and other.has(y) and orders.allows(x, y) { @has(x) }
+    }
+  }
+
   if not orders.less and not orders.greater {
     @intersect(other)
   } else if not orders.less {
@@ -68,16 +85,28 @@ pub fn Values.narrow(edit self, orders: Orders, other: Values) {
 }
 
 fn Values.intersect(edit self, other: Values) {
+  claim every x: Int {
+    if (old self).has(x) and other.has(x) { @has(x) }
+  }
+
   @keep_between(other.low, other.high)
   for gap in other.gaps { @remove(gap) }
 }
 
 fn Values.keep_between(edit self, low: Int, high: Int) {
+  claim every x: Int {
+    if (old self).has(x) and low <= x <= high { @has(x) }
+  }
+
   if low > @low { @remove(Gap { first: @low, last: low - 1 }) }
   if high < @high { @remove(Gap { first: high + 1, last: @high }) }
 }
 
 fn Values.remove(edit self, removed: Gap) {
+  claim every x: Int {
+    if (old self).has(x) and not removed.has(x) { @has(x) }
+  }
+
   if removed.last < @low or removed.first > @high { return }
 
   first = @gaps.partition_point(gap => i128(gap.last) + 1 < removed.first)
@@ -100,6 +129,10 @@ fn Values.remove(edit self, removed: Gap) {
 }
 
 pub fn Values.union(self, other: Values) -> Values {
+  claim every x: Int {
+    if @has(x) or other.has(x) { result.has(x) }
+  }
+
   (low, high) = (min(@low, other.low), max(@high, other.high))
   var gaps = List<Gap>(), mine = @first_exclusion(), theirs = other.first_exclusion()
   while gaps.size < max_gaps {
@@ -115,6 +148,10 @@ pub fn Values.union(self, other: Values) -> Values {
 
 // Numbers the runs of impossible values: -1 is below the range, then the gaps, and then above it.
 fn Values.exclusion(self, at: Int) -> Gap? {
+  claim if result is some(gap) {
+    every x: Int { not (gap.has(x) and @has(x)) }
+  }
+
   if at == -1 and @low > Int.min_value() { return Gap { first: Int.min_value(), last: @low - 1 } }
   if at == @gaps.size and @high < Int.max_value() {
     return Gap { first: @high + 1, last: Int.max_value() }
@@ -130,6 +167,12 @@ fn Values.first_exclusion(self) -> Int {
 // The results of an operation on one of these values and one of the others. If it might wrap,
 // nothing is known.
 pub fn Values.combined(self, operation: Operation, other: Values) -> Values {
+  claim every x: Int {
+    every y: Int {
+      if @has(x) and other.has(y) { result.has(machine.compute(x, operation, y)) }
+    }
+  }
+
   (a, b) = (i128(@low), i128(@high))
   (low, high) = match operation {
     :add => (a + other.low, b + other.high)

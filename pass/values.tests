@@ -1,5 +1,3 @@
-import ../machine
-
 // The tests try every set of five neighboring numbers, at each end of Int and around 0.
 const width = 5
 const bases = [Int.min_value(), -2, Int.max_value() - (width - 1)]
