@@ -1,6 +1,7 @@
 // What's known about the registers at one point on a path.
 
 import ../bytecode { Condition, Operand, Register, Statement }
+import ../machine { Registers, value_of }
 import ./orders { Orders, any_order, only_equal }
 import ./values { Values, anything }
 
@@ -17,16 +18,32 @@ pub type Facts {
   ranges: List<Range> = [],      // These are sorted by register.
   relations: List<Relation> = [],
 }
+  claim @leaders.size <= bytecode.register_count
+  claim every i in 0..@ranges.size {
+    every j in 0..i { @ranges[j].register < @ranges[i].register }
+  }
 
-pub fn Facts.unknown() -> Facts { Facts {} }
+pub fn Facts.unknown() -> Facts {
+  claim every state: Registers { result.hold(state) }
+
+  Facts {}
+}
 
 // Returns the condition's result if these facts force it.
 pub fn Facts.answer(self, condition: Condition) -> Bool? {
+  claim every state: Registers {
+    if @hold(state) and result is some(forced) { is_met(condition, state) == forced }
+  }
+
   @orders(condition.left, condition.right).answer(condition.comparison)
 }
 
 // Records the result of a test.
 pub fn Facts.assume(edit self, condition: Condition, answer: Bool) {
+  claim every state: Registers {
+    if (old self).hold(state) and is_met(condition, state) == answer { @hold(state) }
+  }
+
   possible = @orders(condition.left, condition.right)
     .intersection(Orders.giving(condition.comparison, answer))
   left = @leader(condition.left)
@@ -44,6 +61,12 @@ pub fn Facts.assume(edit self, condition: Condition, answer: Bool) {
 
 // Moves past a statement.
 pub fn Facts.apply(edit self, statement: Statement) {
+  claim every state: Registers {
+    every next: Registers {
+      if (old self).hold(state) and leads_to(state, statement, next) { @hold(next) }
+    }
+  }
+
   match statement {
     :act(_, _) => {}
     :ask(destination, _, _) => @forget(destination)
@@ -61,6 +84,12 @@ pub fn Facts.apply(edit self, statement: Statement) {
 
 // Drops all that's known of a register. If it had equals, one of them inherits that.
 pub fn Facts.forget(edit self, register: Register) {
+  claim every state: Registers {
+    if (old self).hold(state) { @hold(state) }
+  }
+
+  claim @ignore(register)
+
   if @follower(register) is some(heir) {
     @set_values(heir, copy @values(register))
     @replace_leader(register, heir)
@@ -73,6 +102,10 @@ pub fn Facts.forget(edit self, register: Register) {
 
 // Returns facts that hold on both of two paths.
 pub fn Facts.joined(self, other: Facts) -> Facts {
+  claim every state: Registers {
+    if @hold(state) or other.hold(state) { result.hold(state) }
+  }
+
   var joined = Facts {}, new_leaders = List<Register>()
   for at, leader in @leaders {
     register = Register(at)
@@ -110,6 +143,10 @@ fn Relation.widened(self, path: Facts) -> Relation {
 }
 
 fn Facts.orders(self, left: Register, right: Operand) -> Orders {
+  claim every state: Registers {
+    if @hold(state) { result.allows(state[left], value_of(right, state)) }
+  }
+
   match right {
     :constant(value) => @values(left).orders_to(value)
     :register(other) if @are_equal(left, other) => only_equal
@@ -121,6 +158,10 @@ fn Facts.orders(self, left: Register, right: Operand) -> Orders {
 
 // What the relations alone say about two leaders.
 fn Facts.related(self, left: Register, right: Register) -> Orders {
+  claim every state: Registers {
+    if @hold(state) { result.allows(state[left], state[right]) }
+  }
+
   var possible = any_order
   for relation in @relations {
     if relation.left == left and relation.right == right {
@@ -135,6 +176,10 @@ fn Facts.related(self, left: Register, right: Register) -> Orders {
 
 // Adds a relation, unless it says nothing new.
 fn Facts.relate(edit self, relation: Relation) {
+  claim every state: Registers {
+    if (old self).hold(state) and relation.holds(state) { @hold(state) }
+  }
+
   (left, right) = (@leader(relation.left), @leader(relation.right))
   known = @related(left, right)
   if known.intersection(relation.orders) == known { return }
@@ -156,6 +201,10 @@ fn Facts.follower(self, register: Register) -> Register? {
 }
 
 fn Facts.set_leader(edit self, register: Register, leader: Register) {
+  claim every state: Registers {
+    if (old self).hold(state) and state[register] == state[leader] { @hold(state) }
+  }
+
   for at in @leaders.size..=Int(register) { @leaders.push(Register(at)) }
 
   @leaders[register] = leader
@@ -163,6 +212,10 @@ fn Facts.set_leader(edit self, register: Register, leader: Register) {
 
 // Gives a leader's followers and relations to an equal register, and drops its range.
 fn Facts.replace_leader(edit self, former: Register, heir: Register) {
+  claim every state: Registers {
+    if (old self).hold(state) and state[former] == state[heir] { @hold(state) }
+  }
+
   @set_values(former, anything)
   @set_leader(former, heir)
   for edit leader in @leaders {
@@ -176,6 +229,10 @@ fn Facts.replace_leader(edit self, former: Register, heir: Register) {
 }
 
 fn Facts.values(self, register: Register) -> read Values {
+  claim every state: Registers {
+    if @hold(state) { result.has(state[register]) }
+  }
+
   leader = @leader(register)
   at = @ranges.partition_point(range => range.register < leader)
   if at < @ranges.size and @ranges[at].register == leader { @ranges[at].values } else { anything }
@@ -189,6 +246,10 @@ fn Facts.operand_values(self, operand: Operand) -> Values {
 }
 
 fn Facts.set_values(edit self, leader: Register, take known: Values) {
+  claim every state: Registers {
+    if (old self).hold(state) and (old known).has(state[leader]) { @hold(state) }
+  }
+
   at = @ranges.partition_point(range => range.register < leader)
   if at < @ranges.size and @ranges[at].register == leader { @ranges.remove(at) }
   if known != anything {
@@ -202,7 +263,50 @@ fn Facts.assign(edit self, register: Register, take known: Values) {
 }
 
 fn Facts.narrow(edit self, leader: Register, possible: Orders, other: Operand) {
+  claim every state: Registers {
+    if (old self).hold(state) and possible.allows(state[leader], value_of(other, state)) {
+      @hold(state)
+    }
+  }
+
   var narrowed = copy @values(leader)
   narrowed.narrow(possible, @operand_values(other))
   @set_values(leader, narrowed)
+}
+
+// Whether the facts are true of the machine's registers.
+pub spec fn Facts.hold(self, state: Registers) -> Bool {
+  (every at, leader in @leaders { at < state.size and state[at] == state[leader] })
+    and (every range in @ranges { range.values.has(state[range.register]) })
+    and every relation in @relations { relation.holds(state) }
+}
+
+spec fn Relation.holds(self, state: Registers) -> Bool {
+  @orders.allows(state[@left], state[@right])
+}
+
+// Whether the facts say nothing about a register.
+pub spec fn Facts.ignore(self, register: Register) -> Bool {
+  (every at, leader in @leaders { (at == register) == (leader == register) })
+    and (every range in @ranges { range.register != register })
+    and every relation in @relations { relation.left != register and relation.right != register }
+}
+
+pub spec fn is_met(condition: Condition, state: Registers) -> Bool {
+  machine.compare(state[condition.left], condition.comparison, value_of(condition.right, state))
+}
+
+// Whether a statement can take the registers from one state to the next. A host can answer
+// anything.
+pub spec fn leads_to(state: Registers, statement: Statement, next: Registers) -> Bool {
+  (every register: Register {
+    statement.destination() == register or next[register] == state[register]
+  })
+    and match statement {
+      :set(destination, value) => next[destination] == value_of(value, state)
+      :compute(destination, left, operation, right) => {
+        next[destination] == machine.compute(state[left], operation, value_of(right, state))
+      }
+      :act(_, _) | :ask(_, _, _) => true
+    }
 }

@@ -3,6 +3,7 @@
 // differently, each gets its own version of the block, for as long as there's room.
 
 import ../bytecode { Instruction }
+import ../machine { Registers }
 import ./blocks { Block, BlockId, Exit, statement_at }
 import ./facts { Facts }
 import ./lookahead { Lookahead, Question, max_questions }
@@ -230,9 +231,25 @@ fn Sweep.landing(self, current: BlockId, target: BlockId, known: Facts) -> Block
 
 // Turns a test into a jump if the facts force its result. No test is skipped in any other way.
 fn settled(exit: Exit, known: Facts) -> Exit {
+  claim every state: Registers {
+    if known.hold(state) { successor(result, state) == successor(exit, state) }
+  }
+
   :test(condition, if_true, if_false) = exit else return exit
   answer = known.answer(condition) else return exit
   :jump(if answer { if_true } else { if_false })
+}
+
+spec fn successor(exit: Exit, state: Registers) -> BlockId? {
+  match exit {
+    :fall(target) | :jump(target) => target
+    :test(condition, if_true, if_false) => if facts.is_met(condition, state) {
+      if_true
+    } else {
+      if_false
+    }
+    :stop | :end => none
+  }
 }
 
 fn Sweep.connect(edit self, edge: Edge, target: BlockId) {
