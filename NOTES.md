@@ -13,3 +13,12 @@
 3. Duplicated code never exceeds the byte limit, and the code never grows by more than that.
 4. No order takes more instructions, or more tests, than it did before.
 5. Damaged bytecode is refused with the place of the damage, and never turned into other code.
+
+## Other rules
+- The registers end with the same values as before, since the host may read any of them.
+- A program that never stopped still never stops.
+- A test that isn't settled is kept, even if both of its sides lead to the same place.
+- A copy needs room for the jump at its end, even if the layout then makes that jump needless. So
+  `copied_bytes` can be well under a limit that held the pass back.
+- Code is at most 2^31 - 1 bytes, which is a jump's reach. The pass stays within that whatever the
+  limit, `decode` refuses more, and `encode` and `assemble` panic.
