@@ -8,7 +8,8 @@ pub data Step { position: Int, registers: List<Int>, action: (Int, Int)? = none 
 
 pub data Run { steps: List<Step>, registers: List<Int>, has_stopped: Bool }
 
-pub fn run(program: [Instruction], start: [Int], max_steps: Int) -> Run {
+// The host picks its answers from choices.
+pub fn run(program: [Instruction], start: [Int], choices: [Int], max_steps: Int) -> Run {
   var registers = copy start, steps = List<Step>(), at = 0, answers = 0
   while at < program.size and steps.size < max_steps {
     var step = Step { position: at, registers }
@@ -34,7 +35,7 @@ pub fn run(program: [Instruction], start: [Int], max_steps: Int) -> Run {
 
         // The answer depends on every question so far, as a real host's might.
         answers = (answers * 3 + action + value(operand, registers).floor_mod(7) + 1) % 101
-        registers[to] = answers % 5 - 1
+        registers[to] = choices[answers % choices.size]
       }
     }
 

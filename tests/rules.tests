@@ -1,18 +1,23 @@
 // Checks the rules in NOTES.md on random programs, by running the old and new code in the model.
 
-import random
+import random { Rng }
 import ../bytecode { Condition, Instruction }
 import ../shortcut { Optimized }
 import ./model { Step }
-import ./programs { Shape }
-
-const max_steps = 80
+import ./programs { Palette, Shape, small_palette }
 
 // The new run has to be the old run with some tests and jumps left out. So it performs the same
 // actions, goes the way that each skipped test would have sent it, and is no longer.
-fn expect_same_run(input: [Instruction], output: [Instruction], origins: [u32], start: [Int]) {
-  before = model.run(input, start, max_steps)
-  after = model.run(output, start, max_steps)
+fn expect_same_run(
+  input: [Instruction],
+  output: [Instruction],
+  origins: [u32],
+  start: [Int],
+  answers: [Int],
+) {
+  max_steps = max(80, 3 * input.size)
+  before = model.run(input, start, answers, max_steps)
+  after = model.run(output, start, answers, max_steps)
   var matched = 0
   for step in before.steps {
     if after.steps.get(matched) is some(next) and origins[next.position] == step.position {
@@ -29,7 +34,7 @@ fn expect_same_run(input: [Instruction], output: [Instruction], origins: [u32], 
     expect after.registers == before.registers
   } else if after.has_stopped {
     // Between two steps of the new run, the old one can't pass the same instruction twice.
-    longer = model.run(input, start, (max_steps + 1) * (input.size + 1))
+    longer = model.run(input, start, answers, (after.steps.size + 1) * (input.size + 1))
     expect longer.has_stopped and longer.registers == after.registers
   }
 }
@@ -46,9 +51,7 @@ fn duplicated_bytes(output: [Instruction], origins: [u32]) -> Int {
   total
 }
 
-fn expect_rules(seed: Int, shape: Shape, byte_limit: Size) {
-  var rng = random.new(seed)
-  input = programs.random_program(edit rng, shape)
+fn expect_rules(edit rng: Rng, input: [Instruction], palette: Palette, byte_limit: Size) {
   code = bytecode.encode(input)
   optimized = shortcut.optimize(code, byte_limit)
   output = bytecode.decode(optimized.code)
@@ -56,20 +59,40 @@ fn expect_rules(seed: Int, shape: Shape, byte_limit: Size) {
   expect optimized.copied_bytes <= byte_limit
   expect optimized.code.size <= code.size + optimized.copied_bytes
   for _ in 0..20 {
-    expect_same_run(input, output, optimized.origins, programs.random_registers(edit rng))
+    start = programs.random_registers(edit rng, palette)
+    expect_same_run(input, output, optimized.origins, start, palette.values())
   }
 }
 
+fn expect_rules_of_seed(seed: Int, shape: Shape, is_extreme: Bool, byte_limit: Size) {
+  var rng = random.new(seed)
+  palette = if is_extreme { programs.extreme_palette(edit rng) } else { small_palette }
+  input = programs.random_program(edit rng, shape, palette)
+  expect_rules(edit rng, input, palette, byte_limit)
+}
+
 test "random programs keep the rules" (seed: u32, shape: Shape, tight_limit: u8) {
-  for byte_limit in [0, Int(tight_limit), 5000] { expect_rules(seed, shape, byte_limit) }
+  for byte_limit in [0, Int(tight_limit), 5000] {
+    for is_extreme in [false, true] { expect_rules_of_seed(seed, shape, is_extreme, byte_limit) }
+  }
 }
 
 // Generated seeds often repeat, so this makes sure of many different programs.
-test "a thousand programs of each shape keep the rules" {
+test "a thousand programs of each shape and palette keep the rules" {
   set_time_limit(120s)
-  shape = each(Shape.all)
+  (shape, is_extreme) = (each(Shape.all), each(false, true))
   for seed in 0..1000 {
-    expect_rules(seed, shape, if seed % 2 == 0 { 5000 } else { seed % 97 })
+    expect_rules_of_seed(seed, shape, is_extreme, if seed % 2 == 0 { 5000 } else { seed % 97 })
+  }
+}
+
+test "loops that are longer than an edge is followed keep the rules" {
+  set_time_limit(120s)
+  byte_limit = each(0, 200, 5000)
+  for seed in 0..40 {
+    var rng = random.new(seed)
+    input = programs.random_long_loop(edit rng, small_palette)
+    expect_rules(edit rng, input, small_palette, byte_limit)
   }
 }
 
@@ -81,7 +104,7 @@ test "with enough room, no test is left that an earlier one on its path settles"
   orders = List.filled_by(49, i => [i / 7 - 1, i % 7 - 1])
   for order in orders {
     var passed = List<Condition>()
-    for step in model.run(output, order, max_steps).steps {
+    for step in model.run(output, order, [], output.size).steps {
       :test(later, _, _) = output[step.position] else continue
       for earlier in passed {
         expect orders.any(other => agree(earlier, order, other) and not agree(later, order, other))
