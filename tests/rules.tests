@@ -51,10 +51,47 @@ fn duplicated_bytes(output: [Instruction], origins: [u32]) -> Int {
   total
 }
 
+// Finds copies without trusting the pass's origins: they're the instructions that the new code has
+// more of than the old. A jump may also replace a test. Removed code can hide some copies.
+fn surplus_bytes(input: [Instruction], output: [Instruction]) -> Int {
+  var surplus = Map<Instruction, Int>(), total = 0, jumps = 0
+  for instruction in output { surplus.get_or_insert(without_targets(instruction), 0) += 1 }
+  for instruction in input { surplus.get_or_insert(without_targets(instruction), 0) -= 1 }
+  for instruction, count in surplus {
+    match instruction {
+      :jump(_) => jumps += count
+      :test(_, _, _) if count < 0 => jumps += count
+      else => total += max(count, 0) * instruction.byte_size()
+    }
+  }
+
+  total + max(jumps, 0) * Instruction.jump(0).byte_size()
+}
+
+fn without_targets(instruction: Instruction) -> Instruction {
+  match instruction {
+    :jump(_) => :jump(0)
+    :test(condition, _, _) => :test(condition, 0, 0)
+    :statement(_) | :stop => instruction
+  }
+}
+
+// This covers instructions that none of the runs reach.
+fn expect_true_origins(input: [Instruction], output: [Instruction], origins: [u32]) {
+  expect origins.size == output.size
+  for at, instruction in output {
+    original = input[origins[at]]
+    expect without_targets(instruction) == without_targets(original)
+      or (instruction is :jump(_) and original is :test(_, _, _))
+  }
+}
+
 fn expect_rules(edit rng: Rng, input: [Instruction], palette: Palette, byte_limit: Size) {
   code = bytecode.encode(input)
   optimized = shortcut.optimize(code, byte_limit)
   output = bytecode.decode(optimized.code)
+  expect_true_origins(input, output, optimized.origins)
+  expect surplus_bytes(input, output) <= optimized.copied_bytes
   expect duplicated_bytes(output, optimized.origins) == optimized.copied_bytes
   expect optimized.copied_bytes <= byte_limit
   expect optimized.code.size <= code.size + optimized.copied_bytes
@@ -94,6 +131,14 @@ test "loops that are longer than an edge is followed keep the rules" {
     input = programs.random_long_loop(edit rng, small_palette)
     expect_rules(edit rng, input, small_palette, byte_limit)
   }
+}
+
+test "the surplus counts repeated instructions, but not a jump that replaces a test" {
+  act: Instruction = :statement(:act(1, :constant(0)))
+  compare: Instruction = :test(Condition { left: 0, comparison: :less, right: :register(1) }, 1, 2)
+  expect surplus_bytes([compare, act], [:jump(1), act]) == 0
+  expect surplus_bytes([compare, act], [compare, act, act, :jump(0)]) == 7 + 5
+  expect surplus_bytes([compare, act], [compare, compare]) == 11
 }
 
 // A pass that changed nothing would keep every rule, so this checks that it does its job.
