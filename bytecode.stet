@@ -16,6 +16,8 @@
 
 pub module
 
+part bytecode_format, proofs/bytecode
+
 import cursor { Cursor }
 
 pub const register_count = 256
@@ -99,8 +101,14 @@ fn Operand.byte_size(self) -> Size {
 
 // Returns the byte at which each instruction starts, and then the size of the code.
 pub fn offsets_of(program: [Instruction]) -> List<Size> {
+  claim result.size == program.size + 1
+  claim every at in 0..=program.size { result[at] == offset_of(program, at) }
+
   var offsets: List<Size> = [0], offset: Size = 0
-  for instruction in program {
+  for at, instruction in program {
+    invariant offsets.size == at + 1 and offset == offset_of(program, at)
+    invariant every done in 0..=at { offsets[done] == offset_of(program, done) }
+
     offset += instruction.byte_size()
     offsets.push(offset)
   }
@@ -110,31 +118,54 @@ pub fn offsets_of(program: [Instruction]) -> List<Size> {
 
 // Panics if a target is beyond the end of the program, or if the code would exceed max_code_size.
 pub fn encode(program: [Instruction]) -> List<u8> {
+  claim encodes(result, program)
+
   offsets = offsets_of(program)
   if offsets[program.size] > max_code_size { panic("the program is too large to encode") }
 
   var code = List<u8>()
   for at, instruction in program {
+    invariant code.size == offset_of(program, at)
+    invariant every done in 0..at { has_instruction(code, program, done) }
+
+    spec before = code
     end = offsets[at + 1]
-    match instruction {
-      :stop => code.push(0x00)
-      :statement(statement) => put_statement(edit code, statement)
-      :jump(target) => {
-        code.push(0x02)
-        put_i32(edit code, i32(offsets[target] - end))
+    put_instruction(edit code, match instruction {
+      :jump(target) => :jump(u32.wrap(offsets[target] - end))
+      :test(condition, if_true, if_false) => {
+        :test(condition, u32.wrap(offsets[if_true] - end), u32.wrap(offsets[if_false] - end))
       }
-      :test(Condition { left, comparison, right }, if_true, if_false) => {
-        put_with_operand(edit code, u8(0x10 + 2 * Int(comparison)), [left], right)
-        put_i32(edit code, i32(offsets[if_true] - end))
-        put_i32(edit code, i32(offsets[if_false] - end))
-      }
-    }
+      :statement(_) | :stop => instruction
+    })
+
+    proof appending_keeps_instructions(before, code, program, at)
   }
 
   code
 }
 
+// In place of each target, the instruction holds the bits of its distance.
+fn put_instruction(edit code: List<u8>, instruction: Instruction) {
+  claim code == old code + instruction.bytes()
+
+  match instruction {
+    :stop => code.push(0x00)
+    :statement(statement) => put_statement(edit code, statement)
+    :jump(distance) => {
+      code.push(0x02)
+      code.put_le32(distance)
+    }
+    :test(Condition { left, comparison, right }, if_true, if_false) => {
+      put_with_operand(edit code, u8(0x10 + 2 * Int(comparison)), [left], right)
+      code.put_le32(if_true)
+      code.put_le32(if_false)
+    }
+  }
+}
+
 fn put_statement(edit code: List<u8>, statement: Statement) {
+  claim code == old code + statement.bytes()
+
   match statement {
     :set(destination, value) => put_with_operand(edit code, 0x04, [destination], value)
     :act(action, value) => put_with_operand(edit code, 0x06, action.le_bytes(), value)
@@ -149,15 +180,15 @@ fn put_statement(edit code: List<u8>, statement: Statement) {
 }
 
 fn put_with_operand(edit code: List<u8>, opcode: u8, fields: [u8], operand: Operand) {
-  code.push(if operand is :constant(_) { opcode | 1 } else { opcode })
+  claim code == old code + with_operand(opcode, fields, operand)
+
+  code.push(if operand is :constant(_) { opcode + 1 } else { opcode })
   code.extend(fields)
   match operand {
     :register(register) => code.push(register)
-    :constant(value) => put_i32(edit code, value)
+    :constant(value) => code.put_le32(u32.wrap(value))
   }
 }
-
-fn put_i32(edit code: List<u8>, value: i32) { code.put_le32(u32.wrap(value)) }
 
 // Checks all of the code, even parts that can't be reached.
 pub fn decode(code: [u8]) -> List<Instruction> fails Damaged {
