@@ -192,44 +192,98 @@ fn put_with_operand(edit code: List<u8>, opcode: u8, fields: [u8], operand: Oper
 
 // Checks all of the code, even parts that can't be reached.
 pub fn decode(code: [u8]) -> List<Instruction> fails Damaged {
+  claim if succeeds { encodes(code, result) }
+  claim if fails damage { has_damage(code, damage) }
+  claim never panics
+  claim terminates
+
   if code.size > max_code_size { fail :too_large }
 
-  // A target can be ahead, so the first reading only finds where the instructions start.
-  var positions = List.filled(code.size + 1, no_position), count: Target = 0
+  // A target can be ahead, so the instructions hold distances until all of them have been found.
+  var program = List<Instruction>(), positions = List.filled(code.size + 1, no_position)
   var reader = cursor.new(code)
+  positions[0] = 0
   while not reader.is_at_end() {
-    positions[reader.position()] = count
-    _ = read_instruction(edit reader, _ => 0)
-    count += 1
+    invariant reader.position() == start_of(code, program.size)
+    invariant reader.rest == code[reader.position()..]
+    invariant positions.size == code.size + 1 and program.size <= reader.position()
+    invariant every at, instruction in program { is_written(code, start_of(code, at), instruction) }
+    invariant lists_starts(positions, code, program.size)
+    decreases reader.remaining()
+
+    start = reader.position()
+    instruction = read_instruction(edit reader) catch cursor.Error(_) {
+      fail Damaged.truncated(start)
+    }
+
+    program.push(instruction)
+    positions[reader.position()] = Target(program.size)
   }
 
-  positions[code.size] = count
-  reader = cursor.new(code)
-  List.filled_by(count, _ => read_instruction(edit reader, offset => {
-    position = try positions.get(offset)
-    if position == no_position { none } else { position }
-  }))
+  spec read = program
+  proof starts_are_offsets(code, read)
+  var start: Size = 0
+  for at, edit instruction in program {
+    invariant start == start_of(code, at) and program.size == read.size
+    invariant every later in at..read.size { program[later] == read[later] }
+    invariant every done in 0..at {
+      is_resolved(code, read.size, done, read[done], program[done])
+    }
+
+    end = start + instruction.byte_size()
+    instruction = resolved(instruction, end, positions) else fail Damaged.bad_target(start)
+    start = end
+  }
+
+  proof resolving_gives_the_program(code, read, program)
+  program
 }
 
 // Marks a byte in the middle of an instruction.
 const no_position: Target = 0xffff_ffff
 
-// target_at finds the instruction that starts at an offset.
-fn read_instruction(edit reader: Cursor, target_at: fn(Int) -> Target?) -> Instruction
-    fails Damaged {
-  start = reader.position()
-  read_fields(edit reader, target_at) catch cursor.Error(_) { fail Damaged.truncated(start) }
+// Turns an instruction's distances into targets. It returns none if one leads to no instruction.
+fn resolved(instruction: Instruction, end: Size, positions: [Target]) -> Instruction? {
+  match instruction {
+    :jump(distance) => :jump(try target_at(end, distance, positions))
+    :test(condition, if_true, if_false) => {
+      :test(
+        condition,
+        try target_at(end, if_true, positions),
+        try target_at(end, if_false, positions),
+      )
+    }
+    :statement(_) | :stop => instruction
+  }
 }
 
-fn read_fields(edit reader: Cursor, target_at: fn(Int) -> Target?) -> Instruction {
+fn target_at(end: Size, distance: u32, positions: [Target]) -> Target? {
+  position = try positions.get(end + i32.wrap(distance))
+  if position == no_position { none } else { position }
+}
+
+// In place of each target, the result holds the bits of its distance.
+fn read_instruction(edit reader: Cursor) -> Instruction fails cursor.Error | Damaged {
+  spec rest = old reader.rest
+  proved require rest.size > 0
+  claim if succeeds {
+    is_written(rest, 0, result) and reader.rest == rest[result.byte_size()..]
+  }
+
+  claim if succeeds {
+    reader.position() == old reader.position() + result.byte_size()
+  }
+
+  claim if fails cursor.Error(_) { length_of(rest[0]) > rest.size }
+  claim if fails Damaged(damage) {
+    damage == :unknown_opcode(old reader.position()) and length_of(rest[0]) == 0
+  }
+
   start = reader.position()
   opcode = reader.u8()
   match opcode {
     0x00 => :stop
-    0x02 => {
-      distance = read_i32(edit reader)
-      :jump(target_at(reader.position() + distance) else fail Damaged.bad_target(start))
-    }
+    0x02 => :jump(reader.le32())
     0x04..=0x05 => :statement(:set(reader.u8(), read_operand(edit reader, opcode)))
     0x06..=0x07 => :statement(:act(reader.le16(), read_operand(edit reader, opcode)))
     0x08..=0x09 => :statement(:ask(reader.u8(), reader.le16(), read_operand(edit reader, opcode)))
@@ -241,17 +295,12 @@ fn read_fields(edit reader: Cursor, target_at: fn(Int) -> Target?) -> Instructio
       comparison = Comparison.all[(opcode - 0x10) / 2]
       left = reader.u8()
       right = read_operand(edit reader, opcode)
-      distances = (read_i32(edit reader), read_i32(edit reader))
-      if_true = target_at(reader.position() + distances.0) else fail Damaged.bad_target(start)
-      if_false = target_at(reader.position() + distances.1) else fail Damaged.bad_target(start)
-      :test(Condition { left, comparison, right }, if_true, if_false)
+      :test(Condition { left, comparison, right }, reader.le32(), reader.le32())
     }
     else => fail Damaged.unknown_opcode(start)
   }
 }
 
 fn read_operand(edit reader: Cursor, opcode: u8) -> Operand {
-  if (opcode & 1) == 1 { :constant(read_i32(edit reader)) } else { :register(reader.u8()) }
+  if opcode % 2 == 1 { :constant(i32.wrap(reader.le32())) } else { :register(reader.u8()) }
 }
-
-fn read_i32(edit reader: Cursor) -> i32 { i32.wrap(reader.le32()) }

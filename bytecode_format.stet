@@ -1,4 +1,4 @@
-// Says exactly which bytes stand for a program. Only claims use this.
+// Says exactly which bytes stand for a program, and what counts as damage. Only claims use this.
 
 part of bytecode
 
@@ -59,7 +59,7 @@ spec fn distance_bits(program: [Instruction], at: Int, target: Int) -> u32 {
 }
 
 spec fn Instruction.bytes(self) -> [u8] {
-  claim result.size == @byte_size()
+  claim result.size == @byte_size() and length_of(result[0]) == result.size
 
   match self {
     :stop => [0x00]
@@ -102,4 +102,61 @@ spec fn two_bytes(n: u16) -> [u8] { [u8.wrap(n), u8.wrap(n >> 8)] }
 
 spec fn four_bytes(n: u32) -> [u8] {
   [u8.wrap(n), u8.wrap(n >> 8), u8.wrap(n >> 16), u8.wrap(n >> 24)]
+}
+
+// Whether the code has this damage, at this place.
+pub spec fn has_damage(code: [u8], damage: Damaged) -> Bool {
+  match damage {
+    :too_large => code.size > max_code_size
+    :unknown_opcode(offset) =>
+      is_start(code, offset) and offset < code.size and length_of(code[offset]) == 0
+    :truncated(offset) =>
+      is_start(code, offset) and offset < code.size and offset + length_of(code[offset]) > code.size
+    :bad_target(offset) => is_start(code, offset) and leads_nowhere(code, offset)
+  }
+}
+
+spec fn leads_nowhere(code: [u8], offset: Int) -> Bool {
+  any instruction: Instruction {
+    is_written(code, offset, instruction) and has_bad_distance(code, offset, instruction)
+  }
+}
+
+spec fn has_bad_distance(code: [u8], offset: Int, instruction: Instruction) -> Bool {
+  end = offset + instruction.byte_size()
+  match instruction {
+    :jump(distance) => not is_start(code, end + i32.wrap(distance))
+    :test(_, if_true, if_false) => {
+      not is_start(code, end + i32.wrap(if_true)) or not is_start(code, end + i32.wrap(if_false))
+    }
+    :statement(_) | :stop => false
+  }
+}
+
+// Whether reading whole instructions from the first byte comes to this one.
+spec fn is_start(code: [u8], offset: Int) -> Bool {
+  any count in 0..=code.size { start_of(code, count) == offset }
+}
+
+// Where so many instructions end. It goes no further than the end of the code, or a bad opcode.
+spec fn start_of(code: [u8], count: Int) -> Int {
+  claim result >= 0
+
+  if count <= 0 { return 0 }
+  before = start_of(code, count - 1)
+  if before < code.size { before + length_of(code[before]) } else { before }
+}
+
+// The size of an instruction that starts with this byte, or 0 if none does.
+spec fn length_of(opcode: u8) -> Int {
+  extra = 3 * Int(opcode % 2)  // A constant is three bytes longer than a register.
+  match opcode {
+    0x00 => 1
+    0x02 => 5
+    0x04..=0x05 => 3 + extra
+    0x06..=0x07 | 0x0a..=0x0f => 4 + extra
+    0x08..=0x09 => 5 + extra
+    0x10..=0x1b => 11 + extra
+    else => 0
+  }
 }
