@@ -160,3 +160,21 @@ spec fn length_of(opcode: u8) -> Int {
     else => 0
   }
 }
+
+// Whatever encodes a program is accepted, and read as that program.
+pub proof fn valid_code_is_read(code: [u8], program: [Instruction]) {
+  require encodes(code, program)
+  claim decode(code) == program
+
+  prove every damage: Damaged { not has_damage(code, damage) } by {
+    valid_code_has_no_damage(code, program, damage)
+  }
+
+  if decode(code) returns read { code_has_one_meaning(code, program, read) }
+}
+
+pub proof fn decoding_undoes_encoding(program: [Instruction]) {
+  claim if encode(program) returns code { decode(code) == program }
+
+  if encode(program) returns code { valid_code_is_read(code, program) }
+}
