@@ -2,6 +2,9 @@
 
 pub module
 
+part proofs/machine
+
+import ./behavior { Cpu, Performed, Run, State }
 import ./bytecode { Action, Comparison, Instruction, Operand, Operation, register_count }
 
 pub type Registers = [Int; register_count]
@@ -25,16 +28,24 @@ pub fn run<E>(
   max_steps: Size,
   perform: fn(Action, Int) -> Int fails E,
 ) -> Usage fails OutOfSteps | E {
+  // It does just what behavior.stet says, given the answers that the host gave.
+  claim if succeeds {
+    comes_to(program, old registers, progress(result, program.size, registers))
+  }
+
   var usage = Usage {}, at = 0
   while at != program.size {
+    invariant comes_to(program, old registers, progress(usage, at, registers))
+
     decreases max_steps - usage.steps
 
     if usage.steps >= max_steps { fail OutOfSteps { max_steps } }
+    spec before = progress(usage, at, registers)
     usage.steps += 1
     instruction = program[at]
     at += 1
     match instruction {
-      :stop => break
+      :stop => at = program.size
       :jump(target) => at = target
       :test(condition, if_true, if_false) => {
         usage.tests += 1
@@ -49,14 +60,24 @@ pub fn run<E>(
       :statement(:compute(destination, left, operation, right)) => {
         registers[destination] = compute(registers[left], operation, value_of(right, registers))
       }
-      :statement(:act(action, value)) => _ = perform(action, value_of(value, registers))
+      :statement(:act(action, value)) => _ = call_host(action, value_of(value, registers), perform)
       :statement(:ask(destination, action, value)) => {
-        registers[destination] = perform(action, value_of(value, registers))
+        registers[destination] = call_host(action, value_of(value, registers), perform).answer
       }
     }
+
+    proof one_more_step(program, old registers, before, progress(usage, at, registers))
   }
 
   usage
+}
+
+data Exchange { performed: Performed, answer: Int }
+
+// A claim can't read a closure's calls, but it can read this function's results.
+fn call_host<E>(action: Action, value: Int, perform: fn(Action, Int) -> Int fails E) -> Exchange
+    fails E {
+  Exchange { performed: Performed { action, value }, answer: perform(action, value) }
 }
 
 pub fn value_of(operand: Operand, registers: Registers) -> Int {

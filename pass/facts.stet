@@ -1,5 +1,6 @@
 // What's known about the registers at one point on a path.
 
+import ../behavior { is_met }
 import ../bytecode { Condition, Operand, Register, Statement }
 import ../machine { Registers, value_of }
 import ./orders { Orders, any_order, only_equal }
@@ -290,10 +291,6 @@ pub spec fn Facts.ignore(self, register: Register) -> Bool {
   (every at, leader in @leaders { (at == register) == (leader == register) })
     and (every range in @ranges { range.register != register })
     and every relation in @relations { relation.left != register and relation.right != register }
-}
-
-pub spec fn is_met(condition: Condition, state: Registers) -> Bool {
-  machine.compare(state[condition.left], condition.comparison, value_of(condition.right, state))
 }
 
 // Whether a statement can take the registers from one state to the next. A host can answer

@@ -2,6 +2,7 @@
 // a path skips the tests that it has already answered. Where paths meet that answer later tests
 // differently, each gets its own version of the block, for as long as there's room.
 
+import ../behavior
 import ../bytecode { Instruction }
 import ../machine { Registers }
 import ./blocks { Block, BlockId, Exit, statement_at }
@@ -243,7 +244,7 @@ fn settled(exit: Exit, known: Facts) -> Exit {
 spec fn successor(exit: Exit, state: Registers) -> BlockId? {
   match exit {
     :fall(target) | :jump(target) => target
-    :test(condition, if_true, if_false) => if facts.is_met(condition, state) {
+    :test(condition, if_true, if_false) => if behavior.is_met(condition, state) {
       if_true
     } else {
       if_false
