@@ -192,7 +192,7 @@ fn put_with_operand(edit code: List<u8>, opcode: u8, fields: [u8], operand: Oper
 
 // Checks all of the code, even parts that can't be reached.
 pub fn decode(code: [u8]) -> List<Instruction> fails Damaged {
-  claim if succeeds { encodes(code, result) }
+  claim if succeeds { encodes(code, result) and is_encodable(result) }
   claim if fails damage { has_damage(code, damage) }
   claim never panics
   claim terminates

@@ -9,6 +9,11 @@ pub spec fn encodes(code: [u8], program: [Instruction]) -> Bool {
     and every at in 0..program.size { has_instruction(code, program, at) }
 }
 
+pub spec fn is_encodable(program: [Instruction]) -> Bool {
+  program.size <= offset_of(program, program.size) <= max_code_size
+    and every instruction in program { instruction.stays_within(program.size) }
+}
+
 pub spec fn size_of(program: [Instruction]) -> Int {
   program.sum(instruction => instruction.byte_size())
 }

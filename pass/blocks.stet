@@ -1,6 +1,10 @@
 // A program as a list of basic blocks, in the order of their code. It starts at the first block.
 
-import ../bytecode { Condition, Instruction, Statement, Target }
+part proofs/divide
+
+import ../behavior { State }
+import ../bytecode { Condition, Instruction, Statement, Target, offset_of }
+import ./faithful { goes_to, is_body, is_boundary, is_faithful, is_version }
 
 pub type BlockId = u32
 
@@ -49,21 +53,69 @@ pub fn Exit.redirected(self, to: fn(BlockId) -> BlockId) -> Exit {
 }
 
 pub fn divide(input: [Instruction]) -> List<Block> {
-  var is_start = List.filled(input.size + 1, false)
-  is_start[input.size] = true
-  for instruction in input {
-    if instruction is :jump(target) | :test(_, target, _) { is_start[target] = true }
-    if instruction is :test(_, _, target) { is_start[target] = true }
+  proved require bytecode.is_encodable(input)
+  claim is_faithful(result, input)
+
+  var graph = cut_at(input, find_labels(input))
+  var ids = List.filled(input.size + 1, BlockId(0))
+  for id, block in graph {
+    invariant ids.size == input.size + 1
+    invariant every done in 0..id { ids[graph[done].start] == done }
+
+    ids[block.start] = BlockId(id)
   }
 
-  // Until every block has its id, the exits hold positions in the input.
+  spec pieces = graph
+  for id, edit block in graph {
+    invariant graph.size == pieces.size
+    invariant every later in id..pieces.size { graph[later] == pieces[later] }
+    invariant every done in 0..id { is_renamed(pieces[done], graph[done], ids) }
+
+    block.exit = block.exit.redirected(position => ids[position])
+  }
+
+  proof division_is_faithful(input, pieces, ids, graph)
+  graph
+}
+
+// Marks each position that a jump or a test leads to, and the end.
+fn find_labels(input: [Instruction]) -> List<Bool> {
+  proved require bytecode.is_encodable(input)
+  claim marks_labels(result, input)
+
+  var is_label = List.filled(input.size + 1, false)
+  is_label[input.size] = true
+  for done, instruction in input {
+    invariant is_label.size == input.size + 1
+    invariant every at in 0..=input.size {
+      is_label[at] == (at == input.size or any earlier in 0..done { goes_to(input[earlier], at) })
+    }
+
+    if instruction is :jump(target) | :test(_, target, _) { is_label[target] = true }
+    if instruction is :test(_, _, target) { is_label[target] = true }
+  }
+
+  is_label
+}
+
+// The blocks don't have their ids yet, so their exits hold positions in the input.
+fn cut_at(input: [Instruction], is_label: [Bool]) -> List<Block> {
+  proved require bytecode.is_encodable(input), marks_labels(is_label, input)
+  claim covers(result, input, input.size + 1)
+
   var graph = List<Block>(), start: Target = 0, body_size: u32 = 0
   for at, instruction in input {
+    invariant covers(graph, input, start) and is_body(input, start, at, body_size)
+    invariant start == at or not is_boundary(input, at)
+
+    proof bytecode.offsets_rise(input, at + 1, input.size)
     next = Target(at + 1)
+    prove is_boundary(input, next) == (is_label[next] or instruction is not :statement(_))
     exit: Exit = match instruction {
       :statement(_) => {
         body_size += u32(instruction.byte_size())
-        if not is_start[next] { continue }
+        prove is_body(input, start, next, body_size)
+        if not is_label[next] { continue }
         :fall(next)
       }
       :jump(target) => :jump(target)
@@ -71,24 +123,15 @@ pub fn divide(input: [Instruction]) -> List<Block> {
       :stop => :stop
     }
 
-    graph.push(Block {
-      start,
-      end: if exit is :fall(_) { next } else { Target(at) },
-      body_size,
-      exit,
-    })
-
+    block = Block { start, end: if exit is :fall(_) { next } else { Target(at) }, body_size, exit }
+    proof one_more_piece(graph, input, block, next)
+    graph.push(block)
     (start, body_size) = (next, 0)
   }
 
-  graph.push(Block { start, end: start, body_size: 0, exit: :end })
-
-  var ids = List.filled(input.size + 1, BlockId(0))
-  for id, block in graph { ids[block.start] = BlockId(id) }
-  for edit block in graph {
-    block.exit = block.exit.redirected(position => ids[position])
-  }
-
+  last = Block { start, end: start, body_size: 0, exit: :end }
+  proof one_more_piece(graph, input, last, input.size + 1)
+  graph.push(last)
   graph
 }
 

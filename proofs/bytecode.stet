@@ -62,13 +62,14 @@ proof fn resolving_gives_the_program(code: [u8], read: [Instruction], program: [
   require start_of(code, read.size) == code.size <= max_code_size, program.size == read.size
   require every at, instruction in read { is_written(code, start_of(code, at), instruction) }
   require every at in 0..read.size { is_resolved(code, read.size, at, read[at], program[at]) }
-  claim encodes(code, program)
+  claim encodes(code, program) and is_encodable(program)
 
   starts_are_offsets(code, read)
   prove every at in 0..read.size { program[at].byte_size() == read[at].byte_size() }
   prove every at in 0..=read.size { offset_of(program, at) == start_of(code, at) }
   prove every at in 0..read.size { with_distances(program, at) == read[at] }
   offset_is_size(program, program.size)
+  offsets_rise(program, 0, program.size)
 }
 
 pub proof fn offsets_rise(program: [Instruction], low: Int, high: Int) {

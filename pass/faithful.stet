@@ -1,0 +1,304 @@
+// Says what it means for blocks to be faithful to the input: every run through them is a run of the
+// input, with some tests and jumps left out. Each stage of the pass claims to keep them so. Only
+// claims use this.
+
+import ../behavior { State, Steps, is_met }
+import ../bytecode { Instruction, offset_of }
+import ../machine { Registers }
+import ./blocks { Block, BlockId, Exit }
+
+pub spec fn is_faithful(graph: [Block], input: [Instruction]) -> Bool {
+  is_well_formed(graph, input) and every state: State { enters(graph, input, 0, 0, state) }
+}
+
+// Whether the input, from a position, only tests and jumps until it comes to a block's start, and
+// the blocks then keep to the input forever.
+pub spec fn enters(graph: [Block], input: [Instruction], from: Int, id: Int, state: State) -> Bool {
+  graph.get(id) is some(block)
+    and leads(input, from, block.start, state.cpu.registers)
+    and is_safe(graph, input, id, after_body(input, block.start, block.end, state))
+}
+
+// Whether the blocks keep to the input forever, from this state at a block's exit.
+pub spec fn is_safe(graph: [Block], input: [Instruction], id: Int, state: State) -> Bool {
+  opaque
+
+  every depth: Steps { is_safe_for(graph, input, id, state, depth.count) }
+}
+
+spec fn is_safe_for(
+  graph: [Block],
+  input: [Instruction],
+  id: Int,
+  state: State,
+  depth: Int,
+) -> Bool {
+  decreases depth
+
+  if depth <= 0 { return true }
+  block = graph.get(id) else return false
+  target = successor(block.exit, state.cpu.registers) else return true
+  next = graph.get(target) else return false
+  leads(input, past_exit(input, block, state.cpu.registers), next.start, state.cpu.registers)
+    and is_safe_for(graph, input, target, after_body(input, next.start, next.end, state), depth - 1)
+}
+
+pub spec fn after_body(input: [Instruction], start: Int, end: Int, state: State) -> State {
+  decreases end - start
+
+  if start >= end { return state }
+  :statement(statement) = (input.get(start) else :stop) else return state
+  after_body(input, start + 1, end, state.after(statement))
+}
+
+// Where the input is after the instruction that a block's exit came from.
+pub spec fn past_exit(input: [Instruction], block: Block, registers: Registers) -> Int {
+  if block.exit is :fall(_) {
+    block.end
+  } else {
+    skipped_to(input, block.end, registers) else block.end
+  }
+}
+
+// Whether the input gets from one position to another by tests and jumps alone.
+pub spec fn leads(input: [Instruction], from: Int, to: Int, registers: Registers) -> Bool {
+  opaque
+
+  any steps: Steps { leads_in(input, from, to, registers, steps.count) }
+}
+
+pub spec fn leads_in(
+  input: [Instruction],
+  from: Int,
+  to: Int,
+  registers: Registers,
+  steps: Int,
+) -> Bool {
+  decreases steps
+
+  if steps <= 0 { return steps == 0 and from == to }
+  skipped_to(input, from, registers) is some(next)
+    and leads_in(input, next, to, registers, steps - 1)
+}
+
+// Where a test or a jump goes. It's none for any other instruction.
+pub spec fn skipped_to(input: [Instruction], at: Int, registers: Registers) -> Int? {
+  instruction = try input.get(at)
+  match instruction {
+    :jump(target) => Int(target)
+    :test(condition, if_true, if_false) =>
+      Int(if is_met(condition, registers) { if_true } else { if_false })
+    :statement(_) | :stop => none
+  }
+}
+
+pub spec fn successor(exit: Exit, registers: Registers) -> BlockId? {
+  target_of(exit, takes_false_side(exit, registers))
+}
+
+pub spec fn takes_false_side(exit: Exit, registers: Registers) -> Bool {
+  exit is :test(condition, _, _) and not is_met(condition, registers)
+}
+
+pub spec fn target_of(exit: Exit, is_false_side: Bool) -> BlockId? {
+  match exit {
+    :test(_, if_true, if_false) => if is_false_side { if_false } else { if_true }
+    :fall(target) | :jump(target) if not is_false_side => target
+    else => none
+  }
+}
+
+pub spec fn has_target(exit: Exit, id: Int) -> Bool {
+  (target_of(exit, false) is some(first) and first == id)
+    or (target_of(exit, true) is some(second) and second == id)
+}
+
+// Whether two blocks differ only in their targets.
+pub spec fn are_alike(a: Block, b: Block) -> Bool {
+  a.start == b.start and a.end == b.end and a.body_size == b.body_size and match a.exit {
+    :fall(_) => b.exit is :fall(_)
+    :jump(_) => b.exit is :jump(_)
+    :test(condition, _, _) => b.exit is :test(other, _, _) and other == condition
+    :stop | :end => a.exit == b.exit
+  }
+}
+
+pub spec fn is_well_formed(graph: [Block], input: [Instruction]) -> Bool {
+  0 < graph.size <= u32.max_value()
+    and (every block in graph { is_version(block, input) })
+    and is_linked(graph)
+}
+
+pub spec fn is_linked(graph: [Block]) -> Bool {
+  every id, block in graph {
+    (id == 0) == (block.start == 0) and match block.exit {
+      :fall(target) => id < target < graph.size and graph[target].start == block.end
+      :jump(target) => target < graph.size
+      :test(_, if_true, if_false) => if_true < graph.size and if_false < graph.size
+      :stop => true
+      :end => graph[graph.size - 1].exit == :end
+    }
+  }
+}
+
+// Whether a block is one of the input's, except that a jump may replace its test.
+pub spec fn is_version(block: Block, input: [Instruction]) -> Bool {
+  is_body(input, block.start, block.end, block.body_size) and match block.exit {
+    :fall(_) => block.has_body() and is_boundary(input, block.end)
+    :end => block.start == input.size and block.end == input.size
+    else => block.end < input.size
+      and (not block.has_body() or not is_boundary(input, block.end))
+      and can_replace(block.exit, input[block.end])
+  }
+}
+
+pub spec fn can_replace(exit: Exit, original: Instruction) -> Bool {
+  match original {
+    :jump(_) => exit is :jump(_)
+    :test(condition, _, _) => exit is :jump(_) or (exit is :test(kept, _, _) and kept == condition)
+    :stop => exit == :stop
+    :statement(_) => false
+  }
+}
+
+pub spec fn is_body(input: [Instruction], start: Int, end: Int, size: Int) -> Bool {
+  opaque
+
+  claim if result { 0 <= start <= end <= input.size }
+
+  0 <= start <= end <= input.size
+    and size == offset_of(input, end) - offset_of(input, start)
+    and is_boundary(input, start)
+    and every at in start..end {
+      input[at] is :statement(_) and (at == start or not is_boundary(input, at))
+    }
+}
+
+// Whether a block of the input starts here.
+pub spec fn is_boundary(input: [Instruction], at: Int) -> Bool {
+  opaque
+
+  at == 0
+    or at == input.size
+    or (0 < at < input.size and input[at - 1] is not :statement(_))
+    or any instruction in input { goes_to(instruction, at) }
+}
+
+pub spec fn goes_to(instruction: Instruction, at: Int) -> Bool {
+  (instruction is :jump(target) | :test(_, target, _) and target == at)
+    or (instruction is :test(_, _, if_false) and if_false == at)
+}
+
+// Blocks are safe in the states that some rule admits, if each exit that's taken from such a state
+// follows the input, and comes to another such state.
+pub proof fn admitted_states_are_safe(
+  graph: [Block],
+  input: [Instruction],
+  admits: fn(Int, State) -> Bool,
+) {
+  require every id in 0..graph.size {
+    every state: State {
+      if admits(id, state) { exit_is_right(graph, input, admits, id, state) }
+    }
+  }
+
+  claim every id in 0..graph.size {
+    every state: State {
+      if admits(id, state) { is_safe(graph, input, id, state) }
+    }
+  }
+
+  prove every id in 0..graph.size {
+    every state: State {
+      every depth: Steps {
+        if admits(id, state) { is_safe_for(graph, input, id, state, depth.count) }
+      }
+    }
+  } by {
+    safe_to_any_depth(graph, input, admits, id, state, depth.count)
+  }
+}
+
+pub spec fn exit_is_right(
+  graph: [Block],
+  input: [Instruction],
+  admits: fn(Int, State) -> Bool,
+  id: Int,
+  state: State,
+) -> Bool {
+  block = graph.get(id) else return false
+  target = successor(block.exit, state.cpu.registers) else return true
+  next = graph.get(target) else return false
+  leads(input, past_exit(input, block, state.cpu.registers), next.start, state.cpu.registers)
+    and admits(target, after_body(input, next.start, next.end, state))
+}
+
+proof fn safe_to_any_depth(
+  graph: [Block],
+  input: [Instruction],
+  admits: fn(Int, State) -> Bool,
+  id: Int,
+  state: State,
+  depth: Int,
+) {
+  require every each_id in 0..graph.size {
+    every each_state: State {
+      if admits(each_id, each_state) { exit_is_right(graph, input, admits, each_id, each_state) }
+    }
+  }
+
+  require 0 <= id < graph.size, admits(id, state)
+  decreases depth
+  claim is_safe_for(graph, input, id, state, depth)
+
+  prove exit_is_right(graph, input, admits, id, state)
+
+  if depth > 0 and successor(graph[id].exit, state.cpu.registers) is some(target) {
+    next = graph[target]
+    safe_to_any_depth(
+      graph,
+      input,
+      admits,
+      target,
+      after_body(input, next.start, next.end, state),
+      depth - 1,
+    )
+  }
+}
+
+// Whether taking a block's exit enters the block that it names.
+pub spec fn exit_is_safe(graph: [Block], input: [Instruction], id: Int, state: State) -> Bool {
+  block = graph.get(id) else return false
+  target = successor(block.exit, state.cpu.registers) else return true
+  enters(graph, input, past_exit(input, block, state.cpu.registers), target, state)
+}
+
+pub proof fn safe_means_safe_exit(graph: [Block], input: [Instruction], id: Int, state: State) {
+  claim is_safe(graph, input, id, state) == exit_is_safe(graph, input, id, state)
+
+  if is_safe(graph, input, id, state) {
+    prove every depth: Steps { is_safe_for(graph, input, id, state, depth.count + 1) } by {
+      deeper = Steps { count: depth.count + 1 }
+      prove is_safe_for(graph, input, id, state, deeper.count)
+    }
+
+    one = Steps { count: 1 }
+    prove is_safe_for(graph, input, id, state, one.count)
+  }
+
+  if exit_is_safe(graph, input, id, state)
+      and successor(graph[id].exit, state.cpu.registers) is some(target) {
+    next = after_body(input, graph[target].start, graph[target].end, state)
+    prove every depth: Steps { is_safe_for(graph, input, id, state, depth.count) } by {
+      shallower = Steps { count: depth.count - 1 }
+      prove is_safe_for(graph, input, target, next, shallower.count)
+    }
+  }
+}
+
+pub proof fn leads_to_itself(input: [Instruction], at: Int, registers: Registers) {
+  claim leads(input, at, at, registers)
+
+  no_steps = Steps { count: 0 }
+  prove leads_in(input, at, at, registers, no_steps.count)
+}
