@@ -1,8 +1,9 @@
-// Says what a program does, one step at a time. Only claims use this.
+// Says what a program does, one step at a time, and when one can stand in for another. Only claims
+// use this.
 
 pub module
 
-import ./bytecode { Action, Condition, Instruction, Statement }
+import ./bytecode { Action, Condition, Instruction, Statement, Target }
 import ./machine { Registers, value_of }
 
 // An action that the host was told to perform.
@@ -72,10 +73,71 @@ pub spec fn is_met(condition: Condition, registers: Registers) -> Bool {
   )
 }
 
+// Wherever a run of the new program has got to, the original gets there too, and no sooner. That's
+// for any order, any answers from the host, and any number of steps.
+pub spec fn is_shortcut(
+  program: [Instruction],
+  origins: [Target],
+  original: [Instruction],
+) -> Bool {
+  origins.size == program.size
+    and (every at, origin in origins {
+      origin < original.size and stands_for(program[at], original[origin])
+    })
+    and every state: State {
+      every steps: Steps {
+        Run { state }.gets_to(
+          original,
+          Run { state }.after(program, steps.count),
+          origins,
+          steps.count,
+        )
+      }
+    }
+}
+
+// Whether two instructions are the same but for their targets, or a jump has replaced a test.
+pub spec fn stands_for(instruction: Instruction, original: Instruction) -> Bool {
+  match instruction {
+    :jump(_) => original is :jump(_) | :test(_, _, _)
+    :test(condition, _, _) => original is :test(tested, _, _) and tested == condition
+    :statement(_) | :stop => instruction == original
+  }
+}
+
+// Whether a run of the original matches one of the new program, after at least so many steps.
+pub spec fn Run.gets_to(
+  self,
+  original: [Instruction],
+  goal: Run,
+  origins: [Target],
+  least: Int,
+) -> Bool {
+  opaque
+
+  any steps: Steps {
+    steps.count >= least and @after(original, steps.count).matches(original, goal, origins)
+  }
+}
+
+// The two runs have the same registers and the same actions, and the new one has made no more
+// tests. Either both have stopped, or the original is at the origin of the new one's instruction.
+pub spec fn Run.matches(self, original: [Instruction], goal: Run, origins: [Target]) -> Bool {
+  @state == goal.state
+    and @tests >= goal.tests
+    and 0 <= goal.at <= origins.size
+    and @at == if goal.at == origins.size { original.size } else { Int(origins[goal.at]) }
+}
+
 pub proof fn steps_add_up(program: [Instruction], run: Run, first: Int, second: Int) {
   require first >= 0, second >= 0
   decreases first
   claim run.after(program, first).after(program, second) == run.after(program, first + second)
 
   if first > 0 { steps_add_up(program, run.step(program), first - 1, second) }
+}
+
+pub proof fn stopping_is_final(program: [Instruction], run: Run, steps: Int) {
+  require run.has_stopped(program)
+  claim run.after(program, steps) == run
 }

@@ -1,8 +1,8 @@
 // A program as a list of basic blocks, in the order of their code. It starts at the first block.
 
-part proofs/divide
+part proofs/divide, proofs/flatten
 
-import ../behavior { State }
+import ../behavior { Run, State, Steps }
 import ../bytecode { Condition, Instruction, Statement, Target, offset_of }
 import ./faithful { goes_to, is_body, is_boundary, is_faithful, is_version }
 
@@ -137,8 +137,14 @@ fn cut_at(input: [Instruction], is_label: [Bool]) -> List<Block> {
 
 // Writes the blocks out, leaving off any jump to the very next one.
 pub fn flatten(graph: [Block], input: [Instruction]) -> Flattened {
+  proved require is_faithful(graph, input)
+  claim behavior.is_shortcut(result.program, result.origins, input)
+
   var positions = List<Target>(), position: Target = 0
   for id, block in graph {
+    invariant positions.size == id and position == position_of(graph, id)
+    invariant every done in 0..id { positions[done] == position_of(graph, done) }
+
     positions.push(position)
     position += block.end - block.start
     if needs_instruction(block.exit, id, graph.size) { position += 1 }
@@ -146,16 +152,35 @@ pub fn flatten(graph: [Block], input: [Instruction]) -> Flattened {
 
   var output = Flattened { program: [], origins: [] }
   for id, block in graph {
+    invariant has_blocks(output, graph, input, id)
+
+    spec before = output
     output.program.extend(input[block.start..block.end])
-    for at in block.start..block.end { output.origins.push(Target(at)) }
+    for at in block.start..block.end {
+      invariant output.origins.size == before.origins.size + at - block.start
+      invariant every k in 0..output.origins.size {
+        output.origins[k]
+          == if k < before.origins.size {
+            Int(before.origins[k])
+          } else {
+            block.start + k - before.origins.size
+          }
+      }
+
+      output.origins.push(Target(at))
+    }
 
     if needs_instruction(block.exit, id, graph.size) {
       exit = block.exit.redirected(target => positions[target])
       output.program.push(exit.instruction() else panic("this exit has an instruction"))
       output.origins.push(block.end)
     }
+
+    prove has_block(output, graph, input, id)
+    proof one_more_block(before, output, graph, input, id)
   }
 
+  proof flattening_is_a_shortcut(output, graph, input)
   output
 }
 
