@@ -124,19 +124,41 @@ pub spec fn are_alike(a: Block, b: Block) -> Bool {
 }
 
 pub spec fn is_well_formed(graph: [Block], input: [Instruction]) -> Bool {
-  0 < graph.size <= u32.max_value()
-    and (every block in graph { is_version(block, input) })
-    and is_linked(graph)
+  (every block in graph { is_version(block, input) }) and is_linked(graph)
 }
 
+// Whether the exits lead to blocks, only the first block starts the input, and its end comes last.
 pub spec fn is_linked(graph: [Block]) -> Bool {
-  every id, block in graph {
+  0 < graph.size <= u32.max_value() and every id, block in graph {
     (id == 0) == (block.start == 0) and match block.exit {
       :fall(target) => id < target < graph.size and graph[target].start == block.end
       :jump(target) => target < graph.size
       :test(_, if_true, if_false) => if_true < graph.size and if_false < graph.size
       :stop => true
       :end => graph[graph.size - 1].exit == :end
+    }
+  }
+}
+
+// Whether the blocks can be written out in this order, with no instruction added.
+pub spec fn is_laid_out(graph: [Block]) -> Bool {
+  every id, block in graph {
+    match block.exit {
+      :fall(target) => target == id + 1
+      :end => id + 1 == graph.size
+      :jump(_) | :test(_, _, _) | :stop => true
+    }
+  }
+}
+
+// Whether blocks that run on to one place are versions of one block, as are all those at the end.
+pub spec fn versions_agree(graph: [Block]) -> Bool {
+  every a in graph {
+    every b in graph {
+      if (a.exit is :fall(_) and b.exit is :fall(_) and a.end == b.end)
+          or (a.exit is :end and b.exit is :end) {
+        are_alike(a, b)
+      }
     }
   }
 }
@@ -301,4 +323,109 @@ pub proof fn leads_to_itself(input: [Instruction], at: Int, registers: Registers
 
   no_steps = Steps { count: 0 }
   prove leads_in(input, at, at, registers, no_steps.count)
+}
+
+pub proof fn leads_on(input: [Instruction], from: Int, via: Int, to: Int, registers: Registers) {
+  require leads(input, from, via, registers), leads(input, via, to, registers)
+  claim leads(input, from, to, registers)
+
+  unfold leads(input, from, via, registers)
+  prove every steps: Steps {
+    if leads_in(input, from, via, registers, steps.count) { leads(input, from, to, registers) }
+  } by {
+    leads_on_after(input, from, via, to, registers, steps.count)
+  }
+}
+
+proof fn leads_on_after(
+  input: [Instruction],
+  from: Int,
+  via: Int,
+  to: Int,
+  registers: Registers,
+  steps: Int,
+) {
+  require leads_in(input, from, via, registers, steps), leads(input, via, to, registers)
+  decreases steps
+  claim leads(input, from, to, registers)
+
+  if steps > 0 and skipped_to(input, from, registers) is some(next) {
+    leads_on_after(input, next, via, to, registers, steps - 1)
+    leads_from_one_earlier(input, from, next, to, registers)
+  }
+}
+
+proof fn leads_from_one_earlier(
+  input: [Instruction],
+  from: Int,
+  next: Int,
+  to: Int,
+  registers: Registers,
+) {
+  require skipped_to(input, from, registers) == next, leads(input, next, to, registers)
+  claim leads(input, from, to, registers)
+
+  unfold leads(input, next, to, registers)
+  prove every steps: Steps {
+    if leads_in(input, next, to, registers, steps.count) { leads(input, from, to, registers) }
+  } by {
+    more = Steps { count: steps.count + 1 }
+    prove leads_in(input, from, to, registers, more.count)
+  }
+}
+
+// A path that enters a block with no statements may as well enter the one after it.
+pub proof fn empty_block_is_passed(
+  graph: [Block],
+  input: [Instruction],
+  from: Int,
+  id: Int,
+  next: Int,
+  state: State,
+) {
+  require enters(graph, input, from, id, state), not graph[id].has_body()
+  require is_version(graph[id], input),
+    successor(graph[id].exit, state.cpu.registers) is some(target) and target == next
+  claim enters(graph, input, from, next, state)
+
+  (block, registers) = (graph[id], state.cpu.registers)
+  safe_means_safe_exit(graph, input, id, state)
+  leads_from_one_earlier(
+    input,
+    block.start,
+    past_exit(input, block, registers),
+    graph[next].start,
+    registers,
+  )
+  leads_on(input, from, block.start, graph[next].start, registers)
+}
+
+// The input's blocks don't overlap.
+pub proof fn versions_are_apart(a: Block, b: Block, input: [Instruction]) {
+  require is_version(a, input), is_version(b, input)
+  claim if a.start == b.start {
+    a.end == b.end and a.body_size == b.body_size and (a.exit is :fall(_)) == (b.exit is :fall(_))
+  }
+
+  claim if a.start < b.start { a.end < b.start or (a.end == b.start and a.exit is :fall(_)) }
+
+  unfold is_body(input, a.start, a.end, a.body_size)
+  unfold is_body(input, b.start, b.end, b.body_size)
+}
+
+pub proof fn well_formed_versions_agree(graph: [Block], input: [Instruction]) {
+  require is_well_formed(graph, input)
+  claim versions_agree(graph)
+
+  prove every a in graph {
+    every b in graph {
+      if (a.exit is :fall(_) and b.exit is :fall(_) and a.end == b.end)
+          or (a.exit is :end and b.exit is :end) {
+        are_alike(a, b)
+      }
+    }
+  } by {
+    versions_are_apart(a, b, input)
+    versions_are_apart(b, a, input)
+  }
 }

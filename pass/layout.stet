@@ -1,25 +1,71 @@
 // Tidies the blocks after a sweep: merges versions that came out the same, drops those that can't
 // be reached, and puts the rest in an order that needs few jumps.
 
-import ./blocks { Block, BlockId }
+part proofs/merge, proofs/arrange
+
+import ../behavior { State }
+import ../bytecode { Instruction }
+import ./blocks { Block, BlockId, is_renamed }
+import ./faithful { are_alike, enters, has_target, is_faithful, is_linked, is_safe, target_of }
 
 pub fn tidy(take graph: List<Block>) -> List<Block> {
+  proved require is_linked(graph), faithful.versions_agree(graph)
+  claim faithful.is_laid_out(result)
+  claim every input: List<Instruction> {
+    if is_faithful(graph, input) { is_faithful(result, input) }
+  }
+
   merge_equal_versions(edit graph)
-  order = arrange(graph)
+  reordered(graph, arrange(graph))
+}
+
+fn reordered(graph: [Block], order: [BlockId]) -> List<Block> {
+  proved require is_linked(graph), is_arrangement(order, graph)
+  claim faithful.is_laid_out(result)
+  claim every input: List<Instruction> {
+    if is_faithful(graph, input) { is_faithful(result, input) }
+  }
 
   var new_ids = List.filled(graph.size, BlockId(0))
-  for new_id, id in order { new_ids[id] = BlockId(new_id) }
+  for new_id, id in order {
+    invariant new_ids.size == graph.size
+      and every done in 0..new_id { new_ids[order[done]] == done }
 
-  order.map(id => Block { ..graph[id], exit: graph[id].exit.redirected(target => new_ids[target]) })
+    new_ids[id] = BlockId(new_id)
+  }
+
+  moved = order.map(id => Block {
+    ..graph[id],
+    exit: graph[id].exit.redirected(target => new_ids[target]),
+  })
+
+  prove moved.size == order.size
+    and every at, id in order { is_renamed(graph[id], moved[at], new_ids) }
+  proof reordering_lays_out(graph, order, new_ids, moved)
+  prove every input: List<Instruction> {
+    if is_faithful(graph, input) { is_faithful(moved, input) }
+  } by {
+    reordering_is_faithful(graph, order, new_ids, moved, input)
+  }
+
+  moved
 }
 
 // Points each exit at the last of its target's equal versions, and past blocks that only jump.
 // Versions that fall into the same block are equal, so afterward at most one block that can be
 // reached falls into each. That's why no path ever needs an extra jump.
 fn merge_equal_versions(edit graph: [Block]) {
+  proved require is_linked(graph), faithful.versions_agree(graph)
+  claim only_redirects(old graph, graph) and is_linked(graph) and is_merged(graph)
+
   var kept = Map<Block, BlockId>()
   var fall_targets = List.filled_by(graph.size, id => BlockId(id)), jump_targets = copy fall_targets
   for id in reverse 0..graph.size {
+    invariant only_redirects(old graph, graph) and is_linked(graph)
+    invariant has_stand_ins(graph, id, kept, fall_targets, jump_targets)
+
+    spec before = graph
+    spec (was_kept, falls, jumps) = (kept, fall_targets, jump_targets)
     edit block = graph[id]
     block.exit = match block.exit {
       :fall(target) => :fall(fall_targets[target])
@@ -31,49 +77,123 @@ fn merge_equal_versions(edit graph: [Block]) {
       :jump(target) if target > id and not block.has_body() => target
       else => fall_targets[id]
     }
+
+    prove is_renamed(before[id], graph[id], if before[id].exit is :fall(_) { falls } else { jumps })
+    proof one_more_merged(old graph, before, graph, id, was_kept, falls, jumps)
+    proof one_more_stand_in(
+      before,
+      graph,
+      BlockId(id),
+      was_kept,
+      falls,
+      jumps,
+      kept,
+      fall_targets,
+      jump_targets,
+    )
   }
 
   // An exit that leads backward was visited before its target.
+  spec forward = graph
   for id, edit block in graph {
+    invariant graph.size == forward.size
+      and every later in id..graph.size { graph[later] == forward[later] }
+    invariant every done in 0..id {
+      has_back_edges_merged(forward[done], graph[done], done, jump_targets)
+    }
+
     block.exit =
       block.exit.redirected(target => if target <= id { jump_targets[target] } else { target })
   }
+
+  proof back_edges_finish_the_merge(old graph, forward, graph, kept, fall_targets, jump_targets)
 }
 
 // Lists the blocks that can be reached. They form chains, in which each runs on into the next. A
 // chain takes the place of its last block, so an exit that led forward still does.
 fn arrange(graph: [Block]) -> List<BlockId> {
+  proved require is_linked(graph), is_merged(graph)
+  claim is_arrangement(result, graph)
+
   is_reached = find_reached(graph)
-  var previous = List<BlockId?>.filled(graph.size, none)
-  for id, block in graph {
-    if not is_reached[id] { continue }
-    if block.exit is :fall(target) | :jump(target) and target > id {
-      is_taken = previous[target] is some(other) and graph[other].exit is :fall(_)
-      if not is_taken { previous[target] = BlockId(id) }
-    }
-  }
+  previous = find_previous(graph, is_reached)
+  spec chains = Chains { graph, is_reached, previous }
+  prove chains.is_valid()
 
   var first_chain = List<BlockId>(), others = List<BlockId>(), chain = List<BlockId>()
   for id, block in graph {
+    invariant first_chain == chains.first_before(id) and others == chains.others_before(id)
+
     runs_on = block.exit is :fall(target) | :jump(target) and previous[target] == BlockId(id)
+    prove runs_on == (chains.next(id) is not none)
+    proof chains.only_first_starts_at_0(id)
     if runs_on or not is_reached[id] { continue }
 
     chain.clear()
     chain.push(BlockId(id))
-    while previous[chain[chain.size - 1]] is some(before) { chain.push(before) }
+    while previous[chain[chain.size - 1]] is some(before) {
+      invariant chain.size > 0 and chain[chain.size - 1] + chain.size <= id + 1
+      invariant chains.ending_at(id)
+        == chains.ending_at(chain[chain.size - 1]) + chain[..chain.size - 1].reversed()
+      decreases chain[chain.size - 1]
+
+      chain.push(before)
+    }
 
     chain.reverse()
+    prove chain == chains.ending_at(id)
     if chain[0] == 0 { first_chain.extend(chain) } else { others.extend(chain) }
   }
 
+  proof chains.make_an_arrangement()
   first_chain + others
 }
 
+// Chooses the block that runs on into each one. A fall has to be chosen, and a jump may be.
+fn find_previous(graph: [Block], is_reached: [Bool]) -> List<BlockId?> {
+  proved require is_linked(graph), is_merged(graph), marks_reached(is_reached, graph)
+  claim has_previous(result, graph, is_reached, graph.size)
+
+  var previous = List<BlockId?>.filled(graph.size, none)
+  for id, block in graph {
+    invariant has_previous(previous, graph, is_reached, id)
+
+    if not is_reached[id] { continue }
+    if block.exit is :fall(target) | :jump(target) and target > id {
+      is_taken = previous[target] is some(other) and graph[other].exit is :fall(_)
+      prove not (is_taken and block.exit is :fall(_))
+      if not is_taken { previous[target] = BlockId(id) }
+    }
+  }
+
+  previous
+}
+
 fn find_reached(graph: [Block]) -> List<Bool> {
+  proved require is_linked(graph)
+  claim marks_reached(result, graph)
+
   var is_reached = List.filled(graph.size, false), pending: List<BlockId> = [0]
   while pending.pop() is some(id) {
+    invariant is_reached.size == graph.size and (is_reached[0] or pending.has(0))
+    invariant every source, block in graph {
+      every target in 0..graph.size {
+        if is_reached[source] and has_target(block.exit, target) {
+          is_reached[target] or pending.has(BlockId(target))
+        }
+      }
+    }
+
+    invariant every found in pending { is_reachable(graph, found) }
+    invariant every found in 0..graph.size {
+      if is_reached[found] { is_reachable(graph, BlockId(found)) }
+    }
+
+    decreases (is_reached.count(is_seen => not is_seen), pending.size)
+
     if is_reached[id] { continue }
     is_reached[id] = true
+    proof targets_are_reachable(graph, id)
     graph[id].exit.each_target(target => pending.push(target))
   }
 
