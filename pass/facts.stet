@@ -1,8 +1,10 @@
 // What's known about the registers at one point on a path.
 
-import ../behavior { is_met }
-import ../bytecode { Condition, Operand, Register, Statement }
+import ../behavior { State, is_met }
+import ../bytecode { Condition, Instruction, Operand, Register, Statement }
 import ../machine { Registers, value_of }
+import ./faithful { after_body }
+import ./loops { changed_at }
 import ./orders { Orders, any_order, only_equal }
 import ./values { Values, anything }
 
@@ -90,6 +92,9 @@ pub fn Facts.forget(edit self, register: Register) {
   }
 
   claim @ignore(register)
+  claim every other: Register {
+    if (old self).ignore(other) { @ignore(other) }
+  }
 
   if @follower(register) is some(heir) {
     @set_values(heir, copy @values(register))
@@ -217,6 +222,10 @@ fn Facts.replace_leader(edit self, former: Register, heir: Register) {
     if (old self).hold(state) and state[former] == state[heir] { @hold(state) }
   }
 
+  claim every other: Register {
+    if (old self).ignore(other) and other != former and other != heir { @ignore(other) }
+  }
+
   @set_values(former, anything)
   @set_leader(former, heir)
   for edit leader in @leaders {
@@ -306,4 +315,30 @@ pub spec fn leads_to(state: Registers, statement: Statement, next: Registers) ->
       }
       :act(_, _) | :ask(_, _, _) => true
     }
+}
+
+// Whether these facts are true after a run of statements, whenever the others were true before it.
+pub spec fn Facts.follow(self, before: Facts, input: [Instruction], start: Int, end: Int) -> Bool {
+  every state: State {
+    if before.hold(state.cpu.registers) {
+      @hold(after_body(input, start, end, state).cpu.registers)
+    }
+  }
+}
+
+// Statements can't disturb facts that say nothing about the registers that they change.
+pub proof fn Facts.outlast(self, input: [Instruction], start: Int, end: Int, state: State) {
+  require @hold(state.cpu.registers)
+  require every at in start..end {
+    if changed_at(input, at) is some(register) { @ignore(register) }
+  }
+
+  decreases end - start
+  claim @hold(after_body(input, start, end, state).cpu.registers)
+
+  if start < end and input.get(start) is some(:statement(statement)) {
+    prove changed_at(input, start) == statement.destination()
+    prove leads_to(state.cpu.registers, statement, state.after(statement).cpu.registers)
+    @outlast(input, start + 1, end, state.after(statement))
+  }
 }

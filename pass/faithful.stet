@@ -129,7 +129,7 @@ pub spec fn is_well_formed(graph: [Block], input: [Instruction]) -> Bool {
 
 // Whether the exits lead to blocks, only the first block starts the input, and its end comes last.
 pub spec fn is_linked(graph: [Block]) -> Bool {
-  0 < graph.size <= u32.max_value() and every id, block in graph {
+  0 < graph.size <= 1 << 32 and every id, block in graph {
     (id == 0) == (block.start == 0) and match block.exit {
       :fall(target) => id < target < graph.size and graph[target].start == block.end
       :jump(target) => target < graph.size

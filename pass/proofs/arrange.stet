@@ -51,7 +51,7 @@ proof fn targets_are_reachable(graph: [Block], id: BlockId) {
 
 spec fn marks_reached(is_reached: [Bool], graph: [Block]) -> Bool {
   is_reached.size == graph.size
-    and 0 < graph.size <= u32.max_value()
+    and 0 < graph.size <= 1 << 32
     and is_reached[0]
     and every id, block in graph {
       if is_reached[id] {
