@@ -3,9 +3,11 @@
 
 pub module
 
+import ./behavior
 import ./bytecode { Damaged, Target }
 import ./pass/blocks
 import ./pass/copies
+import ./pass/faithful
 import ./pass/layout
 import ./pass/sweep
 
@@ -25,13 +27,23 @@ pub data Optimized {
 // Returns code that performs the same actions in the same order, and in which no path is longer.
 // It has at most byte_limit bytes of copies, and so is at most that much larger.
 pub fn optimize(code: [u8], byte_limit: Size) -> Optimized fails Damaged {
+  claim if succeeds {
+    bytecode.decode(code) returns original
+      and bytecode.decode(result.code) returns program
+      and behavior.is_shortcut(program, result.origins, original)
+  }
+
   input = bytecode.decode(code)
 
   // The result has to fit the format too.
   limit = min(byte_limit, bytecode.max_code_size - code.size)
   var graph = blocks.divide(input), room: Size = limit
   for reach in reaches {
-    graph = layout.tidy(sweep.skip_answered_tests(graph, input, room, min(reach, room)))
+    invariant faithful.is_faithful(graph, input) and faithful.is_laid_out(graph)
+
+    swept = sweep.skip_answered_tests(graph, input, room, min(reach, room))
+    proof faithful.well_formed_versions_agree(swept, input)
+    graph = layout.tidy(swept)
 
     // Counting afresh gives back the room of copies that were merged again.
     room = Size.of(limit - copies.in_blocks(graph, input.size)) else panic("a sweep overspent")
@@ -39,8 +51,10 @@ pub fn optimize(code: [u8], byte_limit: Size) -> Optimized fails Damaged {
   }
 
   output = blocks.flatten(graph, input)
+  new_code = bytecode.encode(output.program)
+  proof bytecode.valid_code_is_read(new_code, output.program)
   Optimized {
-    code: bytecode.encode(output.program),
+    code: new_code,
     copied_bytes: copies.in_program(output, input.size),
     origins: output.origins,
   }

@@ -54,7 +54,7 @@ pub fn Exit.redirected(self, to: fn(BlockId) -> BlockId) -> Exit {
 
 pub fn divide(input: [Instruction]) -> List<Block> {
   proved require bytecode.is_encodable(input)
-  claim is_faithful(result, input)
+  claim is_faithful(result, input) and faithful.is_laid_out(result)
 
   var graph = cut_at(input, find_labels(input))
   var ids = List.filled(input.size + 1, BlockId(0))

@@ -53,6 +53,8 @@ pub spec fn after_body(input: [Instruction], start: Int, end: Int, state: State)
 
 // Where the input is after the instruction that a block's exit came from.
 pub spec fn past_exit(input: [Instruction], block: Block, registers: Registers) -> Int {
+  claim 0 <= result <= u32.max_value()
+
   if block.exit is :fall(_) {
     block.end
   } else {

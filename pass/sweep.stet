@@ -2,10 +2,15 @@
 // a path skips the tests that it has already answered. Where paths meet that answer later tests
 // differently, each gets its own version of the block, for as long as there's room.
 
-import ../behavior
+part proofs/arrivals, proofs/sweep
+
+import ../behavior { State }
 import ../bytecode { Instruction }
 import ../machine { Registers }
 import ./blocks { Block, BlockId, Exit, statement_at }
+import ./faithful {
+  after_body, are_alike, enters, has_target, is_faithful, is_well_formed, successor, target_of,
+}
 import ./facts { Facts }
 import ./lookahead { Lookahead, Question, max_questions }
 import ./loops { Loop, Loops }
@@ -32,6 +37,9 @@ type Sweep {
   // For each loop head that has been visited, its one new block.
   new_heads: Map<BlockId, BlockId> = Map(),
   output: List<Block> = [],
+  // What each new block was built on, and the loop that's being visited.
+  versions: ProofOnly<List<Version>> = proof_only([]),
+  region: ProofOnly<Region>,
 }
 
 // Copies at most room bytes, for the sake of tests that are at most reach bytes ahead.
@@ -42,6 +50,9 @@ pub fn skip_answered_tests(
   room: Size,
   reach: Size,
 ) -> List<Block> {
+  proved require is_faithful(graph, input), faithful.is_laid_out(graph)
+  claim is_faithful(result, input)
+
   found = Loops.of(graph)
   var sweep = Sweep {
     input,
@@ -50,37 +61,93 @@ pub fn skip_answered_tests(
     ahead: Lookahead.of(graph, input, found, reach),
     room,
     arrivals: List.filled(graph.size, List<Arrival>()),
+    region: proof_only(no_loop(graph)),
   }
 
   sweep.arrivals[0].push(Arrival { edges: [], facts: Facts.unknown() })
 
   var next: Size = 0
-  for each_loop in found.list {
-    for id in next..each_loop.first { sweep.visit(BlockId(id)) }
+  for at, each_loop in found.list {
+    invariant next == (if at == 0 { 0 } else { found.list[at - 1].last + 1 })
+    invariant sweep.is_over(graph, input, found)
+      and sweep.has_reached(next)
+      and sweep.region == no_loop(graph)
 
+    proof nothing_leads_back_over(found, graph, at, next, each_loop.first)
+    sweep.visit_straight(next, each_loop.first)
     sweep.visit_loop(each_loop)
     next = each_loop.last + 1
   }
 
-  for id in next..graph.size { sweep.visit(BlockId(id)) }
-
+  proof nothing_leads_back_over(found, graph, found.list.size, next, graph.size)
+  sweep.visit_straight(next, graph.size)
+  proof sweep.ends_faithful()
   sweep.output
 }
 
+// Visits blocks that aren't in a loop.
+fn Sweep.visit_straight(edit self, start: Size, end: Size) {
+  proved require @has_reached(start), @region == no_loop(@graph), start <= end <= @graph.size
+  proved require every id in start..=end { is_floor(@graph, id) }
+  proved require every id in start..end { not has_target(@graph[id].exit, id) }
+  claim @has_reached(end) and @has_setting_of(old self) and @region == old @region
+
+  for id in start..end {
+    invariant @has_reached(id) and @has_setting_of(old self) and @region == old @region
+
+    prove is_floor(@graph, id) and is_floor(@graph, id + 1)
+    @visit(BlockId(id))
+  }
+}
+
 fn Sweep.visit(edit self, id: BlockId) {
+  proved require @has_reached(id), @notes().can_visit(id), id < @region.first or not @is_head[id]
+  claim @has_reached(id + 1) and @has_setting_of(old self) and @region == old @region
+
+  spec (start, end) = (@graph[id].start, @graph[id].end)
   var groups = grouped(@arrivals[id].take(), @ahead.at(id), @room)
-  for edit group in groups { @run_body(id, edit group.facts) }
+  proof Sweep.takes_arrivals(old self, self, id)
+  proof @notes().survive_regrouping((old @arrivals)[id], groups, id)
+
+  spec arrived = groups
+  for at, edit group in groups {
+    invariant groups.size == arrived.size
+      and every later in at..groups.size { groups[later] == arrived[later] }
+    invariant every done in 0..at { has_run(arrived[done], groups[done], @input, start, end) }
+
+    @run_body(id, edit group.facts)
+  }
+
+  proof @notes().survive_body(arrived, groups, id)
+  prove @has_all_edges(groups)
 
   // The group that knows least keeps the original, and shares it with any that get no copy.
+  spec ready = groups
   var original = groups.pop() else return
   block = @graph[id]
-  for group in take groups {
+  spec others = groups
+  prove ready == others + [original]
+  for at, group in take groups {
+    invariant @is_sound(id + 1, id) and @has_setting_of(old self) and @region == old @region
+    invariant @notes().is_right(original, id, end)
+    invariant every later in at..others.size { @notes().is_right(others[later], id, end) }
+    invariant every edge: Edge {
+      @is_handled(edge)
+        or original.edges.has(edge)
+        or any later in at..others.size { others[later].edges.has(edge) }
+    }
+
+    invariant (id == 0) == @output.is_empty()
+      and (id != 0 or (others.is_empty() and is_always_true(original.facts, @input, end)))
+
     size = Block { ..block, exit: settled(block.exit, group.facts) }.byte_size()
     if size <= @room {
       @room -= size
       @add_version(id, group)
     } else {
+      spec before = original
       original.absorb(group)
+      proof @notes().survive_absorbing(before, group, original, id, end)
     }
   }
 
@@ -90,18 +157,38 @@ fn Sweep.visit(edit self, id: BlockId) {
 // Merges the arrivals that give the same answers, to the questions that there's room to reach.
 // Those that answer the nearest questions come first.
 fn grouped(take arrivals: List<Arrival>, questions: [Question], room: Size) -> List<Arrival> {
+  claim is_regrouping(arrivals, result)
+  claim if arrivals.size <= 1 { result == arrivals }
+
   if arrivals.size <= 1 { return arrivals }
-  for edit arrival in arrivals { arrival.answers = answer_bits(arrival.facts, questions) }
+  for edit arrival in arrivals {
+    invariant arrivals.size == old arrivals.size
+    invariant every k, was in old arrivals {
+      arrivals[k].edges == was.edges and arrivals[k].facts == was.facts
+    }
+
+    arrival.answers = answer_bits(arrival.facts, questions)
+  }
+
+  spec answered = arrivals
   arrivals.sort_by(arrival => arrival.answers)
+  proof sorting_regroups(old arrivals, answered, arrivals)
   affordable = affordable_questions(arrivals, questions, room)
 
+  spec sorted = arrivals
   var groups = List<Arrival>()
   while arrivals.pop() is some(arrival) {
+    invariant arrivals.is_prefix_of(sorted) and is_regrouping(sorted[arrivals.size..], groups)
+    decreases arrivals.size
+
+    spec before = groups
     if edit groups.last() is some(group) and shared_answers(group, arrival) >= affordable {
       group.absorb(arrival)
     } else {
       groups.push(arrival)
     }
+
+    proof one_more_grouped(sorted, arrivals.size, before, groups)
   }
 
   groups
@@ -142,28 +229,86 @@ fn shared_answers(a: Arrival, b: Arrival) -> Int { (a.answers ^ b.answers).leadi
 // A head is built before the edges that lead back to it are seen. So it can only assume what held
 // on every way into the loop, about registers that the loop never changes.
 fn Sweep.visit_loop(edit self, visited: Loop) {
-  var lasting = @facts_on_entry(visited) else return
-  for register in visited.changed_registers(@graph, @input) { lasting.forget(register) }
+  proved require @has_reached(visited.first), @region == no_loop(@graph)
+  proved require visited.first <= visited.last < @graph.size, is_floor(@graph, visited.first)
+  claim @has_reached(visited.last + 1) and @has_setting_of(old self) and @region == old @region
 
-  for at in visited.first..=visited.last {
-    id = BlockId(at)
-    if @is_head[id] {
-      @new_heads[id] = BlockId(@output.size)
-      edges = @arrivals[id].take().flat_map(arrival => arrival.edges)
-      var arrival = Arrival { edges, facts: lasting }
-      @run_body(id, edit arrival.facts)
-      @add_version(id, arrival)
-    } else {
-      @visit(id)
-    }
+  var lasting = @facts_on_entry(visited) else {
+    proof @passes_unentered_loop(visited)
+    return
   }
+
+  spec common = lasting
+  changed = visited.changed_registers(@graph, @input)
+  for at, register in changed {
+    invariant implies(common, lasting) and every done in 0..at { lasting.ignore(changed[done]) }
+
+    lasting.forget(register)
+  }
+
+  @region = proof_only(Region { first: visited.first, last: visited.last, lasting })
+  proof Sweep.enters_loop(old self, self, common)
+
+  spec region = @region
+  for at in visited.first..visited.last + 1 {
+    invariant @has_reached(at) and @has_setting_of(old self) and @region == region
+
+    id = BlockId(at)
+    prove lasting.follow(lasting, @input, @graph[id].start, @graph[id].end) by {
+      prove every state: State {
+        if lasting.hold(state.cpu.registers) {
+          lasting.hold(after_body(@input, @graph[id].start, @graph[id].end, state).cpu.registers)
+        }
+      } by {
+        lasting.outlast(@input, @graph[id].start, @graph[id].end, state)
+      }
+    }
+
+    if @is_head[id] { @visit_head(id, lasting) } else { @visit(id) }
+  }
+
+  spec within = self
+  @region = proof_only(no_loop(@graph))
+  proof within.leaves_loop(self, visited.last + 1)
+}
+
+fn Sweep.visit_head(edit self, id: BlockId, lasting: Facts) {
+  proved require @has_reached(id),
+    @notes().can_visit(id),
+    id >= @region.first,
+    lasting == @region.lasting
+  claim @has_reached(id + 1) and @has_setting_of(old self) and @region == old @region
+
+  var merged = Arrival { edges: [], facts: lasting }
+  arrivals = @arrivals[id].take()
+  proof Sweep.takes_arrivals(old self, self, id)
+  for at, arrival in arrivals {
+    invariant merged.facts == lasting
+      and every edge: Edge { merged.edges.has(edge) == has_edge(arrivals[..at], edge) }
+
+    merged.edges.extend(arrival.edges)
+  }
+
+  spec arrived = merged
+  prove @notes().is_right(arrived, id, @graph[id].start)
+  @run_body(id, edit merged.facts)
+  proof @notes().survive_body([arrived], [merged], id)
+  @add_version(id, merged)
 }
 
 // Returns none if no path enters the loop.
 fn Sweep.facts_on_entry(self, entered: Loop) -> Facts? {
+  proved require entered.first <= entered.last < @arrivals.size
+  claim every id in entered.first..=entered.last { are_covered(@arrivals[id], result) }
+
   var common: Facts? = none
-  for waiting in @arrivals[entered.first..=entered.last] {
-    for arrival in waiting {
+  for id in entered.first..entered.last + 1 {
+    invariant every done in entered.first..id { are_covered(@arrivals[done], common) }
+
+    for at, arrival in @arrivals[id] {
+      invariant every done in entered.first..id { are_covered(@arrivals[done], common) }
+      invariant are_covered(@arrivals[id][..at], common)
+
       common = if common is some(so_far) { so_far.joined(arrival.facts) } else { arrival.facts }
     }
   }
@@ -172,33 +317,76 @@ fn Sweep.facts_on_entry(self, entered: Loop) -> Facts? {
 }
 
 fn Arrival.absorb(edit self, other: Arrival) {
+  claim has_absorbed(old self, other, self)
+
   @edges.extend(other.edges)
   @facts = @facts.joined(other.facts)
 }
 
 fn Sweep.run_body(self, id: BlockId, edit known: Facts) {
-  for at in @graph[id].start..@graph[id].end { known.apply(statement_at(@input, at)) }
+  proved require id < @graph.size, faithful.is_version(@graph[id], @input)
+  claim known.follow(old known, @input, @graph[id].start, @graph[id].end)
+
+  for at in @graph[id].start..@graph[id].end {
+    invariant known.follow(old known, @input, @graph[id].start, at)
+
+    spec before = known
+    known.apply(statement_at(@input, at))
+    proof one_more_statement(old known, before, known, @input, @graph[id].start, at)
+  }
 }
 
 // The arrival's facts are those at the end of the block's body.
 fn Sweep.add_version(edit self, id: BlockId, take arrival: Arrival) {
-  source = BlockId(@output.size)
-  @output.push(Block { ..@graph[id], exit: settled(@graph[id].exit, arrival.facts) })
-  for edge in arrival.edges { @connect(edge, source) }
+  proved require @can_add(id, arrival)
+  claim @is_sound(id + 1, id + 1) and @continues(old self) and @output.size == old @output.size + 1
+  claim every edge: Edge {
+    if (old self).is_handled(edge) or arrival.edges.has(edge) { @is_handled(edge) }
+  }
 
-  @leave(id, source, take arrival.facts)
+  source = BlockId(@output.size)
+  block = Block { ..@graph[id], exit: settled(@graph[id].exit, arrival.facts) }
+  @output.push(block)
+  @versions = proof_only(
+    @versions + [Version { origin: id, block, known: arrival.facts, lasting: @region.lasting }]
+  )
+  if @is_head[id] { @new_heads[id] = source }
+  proof Sweep.adds_version(old self, self, id, arrival)
+
+  spec added = self
+  for at, edge in arrival.edges {
+    invariant @is_sound(id + 1, id + 1) and @only_routes_edges(added)
+    invariant every done in 0..at { @is_handled(arrival.edges[done]) }
+
+    @connect(edge, source)
+  }
+
+  @leave(id, source, block.exit, take arrival.facts)
 }
 
 // Sends a new block's paths on. Until they're connected, its exit still names the old blocks.
-fn Sweep.leave(edit self, current: BlockId, source: BlockId, take known: Facts) {
-  match @output[source].exit {
+fn Sweep.leave(edit self, current: BlockId, source: BlockId, exit: Exit, take known: Facts) {
+  proved require @is_sound(current + 1, current + 1), @notes().can_leave(current, source)
+  proved require @versions[source].block.exit == exit, @versions[source].known == known
+  claim @is_sound(current + 1, current + 1) and @only_routes_edges(old self)
+  claim every is_false_side: Bool { @is_handled(Edge { source, is_false_side }) }
+
+  match exit {
     // This edge has no instruction, so it can't be pointed anywhere else.
-    :fall(target) => @arrivals[target].push(Arrival { edges: [Edge { source }], facts: known })
-    :jump(target) => @send(current, Edge { source }, target, known)
+    :fall(target) => {
+      proof @notes().exit_is_taken(current, Edge { source }, target, known)
+      @wait_at(current, Edge { source }, target, known)
+    }
+    :jump(target) => {
+      proof @notes().exit_is_taken(current, Edge { source }, target, known)
+      @send(current, Edge { source }, target, known)
+    }
     :test(condition, if_true, if_false) => {
       var when_true = copy known
       when_true.assume(condition, true)
       known.assume(condition, false)
+      proof @notes().exit_is_taken(current, Edge { source }, if_true, when_true)
+      proof @notes().exit_is_taken(current, Edge { source, is_false_side: true }, if_false, known)
       @send(current, Edge { source }, if_true, when_true)
       @send(current, Edge { source, is_false_side: true }, if_false, known)
     }
@@ -207,22 +395,63 @@ fn Sweep.leave(edit self, current: BlockId, source: BlockId, take known: Facts) 
 }
 
 fn Sweep.send(edit self, current: BlockId, edge: Edge, target: BlockId, take known: Facts) {
+  proved require @is_sound(current + 1, current + 1), @notes().can_leave(current, edge.source)
+  proved require @notes().is_sent(edge, target, known), has_target(@graph[current].exit, target)
+  proved require @versions[edge.source].block.exit is not :fall(_)
+  claim @is_sound(current + 1, current + 1) and @only_routes_edges(old self) and @is_handled(edge)
+
   landing = @landing(current, target, known)
+  proof @notes().edge_may_skip(edge, target, landing, known)
   if landing > current {
-    @arrivals[landing].push(Arrival { edges: [edge], facts: known })
+    @wait_at(current, edge, landing, known)
   } else {
-    @connect(edge, @new_heads.get(landing) else panic("a head is built before its loop"))
+    head = @new_heads.get(landing) else panic("a head is built before its loop")
+    proof @notes().edge_may_go_back(current, edge, landing, known, head)
+    @connect(edge, head)
   }
+}
+
+fn Sweep.wait_at(edit self, current: BlockId, edge: Edge, target: BlockId, take known: Facts) {
+  proved require @is_sound(current + 1, current + 1), @notes().can_leave(current, edge.source)
+  proved require @notes().is_sent(edge, target, known), target > current
+  claim @is_sound(current + 1, current + 1) and @only_routes_edges(old self) and @is_handled(edge)
+
+  arrival = Arrival { edges: [edge], facts: known }
+  proof @notes().edge_may_wait(current, edge, target, arrival)
+  @arrivals[target].push(arrival)
+  proof Sweep.gains_arrival(
+    old self,
+    self,
+    current,
+    target,
+    @arrivals[target][@arrivals[target].size - 1],
+  )
+  prove @arrivals[target][@arrivals[target].size - 1].edges[0] == edge
 }
 
 // Follows an edge past jumps and answered tests that have no statements before them, which takes no
 // copying. Of the blocks that have been visited, it can only land on a head, since the others were
 // built on facts that this path may not share.
 fn Sweep.landing(self, current: BlockId, target: BlockId, known: Facts) -> BlockId {
+  proved require is_setting(@graph, @input, @is_head),
+    @notes().can_visit(current),
+    has_target(@graph[current].exit, target)
+  claim result < @graph.size
+    and (result > current or (@is_head[result] and result >= @region.first))
+  claim may_skip(@graph, @input, known, target, result)
+
   var landing = target, at = target
   for _ in 0..max_skips {
+    invariant min(@region.first, current + 1) <= at < @graph.size
+      and may_skip(@graph, @input, known, target, at)
+    invariant landing < @graph.size
+      and (landing > current or (@is_head[landing] and landing >= @region.first))
+    invariant may_skip(@graph, @input, known, target, landing)
+
     if @graph[at].has_body() { break }
     :jump(next) = settled(@graph[at].exit, known) else break
+    prove has_target(@graph[at].exit, next)
+    proof one_more_skip(@graph, @input, known, target, at, next)
     at = next
     if at > current or @is_head[at] { landing = at }
   }
@@ -236,28 +465,31 @@ fn settled(exit: Exit, known: Facts) -> Exit {
     if known.hold(state) { successor(result, state) == successor(exit, state) }
   }
 
+  claim result == exit
+    or (exit is :test(_, _, _) and result is :jump(target) and has_target(exit, target))
+
   :test(condition, if_true, if_false) = exit else return exit
   answer = known.answer(condition) else return exit
   :jump(if answer { if_true } else { if_false })
 }
 
-spec fn successor(exit: Exit, state: Registers) -> BlockId? {
-  match exit {
-    :fall(target) | :jump(target) => target
-    :test(condition, if_true, if_false) => if behavior.is_met(condition, state) {
-      if_true
-    } else {
-      if_false
-    }
-    :stop | :end => none
-  }
-}
-
 fn Sweep.connect(edit self, edge: Edge, target: BlockId) {
+  proved require has_shapes(@versions, @output), @notes().may_join(edge, target)
+  claim identical(self, Sweep { ..old self, output: @output }) and has_shapes(@versions, @output)
+  claim @only_routes_edges(old self) and @is_handled(edge)
+
   edit exit = @output[edge.source].exit
   exit = match exit {
     :test(condition, if_true, _) if edge.is_false_side => :test(condition, if_true, target)
     :test(condition, _, if_false) => :test(condition, target, if_false)
     else => exit.redirected(_ => target)
+  }
+
+  prove are_alike((old @output)[edge.source], @output[edge.source])
+  prove target_of(@output[edge.source].exit, edge.is_false_side) == target
+  prove every other: Edge {
+    if @notes().is_joined(other, old @output) { @notes().is_joined(other, @output) }
+  } by {
+    cases other == edge, other.source == edge.source
   }
 }

@@ -79,7 +79,7 @@ proof fn division_is_faithful(
     every id, piece in pieces { piece.start < ids.size and ids[piece.start] == id }
   require graph.size == pieces.size,
     every id in 0..graph.size { is_renamed(pieces[id], graph[id], ids) }
-  claim is_faithful(graph, input)
+  claim is_faithful(graph, input) and faithful.is_laid_out(graph)
 
   unfold covers(pieces, input, input.size + 1)
   prove is_boundary(input, 0) and is_boundary(input, input.size)
@@ -106,6 +106,11 @@ proof fn division_is_faithful(
   }
 
   prove faithful.is_linked(graph)
+  prove every id, block in graph {
+    if block.exit is :fall(target) { target == id + 1 }
+  } by {
+    if id + 1 < graph.size { faithful.versions_are_apart(block, graph[id + 1], input) }
+  }
 
   prove every id in 0..graph.size {
     every state: State {

@@ -1,0 +1,609 @@
+// Shows that the facts that travel with an edge are true whenever a run takes it, however the
+// arrivals are merged, and wherever the edge lands.
+
+part of sweep
+
+// A new block as it was built, when its exit still named old blocks. Both sets of facts are true
+// whenever a run gets to that exit. `lasting` is what's true all through its loop.
+data Version { origin: BlockId, block: Block, known: Facts, lasting: Facts }
+
+// The blocks up to `last` can rely on `lasting`, and exits can lead back as far as `first`.
+data Region { first: Size, last: Size, lasting: Facts }
+
+spec fn no_loop(graph: [Block]) -> Region {
+  require graph.size <= 1 << 32
+
+  Region { first: Size(graph.size), last: Size(graph.size), lasting: Facts.unknown() }
+}
+
+// All that the proof needs to know to judge an edge.
+spec data Notes {
+  graph: List<Block>,
+  input: List<Instruction>,
+  versions: List<Version>,
+  region: Region,
+}
+
+// The states in which a run may be at this block's exit.
+spec fn Version.admits(self, graph: [Block], input: [Instruction], state: State) -> Bool {
+  @known.hold(state.cpu.registers)
+    and @lasting.hold(state.cpu.registers)
+    and faithful.is_safe(graph, input, @origin, state)
+}
+
+spec fn Version.takes(
+  self,
+  side: Bool,
+  graph: [Block],
+  input: [Instruction],
+  state: State,
+) -> Bool {
+  @admits(graph, input, state)
+    and faithful.takes_false_side(@block.exit, state.cpu.registers) == side
+}
+
+// Whether a run that takes one side of this exit may go on at an old block, and the facts are then
+// true at a position in its body.
+spec fn Version.brings(
+  self,
+  side: Bool,
+  graph: [Block],
+  input: [Instruction],
+  target: Int,
+  at: Int,
+  known: Facts,
+) -> Bool {
+  opaque
+
+  claim if result {
+    0 <= target < graph.size and target_of(@block.exit, side) is not none
+  }
+
+  next = graph.get(target) else return false
+  target_of(@block.exit, side) is not none
+    and (@block.exit is not :fall(_) or (target > @origin and next.start == @block.end))
+    and every state: State {
+      if @takes(side, graph, input, state) {
+        enters(graph, input, faithful.past_exit(input, @block, state.cpu.registers), target, state)
+          and known.hold(after_body(input, next.start, at, state).cpu.registers)
+      }
+    }
+}
+
+// Whether one side of this exit may lead to another new block.
+spec fn Version.may_join(
+  self,
+  side: Bool,
+  graph: [Block],
+  input: [Instruction],
+  next: Version,
+) -> Bool {
+  opaque
+
+  claim if result { target_of(@block.exit, side) is not none }
+
+  target_of(@block.exit, side) is not none
+    and (@block.exit is not :fall(_) or (next.origin > @origin and next.block.start == @block.end))
+    and every state: State {
+      if @takes(side, graph, input, state) {
+        faithful.leads(
+          input,
+          faithful.past_exit(input, @block, state.cpu.registers),
+          next.block.start,
+          state.cpu.registers,
+        ) and next.admits(graph, input, after_body(input, next.block.start, next.block.end, state))
+      }
+    }
+}
+
+spec fn Notes.brings(self, edge: Edge, target: Int, at: Int, known: Facts) -> Bool {
+  edge.source < @versions.size
+    and @versions[edge.source].brings(edge.is_false_side, @graph, @input, target, at, known)
+}
+
+spec fn Notes.is_sent(self, edge: Edge, target: BlockId, known: Facts) -> Bool {
+  target < @graph.size and @brings(edge, target, @graph[target].start, known)
+}
+
+spec fn Notes.may_join(self, edge: Edge, target: BlockId) -> Bool {
+  edge.source < @versions.size
+    and target < @versions.size
+    and @versions[edge.source].may_join(edge.is_false_side, @graph, @input, @versions[target])
+}
+
+// Whether all of an arrival's edges bring its facts, and the loop's, to a position in a block.
+spec fn Notes.is_right(self, arrival: Arrival, id: Int, at: Int) -> Bool {
+  every edge in arrival.edges {
+    @brings(edge, id, at, arrival.facts)
+      and (id > @region.last or @brings(edge, id, at, @region.lasting))
+  }
+}
+
+// Whether no exit leads from this block, or a later one, to an earlier one.
+spec fn is_floor(graph: [Block], floor: Int) -> Bool {
+  every id in max(floor, 0)..graph.size {
+    every side: Bool {
+      if target_of(graph[id].exit, side) is some(target) { target >= floor }
+    }
+  }
+}
+
+spec fn Notes.can_visit(self, id: BlockId) -> Bool {
+  floor = min(@region.first, id + 1)
+  id < @graph.size
+    and id <= @region.last
+    and is_floor(@graph, floor)
+    and (every side: Bool {
+      if target_of(@graph[id].exit, side) is some(target) { target >= floor }
+    })
+    and @region.lasting.follow(@region.lasting, @input, @graph[id].start, @graph[id].end)
+}
+
+spec fn Notes.can_leave(self, current: BlockId, source: BlockId) -> Bool {
+  @can_visit(current)
+    and source < @versions.size
+    and @versions[source].origin == current
+    and @versions[source].lasting == @region.lasting
+    and @versions[source].is_of(@graph)
+}
+
+// Whether the block is its origin, except for a test that the facts settle.
+spec fn Version.is_of(self, graph: [Block]) -> Bool {
+  original = graph.get(@origin) else return false
+  @block == Block { ..original, exit: @block.exit }
+    and (@block.exit == original.exit
+      or (original.exit is :test(_, _, _)
+        and @block.exit is :jump(target)
+        and has_target(original.exit, target)))
+    and every registers: Registers {
+      if @known.hold(registers) {
+        successor(@block.exit, registers) == successor(original.exit, registers)
+      }
+    }
+}
+
+spec fn implies(stronger: Facts, weaker: Facts) -> Bool {
+  every registers: Registers {
+    if stronger.hold(registers) { weaker.hold(registers) }
+  }
+}
+
+// Whether facts are true at a position in the input's first block, whatever the order.
+spec fn is_always_true(known: Facts, input: [Instruction], at: Int) -> Bool {
+  every state: State { known.hold(after_body(input, 0, at, state).cpu.registers) }
+}
+
+spec fn has_edge(arrivals: [Arrival], edge: Edge) -> Bool {
+  any arrival in arrivals { arrival.edges.has(edge) }
+}
+
+spec fn are_covered(arrivals: [Arrival], common: Facts?) -> Bool {
+  every arrival in arrivals { common is some(known) and implies(arrival.facts, known) }
+}
+
+spec fn has_absorbed(first: Arrival, second: Arrival, both: Arrival) -> Bool {
+  (every edge: Edge {
+    both.edges.has(edge) == (first.edges.has(edge) or second.edges.has(edge))
+  })
+    and implies(first.facts, both.facts)
+    and implies(second.facts, both.facts)
+}
+
+// Whether the groups have the arrivals' edges, and each knows no more than it did.
+spec fn is_regrouping(arrivals: [Arrival], groups: [Arrival]) -> Bool {
+  (every arrival in arrivals {
+    every edge in arrival.edges { has_edge(groups, edge) }
+  })
+    and every group in groups {
+      every edge in group.edges { came_with(arrivals, edge, group.facts) }
+    }
+}
+
+spec fn came_with(arrivals: [Arrival], edge: Edge, known: Facts) -> Bool {
+  any arrival in arrivals { arrival.edges.has(edge) and implies(arrival.facts, known) }
+}
+
+proof fn sorting_regroups(arrivals: [Arrival], answered: [Arrival], sorted: [Arrival]) {
+  require answered.size == arrivals.size, is_permutation(answered, sorted)
+  require every at, was in arrivals {
+    answered[at].edges == was.edges and answered[at].facts == was.facts
+  }
+
+  claim every was in arrivals {
+    any arrival in sorted { arrival.edges == was.edges and arrival.facts == was.facts }
+  }
+
+  claim every arrival in sorted {
+    any was in arrivals { arrival.edges == was.edges and arrival.facts == was.facts }
+  }
+
+  prove every at in 0..answered.size { sorted.has(answered[at]) }
+  prove every arrival in sorted { answered.has(arrival) }
+}
+
+proof fn one_more_grouped(sorted: [Arrival], at: Int, before: [Arrival], groups: [Arrival]) {
+  require 0 <= at < sorted.size, is_regrouping(sorted[at + 1..], before), groups.size > 0
+  require groups == before + [sorted[at]]
+    or (groups.size == before.size
+      and groups[..groups.size - 1] == before[..before.size - 1]
+      and has_absorbed(before[before.size - 1], sorted[at], groups[groups.size - 1]))
+  claim is_regrouping(sorted[at..], groups)
+
+  last = groups.size - 1
+  prove every k in 0..last { groups[k] == before[k] }
+  prove every edge: Edge {
+    if has_edge(before, edge) or sorted[at].edges.has(edge) { has_edge(groups, edge) }
+  } by {
+    prove groups.has(groups[last])
+  }
+
+  prove every k, arrival in sorted[at..] {
+    every edge in arrival.edges { has_edge(groups, edge) }
+  } by {
+    if k > 0 { prove sorted[at + 1..][k - 1] == arrival }
+  }
+
+  prove every k, group in groups {
+    every edge in group.edges { came_with(sorted[at..], edge, group.facts) }
+  } by {
+    prove sorted[at..][0] == sorted[at]
+    if k < before.size and before[k].edges.has(edge) {
+      prove came_with(sorted[at + 1..], edge, before[k].facts)
+        and implies(before[k].facts, group.facts)
+      prove every j, arrival in sorted[at + 1..] { sorted[at..][j + 1] == arrival }
+    }
+  }
+}
+
+proof fn Notes.weaker_facts_are_brought(
+  self,
+  edge: Edge,
+  target: Int,
+  at: Int,
+  known: Facts,
+  weaker: Facts,
+) {
+  require @brings(edge, target, at, known), implies(known, weaker)
+  claim @brings(edge, target, at, weaker)
+
+  unfold @versions[edge.source].brings(edge.is_false_side, @graph, @input, target, at, known)
+  unfold @versions[edge.source].brings(edge.is_false_side, @graph, @input, target, at, weaker)
+}
+
+proof fn Notes.survive_regrouping(self, arrivals: [Arrival], groups: [Arrival], id: BlockId) {
+  require id < @graph.size, is_regrouping(arrivals, groups)
+  require every arrival in arrivals { @is_right(arrival, id, @graph[id].start) }
+  claim every group in groups { @is_right(group, id, @graph[id].start) }
+
+  start = @graph[id].start
+  prove every group in groups {
+    every edge in group.edges {
+      @brings(edge, id, start, group.facts)
+        and (id > @region.last or @brings(edge, id, start, @region.lasting))
+    }
+  } by {
+    prove came_with(arrivals, edge, group.facts)
+    if arrivals.first_where(was => was.edges.has(edge) and implies(was.facts, group.facts))
+        is some(was) {
+      @weaker_facts_are_brought(edge, id, start, was.facts, group.facts)
+    }
+  }
+}
+
+proof fn Notes.survive_absorbing(
+  self,
+  first: Arrival,
+  second: Arrival,
+  both: Arrival,
+  id: BlockId,
+  at: Int,
+) {
+  require @is_right(first, id, at), @is_right(second, id, at), has_absorbed(first, second, both)
+  claim @is_right(both, id, at)
+
+  prove every edge in both.edges {
+    @brings(edge, id, at, both.facts)
+      and (id > @region.last or @brings(edge, id, at, @region.lasting))
+  } by {
+    prove both.edges.has(edge)
+    @weaker_facts_are_brought(
+      edge,
+      id,
+      at,
+      if first.edges.has(edge) { first.facts } else { second.facts },
+      both.facts,
+    )
+  }
+}
+
+spec fn has_run(
+  before: Arrival,
+  after: Arrival,
+  input: [Instruction],
+  start: Int,
+  end: Int,
+) -> Bool {
+  after.edges == before.edges and after.facts.follow(before.facts, input, start, end)
+}
+
+proof fn Notes.facts_are_brought_through_body(
+  self,
+  edge: Edge,
+  id: BlockId,
+  before: Facts,
+  after: Facts,
+) {
+  require @is_sent(edge, id, before), after.follow(before, @input, @graph[id].start, @graph[id].end)
+  claim @brings(edge, id, @graph[id].end, after)
+
+  unfold @versions[edge.source].brings(
+    edge.is_false_side,
+    @graph,
+    @input,
+    id,
+    @graph[id].start,
+    before,
+  )
+  unfold @versions[edge.source].brings(
+    edge.is_false_side,
+    @graph,
+    @input,
+    id,
+    @graph[id].end,
+    after,
+  )
+}
+
+proof fn Notes.survive_body(self, before: [Arrival], after: [Arrival], id: BlockId) {
+  require @can_visit(id), before.size == after.size
+  require every at, arrival in before {
+    @is_right(arrival, id, @graph[id].start)
+      and has_run(arrival, after[at], @input, @graph[id].start, @graph[id].end)
+  }
+
+  claim every arrival in after { @is_right(arrival, id, @graph[id].end) }
+
+  prove every at, arrival in after {
+    every edge in arrival.edges {
+      @brings(edge, id, @graph[id].end, arrival.facts)
+        and @brings(edge, id, @graph[id].end, @region.lasting)
+    }
+  } by {
+    prove @is_right(before[at], id, @graph[id].start) and before[at].edges == arrival.edges
+    @facts_are_brought_through_body(edge, id, before[at].facts, arrival.facts)
+    @facts_are_brought_through_body(edge, id, @region.lasting, @region.lasting)
+  }
+}
+
+proof fn body_runs_on(input: [Instruction], start: Int, at: Int, state: State) {
+  require 0 <= start <= at < input.size, every each in start..=at { input[each] is :statement(_) }
+  decreases at - start
+  claim input[at] is :statement(last)
+    and after_body(input, start, at + 1, state) == after_body(input, start, at, state).after(last)
+
+  if start < at and input[start] is :statement(first) {
+    body_runs_on(input, start + 1, at, state.after(first))
+  }
+}
+
+proof fn one_more_statement(
+  first: Facts,
+  before: Facts,
+  after: Facts,
+  input: [Instruction],
+  start: Int,
+  at: Int,
+) {
+  require 0 <= start <= at < input.size, every each in start..=at { input[each] is :statement(_) }
+  require before.follow(first, input, start, at)
+  require input[at] is :statement(statement) and every registers: Registers {
+    every next: Registers {
+      if before.hold(registers) and facts.leads_to(registers, statement, next) { after.hold(next) }
+    }
+  }
+
+  claim after.follow(first, input, start, at + 1)
+
+  prove every state: State {
+    if first.hold(state.cpu.registers) {
+      after.hold(after_body(input, start, at + 1, state).cpu.registers)
+    }
+  } by {
+    body_runs_on(input, start, at, state)
+    now = after_body(input, start, at, state)
+    prove input[at] is :statement(last)
+      and facts.leads_to(now.cpu.registers, last, now.after(last).cpu.registers)
+  }
+}
+
+// The facts may be any that are true on this side of the exit.
+proof fn Notes.exit_is_taken(self, current: BlockId, edge: Edge, target: BlockId, known: Facts) {
+  require is_well_formed(@graph, @input), @can_leave(current, edge.source)
+
+  spec version = @versions[edge.source]
+
+  require target_of(version.block.exit, edge.is_false_side) == target
+  require every registers: Registers {
+    if version.known.hold(registers)
+        and faithful.takes_false_side(version.block.exit, registers) == edge.is_false_side {
+      known.hold(registers)
+    }
+  }
+
+  claim @is_sent(edge, target, known) and has_target(@graph[current].exit, target)
+  claim version.block.exit is not :fall(_) or target > current
+
+  prove has_target(@graph[current].exit, target) and target < @graph.size
+  prove every state: State {
+    if version.takes(edge.is_false_side, @graph, @input, state) {
+      enters(
+        @graph,
+        @input,
+        faithful.past_exit(@input, version.block, state.cpu.registers),
+        target,
+        state,
+      )
+    }
+  } by {
+    faithful.safe_means_safe_exit(@graph, @input, current, state)
+    prove successor(@graph[current].exit, state.cpu.registers) == target
+  }
+
+  unfold version.brings(edge.is_false_side, @graph, @input, target, @graph[target].start, known)
+}
+
+// Whether a run that has these facts, and enters one old block, may as well enter the other.
+spec fn may_skip(
+  graph: [Block],
+  input: [Instruction],
+  known: Facts,
+  first: BlockId,
+  landing: BlockId,
+) -> Bool {
+  every from: u32 {
+    every state: State {
+      if known.hold(state.cpu.registers) and enters(graph, input, from, first, state) {
+        enters(graph, input, from, landing, state)
+      }
+    }
+  }
+}
+
+proof fn one_more_skip(
+  graph: [Block],
+  input: [Instruction],
+  known: Facts,
+  first: BlockId,
+  at: BlockId,
+  next: BlockId,
+) {
+  require is_well_formed(graph, input),
+    may_skip(graph, input, known, first, at),
+    at < graph.size,
+    not graph[at].has_body()
+  require every registers: Registers {
+    if known.hold(registers) { successor(graph[at].exit, registers) == next }
+  }
+
+  claim may_skip(graph, input, known, first, next)
+
+  prove every from: u32 {
+    every state: State {
+      if known.hold(state.cpu.registers) and enters(graph, input, from, first, state) {
+        enters(graph, input, from, next, state)
+      }
+    }
+  } by {
+    faithful.empty_block_is_passed(graph, input, from, at, next, state)
+  }
+}
+
+proof fn Notes.edge_may_skip(self, edge: Edge, target: BlockId, landing: BlockId, known: Facts) {
+  require @is_sent(edge, target, known),
+    landing < @graph.size,
+    may_skip(@graph, @input, known, target, landing)
+
+  spec version = @versions[edge.source]
+
+  require version.block.exit is not :fall(_)
+
+  claim @is_sent(edge, landing, known)
+
+  unfold version.brings(edge.is_false_side, @graph, @input, target, @graph[target].start, known)
+  prove every state: State {
+    if version.takes(edge.is_false_side, @graph, @input, state) {
+      known.hold(state.cpu.registers)
+        and enters(
+          @graph,
+          @input,
+          faithful.past_exit(@input, version.block, state.cpu.registers),
+          landing,
+          state,
+        )
+    }
+  } by {
+    from = u32(faithful.past_exit(@input, version.block, state.cpu.registers))
+    prove enters(@graph, @input, from, target, state)
+  }
+
+  unfold version.brings(edge.is_false_side, @graph, @input, landing, @graph[landing].start, known)
+}
+
+proof fn Notes.edge_may_wait(
+  self,
+  current: BlockId,
+  edge: Edge,
+  target: BlockId,
+  arrival: Arrival,
+) {
+  require @can_leave(current, edge.source),
+    @is_sent(edge, target, arrival.facts),
+    arrival.edges == [edge]
+  claim @is_right(arrival, target, @graph[target].start)
+
+  version = @versions[edge.source]
+  unfold version.brings(
+    edge.is_false_side,
+    @graph,
+    @input,
+    target,
+    @graph[target].start,
+    arrival.facts,
+  )
+  unfold version.brings(
+    edge.is_false_side,
+    @graph,
+    @input,
+    target,
+    @graph[target].start,
+    @region.lasting,
+  )
+  prove @is_sent(edge, target, @region.lasting)
+}
+
+// Whether a new block is a head that assumes only what lasts all through its loop.
+spec fn Notes.is_new_head(self, id: Int, new_id: BlockId) -> Bool {
+  head = @versions.get(new_id) else return false
+  head.origin == id
+    and head.lasting == @region.lasting
+    and head.is_of(@graph)
+    and head.known.follow(head.lasting, @input, head.block.start, head.block.end)
+    and head.lasting.follow(head.lasting, @input, head.block.start, head.block.end)
+}
+
+proof fn Notes.edge_may_go_back(
+  self,
+  current: BlockId,
+  edge: Edge,
+  landing: BlockId,
+  known: Facts,
+  head: BlockId,
+) {
+  require @can_leave(current, edge.source),
+    @is_sent(edge, landing, known),
+    @is_new_head(landing, head)
+  claim @may_join(edge, head)
+
+  version = @versions[edge.source]
+  unfold version.brings(edge.is_false_side, @graph, @input, landing, @graph[landing].start, known)
+  unfold version.may_join(edge.is_false_side, @graph, @input, @versions[head])
+}
+
+proof fn Notes.edge_may_join(self, edge: Edge, target: BlockId) {
+  require target < @versions.size
+
+  spec next = @versions[target]
+
+  require next.is_of(@graph),
+    @brings(edge, next.origin, next.block.end, next.known),
+    @brings(edge, next.origin, next.block.end, next.lasting)
+
+  claim @may_join(edge, target)
+
+  version = @versions[edge.source]
+  unfold version.brings(edge.is_false_side, @graph, @input, next.origin, next.block.end, next.known)
+  unfold version.brings(
+    edge.is_false_side, @graph, @input, next.origin, next.block.end, next.lasting,
+  )
+  unfold version.may_join(edge.is_false_side, @graph, @input, next)
+}
