@@ -31,7 +31,10 @@ pub fn optimize(code: [u8], byte_limit: Size) -> Optimized fails Damaged {
     bytecode.decode(code) returns original
       and bytecode.decode(result.code) returns program
       and behavior.is_shortcut(program, result.origins, original)
+      and result.copied_bytes == copies.duplicated_bytes(program, result.origins, original)
   }
+
+  claim if succeeds { result.code.size <= code.size + result.copied_bytes }
 
   input = bytecode.decode(code)
 
@@ -51,6 +54,7 @@ pub fn optimize(code: [u8], byte_limit: Size) -> Optimized fails Damaged {
   }
 
   output = blocks.flatten(graph, input)
+  proof copies.growth_is_copies(output.program, output.origins, input)
   new_code = bytecode.encode(output.program)
   proof bytecode.valid_code_is_read(new_code, output.program)
   Optimized {

@@ -1,0 +1,69 @@
+// Shows that a tally counts all but the largest piece of each origin, and that code only grows by
+// its copies.
+
+part of copies
+
+spec fn Tally.is_of(self, pieces: [Piece], input_size: Int) -> Bool {
+  @copied == among(pieces)
+    and @largest.size == input_size + 1
+    and every origin, size in @largest { size == largest_of(pieces, origin) }
+}
+
+pub spec fn total_of(pieces: [Piece]) -> Int { pieces.sum(piece => piece.size) }
+
+pub proof fn one_more_piece(pieces: [Piece], at: Int) {
+  require 0 <= at < pieces.size
+
+  spec (before, after, piece) = (pieces[..at], pieces[..at + 1], pieces[at])
+  claim among(after) == among(before) + min(piece.size, largest_of(before, piece.origin))
+  claim every origin: Int {
+    largest_of(after, origin)
+      == max(largest_of(before, origin), if origin == piece.origin { piece.size } else { 0 })
+  }
+
+  prove after[..at] == before
+}
+
+proof fn one_more_kept(pieces: [Piece], end: Int) {
+  require pieces.size > 0
+
+  spec (earlier, last) = (pieces[..pieces.size - 1], pieces[pieces.size - 1])
+
+  decreases end
+
+  claim kept_bytes(pieces, end)
+    == kept_bytes(earlier, end)
+      + if last.origin < end { max(last.size - largest_of(earlier, last.origin), 0) } else { 0 }
+
+  if end > 0 { one_more_kept(pieces, end - 1) }
+}
+
+proof fn bytes_are_kept_or_copied(pieces: [Piece], end: Int) {
+  require every piece in pieces { piece.origin < end }
+  decreases pieces.size
+  claim total_of(pieces) == kept_bytes(pieces, end) + among(pieces)
+
+  if pieces.size > 0 {
+    bytes_are_kept_or_copied(pieces[..pieces.size - 1], end)
+    one_more_kept(pieces, end)
+  } else {
+    prove every count in 0..=end { kept_bytes(pieces, count) == 0 }
+  }
+}
+
+pub proof fn growth_is_copies(program: [Instruction], origins: [Target], original: [Instruction]) {
+  require behavior.is_shortcut(program, origins, original)
+
+  spec pieces = instruction_pieces(program, origins)
+  claim among(pieces) == duplicated_bytes(program, origins, original)
+  claim size_of(program) <= size_of(original) + among(pieces)
+
+  prove every piece in pieces {
+    piece.origin < original.size and piece.size <= original[piece.origin].byte_size()
+  }
+
+  bytes_are_kept_or_copied(pieces, original.size)
+  prove every at in 0..=program.size { total_of(pieces[..at]) == size_of(program[..at]) }
+  prove every at in 0..original.size { largest_of(pieces, at) <= original[at].byte_size() }
+  prove every at in 0..=original.size { kept_bytes(pieces, at) <= size_of(original[..at]) }
+}
