@@ -34,7 +34,9 @@ pub fn optimize(code: [u8], byte_limit: Size) -> Optimized fails Damaged {
       and result.copied_bytes == copies.duplicated_bytes(program, result.origins, original)
   }
 
-  claim if succeeds { result.code.size <= code.size + result.copied_bytes }
+  claim if succeeds {
+    result.copied_bytes <= byte_limit and result.code.size <= code.size + result.copied_bytes
+  }
 
   input = bytecode.decode(code)
 
@@ -43,6 +45,7 @@ pub fn optimize(code: [u8], byte_limit: Size) -> Optimized fails Damaged {
   var graph = blocks.divide(input), room: Size = limit
   for reach in reaches {
     invariant faithful.is_faithful(graph, input) and faithful.is_laid_out(graph)
+    invariant copies.among(copies.block_pieces(graph)) + room <= limit
 
     swept = sweep.skip_answered_tests(graph, input, room, min(reach, room))
     proof faithful.well_formed_versions_agree(swept, input)

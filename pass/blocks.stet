@@ -1,9 +1,10 @@
 // A program as a list of basic blocks, in the order of their code. It starts at the first block.
 
-part proofs/divide, proofs/flatten
+part proofs/divide, proofs/flatten, proofs/flatten_copies
 
 import ../behavior { Run, State, Steps }
 import ../bytecode { Condition, Instruction, Statement, Target, offset_of }
+import ./copies { among, block_pieces, instruction_pieces, largest_of }
 import ./faithful { goes_to, is_body, is_boundary, is_faithful, is_version }
 
 pub type BlockId = u32
@@ -55,6 +56,7 @@ pub fn Exit.redirected(self, to: fn(BlockId) -> BlockId) -> Exit {
 pub fn divide(input: [Instruction]) -> List<Block> {
   proved require bytecode.is_encodable(input)
   claim is_faithful(result, input) and faithful.is_laid_out(result)
+  claim among(block_pieces(result)) == 0
 
   var graph = cut_at(input, find_labels(input))
   var ids = List.filled(input.size + 1, BlockId(0))
@@ -75,6 +77,7 @@ pub fn divide(input: [Instruction]) -> List<Block> {
   }
 
   proof division_is_faithful(input, pieces, ids, graph)
+  proof copies.different_origins_have_no_copies(block_pieces(graph))
   graph
 }
 
@@ -139,6 +142,7 @@ fn cut_at(input: [Instruction], is_label: [Bool]) -> List<Block> {
 pub fn flatten(graph: [Block], input: [Instruction]) -> Flattened {
   proved require is_faithful(graph, input)
   claim behavior.is_shortcut(result.program, result.origins, input)
+  claim among(instruction_pieces(result.program, result.origins)) <= among(block_pieces(graph))
 
   var positions = List<Target>(), position: Target = 0
   for id, block in graph {
@@ -181,6 +185,7 @@ pub fn flatten(graph: [Block], input: [Instruction]) -> Flattened {
   }
 
   proof flattening_is_a_shortcut(output, graph, input)
+  proof flattening_adds_no_copies(output, graph, input, graph.size)
   output
 }
 

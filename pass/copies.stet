@@ -12,7 +12,8 @@ pub data Piece { origin: Target, size: Size }
 // For each origin, this has the size of its largest piece so far.
 type Tally { largest: List<Size>, copied: Size = 0 }
 
-// This counts jumps that flattening may leave off, so it's never less than in_program.
+// This counts jumps that flattening may leave off. blocks.flatten claims that it's never less than
+// in_program.
 pub fn in_blocks(graph: [Block], input_size: Size) -> Size {
   claim result == among(block_pieces(graph))
 

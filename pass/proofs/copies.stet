@@ -67,3 +67,14 @@ pub proof fn growth_is_copies(program: [Instruction], origins: [Target], origina
   prove every at in 0..original.size { largest_of(pieces, at) <= original[at].byte_size() }
   prove every at in 0..=original.size { kept_bytes(pieces, at) <= size_of(original[..at]) }
 }
+
+pub proof fn different_origins_have_no_copies(pieces: [Piece]) {
+  require every j in 0..pieces.size {
+    every i in 0..j { pieces[i].origin != pieces[j].origin }
+  }
+
+  decreases pieces.size
+  claim among(pieces) == 0
+
+  if pieces.size > 0 { different_origins_have_no_copies(pieces[..pieces.size - 1]) }
+}
