@@ -50,6 +50,7 @@ pub fn optimize(code: [u8], byte_limit: Size) -> Optimized fails Damaged {
     swept = sweep.skip_answered_tests(graph, input, room, min(reach, room))
     proof faithful.well_formed_versions_agree(swept, input)
     graph = layout.tidy(swept)
+    prove copies.among(copies.block_pieces(graph)) <= limit
 
     // Counting afresh gives back the room of copies that were merged again.
     room = Size.of(limit - copies.in_blocks(graph, input.size)) else panic("a sweep overspent")

@@ -6,22 +6,26 @@ part proofs/merge, proofs/arrange
 import ../behavior { State }
 import ../bytecode { Instruction }
 import ./blocks { Block, BlockId, is_renamed }
+import ./copies { among, block_pieces }
 import ./faithful { are_alike, enters, has_target, is_faithful, is_linked, is_safe, target_of }
 
 pub fn tidy(take graph: List<Block>) -> List<Block> {
   proved require is_linked(graph), faithful.versions_agree(graph)
   claim faithful.is_laid_out(result)
+  claim among(block_pieces(result)) <= among(block_pieces(graph))
   claim every input: List<Instruction> {
     if is_faithful(graph, input) { is_faithful(result, input) }
   }
 
   merge_equal_versions(edit graph)
+  prove block_pieces(graph) == block_pieces(old graph)
   reordered(graph, arrange(graph))
 }
 
 fn reordered(graph: [Block], order: [BlockId]) -> List<Block> {
   proved require is_linked(graph), is_arrangement(order, graph)
   claim faithful.is_laid_out(result)
+  claim among(block_pieces(result)) <= among(block_pieces(graph))
   claim every input: List<Instruction> {
     if is_faithful(graph, input) { is_faithful(result, input) }
   }
@@ -42,6 +46,7 @@ fn reordered(graph: [Block], order: [BlockId]) -> List<Block> {
   prove moved.size == order.size
     and every at, id in order { is_renamed(graph[id], moved[at], new_ids) }
   proof reordering_lays_out(graph, order, new_ids, moved)
+  proof copies.chosen_pieces_have_fewer_copies(block_pieces(graph), order, block_pieces(moved))
   prove every input: List<Instruction> {
     if is_faithful(graph, input) { is_faithful(moved, input) }
   } by {

@@ -2,12 +2,13 @@
 // a path skips the tests that it has already answered. Where paths meet that answer later tests
 // differently, each gets its own version of the block, for as long as there's room.
 
-part proofs/arrivals, proofs/sweep
+part proofs/arrivals, proofs/room, proofs/sweep
 
 import ../behavior { State }
 import ../bytecode { Instruction }
 import ../machine { Registers }
 import ./blocks { Block, BlockId, Exit, statement_at }
+import ./copies { Piece, among, block_pieces, largest_of }
 import ./faithful {
   after_body, are_alike, enters, has_target, is_faithful, is_well_formed, successor, target_of,
 }
@@ -37,9 +38,10 @@ type Sweep {
   // For each loop head that has been visited, its one new block.
   new_heads: Map<BlockId, BlockId> = Map(),
   output: List<Block> = [],
-  // What each new block was built on, and the loop that's being visited.
+  // What each new block was built on, the loop that's being visited, and the room at the start.
   versions: ProofOnly<List<Version>> = proof_only([]),
   region: ProofOnly<Region>,
+  first_room: ProofOnly<Size>,
 }
 
 // Copies at most room bytes, for the sake of tests that are at most reach bytes ahead.
@@ -52,6 +54,7 @@ pub fn skip_answered_tests(
 ) -> List<Block> {
   proved require is_faithful(graph, input), faithful.is_laid_out(graph)
   claim is_faithful(result, input)
+  claim among(block_pieces(result)) <= among(block_pieces(graph)) + room
 
   found = Loops.of(graph)
   var sweep = Sweep {
@@ -62,6 +65,7 @@ pub fn skip_answered_tests(
     room,
     arrivals: List.filled(graph.size, List<Arrival>()),
     region: proof_only(no_loop(graph)),
+    first_room: proof_only(room),
   }
 
   sweep.arrivals[0].push(Arrival { edges: [], facts: Facts.unknown() })
@@ -120,6 +124,7 @@ fn Sweep.visit(edit self, id: BlockId) {
 
   proof @notes().survive_body(arrived, groups, id)
   prove @has_all_edges(groups)
+  proof copies.one_more_piece(block_pieces(@graph), id)
 
   // The group that knows least keeps the original, and shares it with any that get no copy.
   spec ready = groups
@@ -129,6 +134,7 @@ fn Sweep.visit(edit self, id: BlockId) {
   prove ready == others + [original]
   for at, group in take groups {
     invariant @is_sound(id + 1, id) and @has_setting_of(old self) and @region == old @region
+    invariant @has_paid_since(old self, start)
     invariant @notes().is_right(original, id, end)
     invariant every later in at..others.size { @notes().is_right(others[later], id, end) }
     invariant every edge: Edge {
@@ -144,6 +150,7 @@ fn Sweep.visit(edit self, id: BlockId) {
     if size <= @room {
       @room -= size
       @add_version(id, group)
+      proof copies.one_more_piece(@pieces(), @output.size - 1)
     } else {
       spec before = original
       original.absorb(group)
@@ -151,7 +158,9 @@ fn Sweep.visit(edit self, id: BlockId) {
     }
   }
 
+  spec copied = self
   @add_version(id, original)
+  proof Sweep.original_is_free(old self, copied, self, id)
 }
 
 // Merges the arrivals that give the same answers, to the questions that there's room to reach.
@@ -294,6 +303,7 @@ fn Sweep.visit_head(edit self, id: BlockId, lasting: Facts) {
   @run_body(id, edit merged.facts)
   proof @notes().survive_body([arrived], [merged], id)
   @add_version(id, merged)
+  proof Sweep.original_is_free(old self, old self, self, id)
 }
 
 // Returns none if no path enters the loop.
@@ -339,6 +349,9 @@ fn Sweep.run_body(self, id: BlockId, edit known: Facts) {
 // The arrival's facts are those at the end of the block's body.
 fn Sweep.add_version(edit self, id: BlockId, take arrival: Arrival) {
   proved require @can_add(id, arrival)
+  spec size =
+    Block { ..old @graph[id], exit: settled(old @graph[id].exit, old arrival.facts) }.byte_size()
+  claim @pieces() == (old self).pieces() + [Piece { origin: @graph[id].start, size }]
   claim @is_sound(id + 1, id + 1) and @continues(old self) and @output.size == old @output.size + 1
   claim every edge: Edge {
     if (old self).is_handled(edge) or arrival.edges.has(edge) { @is_handled(edge) }

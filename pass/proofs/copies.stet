@@ -78,3 +78,63 @@ pub proof fn different_origins_have_no_copies(pieces: [Piece]) {
 
   if pieces.size > 0 { different_origins_have_no_copies(pieces[..pieces.size - 1]) }
 }
+
+pub proof fn more_pieces_have_more_copies(pieces: [Piece], fewer: Int, more: Int) {
+  require 0 <= fewer <= more <= pieces.size
+  decreases more
+  claim among(pieces[..fewer]) <= among(pieces[..more])
+
+  if fewer < more {
+    more_pieces_have_more_copies(pieces, fewer, more - 1)
+    one_more_piece(pieces, more - 1)
+  }
+}
+
+spec fn emptied(pieces: [Piece], at: Int) -> [Piece] {
+  require 0 <= at < pieces.size
+
+  pieces.with_item_at(at, Piece { ..pieces[at], size: 0 })
+}
+
+// The order doesn't matter, so any piece can be counted as if it came last.
+proof fn any_piece_can_be_last(pieces: [Piece], at: Int) {
+  require 0 <= at < pieces.size
+
+  spec (others, piece) = (emptied(pieces, at), pieces[at])
+
+  decreases pieces.size
+
+  claim among(pieces) == among(others) + min(piece.size, largest_of(others, piece.origin))
+  claim every origin: Int {
+    largest_of(pieces, origin)
+      == max(largest_of(others, origin), if origin == piece.origin { piece.size } else { 0 })
+  }
+
+  last = pieces.size - 1
+  one_more_piece(pieces, last)
+  one_more_piece(others, last)
+  if at < last {
+    any_piece_can_be_last(pieces[..last], at)
+    prove others[..last] == emptied(pieces[..last], at)
+  } else {
+    prove others[..last] == pieces[..last]
+  }
+}
+
+pub proof fn chosen_pieces_have_fewer_copies(pieces: [Piece], order: [u32], chosen: [Piece]) {
+  require chosen.size == order.size
+  require every at, id in order {
+    pieces.get(id) == chosen[at] and every earlier in 0..at { order[earlier] != id }
+  }
+
+  decreases order.size
+  claim among(chosen) <= among(pieces)
+
+  if order.last() is some(id) {
+    (last, others) = (order.size - 1, emptied(pieces, id))
+    any_piece_can_be_last(pieces, id)
+    prove every at in 0..last { others[order[at]] == chosen[at] }
+    chosen_pieces_have_fewer_copies(others, order[..last], chosen[..last])
+    prove largest_of(chosen[..last], pieces[id].origin) <= largest_of(others, pieces[id].origin)
+  }
+}

@@ -26,6 +26,7 @@ spec fn Sweep.has_setting_of(self, other: Sweep) -> Bool {
     and @input == other.input
     and @is_head == other.is_head
     and @ahead == other.ahead
+    and @first_room == other.first_room
 }
 
 spec fn Sweep.continues(self, earlier: Sweep) -> Bool {
@@ -120,6 +121,7 @@ spec fn Sweep.has_all_edges(self, held: [Arrival]) -> Bool {
 // What's true between one block's visit and the next.
 spec fn Sweep.has_reached(self, next: Int) -> Bool {
   @is_sound(next, next)
+    and @has_paid(next)
     and (every edge: Edge { @is_handled(edge) })
     and (next == 0) == @output.is_empty()
     and (next > 0
@@ -283,6 +285,7 @@ proof fn Sweep.passes_unentered_loop(self, visited: Loop) {
   require every id in visited.first..=visited.last { are_covered(@arrivals[id], none) }
   claim @has_reached(visited.last + 1)
 
+  copies.more_pieces_have_more_copies(block_pieces(@graph), visited.first, visited.last + 1)
   prove every id in visited.first..=visited.last { @arrivals[id].is_empty() } by {
     if @arrivals[id].size > 0 { prove @arrivals[id].has(@arrivals[id][0]) }
   }
@@ -349,7 +352,7 @@ proof fn Sweep.leaves_loop(self, after: Sweep, next: Int) {
 
 proof fn Sweep.ends_faithful(self) {
   require @has_reached(@graph.size)
-  claim is_faithful(@output, @input)
+  claim is_faithful(@output, @input) and block_pieces(@output) == @pieces()
 
   unfold @notes().has_arrivals(@arrivals, @graph.size)
   prove every edge: Edge { not is_waiting(@arrivals, edge) } by {

@@ -1,0 +1,48 @@
+// Shows that a sweep pays for every copy that it makes out of its room.
+
+part of sweep
+
+spec fn Sweep.pieces(self) -> [Piece] {
+  @versions.map(version => Piece { origin: version.block.start, size: version.block.byte_size() })
+}
+
+// Whether the room that's gone covers the copies that were added to the blocks before this one.
+spec fn Sweep.has_paid(self, next: Int) -> Bool {
+  0 <= next <= @graph.size
+    and among(@pieces()) + @room <= among(block_pieces(@graph)[..next]) + @first_room
+}
+
+// Whether each new block since then has this origin, and was paid for in full.
+spec fn Sweep.has_paid_since(self, earlier: Sweep, origin: Int) -> Bool {
+  largest_of(@pieces(), origin) >= largest_of(earlier.pieces(), origin)
+    and among(@pieces()) + largest_of(@pieces(), origin) + @room
+      == among(earlier.pieces()) + largest_of(earlier.pieces(), origin) + earlier.room
+}
+
+// The original takes no room. If it's a copy, so was the old block that it replaces.
+proof fn Sweep.original_is_free(self, copied: Sweep, after: Sweep, id: BlockId) {
+  require @has_reached(id), id < @graph.size, after.has_setting_of(self), after.room == copied.room
+
+  spec block = @graph[id]
+
+  require copied.has_paid_since(self, block.start)
+  require after.pieces().last() is some(piece)
+    and after.pieces() == copied.pieces() + [piece]
+    and piece.origin == block.start
+    and piece.size <= block.byte_size()
+
+  claim after.has_paid(id + 1)
+
+  visited = block_pieces(@graph)[..id]
+  unfold has_versions(@versions, @graph, @input, id)
+  prove every at, piece in @pieces() { piece.size <= largest_of(visited, piece.origin) } by {
+    version = @versions[at]
+    prove version.is_of(@graph) and version.origin < id
+    prove visited[version.origin].origin == piece.origin
+      and visited[version.origin].size >= piece.size
+  }
+
+  prove largest_of(@pieces(), block.start) <= largest_of(visited, block.start)
+  copies.one_more_piece(block_pieces(@graph), id)
+  copies.one_more_piece(after.pieces(), copied.pieces().size)
+}
