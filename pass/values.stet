@@ -173,6 +173,8 @@ pub fn Values.combined(self, operation: Operation, other: Values) -> Values {
     }
   }
 
+  claim never panics
+
   (a, b) = (i128(@low), i128(@high))
   (low, high) = match operation {
     :add => (a + other.low, b + other.high)
@@ -183,7 +185,8 @@ pub fn Values.combined(self, operation: Operation, other: Values) -> Values {
     }
   }
 
-  if low < Int.min_value() or high > Int.max_value() {
+  // In an empty range, low is above high.
+  if min(low, high) < Int.min_value() or max(low, high) > Int.max_value() {
     anything
   } else {
     Values.between(Int(low), Int(high))

@@ -80,3 +80,9 @@ test "past the limit on gaps, no possible value is lost" {
   expect odd.gaps.size == max_gaps and even.gaps.size == max_gaps
   for i in 0..2 * max_gaps { expect odd.has(2 * i + 1) and even.has(2 * i) }
 }
+
+test "arithmetic on an empty range doesn't overflow" {
+  nothing = Values.between(1, 0)
+  expect nothing.combined(:add, Values.only(Int.max_value())) == anything
+  expect Values.only(Int.min_value()).combined(:subtract, nothing) == anything
+}
