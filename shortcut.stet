@@ -38,6 +38,8 @@ pub fn optimize(code: [u8], byte_limit: Size) -> Optimized fails Damaged {
     result.copied_bytes <= byte_limit and result.code.size <= code.size + result.copied_bytes
   }
 
+  claim terminates
+
   input = bytecode.decode(code)
 
   // The result has to fit the format too.

@@ -136,6 +136,8 @@ pub fn Values.union(self, other: Values) -> Values {
   (low, high) = (min(@low, other.low), max(@high, other.high))
   var gaps = List<Gap>(), mine = @first_exclusion(), theirs = other.first_exclusion()
   while gaps.size < max_gaps {
+    decreases max(@gaps.size + 1 - mine, 0) + max(other.gaps.size + 1 - theirs, 0)
+
     a = @exclusion(mine) else break
     b = other.exclusion(theirs) else break
     common = Gap { first: max(a.first, b.first), last: min(a.last, b.last) }
