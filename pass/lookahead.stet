@@ -3,6 +3,7 @@
 
 import ../bytecode { Comparison, Condition, Instruction, Operand, Statement }
 import ./blocks { Block, BlockId, statement_at }
+import ./faithful
 import ./loops { Loops }
 
 // Each block keeps this many different questions, the nearest ones.
@@ -17,9 +18,17 @@ pub type Lookahead { questions: List<Question>, bounds: List<Size> }
 
 // Looks at most reach bytes ahead, and not past a loop's head, which is never copied.
 pub fn Lookahead.of(graph: [Block], input: [Instruction], found: Loops, reach: Size) -> Lookahead {
+  proved require faithful.is_well_formed(graph, input), found.is_head.size == graph.size
+  proved require reach <= bytecode.max_code_size
+  claim result.covers(0, graph.size)
+  claim never panics
+
   var ahead = Lookahead { questions: [], bounds: List.filled(graph.size + 1, Size(0)) }
   var at_exit = List<Question>()
   for id, block in reverse graph {
+    invariant ahead.covers(id, graph.size) and ahead.bounds[id] == ahead.questions.size
+    invariant every kept in ahead.questions { kept.distance <= reach }
+
     at_exit.clear()
     if not found.is_head[id] {
       if block.exit is :test(condition, _, _) {
@@ -36,7 +45,11 @@ pub fn Lookahead.of(graph: [Block], input: [Instruction], found: Loops, reach: S
 
     at_exit.sort_by(question => question.distance)
     first = ahead.questions.size
+    spec bounds = ahead.bounds
     for question in at_exit {
+      invariant ahead.bounds == bounds and first <= ahead.questions.size <= first + max_questions
+      invariant every kept in ahead.questions { kept.distance <= reach }
+
       if question.distance > reach or ahead.questions.size - first == max_questions { break }
       condition = before_body(question.condition, block, input) else continue
       if not ahead.questions[first..].any(kept => kept.condition == condition) {
@@ -51,7 +64,9 @@ pub fn Lookahead.of(graph: [Block], input: [Instruction], found: Loops, reach: S
 }
 
 // Returns a block's questions, nearest first.
-pub fn Lookahead.at(self, id: BlockId) -> [Question] { @questions[@bounds[id + 1]..@bounds[id]] }
+pub fn Lookahead.at(self, id: BlockId) -> [Question] {
+  @questions[@bounds[Int(id) + 1]..@bounds[id]]
+}
 
 fn before_body(at_exit: Condition, block: Block, input: [Instruction]) -> Condition? {
   var condition = at_exit
@@ -112,4 +127,11 @@ table mirrored(comparison: Comparison) -> Comparison {
   :at_least => :at_most
   :greater  => :less
   :at_most  => :at_least
+}
+
+// Whether each block from first up to end has its questions, and no more than it may keep.
+pub spec fn Lookahead.covers(self, first: Int, end: Int) -> Bool {
+  first >= 0 and @bounds.size == end + 1 and every id in first..end {
+    @bounds[id + 1] <= @bounds[id] <= min(@questions.size, @bounds[id + 1] + max_questions)
+  }
 }

@@ -53,6 +53,7 @@ pub fn skip_answered_tests(
   reach: Size,
 ) -> List<Block> {
   proved require is_faithful(graph, input), faithful.is_laid_out(graph)
+  proved require reach <= bytecode.max_code_size
   claim is_faithful(result, input)
   claim among(block_pieces(result)) <= among(block_pieces(graph)) + room
 
@@ -166,8 +167,10 @@ fn Sweep.visit(edit self, id: BlockId) {
 // Merges the arrivals that give the same answers, to the questions that there's room to reach.
 // Those that answer the nearest questions come first.
 fn grouped(take arrivals: List<Arrival>, questions: [Question], room: Size) -> List<Arrival> {
+  proved require questions.size <= max_questions
   claim is_regrouping(arrivals, result)
   claim if arrivals.size <= 1 { result == arrivals }
+  claim never panics
 
   if arrivals.size <= 1 { return arrivals }
   for edit arrival in arrivals {
@@ -206,14 +209,14 @@ fn grouped(take arrivals: List<Arrival>, questions: [Question], room: Size) -> L
 // Two paths that differ on a question need separate copies all the way to it. Starting more of
 // those than there's room to finish would use up the room, and skip no test.
 fn affordable_questions(sorted: [Arrival], questions: [Question], room: Size) -> Size {
-  var splits = [0; max_questions], cost = 0
+  var splits = [0; max_questions], cost: i128 = 0
   for at in 1..sorted.size {
     differing = shared_answers(sorted[at - 1], sorted[at])
     if differing < questions.size { splits[differing] += 1 }
   }
 
   for at, question in questions {
-    cost += splits[at] * question.distance
+    cost += i128(splits[at]) * question.distance
     if cost > room { return at }
   }
 

@@ -49,6 +49,7 @@ spec fn Sweep.only_routes_edges(self, earlier: Sweep) -> Bool {
 // built.
 spec fn Sweep.is_sound(self, taken: Int, built: Int) -> Bool {
   is_setting(@graph, @input, @is_head)
+    and @ahead.covers(0, @graph.size)
     and @arrivals.size == @graph.size
     and 0 <= built <= taken <= @graph.size
     and has_versions(@versions, @graph, @input, taken)
