@@ -59,6 +59,7 @@ pub fn optimize(code: [u8], byte_limit: Size) -> Optimized fails Damaged {
     if room <= reach { break }
   }
 
+  proof blocks.blocks_only_grow_by_copies(graph, input)
   output = blocks.flatten(graph, input)
   proof copies.growth_is_copies(output.program, output.origins, input)
   new_code = bytecode.encode(output.program)

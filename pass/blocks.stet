@@ -1,6 +1,6 @@
 // A program as a list of basic blocks, in the order of their code. It starts at the first block.
 
-part proofs/divide, proofs/flatten, proofs/flatten_copies
+part proofs/divide, proofs/flatten, proofs/flatten_copies, proofs/size
 
 import ../behavior { Run, State, Steps }
 import ../bytecode { Condition, Instruction, Statement, Target, offset_of }
@@ -140,15 +140,20 @@ fn cut_at(input: [Instruction], is_label: [Bool]) -> List<Block> {
 
 // Writes the blocks out, leaving off any jump to the very next one.
 pub fn flatten(graph: [Block], input: [Instruction]) -> Flattened {
-  proved require is_faithful(graph, input)
+  proved require is_faithful(graph, input), faithful.is_laid_out(graph)
+  proved require size_of_blocks(graph) <= bytecode.max_code_size
   claim behavior.is_shortcut(result.program, result.origins, input)
   claim among(instruction_pieces(result.program, result.origins)) <= among(block_pieces(graph))
+  claim every instruction in result.program { instruction.stays_within(result.program.size) }
+  claim never panics
 
+  proof positions_fit(graph, input, graph.size)
   var positions = List<Target>(), position: Target = 0
   for id, block in graph {
     invariant positions.size == id and position == position_of(graph, id)
     invariant every done in 0..id { positions[done] == position_of(graph, done) }
 
+    prove position_of(graph, id + 1) <= bytecode.max_code_size
     positions.push(position)
     position += block.end - block.start
     if needs_instruction(block.exit, id, graph.size) { position += 1 }
@@ -185,6 +190,7 @@ pub fn flatten(graph: [Block], input: [Instruction]) -> Flattened {
   }
 
   proof flattening_is_a_shortcut(output, graph, input)
+  proof targets_stay_within(output, graph, input)
   proof flattening_adds_no_copies(output, graph, input, graph.size)
   output
 }

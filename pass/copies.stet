@@ -62,7 +62,7 @@ pub spec fn duplicated_bytes(
 }
 
 // Adds up the largest piece of each origin before end.
-spec fn kept_bytes(pieces: [Piece], end: Int) -> Int {
+pub spec fn kept_bytes(pieces: [Piece], end: Int) -> Int {
   if end <= 0 { 0 } else { kept_bytes(pieces, end - 1) + largest_of(pieces, end - 1) }
 }
 

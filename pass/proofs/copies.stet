@@ -38,7 +38,7 @@ proof fn one_more_kept(pieces: [Piece], end: Int) {
   if end > 0 { one_more_kept(pieces, end - 1) }
 }
 
-proof fn bytes_are_kept_or_copied(pieces: [Piece], end: Int) {
+pub proof fn bytes_are_kept_or_copied(pieces: [Piece], end: Int) {
   require every piece in pieces { piece.origin < end }
   decreases pieces.size
   claim total_of(pieces) == kept_bytes(pieces, end) + among(pieces)
