@@ -38,6 +38,7 @@ pub fn optimize(code: [u8], byte_limit: Size) -> Optimized fails Damaged {
     result.copied_bytes <= byte_limit and result.code.size <= code.size + result.copied_bytes
   }
 
+  claim never panics
   claim terminates
 
   input = bytecode.decode(code)
@@ -49,6 +50,7 @@ pub fn optimize(code: [u8], byte_limit: Size) -> Optimized fails Damaged {
     invariant faithful.is_faithful(graph, input) and faithful.is_laid_out(graph)
     invariant copies.among(copies.block_pieces(graph)) + room <= limit
 
+    proof blocks.blocks_only_grow_by_copies(graph, input)
     swept = sweep.skip_answered_tests(graph, input, room, min(reach, room))
     proof faithful.well_formed_versions_agree(swept, input)
     graph = layout.tidy(swept)
@@ -62,6 +64,7 @@ pub fn optimize(code: [u8], byte_limit: Size) -> Optimized fails Damaged {
   proof blocks.blocks_only_grow_by_copies(graph, input)
   output = blocks.flatten(graph, input)
   proof copies.growth_is_copies(output.program, output.origins, input)
+  proof bytecode.offset_is_size(output.program, output.program.size)
   new_code = bytecode.encode(output.program)
   proof bytecode.valid_code_is_read(new_code, output.program)
   Optimized {

@@ -15,14 +15,18 @@ type Tally { largest: List<Size>, copied: Size = 0 }
 // This counts jumps that flattening may leave off. blocks.flatten claims that it's never less than
 // in_program.
 pub fn in_blocks(graph: [Block], input_size: Size) -> Size {
-  claim result == among(block_pieces(graph))
+  spec pieces = block_pieces(graph)
+  proved require can_tally(pieces, input_size)
+  claim result == among(pieces)
+  claim never panics
 
   var tally = Tally.new(input_size)
   for id, block in graph {
-    invariant tally.is_of(block_pieces(graph)[..id], input_size)
+    invariant tally.is_of(pieces[..id], input_size)
 
+    proof one_more_piece(pieces, id)
+    proof more_pieces_have_more_copies(pieces, id + 1, pieces.size)
     tally.add(Piece { origin: block.start, size: block.byte_size() })
-    proof one_more_piece(block_pieces(graph), id)
   }
 
   tally.copied
@@ -31,14 +35,17 @@ pub fn in_blocks(graph: [Block], input_size: Size) -> Size {
 pub fn in_program(output: Flattened, input_size: Size) -> Size {
   proved require output.origins.size == output.program.size
   spec pieces = instruction_pieces(output.program, output.origins)
+  proved require can_tally(pieces, input_size)
   claim result == among(pieces)
+  claim never panics
 
   var tally = Tally.new(input_size)
   for at, instruction in output.program {
     invariant tally.is_of(pieces[..at], input_size)
 
-    tally.add(Piece { origin: output.origins[at], size: instruction.byte_size() })
     proof one_more_piece(pieces, at)
+    proof more_pieces_have_more_copies(pieces, at + 1, pieces.size)
+    tally.add(Piece { origin: output.origins[at], size: instruction.byte_size() })
   }
 
   tally.copied

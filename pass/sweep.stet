@@ -53,9 +53,10 @@ pub fn skip_answered_tests(
   reach: Size,
 ) -> List<Block> {
   proved require is_faithful(graph, input), faithful.is_laid_out(graph)
-  proved require reach <= bytecode.max_code_size
+  proved require reach <= bytecode.max_code_size, graph.size + room <= 1 << 32
   claim is_faithful(result, input)
   claim among(block_pieces(result)) <= among(block_pieces(graph)) + room
+  claim never panics
 
   found = Loops.of(graph)
   var sweep = Sweep {
@@ -135,7 +136,7 @@ fn Sweep.visit(edit self, id: BlockId) {
   prove ready == others + [original]
   for at, group in take groups {
     invariant @is_sound(id + 1, id) and @has_setting_of(old self) and @region == old @region
-    invariant @has_paid_since(old self, start)
+    invariant @has_paid_since(old self, start) and @has_ids_for(id)
     invariant @notes().is_right(original, id, end)
     invariant every later in at..others.size { @notes().is_right(others[later], id, end) }
     invariant every edge: Edge {
@@ -147,8 +148,9 @@ fn Sweep.visit(edit self, id: BlockId) {
     invariant (id == 0) == @output.is_empty()
       and (id != 0 or (others.is_empty() and is_always_true(original.facts, @input, end)))
 
+    // The end of the code has no bytes, and nothing is gained by copying it.
     size = Block { ..block, exit: settled(block.exit, group.facts) }.byte_size()
-    if size <= @room {
+    if 0 < size <= @room {
       @room -= size
       @add_version(id, group)
       proof copies.one_more_piece(@pieces(), @output.size - 1)

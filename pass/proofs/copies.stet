@@ -9,6 +9,11 @@ spec fn Tally.is_of(self, pieces: [Piece], input_size: Int) -> Bool {
     and every origin, size in @largest { size == largest_of(pieces, origin) }
 }
 
+pub spec fn can_tally(pieces: [Piece], input_size: Int) -> Bool {
+  max(input_size, among(pieces)) <= bytecode.max_code_size
+    and every piece in pieces { piece.origin <= input_size }
+}
+
 pub spec fn total_of(pieces: [Piece]) -> Int { pieces.sum(piece => piece.size) }
 
 pub proof fn one_more_piece(pieces: [Piece], at: Int) {

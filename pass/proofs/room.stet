@@ -12,6 +12,11 @@ spec fn Sweep.has_paid(self, next: Int) -> Bool {
     and among(@pieces()) + @room <= among(block_pieces(@graph)[..next]) + @first_room
 }
 
+// Whether there's an id left for each block from this one on, and for each byte of room.
+spec fn Sweep.has_ids_for(self, next: Int) -> Bool {
+  @output.size + (@graph.size - next) + @room <= 1 << 32
+}
+
 // Whether each new block since then has this origin, and was paid for in full.
 spec fn Sweep.has_paid_since(self, earlier: Sweep, origin: Int) -> Bool {
   largest_of(@pieces(), origin) >= largest_of(earlier.pieces(), origin)

@@ -123,6 +123,7 @@ spec fn Sweep.has_all_edges(self, held: [Arrival]) -> Bool {
 spec fn Sweep.has_reached(self, next: Int) -> Bool {
   @is_sound(next, next)
     and @has_paid(next)
+    and @has_ids_for(next)
     and (every edge: Edge { @is_handled(edge) })
     and (next == 0) == @output.is_empty()
     and (next > 0
@@ -134,6 +135,7 @@ spec fn Sweep.has_reached(self, next: Int) -> Bool {
 spec fn Sweep.can_add(self, id: BlockId, arrival: Arrival) -> Bool {
   block = @graph.get(id) else return false
   @is_sound(id + 1, id)
+    and @has_ids_for(id)
     and @notes().can_visit(id)
     and @notes().is_right(arrival, id, block.end)
     and (id == 0) == @output.is_empty()
