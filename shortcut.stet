@@ -27,6 +27,8 @@ pub data Optimized {
 // Returns code that performs the same actions in the same order, and in which no path is longer.
 // It has at most byte_limit bytes of copies, and so is at most that much larger.
 pub fn optimize(code: [u8], byte_limit: Size) -> Optimized fails Damaged {
+  // Every run of the new code is one of the old, with some tests and jumps left out, and
+  // copied_bytes counts its duplicates.
   claim if succeeds {
     bytecode.decode(code) returns original
       and bytecode.decode(result.code) returns program
@@ -38,6 +40,9 @@ pub fn optimize(code: [u8], byte_limit: Size) -> Optimized fails Damaged {
     result.copied_bytes <= byte_limit and result.code.size <= code.size + result.copied_bytes
   }
 
+  // It refuses damaged code, with the place of the damage, and accepts all other code.
+  claim fails == (bytecode.decode(code) fails _)
+  claim if fails damage { bytecode.has_damage(code, damage) }
   claim never panics
   claim terminates
 

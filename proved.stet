@@ -1,0 +1,86 @@
+// Says what optimize's claims mean for an order, in terms of what the host can see.
+
+import ./behavior { Run, State, Steps, is_shortcut }
+import ./bytecode { Instruction, Target }
+import ./shortcut
+
+// Whether a run of the new program does all that one of the original does, in no more steps.
+pub spec fn keeps_up(
+  program: [Instruction],
+  original: [Instruction],
+  start: State,
+  steps: Int,
+) -> Bool {
+  (before, after) =
+    (Run { state: start }.after(original, steps), Run { state: start }.after(program, steps))
+  before.state.performed.is_prefix_of(after.state.performed)
+    and (not before.has_stopped(original)
+      or (after.has_stopped(program)
+        and after.state == before.state
+        and after.tests <= before.tests))
+}
+
+// Whether the original, given enough steps, does all that a run of the new program has done.
+pub spec fn adds_nothing(
+  program: [Instruction],
+  original: [Instruction],
+  start: State,
+  steps: Int,
+) -> Bool {
+  after = Run { state: start }.after(program, steps)
+  any enough: Steps {
+    before = Run { state: start }.after(original, enough.count)
+    before.state == after.state and before.has_stopped(original) == after.has_stopped(program)
+  }
+}
+
+// No order loses an action or gains one, ends with other values, or takes more steps or tests. One
+// that never stopped still doesn't. This doesn't rely on the origins that the pass reports.
+pub proof fn no_order_is_changed(code: [u8], byte_limit: Size, start: State, steps: Int) {
+  claim if shortcut.optimize(code, byte_limit) returns optimized {
+    (original, program) = (bytecode.decode(code), bytecode.decode(optimized.code))
+    keeps_up(program, original, start, steps) and adds_nothing(program, original, start, steps)
+  }
+
+  if bytecode.decode(code) returns original
+      and shortcut.optimize(code, byte_limit) returns optimized
+      and bytecode.decode(optimized.code) returns program {
+    shortcut_changes_no_order(program, optimized.origins, original, start, steps)
+  }
+}
+
+proof fn shortcut_changes_no_order(
+  program: [Instruction],
+  origins: [Target],
+  original: [Instruction],
+  start: State,
+  steps: Int,
+) {
+  require is_shortcut(program, origins, original)
+  claim keeps_up(program, original, start, steps) and adds_nothing(program, original, start, steps)
+
+  (first, taken) = (Run { state: start }, Steps { count: max(steps, 0) })
+  after = first.after(program, taken.count)
+  prove first.gets_to(original, after, origins, taken.count)
+  unfold first.gets_to(original, after, origins, taken.count)
+  prove every enough: Steps {
+    if enough.count >= taken.count
+        and first.after(original, enough.count).matches(original, after, origins) {
+      keeps_up(program, original, start, steps)
+    }
+  } by {
+    before = first.after(original, taken.count)
+    behavior.steps_add_up(original, first, taken.count, enough.count - taken.count)
+    actions_stay_done(original, before, enough.count - taken.count)
+    if before.has_stopped(original) {
+      behavior.stopping_is_final(original, before, enough.count - taken.count)
+    }
+  }
+}
+
+proof fn actions_stay_done(program: [Instruction], run: Run, steps: Int) {
+  decreases steps
+  claim run.state.performed.is_prefix_of(run.after(program, steps).state.performed)
+
+  if steps > 0 { actions_stay_done(program, run.step(program), steps - 1) }
+}
