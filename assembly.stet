@@ -120,6 +120,8 @@ fn find_label(label: Str, labels: Map<Text, Target>) -> Target {
 
 // Returns text that assembles to the same bytes. Each label is named for its offset in the code.
 pub fn disassemble(code: [u8]) -> Text fails bytecode.Damaged {
+  claim never panics
+
   program = bytecode.decode(code)
   offsets = bytecode.offsets_of(program)
   var has_label = List.filled(offsets.size, false)

@@ -1,7 +1,8 @@
-// Says what optimize's claims mean for an order, in terms of what the host can see.
+// Claims that are about several calls, such as what optimizing means for an order.
 
 import ./behavior { Run, State, Steps, is_shortcut }
 import ./bytecode { Instruction, Target }
+import ./machine { Registers }
 import ./shortcut
 
 // Whether a run of the new program does all that one of the original does, in no more steps.
@@ -47,6 +48,19 @@ pub proof fn no_order_is_changed(code: [u8], byte_limit: Size, start: State, ste
       and bytecode.decode(optimized.code) returns program {
     shortcut_changes_no_order(program, optimized.origins, original, start, steps)
   }
+}
+
+// The machine can run any code that decodes, whatever the host answers.
+pub fn decoded_code_runs(
+  code: [u8],
+  edit registers: Registers,
+  max_steps: Size,
+  take answers: List<Int>,
+) {
+  claim never panics
+  claim terminates
+
+  _ = machine.run(bytecode.decode(code), edit registers, max_steps, (_, _) => answers.pop() else 0)
 }
 
 proof fn shortcut_changes_no_order(
