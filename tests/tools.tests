@@ -1,0 +1,62 @@
+// Tries the machine and the assembler on random programs, where their proofs don't reach.
+
+import random
+import ../assembly
+import ../bytecode { Instruction, register_count }
+import ../machine { OutOfSteps, Usage }
+import ./model
+import ./programs { Shape }
+
+const max_steps = 30
+
+// What the model's host answered to each action. The machine has to ignore the answer to an `act`.
+fn answers_in(run: model.Run, program: [Instruction]) -> List<Int> {
+  var answers = List<Int>()
+  for at, step in run.steps {
+    match program[step.position] {
+      :statement(:act(_, _)) => answers.push(99)
+      :statement(:ask(to, _, _)) =>
+        answers.push((run.steps.get(at + 1)?.registers else run.registers)[to])
+      else => {}
+    }
+  }
+
+  answers
+}
+
+test "the machine agrees with the model, even when it runs out of steps" {
+  shape = each(Shape.all)
+  for seed in 0..300 {
+    var rng = random.new(seed)
+    palette = programs.extreme_palette(edit rng)
+    program = programs.random_program(edit rng, shape, palette)
+    start = programs.random_registers(edit rng, palette)
+    expected = model.run(program, start, palette.values(), max_steps)
+    answers = answers_in(expected, program)
+
+    var registers = [0; register_count], actions = List<(Int, Int)>()
+    registers[..start.size].copy_from(start)
+    usage: Usage? = machine.run(program, edit registers, max_steps, (action, value) => {
+      actions.push((Int(action), value))
+      answers[actions.size - 1]
+    }) catch OutOfSteps { .. } {
+      none
+    }
+
+    tests = expected.steps.count(step => program[step.position] is :test(_, _, _))
+    expect usage
+      == if expected.has_stopped { some(Usage { steps: expected.steps.size, tests }) } else { none }
+    expect actions == expected.steps.filter_map(step => step.action)
+    expect registers[..start.size] == expected.registers
+  }
+}
+
+test "a listing assembles to the bytes that it came from" {
+  shape = each(Shape.all)
+  for seed in 0..300 {
+    var rng = random.new(seed)
+    palette = programs.extreme_palette(edit rng)
+    code = bytecode.encode(programs.random_program(edit rng, shape, palette))
+    expect assembly.assemble(assembly.disassemble(code)) == code
+  }
+}
