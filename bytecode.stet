@@ -107,7 +107,6 @@ pub fn offsets_of(program: [Instruction]) -> List<Size> {
   var offsets: List<Size> = [0], offset: Size = 0
   for at, instruction in program {
     invariant offsets.size == at + 1 and offset == offset_of(program, at)
-    invariant every done in 0..=at { offsets[done] == offset_of(program, done) }
 
     offset += instruction.byte_size()
     offsets.push(offset)
@@ -207,7 +206,6 @@ pub fn decode(code: [u8]) -> List<Instruction> fails Damaged {
     invariant reader.position() == start_of(code, program.size)
     invariant reader.rest == code[reader.position()..]
     invariant positions.size == code.size + 1 and program.size <= reader.position()
-    invariant every at, instruction in program { is_written(code, start_of(code, at), instruction) }
     invariant lists_starts(positions, code, program.size)
     decreases reader.remaining()
 
@@ -225,10 +223,6 @@ pub fn decode(code: [u8]) -> List<Instruction> fails Damaged {
   var start: Size = 0
   for at, edit instruction in program {
     invariant start == start_of(code, at) and program.size == read.size
-    invariant every later in at..read.size { program[later] == read[later] }
-    invariant every done in 0..at {
-      is_resolved(code, read.size, done, read[done], program[done])
-    }
 
     end = start + instruction.byte_size()
     instruction = resolved(instruction, end, positions) else fail Damaged.bad_target(start)

@@ -35,8 +35,8 @@ pub fn run<E>(
 
   var usage = Usage {}, at = 0
   while at != program.size {
+    // The run so far is the one that behavior.stet gives.
     invariant comes_to(program, old registers, progress(usage, at, registers))
-
     decreases max_steps - usage.steps
 
     if usage.steps >= max_steps { fail OutOfSteps { max_steps } }

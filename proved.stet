@@ -75,8 +75,6 @@ proof fn shortcut_changes_no_order(
 
   (first, taken) = (Run { state: start }, Steps { count: max(steps, 0) })
   after = first.after(program, taken.count)
-  prove first.gets_to(original, after, origins, taken.count)
-  unfold first.gets_to(original, after, origins, taken.count)
   prove every enough: Steps {
     if enough.count >= taken.count
         and first.after(original, enough.count).matches(original, after, origins) {

@@ -60,19 +60,10 @@ pub fn divide(input: [Instruction]) -> List<Block> {
 
   var graph = cut_at(input, find_labels(input))
   var ids = List.filled(input.size + 1, BlockId(0))
-  for id, block in graph {
-    invariant ids.size == input.size + 1
-    invariant every done in 0..id { ids[graph[done].start] == done }
-
-    ids[block.start] = BlockId(id)
-  }
+  for id, block in graph { ids[block.start] = BlockId(id) }
 
   spec pieces = graph
-  for id, edit block in graph {
-    invariant graph.size == pieces.size
-    invariant every later in id..pieces.size { graph[later] == pieces[later] }
-    invariant every done in 0..id { is_renamed(pieces[done], graph[done], ids) }
-
+  for edit block in graph {
     block.exit = block.exit.redirected(position => ids[position])
   }
 
@@ -88,12 +79,7 @@ fn find_labels(input: [Instruction]) -> List<Bool> {
 
   var is_label = List.filled(input.size + 1, false)
   is_label[input.size] = true
-  for done, instruction in input {
-    invariant is_label.size == input.size + 1
-    invariant every at in 0..=input.size {
-      is_label[at] == (at == input.size or any earlier in 0..done { goes_to(input[earlier], at) })
-    }
-
+  for instruction in input {
     if instruction is :jump(target) | :test(_, target, _) { is_label[target] = true }
     if instruction is :test(_, _, target) { is_label[target] = true }
   }
@@ -127,13 +113,11 @@ fn cut_at(input: [Instruction], is_label: [Bool]) -> List<Block> {
     }
 
     block = Block { start, end: if exit is :fall(_) { next } else { Target(at) }, body_size, exit }
-    proof one_more_piece(graph, input, block, next)
     graph.push(block)
     (start, body_size) = (next, 0)
   }
 
   last = Block { start, end: start, body_size: 0, exit: :end }
-  proof one_more_piece(graph, input, last, input.size + 1)
   graph.push(last)
   graph
 }

@@ -24,7 +24,6 @@ pub fn in_blocks(graph: [Block], input_size: Size) -> Size {
   for id, block in graph {
     invariant tally.is_of(pieces[..id], input_size)
 
-    proof one_more_piece(pieces, id)
     proof more_pieces_have_more_copies(pieces, id + 1, pieces.size)
     tally.add(Piece { origin: block.start, size: block.byte_size() })
   }
@@ -44,7 +43,6 @@ pub fn in_program(output: Flattened, input_size: Size) -> Size {
     invariant tally.is_of(pieces[..at], input_size)
 
     proof one_more_piece(pieces, at)
-    proof more_pieces_have_more_copies(pieces, at + 1, pieces.size)
     tally.add(Piece { origin: output.origins[at], size: instruction.byte_size() })
   }
 

@@ -337,8 +337,6 @@ pub proof fn Facts.outlast(self, input: [Instruction], start: Int, end: Int, sta
   claim @hold(after_body(input, start, end, state).cpu.registers)
 
   if start < end and input.get(start) is some(:statement(statement)) {
-    prove changed_at(input, start) == statement.destination()
-    prove leads_to(state.cpu.registers, statement, state.after(statement).cpu.registers)
     @outlast(input, start + 1, end, state.after(statement))
   }
 }

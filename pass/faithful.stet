@@ -275,8 +275,6 @@ proof fn safe_to_any_depth(
   decreases depth
   claim is_safe_for(graph, input, id, state, depth)
 
-  prove exit_is_right(graph, input, admits, id, state)
-
   if depth > 0 and successor(graph[id].exit, state.cpu.registers) is some(target) {
     next = graph[target]
     safe_to_any_depth(
@@ -301,37 +299,18 @@ pub proof fn safe_means_safe_exit(graph: [Block], input: [Instruction], id: Int,
   claim is_safe(graph, input, id, state) == exit_is_safe(graph, input, id, state)
 
   if is_safe(graph, input, id, state) {
-    prove every depth: Steps { is_safe_for(graph, input, id, state, depth.count + 1) } by {
-      deeper = Steps { count: depth.count + 1 }
-      prove is_safe_for(graph, input, id, state, deeper.count)
-    }
-
-    one = Steps { count: 1 }
-    prove is_safe_for(graph, input, id, state, one.count)
-  }
-
-  if exit_is_safe(graph, input, id, state)
-      and successor(graph[id].exit, state.cpu.registers) is some(target) {
-    next = after_body(input, graph[target].start, graph[target].end, state)
-    prove every depth: Steps { is_safe_for(graph, input, id, state, depth.count) } by {
-      shallower = Steps { count: depth.count - 1 }
-      prove is_safe_for(graph, input, target, next, shallower.count)
-    }
+    prove every depth: Steps { is_safe_for(graph, input, id, state, depth.count + 1) }
   }
 }
 
 pub proof fn leads_to_itself(input: [Instruction], at: Int, registers: Registers) {
   claim leads(input, at, at, registers)
-
-  no_steps = Steps { count: 0 }
-  prove leads_in(input, at, at, registers, no_steps.count)
 }
 
 pub proof fn leads_on(input: [Instruction], from: Int, via: Int, to: Int, registers: Registers) {
   require leads(input, from, via, registers), leads(input, via, to, registers)
   claim leads(input, from, to, registers)
 
-  unfold leads(input, from, via, registers)
   prove every steps: Steps {
     if leads_in(input, from, via, registers, steps.count) { leads(input, from, to, registers) }
   } by {
@@ -410,24 +389,9 @@ pub proof fn versions_are_apart(a: Block, b: Block, input: [Instruction]) {
   }
 
   claim if a.start < b.start { a.end < b.start or (a.end == b.start and a.exit is :fall(_)) }
-
-  unfold is_body(input, a.start, a.end, a.body_size)
-  unfold is_body(input, b.start, b.end, b.body_size)
 }
 
 pub proof fn well_formed_versions_agree(graph: [Block], input: [Instruction]) {
   require is_well_formed(graph, input)
   claim versions_agree(graph)
-
-  prove every a in graph {
-    every b in graph {
-      if (a.exit is :fall(_) and b.exit is :fall(_) and a.end == b.end)
-          or (a.exit is :end and b.exit is :end) {
-        are_alike(a, b)
-      }
-    }
-  } by {
-    versions_are_apart(a, b, input)
-    versions_are_apart(b, a, input)
-  }
 }

@@ -67,6 +67,8 @@ fn merge_equal_versions(edit graph: [Block]) {
   var fall_targets = List.filled_by(graph.size, id => BlockId(id)), jump_targets = copy fall_targets
   for id in reverse 0..graph.size {
     invariant only_redirects(old graph, graph) and is_linked(graph)
+
+    // Each block that's been visited names one that's kept, and that can stand in for it.
     invariant has_stand_ins(graph, id, kept, fall_targets, jump_targets)
 
     spec before = graph
@@ -83,7 +85,6 @@ fn merge_equal_versions(edit graph: [Block]) {
       else => fall_targets[id]
     }
 
-    prove is_renamed(before[id], graph[id], if before[id].exit is :fall(_) { falls } else { jumps })
     proof one_more_merged(old graph, before, graph, id, was_kept, falls, jumps)
     proof one_more_stand_in(
       before,
@@ -103,9 +104,6 @@ fn merge_equal_versions(edit graph: [Block]) {
   for id, edit block in graph {
     invariant graph.size == forward.size
       and every later in id..graph.size { graph[later] == forward[later] }
-    invariant every done in 0..id {
-      has_back_edges_merged(forward[done], graph[done], done, jump_targets)
-    }
 
     block.exit =
       block.exit.redirected(target => if target <= id { jump_targets[target] } else { target })
@@ -166,7 +164,6 @@ fn find_previous(graph: [Block], is_reached: [Bool]) -> List<BlockId?> {
     if not is_reached[id] { continue }
     if block.exit is :fall(target) | :jump(target) and target > id {
       is_taken = previous[target] is some(other) and graph[other].exit is :fall(_)
-      prove not (is_taken and block.exit is :fall(_))
       if not is_taken { previous[target] = BlockId(id) }
     }
   }

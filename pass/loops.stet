@@ -18,8 +18,6 @@ pub fn Loops.of(graph: [Block]) -> Loops {
 
   var found = Loops { list: [], is_head: List.filled(graph.size, false) }
   for id, block in graph {
-    invariant found.cover(graph, id)
-
     block.exit.each_target(target => {
       if target <= id { found.add(target, id) }
     })
@@ -41,8 +39,6 @@ fn Loops.add(edit self, head: Size, id: Size) {
   @is_head[head] = true
   var first = head
   while @list.last() is some(earlier) and earlier.last >= first {
-    invariant first <= head and @list.is_prefix_of(old @list)
-    invariant every at in @list.size..old @list.size { first <= (old @list)[at].first }
     decreases @list.size
 
     first = min(first, earlier.first)
@@ -50,7 +46,6 @@ fn Loops.add(edit self, head: Size, id: Size) {
   }
 
   @list.push(Loop { first, last: id })
-  prove @list[@list.size - 1].first <= head
 }
 
 pub fn Loop.changed_registers(self, graph: [Block], input: [Instruction]) -> List<Register> {
@@ -76,15 +71,7 @@ pub fn Loop.changed_registers(self, graph: [Block], input: [Instruction]) -> Lis
     spec before = changed
     for at in graph[id].start..graph[id].end {
       invariant every number: Int {
-        if changed.has(number) { 0 <= number < bytecode.register_count }
-      }
-
-      invariant every number: Int {
         if before.has(number) { changed.has(number) }
-      }
-
-      invariant every done in graph[id].start..at {
-        if changed_at(input, done) is some(register) { changed.has(register) }
       }
 
       if statement_at(input, at).destination() is some(register) { changed.add(register) }

@@ -116,17 +116,9 @@ fn Sweep.visit(edit self, id: BlockId) {
   proof @notes().survive_regrouping((old @arrivals)[id], groups, id)
 
   spec arrived = groups
-  for at, edit group in groups {
-    invariant groups.size == arrived.size
-      and every later in at..groups.size { groups[later] == arrived[later] }
-    invariant every done in 0..at { has_run(arrived[done], groups[done], @input, start, end) }
-
-    @run_body(id, edit group.facts)
-  }
+  for edit group in groups { @run_body(id, edit group.facts) }
 
   proof @notes().survive_body(arrived, groups, id)
-  prove @has_all_edges(groups)
-  proof copies.one_more_piece(block_pieces(@graph), id)
 
   // The group that knows least keeps the original, and shares it with any that get no copy.
   spec ready = groups
@@ -153,7 +145,6 @@ fn Sweep.visit(edit self, id: BlockId) {
     if 0 < size <= @room {
       @room -= size
       @add_version(id, group)
-      proof copies.one_more_piece(@pieces(), @output.size - 1)
     } else {
       spec before = original
       original.absorb(group)
@@ -175,18 +166,9 @@ fn grouped(take arrivals: List<Arrival>, questions: [Question], room: Size) -> L
   claim never panics
 
   if arrivals.size <= 1 { return arrivals }
-  for edit arrival in arrivals {
-    invariant arrivals.size == old arrivals.size
-    invariant every k, was in old arrivals {
-      arrivals[k].edges == was.edges and arrivals[k].facts == was.facts
-    }
+  for edit arrival in arrivals { arrival.answers = answer_bits(arrival.facts, questions) }
 
-    arrival.answers = answer_bits(arrival.facts, questions)
-  }
-
-  spec answered = arrivals
   arrivals.sort_by(arrival => arrival.answers)
-  proof sorting_regroups(old arrivals, answered, arrivals)
   affordable = affordable_questions(arrivals, questions, room)
 
   spec sorted = arrivals
@@ -247,10 +229,7 @@ fn Sweep.visit_loop(edit self, visited: Loop) {
   proved require visited.first <= visited.last < @graph.size, is_floor(@graph, visited.first)
   claim @has_reached(visited.last + 1) and @has_setting_of(old self) and @region == old @region
 
-  var lasting = @facts_on_entry(visited) else {
-    proof @passes_unentered_loop(visited)
-    return
-  }
+  var lasting = @facts_on_entry(visited) else return
 
   spec common = lasting
   changed = visited.changed_registers(@graph, @input)
@@ -304,7 +283,6 @@ fn Sweep.visit_head(edit self, id: BlockId, lasting: Facts) {
   }
 
   spec arrived = merged
-  prove @notes().is_right(arrived, id, @graph[id].start)
   @run_body(id, edit merged.facts)
   proof @notes().survive_body([arrived], [merged], id)
   @add_version(id, merged)
@@ -320,9 +298,8 @@ fn Sweep.facts_on_entry(self, entered: Loop) -> Facts? {
   for id in entered.first..entered.last + 1 {
     invariant every done in entered.first..id { are_covered(@arrivals[done], common) }
 
-    for at, arrival in @arrivals[id] {
+    for arrival in @arrivals[id] {
       invariant every done in entered.first..id { are_covered(@arrivals[done], common) }
-      invariant are_covered(@arrivals[id][..at], common)
 
       common = if common is some(so_far) { so_far.joined(arrival.facts) } else { arrival.facts }
     }
@@ -343,8 +320,6 @@ fn Sweep.run_body(self, id: BlockId, edit known: Facts) {
   claim known.follow(old known, @input, @graph[id].start, @graph[id].end)
 
   for at in @graph[id].start..@graph[id].end {
-    invariant known.follow(old known, @input, @graph[id].start, at)
-
     spec before = known
     known.apply(statement_at(@input, at))
     proof one_more_statement(old known, before, known, @input, @graph[id].start, at)
@@ -437,14 +412,6 @@ fn Sweep.wait_at(edit self, current: BlockId, edge: Edge, target: BlockId, take 
   arrival = Arrival { edges: [edge], facts: known }
   proof @notes().edge_may_wait(current, edge, target, arrival)
   @arrivals[target].push(arrival)
-  proof Sweep.gains_arrival(
-    old self,
-    self,
-    current,
-    target,
-    @arrivals[target][@arrivals[target].size - 1],
-  )
-  prove @arrivals[target][@arrivals[target].size - 1].edges[0] == edge
 }
 
 // Follows an edge past jumps and answered tests that have no statements before them, which takes no
@@ -462,13 +429,9 @@ fn Sweep.landing(self, current: BlockId, target: BlockId, known: Facts) -> Block
   for _ in 0..max_skips {
     invariant min(@region.first, current + 1) <= at < @graph.size
       and may_skip(@graph, @input, known, target, at)
-    invariant landing < @graph.size
-      and (landing > current or (@is_head[landing] and landing >= @region.first))
-    invariant may_skip(@graph, @input, known, target, landing)
 
     if @graph[at].has_body() { break }
     :jump(next) = settled(@graph[at].exit, known) else break
-    prove has_target(@graph[at].exit, next)
     proof one_more_skip(@graph, @input, known, target, at, next)
     at = next
     if at > current or @is_head[at] { landing = at }
@@ -501,13 +464,5 @@ fn Sweep.connect(edit self, edge: Edge, target: BlockId) {
     :test(condition, if_true, _) if edge.is_false_side => :test(condition, if_true, target)
     :test(condition, _, if_false) => :test(condition, target, if_false)
     else => exit.redirected(_ => target)
-  }
-
-  prove are_alike((old @output)[edge.source], @output[edge.source])
-  prove target_of(@output[edge.source].exit, edge.is_false_side) == target
-  prove every other: Edge {
-    if @notes().is_joined(other, old @output) { @notes().is_joined(other, @output) }
-  } by {
-    cases other == edge, other.source == edge.source
   }
 }

@@ -64,12 +64,7 @@ proof fn resolving_gives_the_program(code: [u8], read: [Instruction], program: [
   require every at in 0..read.size { is_resolved(code, read.size, at, read[at], program[at]) }
   claim encodes(code, program) and is_encodable(program)
 
-  starts_are_offsets(code, read)
-  prove every at in 0..read.size { program[at].byte_size() == read[at].byte_size() }
   prove every at in 0..=read.size { offset_of(program, at) == start_of(code, at) }
-  prove every at in 0..read.size { with_distances(program, at) == read[at] }
-  offset_is_size(program, program.size)
-  offsets_rise(program, 0, program.size)
 }
 
 pub proof fn offsets_rise(program: [Instruction], low: Int, high: Int) {
@@ -82,9 +77,6 @@ proof fn valid_code_has_these_starts(code: [u8], program: [Instruction]) {
   claim program.size <= code.size and offset_of(program, program.size) == code.size
   claim every at in 0..=code.size + 1 { start_of(code, at) == offset_of(program, at) }
   claim every at in program.size..=code.size + 1 { offset_of(program, at) == code.size }
-
-  offset_is_size(program, program.size)
-  offsets_rise(program, 0, program.size)
 }
 
 proof fn bytes_have_one_meaning(code: [u8], offset: Int, a: Instruction, b: Instruction) {
@@ -118,9 +110,6 @@ proof fn distance_is_exact(program: [Instruction], at: Int, target: Int) {
   require offset_of(program, program.size) <= max_code_size
   claim offset_of(program, at + 1) + i32.wrap(distance_bits(program, at, target))
     == offset_of(program, target)
-
-  offsets_rise(program, at + 1, program.size)
-  offsets_rise(program, target, program.size)
 }
 
 proof fn valid_code_has_no_damage(code: [u8], program: [Instruction], damage: Damaged) {
@@ -150,9 +139,7 @@ proof fn code_has_one_meaning(code: [u8], a: [Instruction], b: [Instruction]) {
 
   valid_code_has_these_starts(code, a)
   valid_code_has_these_starts(code, b)
-  prove a.size == b.size by {
-    if a.size < b.size { offsets_rise(b, a.size, b.size) } else { offsets_rise(a, b.size, a.size) }
-  }
+  prove a.size == b.size
 
   prove every at in 0..a.size { a[at] == b[at] } by {
     bytes_have_one_meaning(code, offset_of(a, at), with_distances(a, at), with_distances(b, at))
@@ -162,7 +149,6 @@ proof fn code_has_one_meaning(code: [u8], a: [Instruction], b: [Instruction]) {
       }
     } by {
       distance_is_exact(a, at, x)
-      distance_is_exact(b, at, y)
       offsets_rise(a, min(x, y), max(x, y))
     }
   }

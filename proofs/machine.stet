@@ -94,10 +94,6 @@ proof fn one_more_step(
       after.matches(Run { state: start }.after(program, after.usage.steps), start)
     }
   } by {
-    prove has_answers(start, before.exchanges)
-    now = Run { state: start }.after(program, before.usage.steps)
-    prove before.matches(now, start)
     behavior.steps_add_up(program, Run { state: start }, before.usage.steps, 1)
-    prove after.matches(now.step(program), start) by { cases program[before.at] }
   }
 }

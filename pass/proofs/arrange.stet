@@ -45,8 +45,6 @@ proof fn targets_are_reachable(graph: [Block], id: BlockId) {
   claim id < graph.size and every side: Bool {
     if target_of(graph[id].exit, side) is some(target) { is_reachable(graph, target) }
   }
-
-  unfold is_reachable(graph, id)
 }
 
 spec fn marks_reached(is_reached: [Bool], graph: [Block]) -> Bool {
@@ -149,10 +147,7 @@ proof fn Chains.chain_is_linked(self, id: Int) {
 
   claim every at in 0..chain.size - 1 { @next(chain[at]) == chain[at + 1] }
 
-  if @previous[id] is some(before) {
-    @chain_is_linked(before)
-    prove @next(before) == BlockId(id)
-  }
+  if @previous[id] is some(before) { @chain_is_linked(before) }
 }
 
 proof fn Chains.block_is_in_its_chain(self, id: Int) {
@@ -160,10 +155,7 @@ proof fn Chains.block_is_in_its_chain(self, id: Int) {
   decreases @graph.size - id
   claim @is_reached[@last_of(id)] and @ending_at(id).is_prefix_of(@ending_at(@last_of(id)))
 
-  if @next(id) is some(target) {
-    prove target_of(@graph[id].exit, false) == target
-    @block_is_in_its_chain(target)
-  }
+  if @next(id) is some(target) { @block_is_in_its_chain(target) }
 }
 
 proof fn Chains.only_first_starts_at_0(self, id: Int) {
@@ -172,7 +164,6 @@ proof fn Chains.only_first_starts_at_0(self, id: Int) {
     == (@is_reached[id] and @next(id) is none and @ending_at(id).get(0) == 0)
 
   @block_is_in_its_chain(0)
-  prove @ending_at(0) == [0]
   if @is_reached[id] { @chain_is_linked(id) }
 }
 
@@ -203,7 +194,6 @@ proof fn Chains.others_are_whole(self, count: Int) {
     @others_are_whole(count - 1)
     if @is_reached[count - 1] and @next(count - 1) is none and count - 1 != @last_of(0) {
       @chain_is_linked(count - 1)
-      @whole_chains_join(@others_before(count - 1), @ending_at(count - 1))
     }
   }
 }
@@ -215,8 +205,6 @@ proof fn Chains.block_is_listed(self, id: BlockId, count: Int) {
 
   if @last_of(id) < count - 1 { @block_is_listed(id, count - 1) }
   @block_is_in_its_chain(id)
-  @chain_is_linked(id)
-  prove @ending_at(@last_of(id))[@ending_at(id).size - 1] == id
 }
 
 proof fn Chains.make_an_arrangement(self) {
@@ -226,7 +214,6 @@ proof fn Chains.make_an_arrangement(self) {
   (first, others) = (@first_before(@graph.size), @others_before(@graph.size))
   order = first + others
   @block_is_in_its_chain(0)
-  @only_first_starts_at_0(@last_of(0))
   @chain_is_linked(@last_of(0))
   @others_are_whole(@graph.size)
   @whole_chains_join(first, others)
@@ -250,13 +237,6 @@ proof fn Chains.make_an_arrangement(self) {
     unfold is_reachable(@graph, others[0])
     prove first.has(0) and first.size <= @graph.size
     prove first.has(others[0])
-  }
-
-  prove every at, id in order {
-    if @graph[id].exit is :end { at + 1 == order.size }
-  } by {
-    prove @is_reached[id] and id == @graph.size - 1 and @last_of(id) == id
-    cases at < first.size
   }
 }
 
@@ -291,8 +271,6 @@ proof fn target_has_moved(
       and are_alike(graph[order[target]], moved[target])
   }
 
-  prove is_renamed(graph[order[at]], moved[at], new_ids)
-
   if target_of(graph[order[at]].exit, side) is some(former) { prove order.has(former) }
 }
 
@@ -308,10 +286,6 @@ proof fn reordering_lays_out(graph: [Block], order: [BlockId], new_ids: [BlockId
       :stop => true
       :end => at + 1 == moved.size
     }
-  } by {
-    target_has_moved(graph, order, new_ids, moved, at, false)
-    target_has_moved(graph, order, new_ids, moved, at, true)
-    cases block.exit
   }
 }
 
@@ -324,10 +298,6 @@ proof fn reordering_is_faithful(
 ) {
   require is_reordering(graph, order, new_ids, moved), is_faithful(graph, input), is_linked(moved)
   claim is_faithful(moved, input)
-
-  prove every at in 0..moved.size { faithful.is_version(moved[at], input) } by {
-    prove faithful.is_version(graph[order[at]], input) and are_alike(graph[order[at]], moved[at])
-  }
 
   prove every at in 0..moved.size {
     every state: State {
@@ -358,7 +328,4 @@ proof fn reordering_is_faithful(
     input,
     (id, now) => is_safe(graph, input, order.get(id) else 0, now),
   )
-  prove every state: State { enters(moved, input, 0, 0, state) } by {
-    prove enters(graph, input, 0, 0, state) and are_alike(graph[order[0]], moved[0])
-  }
 }

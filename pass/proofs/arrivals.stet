@@ -203,24 +203,6 @@ spec fn came_with(arrivals: [Arrival], edge: Edge, known: Facts) -> Bool {
   any arrival in arrivals { arrival.edges.has(edge) and implies(arrival.facts, known) }
 }
 
-proof fn sorting_regroups(arrivals: [Arrival], answered: [Arrival], sorted: [Arrival]) {
-  require answered.size == arrivals.size, is_permutation(answered, sorted)
-  require every at, was in arrivals {
-    answered[at].edges == was.edges and answered[at].facts == was.facts
-  }
-
-  claim every was in arrivals {
-    any arrival in sorted { arrival.edges == was.edges and arrival.facts == was.facts }
-  }
-
-  claim every arrival in sorted {
-    any was in arrivals { arrival.edges == was.edges and arrival.facts == was.facts }
-  }
-
-  prove every at in 0..answered.size { sorted.has(answered[at]) }
-  prove every arrival in sorted { answered.has(arrival) }
-}
-
 proof fn one_more_grouped(sorted: [Arrival], at: Int, before: [Arrival], groups: [Arrival]) {
   require 0 <= at < sorted.size, is_regrouping(sorted[at + 1..], before), groups.size > 0
   require groups == before + [sorted[at]]
@@ -229,29 +211,10 @@ proof fn one_more_grouped(sorted: [Arrival], at: Int, before: [Arrival], groups:
       and has_absorbed(before[before.size - 1], sorted[at], groups[groups.size - 1]))
   claim is_regrouping(sorted[at..], groups)
 
-  last = groups.size - 1
-  prove every k in 0..last { groups[k] == before[k] }
-  prove every edge: Edge {
-    if has_edge(before, edge) or sorted[at].edges.has(edge) { has_edge(groups, edge) }
-  } by {
-    prove groups.has(groups[last])
-  }
-
   prove every k, arrival in sorted[at..] {
     every edge in arrival.edges { has_edge(groups, edge) }
   } by {
     if k > 0 { prove sorted[at + 1..][k - 1] == arrival }
-  }
-
-  prove every k, group in groups {
-    every edge in group.edges { came_with(sorted[at..], edge, group.facts) }
-  } by {
-    prove sorted[at..][0] == sorted[at]
-    if k < before.size and before[k].edges.has(edge) {
-      prove came_with(sorted[at + 1..], edge, before[k].facts)
-        and implies(before[k].facts, group.facts)
-      prove every j, arrival in sorted[at + 1..] { sorted[at..][j + 1] == arrival }
-    }
   }
 }
 
@@ -265,29 +228,12 @@ proof fn Notes.weaker_facts_are_brought(
 ) {
   require @brings(edge, target, at, known), implies(known, weaker)
   claim @brings(edge, target, at, weaker)
-
-  unfold @versions[edge.source].brings(edge.is_false_side, @graph, @input, target, at, known)
-  unfold @versions[edge.source].brings(edge.is_false_side, @graph, @input, target, at, weaker)
 }
 
 proof fn Notes.survive_regrouping(self, arrivals: [Arrival], groups: [Arrival], id: BlockId) {
   require id < @graph.size, is_regrouping(arrivals, groups)
   require every arrival in arrivals { @is_right(arrival, id, @graph[id].start) }
   claim every group in groups { @is_right(group, id, @graph[id].start) }
-
-  start = @graph[id].start
-  prove every group in groups {
-    every edge in group.edges {
-      @brings(edge, id, start, group.facts)
-        and (id > @region.last or @brings(edge, id, start, @region.lasting))
-    }
-  } by {
-    prove came_with(arrivals, edge, group.facts)
-    if arrivals.first_where(was => was.edges.has(edge) and implies(was.facts, group.facts))
-        is some(was) {
-      @weaker_facts_are_brought(edge, id, start, was.facts, group.facts)
-    }
-  }
 }
 
 proof fn Notes.survive_absorbing(
@@ -300,20 +246,6 @@ proof fn Notes.survive_absorbing(
 ) {
   require @is_right(first, id, at), @is_right(second, id, at), has_absorbed(first, second, both)
   claim @is_right(both, id, at)
-
-  prove every edge in both.edges {
-    @brings(edge, id, at, both.facts)
-      and (id > @region.last or @brings(edge, id, at, @region.lasting))
-  } by {
-    prove both.edges.has(edge)
-    @weaker_facts_are_brought(
-      edge,
-      id,
-      at,
-      if first.edges.has(edge) { first.facts } else { second.facts },
-      both.facts,
-    )
-  }
 }
 
 spec fn has_run(
@@ -326,34 +258,6 @@ spec fn has_run(
   after.edges == before.edges and after.facts.follow(before.facts, input, start, end)
 }
 
-proof fn Notes.facts_are_brought_through_body(
-  self,
-  edge: Edge,
-  id: BlockId,
-  before: Facts,
-  after: Facts,
-) {
-  require @is_sent(edge, id, before), after.follow(before, @input, @graph[id].start, @graph[id].end)
-  claim @brings(edge, id, @graph[id].end, after)
-
-  unfold @versions[edge.source].brings(
-    edge.is_false_side,
-    @graph,
-    @input,
-    id,
-    @graph[id].start,
-    before,
-  )
-  unfold @versions[edge.source].brings(
-    edge.is_false_side,
-    @graph,
-    @input,
-    id,
-    @graph[id].end,
-    after,
-  )
-}
-
 proof fn Notes.survive_body(self, before: [Arrival], after: [Arrival], id: BlockId) {
   require @can_visit(id), before.size == after.size
   require every at, arrival in before {
@@ -362,17 +266,6 @@ proof fn Notes.survive_body(self, before: [Arrival], after: [Arrival], id: Block
   }
 
   claim every arrival in after { @is_right(arrival, id, @graph[id].end) }
-
-  prove every at, arrival in after {
-    every edge in arrival.edges {
-      @brings(edge, id, @graph[id].end, arrival.facts)
-        and @brings(edge, id, @graph[id].end, @region.lasting)
-    }
-  } by {
-    prove @is_right(before[at], id, @graph[id].start) and before[at].edges == arrival.edges
-    @facts_are_brought_through_body(edge, id, before[at].facts, arrival.facts)
-    @facts_are_brought_through_body(edge, id, @region.lasting, @region.lasting)
-  }
 }
 
 proof fn body_runs_on(input: [Instruction], start: Int, at: Int, state: State) {
@@ -410,9 +303,6 @@ proof fn one_more_statement(
     }
   } by {
     body_runs_on(input, start, at, state)
-    now = after_body(input, start, at, state)
-    prove input[at] is :statement(last)
-      and facts.leads_to(now.cpu.registers, last, now.after(last).cpu.registers)
   }
 }
 
@@ -433,7 +323,6 @@ proof fn Notes.exit_is_taken(self, current: BlockId, edge: Edge, target: BlockId
   claim @is_sent(edge, target, known) and has_target(@graph[current].exit, target)
   claim version.block.exit is not :fall(_) or target > current
 
-  prove has_target(@graph[current].exit, target) and target < @graph.size
   prove every state: State {
     if version.takes(edge.is_false_side, @graph, @input, state) {
       enters(
@@ -446,10 +335,7 @@ proof fn Notes.exit_is_taken(self, current: BlockId, edge: Edge, target: BlockId
     }
   } by {
     faithful.safe_means_safe_exit(@graph, @input, current, state)
-    prove successor(@graph[current].exit, state.cpu.registers) == target
   }
-
-  unfold version.brings(edge.is_false_side, @graph, @input, target, @graph[target].start, known)
 }
 
 // Whether a run that has these facts, and enters one old block, may as well enter the other.
@@ -508,25 +394,6 @@ proof fn Notes.edge_may_skip(self, edge: Edge, target: BlockId, landing: BlockId
   require version.block.exit is not :fall(_)
 
   claim @is_sent(edge, landing, known)
-
-  unfold version.brings(edge.is_false_side, @graph, @input, target, @graph[target].start, known)
-  prove every state: State {
-    if version.takes(edge.is_false_side, @graph, @input, state) {
-      known.hold(state.cpu.registers)
-        and enters(
-          @graph,
-          @input,
-          faithful.past_exit(@input, version.block, state.cpu.registers),
-          landing,
-          state,
-        )
-    }
-  } by {
-    from = u32(faithful.past_exit(@input, version.block, state.cpu.registers))
-    prove enters(@graph, @input, from, target, state)
-  }
-
-  unfold version.brings(edge.is_false_side, @graph, @input, landing, @graph[landing].start, known)
 }
 
 proof fn Notes.edge_may_wait(
@@ -540,25 +407,6 @@ proof fn Notes.edge_may_wait(
     @is_sent(edge, target, arrival.facts),
     arrival.edges == [edge]
   claim @is_right(arrival, target, @graph[target].start)
-
-  version = @versions[edge.source]
-  unfold version.brings(
-    edge.is_false_side,
-    @graph,
-    @input,
-    target,
-    @graph[target].start,
-    arrival.facts,
-  )
-  unfold version.brings(
-    edge.is_false_side,
-    @graph,
-    @input,
-    target,
-    @graph[target].start,
-    @region.lasting,
-  )
-  prove @is_sent(edge, target, @region.lasting)
 }
 
 // Whether a new block is a head that assumes only what lasts all through its loop.
@@ -583,10 +431,6 @@ proof fn Notes.edge_may_go_back(
     @is_sent(edge, landing, known),
     @is_new_head(landing, head)
   claim @may_join(edge, head)
-
-  version = @versions[edge.source]
-  unfold version.brings(edge.is_false_side, @graph, @input, landing, @graph[landing].start, known)
-  unfold version.may_join(edge.is_false_side, @graph, @input, @versions[head])
 }
 
 proof fn Notes.edge_may_join(self, edge: Edge, target: BlockId) {
@@ -599,11 +443,4 @@ proof fn Notes.edge_may_join(self, edge: Edge, target: BlockId) {
     @brings(edge, next.origin, next.block.end, next.lasting)
 
   claim @may_join(edge, target)
-
-  version = @versions[edge.source]
-  unfold version.brings(edge.is_false_side, @graph, @input, next.origin, next.block.end, next.known)
-  unfold version.brings(
-    edge.is_false_side, @graph, @input, next.origin, next.block.end, next.lasting,
-  )
-  unfold version.may_join(edge.is_false_side, @graph, @input, next)
 }

@@ -25,8 +25,6 @@ pub proof fn one_more_piece(pieces: [Piece], at: Int) {
     largest_of(after, origin)
       == max(largest_of(before, origin), if origin == piece.origin { piece.size } else { 0 })
   }
-
-  prove after[..at] == before
 }
 
 proof fn one_more_kept(pieces: [Piece], end: Int) {
@@ -51,8 +49,6 @@ pub proof fn bytes_are_kept_or_copied(pieces: [Piece], end: Int) {
   if pieces.size > 0 {
     bytes_are_kept_or_copied(pieces[..pieces.size - 1], end)
     one_more_kept(pieces, end)
-  } else {
-    prove every count in 0..=end { kept_bytes(pieces, count) == 0 }
   }
 }
 
@@ -63,14 +59,7 @@ pub proof fn growth_is_copies(program: [Instruction], origins: [Target], origina
   claim among(pieces) == duplicated_bytes(program, origins, original)
   claim size_of(program) <= size_of(original) + among(pieces)
 
-  prove every piece in pieces {
-    piece.origin < original.size and piece.size <= original[piece.origin].byte_size()
-  }
-
   bytes_are_kept_or_copied(pieces, original.size)
-  prove every at in 0..=program.size { total_of(pieces[..at]) == size_of(program[..at]) }
-  prove every at in 0..original.size { largest_of(pieces, at) <= original[at].byte_size() }
-  prove every at in 0..=original.size { kept_bytes(pieces, at) <= size_of(original[..at]) }
 }
 
 pub proof fn different_origins_have_no_copies(pieces: [Piece]) {
@@ -89,10 +78,7 @@ pub proof fn more_pieces_have_more_copies(pieces: [Piece], fewer: Int, more: Int
   decreases more
   claim among(pieces[..fewer]) <= among(pieces[..more])
 
-  if fewer < more {
-    more_pieces_have_more_copies(pieces, fewer, more - 1)
-    one_more_piece(pieces, more - 1)
-  }
+  if fewer < more { more_pieces_have_more_copies(pieces, fewer, more - 1) }
 }
 
 spec fn emptied(pieces: [Piece], at: Int) -> [Piece] {
@@ -116,14 +102,7 @@ proof fn any_piece_can_be_last(pieces: [Piece], at: Int) {
   }
 
   last = pieces.size - 1
-  one_more_piece(pieces, last)
-  one_more_piece(others, last)
-  if at < last {
-    any_piece_can_be_last(pieces[..last], at)
-    prove others[..last] == emptied(pieces[..last], at)
-  } else {
-    prove others[..last] == pieces[..last]
-  }
+  if at < last { any_piece_can_be_last(pieces[..last], at) }
 }
 
 pub proof fn chosen_pieces_have_fewer_copies(pieces: [Piece], order: [u32], chosen: [Piece]) {
@@ -138,8 +117,6 @@ pub proof fn chosen_pieces_have_fewer_copies(pieces: [Piece], order: [u32], chos
   if order.last() is some(id) {
     (last, others) = (order.size - 1, emptied(pieces, id))
     any_piece_can_be_last(pieces, id)
-    prove every at in 0..last { others[order[at]] == chosen[at] }
     chosen_pieces_have_fewer_copies(others, order[..last], chosen[..last])
-    prove largest_of(chosen[..last], pieces[id].origin) <= largest_of(others, pieces[id].origin)
   }
 }

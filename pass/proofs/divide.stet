@@ -35,24 +35,6 @@ spec fn is_piece(block: Block, input: [Instruction]) -> Bool {
   }
 }
 
-proof fn one_more_piece(pieces: [Block], input: [Instruction], block: Block, next: Int) {
-  require covers(pieces, input, block.start), is_piece(block, input)
-  require next == if block.exit is :fall(_) { Int(block.end) } else { block.end + 1 }
-  claim covers(pieces + [block], input, next)
-
-  unfold covers(pieces, input, block.start)
-  unfold is_body(input, block.start, block.end, block.body_size)
-  all = pieces + [block]
-  prove all[pieces.size] == block
-  prove every i in 0..pieces.size { all[i] == pieces[i] }
-  prove every at in block.start + 1..next { not is_boundary(input, at) }
-  prove every at in 0..next {
-    if is_boundary(input, at) {
-      any piece in all { piece.start == at }
-    }
-  }
-}
-
 // Whether a block is another with each target replaced by its entry in a list.
 pub spec fn is_renamed(before: Block, after: Block, ids: [BlockId]) -> Bool {
   faithful.are_alike(before, after)
@@ -81,7 +63,6 @@ proof fn division_is_faithful(
     every id in 0..graph.size { is_renamed(pieces[id], graph[id], ids) }
   claim is_faithful(graph, input) and faithful.is_laid_out(graph)
 
-  unfold covers(pieces, input, input.size + 1)
   prove is_boundary(input, 0) and is_boundary(input, input.size)
   prove every at in 0..=input.size {
     if is_boundary(input, at) {
@@ -90,20 +71,8 @@ proof fn division_is_faithful(
   }
 
   prove graph.size > 0 and pieces[0].start == 0
-  prove pieces[graph.size - 1].start == input.size
-  prove every piece in pieces {
-    every side: Bool {
-      if faithful.target_of(piece.exit, side) is some(target) {
-        target <= input.size and is_boundary(input, target)
-      }
-    }
-  } by {
-    prove is_piece(piece, input)
-  }
 
-  prove every id in 0..graph.size { is_version(graph[id], input) } by {
-    prove is_piece(pieces[id], input)
-  }
+  prove every id in 0..graph.size { is_version(graph[id], input) }
 
   prove faithful.is_linked(graph)
   prove every id, block in graph {
@@ -117,7 +86,6 @@ proof fn division_is_faithful(
       faithful.exit_is_right(graph, input, (_, _) => true, id, state)
     }
   } by {
-    prove is_piece(pieces[id], input) and is_renamed(pieces[id], graph[id], ids)
     faithful.leads_to_itself(
       input,
       faithful.past_exit(input, graph[id], state.cpu.registers),

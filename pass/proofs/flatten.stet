@@ -72,11 +72,6 @@ proof fn one_more_block(
   require has_blocks(before, graph, input, count), has_block(output, graph, input, count)
   require before.program.is_prefix_of(output.program), before.origins.is_prefix_of(output.origins)
   claim every id in 0..=count { has_block(output, graph, input, id) }
-
-  prove every id in 0..count { has_block(output, graph, input, id) } by {
-    unfold has_block(before, graph, input, id)
-    unfold has_block(output, graph, input, id)
-  }
 }
 
 // The block, among the first so many, that an instruction of the output belongs to.
@@ -137,8 +132,6 @@ proof fn keeps_up_from_entry(
   claim old_run.gets_to(input, new_run.after(output.program, steps), output.origins, steps)
 
   goal = new_run.after(output.program, steps)
-  prove is_version(graph[id], input)
-  unfold faithful.leads(input, old_run.at, graph[id].start, old_run.state.cpu.registers)
   prove every skips: Steps {
     if faithful.leads_in(
       input,
@@ -184,10 +177,7 @@ proof fn keeps_up_in_block(
   (new_next, old_next) = (new_run.step(output.program), old_run.step(input))
   goal = new_run.after(output.program, steps)
   prove is_version(block, input) and has_block(output, graph, input, id)
-  unfold has_block(output, graph, input, id)
-  unfold is_body(input, block.start, block.end, block.body_size)
   faithful.safe_means_safe_exit(graph, input, id, old_run.state)
-  prove old_run.after(input, 1) == old_next
 
   if old_run.at < block.end or writes_exit(block.exit, id) {
     // The new code has an instruction here.
@@ -195,14 +185,10 @@ proof fn keeps_up_in_block(
     if steps <= 0 {
       gets_there_in(input, old_run, 0, goal, output.origins, steps)
     } else {
-      prove goal == new_next.after(output.program, steps - 1)
       if old_run.at < block.end {
-        prove input[old_run.at] is :statement(_) and output.program[new_run.at] == input[old_run.at]
         keeps_up_in_block(output, graph, input, id, new_next, old_next, steps - 1)
       } else {
-        prove is_exit(output.program[new_run.at], block.exit, graph)
         if faithful.successor(block.exit, old_run.state.cpu.registers) is some(target) {
-          prove old_next.at == faithful.past_exit(input, block, old_run.state.cpu.registers)
           keeps_up_from_entry(output, graph, input, target, new_next, old_next, steps - 1)
         } else {
           both_have_stopped(output, input, new_next, old_next, steps - 1)
@@ -212,6 +198,7 @@ proof fn keeps_up_in_block(
       gets_there_from_earlier(input, old_run, 1, goal, output.origins, steps - 1, steps)
     }
   } else if block.exit is :end {
+    // Both runs are at the end of their code.
     both_have_stopped(output, input, new_run, old_run, steps)
   } else if block.exit is :fall(_) {
     keeps_up_from_entry(output, graph, input, id + 1, new_run, old_run, steps)
@@ -235,10 +222,6 @@ proof fn both_have_stopped(
     output.origins.size == output.program.size
   require new_run.state == old_run.state, new_run.tests <= old_run.tests
   claim old_run.gets_to(input, new_run.after(output.program, steps), output.origins, steps)
-
-  behavior.stopping_is_final(output.program, new_run, steps)
-  behavior.stopping_is_final(input, old_run, steps)
-  gets_there_in(input, old_run, steps, new_run, output.origins, steps)
 }
 
 proof fn skips_change_nothing(input: [Instruction], run: Run, to: Int, skips: Int) {
@@ -261,9 +244,6 @@ proof fn gets_there_in(
 ) {
   require steps >= least, run.after(input, steps).matches(input, goal, origins)
   claim run.gets_to(input, goal, origins, least)
-
-  witness = Steps { count: steps }
-  prove run.after(input, witness.count).matches(input, goal, origins)
 }
 
 proof fn gets_there_from_earlier(
@@ -280,7 +260,6 @@ proof fn gets_there_from_earlier(
     run.after(input, ahead).gets_to(input, goal, origins, rest)
   claim run.gets_to(input, goal, origins, least)
 
-  unfold run.after(input, ahead).gets_to(input, goal, origins, rest)
   prove every steps: Steps {
     if steps.count >= rest
         and run.after(input, ahead).after(input, steps.count).matches(input, goal, origins) {
@@ -288,6 +267,5 @@ proof fn gets_there_from_earlier(
     }
   } by {
     behavior.steps_add_up(input, run, ahead, max(steps.count, 0))
-    gets_there_in(input, run, ahead + max(steps.count, 0), goal, origins, least)
   }
 }

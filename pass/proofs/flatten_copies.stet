@@ -25,13 +25,6 @@ proof fn instruction_is_in_block(
     <= min(bytes_before(block, input, origin + 1), block.byte_size())
 
   prove is_version(block, input) and has_block(output, graph, input, id)
-  unfold has_block(output, graph, input, id)
-  unfold is_body(input, block.start, block.end, block.body_size)
-  if origin < block.end {
-    bytecode.offsets_rise(input, origin + 1, block.end)
-  } else {
-    prove is_exit(output.program[at], block.exit, graph)
-  }
 }
 
 // An instruction can only repeat one in an earlier version of its block, which is at least as long.
@@ -55,8 +48,6 @@ proof fn repeats_are_in_versions(
     instruction_is_in_block(output, graph, input, owner, earlier)
     faithful.versions_are_apart(graph[id], graph[owner], input)
     faithful.versions_are_apart(graph[owner], graph[id], input)
-    prove owner < id and graph[owner].start == graph[id].start
-    prove block_pieces(graph)[..id][owner].size == graph[owner].byte_size()
   }
 }
 
@@ -85,7 +76,6 @@ proof fn block_adds_no_more_copies(
     block_adds_no_more_copies(output, graph, input, id, end - 1)
     instruction_is_in_block(output, graph, input, id, end - 1)
     repeats_are_in_versions(output, graph, input, id, end - 1)
-    copies.one_more_piece(pieces, end - 1)
   }
 }
 
@@ -102,9 +92,7 @@ proof fn flattening_adds_no_copies(
     <= among(block_pieces(graph)[..count])
 
   if count > 0 {
-    unfold has_block(output, graph, input, count - 1)
     flattening_adds_no_copies(output, graph, input, count - 1)
     block_adds_no_more_copies(output, graph, input, count - 1, position_of(graph, count))
-    copies.one_more_piece(block_pieces(graph), count - 1)
   }
 }

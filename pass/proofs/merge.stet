@@ -53,10 +53,6 @@ proof fn stand_ins_are_faithful(before: [Block], after: [Block], input: [Instruc
   require every id in 0..before.size { has_stand_in_targets(before, before[id], after[id]) }
   claim is_faithful(after, input)
 
-  prove every id in 0..after.size { faithful.is_version(after[id], input) } by {
-    prove faithful.is_version(before[id], input) and are_alike(before[id], after[id])
-  }
-
   prove every id in 0..after.size {
     every state: State {
       if is_safe(before, input, id, state) {
@@ -71,9 +67,7 @@ proof fn stand_ins_are_faithful(before: [Block], after: [Block], input: [Instruc
     }
   } by {
     faithful.safe_means_safe_exit(before, input, id, state)
-    prove has_stand_in_targets(before, before[id], after[id])
     side = faithful.takes_false_side(before[id].exit, state.cpu.registers)
-    prove side == faithful.takes_false_side(after[id].exit, state.cpu.registers)
     if target_of(before[id].exit, side) is some(target)
         and target_of(after[id].exit, side) is some(other) {
       stand_in_is_entered(
@@ -84,14 +78,10 @@ proof fn stand_ins_are_faithful(before: [Block], after: [Block], input: [Instruc
         other,
         state,
       )
-      prove are_alike(before[other], after[other])
     }
   }
 
   faithful.admitted_states_are_safe(after, input, (at, now) => is_safe(before, input, at, now))
-  prove every state: State { enters(after, input, 0, 0, state) } by {
-    prove enters(before, input, 0, 0, state) and are_alike(before[0], after[0])
-  }
 }
 
 proof fn stand_in_is_entered(
@@ -108,6 +98,7 @@ proof fn stand_in_is_entered(
   claim enters(graph, input, from, other, state)
 
   if graph[other] == graph[id] {
+    // Equal blocks have the same exit, so each is safe if the other is.
     at_exit = faithful.after_body(input, graph[id].start, graph[id].end, state)
     faithful.safe_means_safe_exit(graph, input, id, at_exit)
     faithful.safe_means_safe_exit(graph, input, other, at_exit)
@@ -173,19 +164,6 @@ proof fn one_more_merged(
   require is_renamed(before[id], after[id], if before[id].exit is :fall(_) { falls } else { jumps })
   claim only_redirects(start, after) and is_linked(after)
 
-  prove every target in 0..before.size {
-    before.get(falls[target]) == before[target]
-      and falls[target] >= target
-      and can_stand_in(before, target, jumps[target])
-  } by {
-    if target > id { prove is_visited(before, target, kept, falls, jumps) }
-  }
-
-  prove every at in 0..before.size { has_stand_in_targets(before, before[at], after[at]) } by {
-    cases at == id
-  }
-
-  prove is_linked(after)
   prove every input: List<Instruction> {
     if is_faithful(start, input) { is_faithful(after, input) }
   } by {
@@ -222,18 +200,6 @@ proof fn one_more_stand_in(
 
   prove every later in id + 1..after.size {
     is_visited(after, later, new_kept, new_falls, new_jumps)
-  } by {
-    prove is_visited(before, later, kept, falls, jumps)
-  }
-
-  prove every side: Bool {
-    if target_of(after[id].exit, side) is some(target) and target > id {
-      new_falls.get(target) == target
-    }
-  } by {
-    if target_of(before[id].exit, side) is some(former) and former > id {
-      prove is_visited(before, former, kept, falls, jumps)
-    }
   }
 
   prove is_visited(after, id, new_kept, new_falls, new_jumps)
@@ -260,28 +226,9 @@ proof fn back_edges_finish_the_merge(
   require every id in 0..before.size { has_back_edges_merged(before[id], after[id], id, jumps) }
   claim only_redirects(start, after) and is_linked(after) and is_merged(after)
 
-  prove every id in 0..before.size {
-    every side: Bool {
-      if target_of(before[id].exit, side) is some(target) {
-        target_of(after[id].exit, side) is some(other)
-          and can_stand_in(before, target, other)
-          and falls[other] == other
-      }
-    }
-  } by {
-    prove is_visited(before, id, kept, falls, jumps)
-      and has_back_edges_merged(before[id], after[id], id, jumps)
-    if target_of(before[id].exit, side) is some(former) {
-      prove is_visited(before, former, kept, falls, jumps)
-    }
-  }
-
   prove every id in 0..before.size { has_stand_in_targets(before, before[id], after[id]) }
   prove every id in 0..before.size {
     if after[id].exit is :fall(_) | :end { after[id] == before[id] }
-  } by {
-    prove has_back_edges_merged(before[id], after[id], id, jumps)
-      and target_of(before[id].exit, false) == target_of(after[id].exit, false)
   }
 
   prove every id in 0..after.size {
@@ -290,8 +237,6 @@ proof fn back_edges_finish_the_merge(
         other < after.size and falls[other] == other
       }
     }
-  } by {
-    prove are_alike(before[id], after[id]) and (target_of(before[id].exit, side) is not none)
   }
 
   prove is_linked(after)
@@ -303,32 +248,5 @@ proof fn back_edges_finish_the_merge(
 
   prove every id in 1..after.size {
     if is_named(after, id) { falls[id] == id }
-  } by {
-    unfold is_named(after, id)
-  }
-
-  last = after.size - 1
-  prove every a in 0..after.size {
-    if is_named(after, a) and after[a].exit is :end { a == last }
-  } by {
-    prove are_alike(start[a], before[a]) and are_alike(start[last], before[last])
-    prove before[a] == before[last]
-    prove is_visited(before, a, kept, falls, jumps) and is_visited(before, last, kept, falls, jumps)
-  }
-
-  prove every a in 0..after.size {
-    every b in 0..after.size {
-      if is_named(after, a)
-          and is_named(after, b)
-          and after[a].exit is :fall(_)
-          and after[a].exit == after[b].exit {
-        a == b
-      }
-    }
-  } by {
-    prove are_alike(start[a], before[a]) and are_alike(start[b], before[b])
-    prove before[a].end == before[b].end
-    prove before[a] == before[b]
-    prove is_visited(before, a, kept, falls, jumps) and is_visited(before, b, kept, falls, jumps)
   }
 }

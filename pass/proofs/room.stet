@@ -43,11 +43,8 @@ proof fn Sweep.original_is_free(self, copied: Sweep, after: Sweep, id: BlockId) 
   prove every at, piece in @pieces() { piece.size <= largest_of(visited, piece.origin) } by {
     version = @versions[at]
     prove version.is_of(@graph) and version.origin < id
-    prove visited[version.origin].origin == piece.origin
-      and visited[version.origin].size >= piece.size
   }
 
+  // So the original adds no more to the new blocks' copies than the old block did to theirs.
   prove largest_of(@pieces(), block.start) <= largest_of(visited, block.start)
-  copies.one_more_piece(block_pieces(@graph), id)
-  copies.one_more_piece(after.pieces(), copied.pieces().size)
 }

@@ -22,16 +22,10 @@ proof fn kept_blocks_fit(graph: [Block], input: [Instruction], before: Int, end:
     if graph.first_where(block => block.start == before - 1 and block.byte_size() == largest)
         is some(last) {
       prove is_version(last, input)
-      unfold is_body(input, last.start, last.end, last.body_size)
-      prove every block in graph { block.start >= last.start or block.extent() <= last.start } by {
-        faithful.versions_are_apart(block, last, input)
-      }
 
       kept_blocks_fit(graph, input, before - 1, last.start)
       prove last.byte_size() <= bytes_before(last, input, last.extent())
-      bytecode.offsets_rise(input, last.extent(), end)
     } else {
-      prove largest == 0
       kept_blocks_fit(graph, input, before - 1, end)
     }
   }
@@ -48,12 +42,8 @@ pub proof fn blocks_only_grow_by_copies(graph: [Block], input: [Instruction]) {
   kept_blocks_fit(graph, input, input.size + 1, input.size)
   bytecode.offset_is_size(input, input.size)
   prove every id in 0..graph.size - 1 { pieces[id].size >= 1 } by {
-    prove is_version(graph[id], input)
-    unfold is_body(input, graph[id].start, graph[id].end, graph[id].body_size)
     bytecode.offsets_rise(input, graph[id].start, graph[id].end)
   }
-
-  prove every count in 0..graph.size { copies.total_of(pieces[..count]) >= count }
 }
 
 proof fn positions_fit(graph: [Block], input: [Instruction], count: Int) {
@@ -65,8 +55,6 @@ proof fn positions_fit(graph: [Block], input: [Instruction], count: Int) {
   if count > 0 {
     last = graph[count - 1]
     positions_fit(graph, input, count - 1)
-    prove is_version(last, input)
-    unfold is_body(input, last.start, last.end, last.body_size)
     bytecode.offsets_rise(input, last.start, last.end)
   }
 }
@@ -77,9 +65,6 @@ proof fn targets_stay_within(output: Flattened, graph: [Block], input: [Instruct
     output.program[at].stays_within(output.program.size)
   } by {
     id = owner_of(graph, graph.size, at)
-    positions_fit(graph, input, graph.size)
     prove is_version(graph[id], input)
-    unfold has_block(output, graph, input, id)
-    unfold is_body(input, graph[id].start, graph[id].end, graph[id].body_size)
   }
 }

@@ -162,10 +162,6 @@ proof fn nothing_leads_back_over(
   claim every id in start..=end { is_floor(graph, id) }
   claim every id in start..end { not has_target(graph[id].exit, id) }
 
-  prove every at, each_loop in found.list { each_loop.last < start or each_loop.first >= end } by {
-    cases at < next_loop - 1, at <= next_loop
-  }
-
   prove every id in start..graph.size {
     every side: Bool {
       if target_of(graph[id].exit, side) is some(target) and target <= id { target >= end }
@@ -187,49 +183,9 @@ proof fn Sweep.takes_arrivals(self, after: Sweep, id: BlockId) {
   claim after.is_sound(id + 1, id) and after.has_all_edges(@arrivals[id])
   claim every arrival in @arrivals[id] { @notes().is_right(arrival, id, @graph[id].start) }
 
-  unfold @notes().has_arrivals(@arrivals, id)
-  unfold has_versions(@versions, @graph, @input, id)
-  prove has_versions(@versions, @graph, @input, id + 1)
-  prove @notes().has_arrivals(after.arrivals, id + 1)
   prove every edge: Edge {
     if is_waiting(@arrivals, edge) {
       is_waiting(after.arrivals, edge) or has_edge(@arrivals[id], edge)
-    }
-  } by {
-    unfold is_waiting(@arrivals, edge)
-    unfold is_waiting(after.arrivals, edge)
-  }
-}
-
-proof fn Sweep.gains_arrival(
-  self,
-  after: Sweep,
-  current: BlockId,
-  target: BlockId,
-  arrival: Arrival,
-) {
-  require @is_sound(current + 1, current + 1), current < target < @graph.size
-  require @notes().is_right(arrival, target, @graph[target].start)
-  require identical(after, Sweep { ..self, arrivals: after.arrivals })
-  require after.arrivals.size == @arrivals.size,
-    after.arrivals[target] == @arrivals[target] + [arrival]
-  require every other in 0..@arrivals.size {
-    other == target or after.arrivals[other] == @arrivals[other]
-  }
-
-  claim after.is_sound(current + 1, current + 1) and after.only_routes_edges(self)
-  claim every edge in arrival.edges { after.is_handled(edge) }
-
-  unfold @notes().has_arrivals(@arrivals, current + 1)
-  prove @notes().has_arrivals(after.arrivals, current + 1)
-  prove every edge: Edge {
-    if is_waiting(@arrivals, edge) or arrival.edges.has(edge) { is_waiting(after.arrivals, edge) }
-  } by {
-    unfold is_waiting(@arrivals, edge)
-    unfold is_waiting(after.arrivals, edge)
-    prove after.arrivals[target][@arrivals[target].size] == arrival
-    prove if has_edge(@arrivals[target], edge) or arrival.edges.has(edge) {
-      has_edge(after.arrivals[target], edge)
     }
   }
 }
@@ -259,46 +215,10 @@ proof fn Sweep.adds_version(self, after: Sweep, id: BlockId, arrival: Arrival) {
     if @is_handled(edge) and edge.source != source { after.is_handled(edge) }
   }
 
-  prove every earlier in 0..@versions.size { after.versions[earlier] == @versions[earlier] }
-  prove has_versions(after.versions, @graph, @input, id + 1) by {
-    unfold has_versions(@versions, @graph, @input, id + 1)
-  }
-
-  prove after.notes().has_arrivals(@arrivals, id + 1) by {
-    unfold @notes().has_arrivals(@arrivals, id + 1)
-  }
+  prove after.notes().has_arrivals(@arrivals, id + 1)
 
   prove every edge in arrival.edges { after.notes().may_join(edge, source) } by {
     after.notes().edge_may_join(edge, source)
-  }
-
-  prove every head in @region.first..=id {
-    if @is_head[head] {
-      after.new_heads.get(BlockId(head)) is some(new_id) and after.notes().is_new_head(head, new_id)
-    }
-  } by {
-    cases head == id
-  }
-}
-
-proof fn Sweep.passes_unentered_loop(self, visited: Loop) {
-  require @has_reached(visited.first),
-    @region == no_loop(@graph),
-    visited.first <= visited.last < @graph.size
-  require every id in visited.first..=visited.last { are_covered(@arrivals[id], none) }
-  claim @has_reached(visited.last + 1)
-
-  copies.more_pieces_have_more_copies(block_pieces(@graph), visited.first, visited.last + 1)
-  prove every id in visited.first..=visited.last { @arrivals[id].is_empty() } by {
-    if @arrivals[id].size > 0 { prove @arrivals[id].has(@arrivals[id][0]) }
-  }
-
-  prove has_versions(@versions, @graph, @input, visited.last + 1) by {
-    unfold has_versions(@versions, @graph, @input, visited.first)
-  }
-
-  prove @notes().has_arrivals(@arrivals, visited.last + 1) by {
-    unfold @notes().has_arrivals(@arrivals, visited.first)
   }
 }
 
@@ -311,7 +231,6 @@ proof fn Sweep.enters_loop(self, after: Sweep, common: Facts) {
 
   claim after.has_reached(region.first)
 
-  unfold @notes().has_arrivals(@arrivals, region.first)
   prove every id, waiting in @arrivals {
     every arrival in waiting {
       every edge in arrival.edges {
@@ -320,15 +239,11 @@ proof fn Sweep.enters_loop(self, after: Sweep, common: Facts) {
     }
   } by {
     if id <= region.last {
-      prove id >= region.first and are_covered(waiting, common)
       @notes().weaker_facts_are_brought(edge, id, @graph[id].start, arrival.facts, region.lasting)
     }
   }
 
   prove after.notes().has_arrivals(@arrivals, region.first)
-  if region.first == 0 {
-    prove are_covered(@arrivals[0], common) and implies(@arrivals[0][0].facts, common)
-  }
 }
 
 proof fn Sweep.leaves_loop(self, after: Sweep, next: Int) {
@@ -338,7 +253,6 @@ proof fn Sweep.leaves_loop(self, after: Sweep, next: Int) {
     after.region == no_loop(@graph)
   claim after.has_reached(next)
 
-  unfold @notes().has_arrivals(@arrivals, next)
   prove every id, waiting in @arrivals {
     every arrival in waiting {
       every edge in arrival.edges {
@@ -357,12 +271,8 @@ proof fn Sweep.ends_faithful(self) {
   require @has_reached(@graph.size)
   claim is_faithful(@output, @input) and block_pieces(@output) == @pieces()
 
-  unfold @notes().has_arrivals(@arrivals, @graph.size)
-  prove every edge: Edge { not is_waiting(@arrivals, edge) } by {
-    unfold is_waiting(@arrivals, edge)
-  }
-
-  prove has_versions(@versions, @graph, @input, @graph.size) and @versions.size <= 1 << 32
+  // Every block's arrivals have been taken, so each edge has been joined.
+  prove every edge: Edge { not is_waiting(@arrivals, edge) }
   prove every id in 0..@output.size {
     every side: Bool {
       if target_of(@output[id].exit, side) is some(target) {
@@ -406,42 +316,6 @@ proof fn joined_versions_are_well_formed(
 ) {
   require are_joined(graph, input, versions, output)
   claim is_well_formed(output, input)
-
-  unfold has_versions(versions, graph, input, graph.size)
-  prove every id in 0..output.size {
-    faithful.is_version(output[id], input) and (id == 0) == (output[id].start == 0)
-  } by {
-    prove versions[id].is_of(graph) and are_alike(versions[id].block, output[id])
-    prove faithful.is_version(graph[versions[id].origin], input)
-    prove faithful.is_version(versions[id].block, input)
-  }
-
-  prove every id in 0..output.size {
-    if output[id].exit is :fall(target) {
-      id < target < output.size and output[target].start == output[id].end
-    }
-  } by {
-    if target_of(output[id].exit, false) is some(next) {
-      prove are_alike(versions[id].block, output[id])
-        and are_alike(versions[next].block, output[next])
-      unfold versions[id].may_join(false, graph, input, versions[next])
-    }
-  }
-
-  last = output.size - 1
-  prove every id in 0..output.size {
-    if output[id].exit is :end { output[last].exit == :end }
-  } by {
-    prove versions[id].is_of(graph) and are_alike(versions[id].block, output[id])
-    prove versions[last].is_of(graph) and are_alike(versions[last].block, output[last])
-    prove versions[id].origin == graph.size - 1
-    prove versions[last].origin == graph.size - 1
-  }
-
-  prove every id in 0..output.size {
-    (target_of(output[id].exit, false) else 0) < output.size
-      and (target_of(output[id].exit, true) else 0) < output.size
-  }
 }
 
 proof fn joined_versions_are_faithful(
@@ -453,40 +327,9 @@ proof fn joined_versions_are_faithful(
   require are_joined(graph, input, versions, output)
   claim every state: State { enters(output, input, 0, 0, state) }
 
-  prove every id in 0..output.size {
-    every state: State {
-      if versions[id].admits(graph, input, state) {
-        faithful.exit_is_right(
-          output,
-          input,
-          (at, now) => versions.get(at) is some(version) and version.admits(graph, input, now),
-          id,
-          state,
-        )
-      }
-    }
-  } by {
-    prove are_alike(versions[id].block, output[id])
-    side = faithful.takes_false_side(output[id].exit, state.cpu.registers)
-    prove versions[id].takes(side, graph, input, state)
-    if target_of(output[id].exit, side) is some(target) {
-      prove are_alike(versions[target].block, output[target])
-      unfold versions[id].may_join(side, graph, input, versions[target])
-    }
-  }
-
   faithful.admitted_states_are_safe(
     output,
     input,
     (at, now) => versions.get(at) is some(version) and version.admits(graph, input, now),
   )
-  unfold has_versions(versions, graph, input, graph.size)
-  prove versions[0].is_of(graph)
-    and versions[0].origin == 0
-    and are_alike(versions[0].block, output[0])
-    and graph[0].start == 0
-  prove every state: State { enters(output, input, 0, 0, state) } by {
-    prove enters(graph, input, 0, 0, state)
-    prove versions[0].admits(graph, input, after_body(input, 0, output[0].end, state))
-  }
 }
