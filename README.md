@@ -86,17 +86,48 @@ afford to have used. These are the checkout rules of bench/main.stet:
 | 500,000 | 12 MB | 12 MB | 19 MB | 516,000 → 274,000 | 13 s |
 
 ## What's proved
-- Facts that are true of the registers stay true after any statement, on the side of a test that's
-  taken, and where two paths meet. That covers arithmetic that wraps, and any answer from the host.
-- When true facts turn a test into a jump, it goes where the test would have gone.
+**Of `optimize`,** for any bytes and any limit. The claims are in shortcut.stet and proved.stet, and
+are about the bytes that it returns.
+- **No order is changed.** Whatever the registers hold and the host answers, the new code performs
+  the same actions, with the same values and in the same order. It stops if and only if the old
+  code would have, and leaves the same values in the registers.
+- **A skipped test had only one answer.** Each run of the new code is a run of the old, with some
+  tests and jumps left out, and `origins` says where in the old code it is. The facts that settle a
+  test are true whenever a run gets there, including in loops and where paths have met.
+- **No order takes longer,** in instructions or in tests.
+- **The limit holds.** `copied_bytes` is what's left of the new code once the largest version of each
+  old instruction is set aside. It's at most the limit, and the code grows by no more than it.
+- **Only damaged code is refused,** and all of it is. The damage that's named is really there.
+- **It always ends, and never panics.**
 
-The proofs don't rule out a panic.
+**Of the rest:**
+- `encode` writes just the bytes that bytecode_format.stet gives. `decode` accepts just such bytes,
+  reads them as the one program that they stand for, and never panics.
+- When `machine.run` finishes, its actions, registers and counts are those that behavior.stet gives.
+- `disassemble` never panics, and nor does `machine.run` on a program that `decode` returned.
 
-**Checked on every call:** the copied blocks fit the byte limit. If they didn't, the pass would panic.
+**Where the proofs stop:**
+- behavior.stet defines what a program does, using the machine's `compare`, `compute` and `value_of`.
+  bytecode_format.stet defines the format. Nothing can prove a definition, so tests compare the
+  machine with a separate interpreter, and the encoder with bytes that were worked out by hand.
+- They set no limit on time or memory, and don't cover running out of either.
+- The machine's claims are proved for the `perform` functions in this package, one of which gives
+  any answers at all. They don't cover a panic or a failure in yours.
+- A damaged program may have several faults, and the one that's named needn't be the first.
 
-**Only tested:** that the pass brings the right facts to each test, and joins up the copies rightly.
-Thousands of random programs, including tangled loops, run before and after in a separate
-interpreter. The new run has to be the old one with some tests and jumps left out, so it has the same
-actions in the same order, and is no longer. Those tests also count the duplicated bytes and the
-growth of the finished code. The encoder, decoder, assembler and machine are only tested too, and so
-is the pass's finding anything to skip.
+**Checked at run time:** `encode` panics if a program that you built has a target beyond its end, and
+`machine.run` does if it goes there. `encode` and `assemble` panic if the code would be too large.
+
+**Only tested:**
+- That the pass finds anything to skip, and all that's under "What it finds". A pass that returned
+  its input would meet the claims above.
+- The text form: that `assemble` reads each line rightly, and that a listing assembles to the same
+  bytes.
+- That joining two programs' bytes runs one after the other.
+- That the machine hands each action to `perform` and keeps its answer, and when it runs out of
+  steps.
+
+The tests also check the proved rules again, on the code as it's built. Thousands of random programs
+run before and after the pass in that separate interpreter. They include tangled and long loops, high
+registers, and constants at the ends of 32 bits, and their copies are also counted without `origins`.
+The scripts in test/ optimize thousands of rules, with loops and all 256 registers.
