@@ -1,27 +1,64 @@
-// Checks that the pass's memory is in proportion to the code, even if much is known on every path.
+// Checks that the pass's memory is in proportion to the code plus the limit, however much is known
+// on each path, and however many paths are waiting for a block that's far ahead.
 
 import unix { Process }
 import ../assembly
 import ../shortcut
 
-// Ordinary checkout rules take about a quarter of this.
-const memory_per_code_byte = 400
+// Ordinary checkout rules take less than a quarter of this.
+const memory_per_byte = 400
 
-// Each register is compared with 250 numbers, any of which ends the run.
-fn blocklists(register_count: Int) -> Text {
-  var source = ""
-  for register in 0..register_count {
-    for entry in 0..250 { source.add("if r{register} == {2 * entry} goto end\n") }
+const rule_count = 8000
+
+// What the rules go on to know, in registers from r2 up.
+type Knowledge = long_lists | many_ranges | many_equals
+
+// How they leave paths waiting.
+type Exits = shared | separate | after_meeting | from_loops
+
+fn guard(knowledge: Knowledge, rule: Int, target: Str) -> Text {
+  match knowledge {
+    :long_lists => "if r{2 + rule / 250} == {2 * rule} goto {target}"
+    :many_ranges => "if r{2 + rule % 254} < {rule} goto {target}"
+    :many_equals => "r{3 + rule % 253} = r2\nif r2 == {2 * rule} goto {target}"
+  }
+}
+
+fn rule_set(knowledge: Knowledge, exits: Exits) -> List<u8> {
+  var rules = "", refusals = ""
+  for rule in 0..rule_count {
+    if exits == :after_meeting {
+      rules.add("if r0 < {rule % 3} goto a{rule}\nact 1 r0\na{rule}:\n")
+    }
+
+    if exits == :from_loops {
+      rules.add("a{rule}:\nr1 = ask 1 r0\nif r1 < 0 goto a{rule}\n")
+    }
+
+    if exits == :separate { refusals.add("b{rule}:\nact {rule} r0\nstop\n") }
+    target = if exits == :separate { "b{rule}" } else { "end" }
+    rules.add("{guard(knowledge, rule, target)}\n")
   }
 
-  source
+  assembly.assemble("{rules}goto end\n{refusals}end:")
 }
 
 fn main() {
-  code = assembly.assemble("{blocklists(32)}act 1 r0\nend:")
-  _ = shortcut.optimize(code, 0)
-  :ok(_, _, peak) = Process.resource_usage() else panic("the system reports peak memory")
-  if peak > memory_per_code_byte * code.size {
-    panic("{code.size} bytes of code took {peak >> 20} MB")
+  var trials = List<(Text, List<u8>, Size)>()
+  for knowledge in Knowledge.all {
+    for exits in Exits.all {
+      code = rule_set(knowledge, exits)
+      for byte_limit in [0, code.size] { trials.push(("{knowledge}, {exits}", code, byte_limit)) }
+    }
+  }
+
+  // The peak never falls, so the trials that are allowed least go first.
+  trials.sort_by(((_, code, byte_limit)) => code.size + byte_limit)
+  for (name, code, byte_limit) in trials {
+    _ = shortcut.optimize(code, byte_limit)
+    :ok(_, _, peak) = Process.resource_usage() else panic("the system reports peak memory")
+    if peak > memory_per_byte * (code.size + byte_limit) {
+      panic("{name}: {code.size} bytes of code took {peak >> 20} MB, at a limit of {byte_limit}")
+    }
   }
 }
