@@ -16,9 +16,10 @@ type Relation { left: Register, right: Register, orders: Orders }
 
 // Registers that are known to be equal have the same leader, which is one of them. The ranges and
 // relations name only leaders, so what's learned about one register applies to all of its equals.
+// Every waiting path has its own facts, so a range, which can have kilobytes of gaps, is shared.
 pub type Facts {
-  leaders: List<Register> = [],  // A register beyond the end of this list leads itself.
-  ranges: List<Range> = [],      // These are sorted by register.
+  leaders: List<Register> = [],      // A register beyond the end of this list leads itself.
+  ranges: List<Frozen<Range>> = [],  // These are sorted by register.
   relations: List<Relation> = [],
 }
   claim @leaders.size <= bytecode.register_count
@@ -129,7 +130,12 @@ pub fn Facts.joined(self, other: Facts) -> Facts {
   }
 
   for range in @ranges {
-    joined.set_values(range.register, range.values.union(other.values(range.register)))
+    theirs = other.values(range.register)
+    if theirs == range.values {
+      joined.set_range(range)
+    } else {
+      joined.set_values(range.register, range.values.union(theirs))
+    }
   }
 
   // Paths that split and rejoin usually keep their relations, and comparing each pair is slow.
@@ -260,11 +266,17 @@ fn Facts.set_values(edit self, leader: Register, take known: Values) {
     if (old self).hold(state) and (old known).has(state[leader]) { @hold(state) }
   }
 
-  at = @ranges.partition_point(range => range.register < leader)
-  if at < @ranges.size and @ranges[at].register == leader { @ranges.remove(at) }
-  if known != anything {
-    @ranges.insert(at, Range { register: leader, values: known })
+  @set_range(Frozen.of(Range { register: leader, values: known }))
+}
+
+fn Facts.set_range(edit self, take known: Frozen<Range>) {
+  claim every state: Registers {
+    if (old self).hold(state) and (old known).values.has(state[old known.register]) { @hold(state) }
   }
+
+  at = @ranges.partition_point(range => range.register < known.register)
+  if at < @ranges.size and @ranges[at].register == known.register { @ranges.remove(at) }
+  if known.values != anything { @ranges.insert(at, known) }
 }
 
 fn Facts.assign(edit self, register: Register, take known: Values) {
