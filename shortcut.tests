@@ -22,6 +22,17 @@ test "only the path that settles a test skips it" {
     == listing("if r0 < 50 goto b; act 1 0; if r0 < 90 goto b; act 2 0; b:")
 }
 
+test "a test disappears if each country's own threshold settles it in the same way" {
+  thresholds = """
+    if r1 != 276 goto abroad; r2 = 5000; if r0 >= 2000 goto end else a
+    abroad: r2 = 9000; if r0 >= 7000 goto end
+    a: act 1 r0
+    """
+
+  expect optimized("{thresholds}; if r0 < r2 goto end; act 2 r0; end:", each(0, 999))
+    == listing("{thresholds}; end:")
+}
+
 test "a test stays if its operand has changed" {
   change = each("r0 = ask 3 0", "r0 = r0 - 1", "r1 = r2")
   source = "if r0 < r1 goto a; act 1 0; a: {change}; if r0 < r1 goto b; act 2 0; b:"
