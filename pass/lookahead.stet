@@ -23,6 +23,28 @@ pub fn Lookahead.of(graph: [Block], input: [Instruction], found: Loops, reach: S
   claim result.covers(0, graph.size)
   claim never panics
 
+  find_questions(graph, input, reach, (id, _) => not found.is_head[id])
+}
+
+// Finds just the tests that compare two registers, however far ahead they are.
+pub fn Lookahead.of_pairs(graph: [Block], input: [Instruction]) -> Lookahead {
+  proved require faithful.is_well_formed(graph, input)
+  claim result.covers(0, graph.size)
+  claim never panics
+
+  find_questions(graph, input, bytecode.max_code_size, (_, asked) => asked.right is :register(_))
+}
+
+// A question that a block doesn't keep isn't passed on to the blocks before it.
+fn find_questions(
+  graph: [Block],
+  input: [Instruction],
+  reach: Size,
+  keeps: fn(Int, Condition) -> Bool,
+) -> Lookahead {
+  proved require faithful.is_well_formed(graph, input), reach <= bytecode.max_code_size
+  claim result.covers(0, graph.size)
+
   var ahead = Lookahead { questions: [], bounds: List.filled(graph.size + 1, Size(0)) }
   var at_exit = List<Question>()
   for id, block in reverse graph {
@@ -30,18 +52,16 @@ pub fn Lookahead.of(graph: [Block], input: [Instruction], found: Loops, reach: S
     invariant every kept in ahead.questions { kept.distance <= reach }
 
     at_exit.clear()
-    if not found.is_head[id] {
-      if block.exit is :test(condition, _, _) {
-        at_exit.push(Question { condition, distance: block.body_size })
-      }
-
-      block.exit.each_target(target => {
-        if target <= id { return }
-        for later in ahead.at(target) {
-          at_exit.push(Question { ..later, distance: later.distance + block.byte_size() })
-        }
-      })
+    if block.exit is :test(condition, _, _) {
+      at_exit.push(Question { condition, distance: block.body_size })
     }
+
+    block.exit.each_target(target => {
+      if target <= id { return }
+      for later in ahead.at(target) {
+        at_exit.push(Question { ..later, distance: later.distance + block.byte_size() })
+      }
+    })
 
     at_exit.sort_by(question => question.distance)
     first = ahead.questions.size
@@ -52,7 +72,8 @@ pub fn Lookahead.of(graph: [Block], input: [Instruction], found: Loops, reach: S
 
       if question.distance > reach or ahead.questions.size - first == max_questions { break }
       condition = before_body(question.condition, block, input) else continue
-      if not ahead.questions[first..].any(kept => kept.condition == condition) {
+      if keeps(id, condition)
+          and not ahead.questions[first..].any(kept => kept.condition == condition) {
         ahead.questions.push(Question { ..question, condition })
       }
     }

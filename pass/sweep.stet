@@ -31,6 +31,8 @@ type Sweep {
   graph: [Block],
   is_head: [Bool],
   ahead: Lookahead,
+  // The later tests between two registers, whose answers have to outlast a meeting of paths.
+  pairs: Lookahead,
   // How many more bytes may be copied.
   room: Size,
   // For each block that's still to be visited, the paths that have reached it.
@@ -64,6 +66,7 @@ pub fn skip_answered_tests(
     graph,
     is_head: found.is_head,
     ahead: Lookahead.of(graph, input, found, reach),
+    pairs: Lookahead.of_pairs(graph, input),
     room,
     arrivals: List.filled(graph.size, List<Arrival>()),
     region: proof_only(no_loop(graph)),
@@ -111,7 +114,7 @@ fn Sweep.visit(edit self, id: BlockId) {
   claim @has_reached(id + 1) and @has_setting_of(old self) and @region == old @region
 
   spec (start, end) = (@graph[id].start, @graph[id].end)
-  var groups = grouped(@arrivals[id].take(), @ahead.at(id), @room)
+  var groups = grouped(@arrivals[id].take(), @ahead.at(id), @pairs.at(id), @room)
   proof Sweep.takes_arrivals(old self, self, id)
   proof @notes().survive_regrouping((old @arrivals)[id], groups, id)
 
@@ -147,7 +150,7 @@ fn Sweep.visit(edit self, id: BlockId) {
       @add_version(id, group)
     } else {
       spec before = original
-      original.absorb(group)
+      original.absorb(group, @pairs.at(id))
       proof @notes().survive_absorbing(before, group, original, id, end)
     }
   }
@@ -159,7 +162,12 @@ fn Sweep.visit(edit self, id: BlockId) {
 
 // Merges the arrivals that give the same answers, to the questions that there's room to reach.
 // Those that answer the nearest questions come first.
-fn grouped(take arrivals: List<Arrival>, questions: [Question], room: Size) -> List<Arrival> {
+fn grouped(
+  take arrivals: List<Arrival>,
+  questions: [Question],
+  pairs: [Question],
+  room: Size,
+) -> List<Arrival> {
   proved require questions.size <= max_questions
   claim is_regrouping(arrivals, result)
   claim if arrivals.size <= 1 { result == arrivals }
@@ -179,7 +187,7 @@ fn grouped(take arrivals: List<Arrival>, questions: [Question], room: Size) -> L
 
     spec before = groups
     if edit groups.last() is some(group) and shared_answers(group, arrival) >= affordable {
-      group.absorb(arrival)
+      group.absorb(arrival, pairs)
     } else {
       groups.push(arrival)
     }
@@ -301,18 +309,38 @@ fn Sweep.facts_on_entry(self, entered: Loop) -> Facts? {
     for arrival in @arrivals[id] {
       invariant every done in entered.first..id { are_covered(@arrivals[done], common) }
 
-      common = if common is some(so_far) { so_far.joined(arrival.facts) } else { arrival.facts }
+      common = if common is some(so_far) {
+        common_facts(so_far, arrival.facts, @pairs.at(BlockId(id)))
+      } else {
+        arrival.facts
+      }
     }
   }
 
   common
 }
 
-fn Arrival.absorb(edit self, other: Arrival) {
+fn Arrival.absorb(edit self, other: Arrival, pairs: [Question]) {
   claim has_absorbed(old self, other, self)
 
   @edges.extend(other.edges)
-  @facts = @facts.joined(other.facts)
+  @facts = common_facts(@facts, other.facts, pairs)
+}
+
+// Two registers' ranges can be apart on each path, and yet overlap once they're joined. So an
+// answer that both paths give is recorded again.
+fn common_facts(a: Facts, b: Facts, pairs: [Question]) -> Facts {
+  claim implies(a, result) and implies(b, result)
+
+  var common = a.joined(b)
+  for Question { condition, .. } in pairs {
+    answer = a.answer(condition) else continue
+    if b.answer(condition) == answer and common.answer(condition) is none {
+      common.assume(condition, answer)
+    }
+  }
+
+  common
 }
 
 fn Sweep.run_body(self, id: BlockId, edit known: Facts) {

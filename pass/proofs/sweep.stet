@@ -26,6 +26,7 @@ spec fn Sweep.has_setting_of(self, other: Sweep) -> Bool {
     and @input == other.input
     and @is_head == other.is_head
     and @ahead == other.ahead
+    and @pairs == other.pairs
     and @first_room == other.first_room
 }
 
@@ -50,6 +51,7 @@ spec fn Sweep.only_routes_edges(self, earlier: Sweep) -> Bool {
 spec fn Sweep.is_sound(self, taken: Int, built: Int) -> Bool {
   is_setting(@graph, @input, @is_head)
     and @ahead.covers(0, @graph.size)
+    and @pairs.covers(0, @graph.size)
     and @arrivals.size == @graph.size
     and 0 <= built <= taken <= @graph.size
     and has_versions(@versions, @graph, @input, taken)
