@@ -33,6 +33,13 @@ test "a test disappears if each country's own threshold settles it in the same w
     == listing("{thresholds}; end:")
 }
 
+test "a value that was ruled out is still ruled out after arithmetic" {
+  guards = "if r0 < 0 goto end; if r0 > 99 goto end; if r0 == 5 goto end"
+  step = each("r1 = r0 + 5", "r1 = r0 - -5", "r1 = r0 * 2")
+  expect optimized("{guards}; {step}; if r1 == 10 goto end; act 1 0; end:")
+    == listing("{guards}; {step}; act 1 0; end:")
+}
+
 test "a test stays if its operand has changed" {
   change = each("r0 = ask 3 0", "r0 = r0 - 1", "r1 = r2")
   source = "if r0 < r1 goto a; act 1 0; a: {change}; if r0 < r1 goto b; act 2 0; b:"
