@@ -58,6 +58,17 @@ test "narrowing a small set is exact" {
   })
 }
 
+test "arithmetic that keeps a small set's order keeps all that's known of it" {
+  (operation, number) = (each(Operation.all), each(1, 3))
+  for bits in 1..1 << width {
+    xs = members(-2, bits)
+    results = values_of(xs).combined(operation, Values.only(number))
+    for x in -3..=3 {
+      expect results.orders_to(machine.compute(x, operation, number)) == values_of(xs).orders_to(x)
+    }
+  }
+}
+
 test "arithmetic keeps every result, even one that wraps" {
   (a, b, operation) = (each(bases), each(bases), each(Operation.all))
   results = Values.between(a, a + 4).combined(operation, Values.between(b, b + 4))

@@ -3,7 +3,8 @@
 
 import random { Rng }
 import ../assembly
-import ../bytecode { Comparison, Condition, Instruction }
+import ../bytecode { Comparison, Condition, Instruction, Operation }
+import ../machine
 import ../shortcut
 
 // These actions stand for the two answers.
@@ -118,5 +119,25 @@ test "an answer that all paths give is kept into a loop, and past many other tes
     }
 
     meeting.expect_common_answer_is_kept()
+  }
+}
+
+// A few steps change r0, which is then compared with what some small number would have become.
+fn random_arithmetic(edit rng: Rng) -> Meeting {
+  var between = "", bound = rng.below(7)
+  for _ in 0..1 + rng.below(3) {
+    operation = Operation.all[rng.below(3)]
+    amount = if operation == :multiply { 1 + rng.below(3) } else { rng.below(9) - 4 }
+    between.add("r3 = r0 {operation.symbol} {amount}\nr0 = r3\n")
+    bound = machine.compute(bound, operation, amount)
+  }
+
+  Meeting { paths: random_paths(edit rng), between, condition: "r0 {symbol(edit rng)} {bound}" }
+}
+
+test "an answer that all paths give is kept through arithmetic" {
+  for seed in 0..2000 {
+    var rng = random.new(seed)
+    random_arithmetic(edit rng).expect_common_answer_is_kept()
   }
 }
