@@ -81,7 +81,14 @@ pub fn Facts.apply(edit self, statement: Statement) {
       @set_leader(destination, @leader(source))
     }
     :compute(destination, left, operation, right) => {
-      @assign(destination, @values(left).combined(operation, @operand_values(right)))
+      results = @values(left).combined(operation, @operand_values(right))
+      prove every state: Registers {
+        if @hold(state) {
+          results.has(machine.compute(state[left], operation, value_of(right, state)))
+        }
+      }
+
+      @assign(destination, results)
     }
   }
 }
@@ -255,6 +262,10 @@ fn Facts.values(self, register: Register) -> read Values {
 }
 
 fn Facts.operand_values(self, operand: Operand) -> Values {
+  claim every state: Registers {
+    if @hold(state) { result.has(value_of(operand, state)) }
+  }
+
   match operand {
     :register(register) => @values(register)
     :constant(value) => Values.only(value)

@@ -188,9 +188,18 @@ pub fn Values.combined(self, operation: Operation, other: Values) -> Values {
   }
 
   // In an empty range, low is above high.
-  if min(low, high) < Int.min_value() or max(low, high) > Int.max_value() {
-    anything
-  } else {
-    Values.between(Int(low), Int(high))
+  if min(low, high) < Int.min_value() or max(low, high) > Int.max_value() { return anything }
+
+  var results = Values.between(Int(low), Int(high))
+  if other.low == other.high and (operation != :multiply or other.low > 0) {
+    // The values keep their order, so each gap stays between the results of its two neighbors.
+    for gap in @gaps {
+      if not (@low < gap.first <= gap.last < @high) { continue }
+      below = machine.compute(gap.first - 1, operation, other.low)
+      above = machine.compute(gap.last + 1, operation, other.low)
+      results.gaps.push(Gap { first: below + 1, last: above - 1 })
+    }
   }
+
+  results
 }
