@@ -80,6 +80,16 @@ test "the instructions between two tests are copied, if they fit" {
     """)
 }
 
+test "a path skips a test after a discount, though another path's total might wrap" {
+  tiers = code_of("if r0 < 2000 goto end; act 1 0; if r0 < 5000 goto end; act 2 0; end:")
+  discount = code_of("r1 = r0 - 500; if r1 < 9000 goto end; act 3 0; end:")
+  code = optimize(tiers + discount, 999).code
+
+  var registers = [0; bytecode.register_count]
+  registers[0] = 3000
+  expect machine.run(bytecode.decode(code), edit registers, 99, (_, _) => 0).tests == 2
+}
+
 test "a whole rule about something else is copied, with its own test" {
   source = """
     if r0 < 50 goto a; act 1 0; a:
