@@ -141,3 +141,10 @@ test "an answer that all paths give is kept through arithmetic" {
     random_arithmetic(edit rng).expect_common_answer_is_kept()
   }
 }
+
+test "paths that meet keep their answers through arithmetic, though some of them might wrap" {
+  for seed in 0..2000 {
+    var rng = random.new(seed)
+    random_arithmetic(edit rng).expect_each_path_skips()
+  }
+}
