@@ -42,6 +42,11 @@ pub fn Facts.answer(self, condition: Condition) -> Bool? {
   @orders(condition.left, condition.right).answer(condition.comparison)
 }
 
+// Whether a register is known to be from low to high.
+pub fn Facts.is_within(self, register: Register, low: Int, high: Int) -> Bool {
+  @values(register).are_within(low, high)
+}
+
 // Records the result of a test.
 pub fn Facts.assume(edit self, condition: Condition, answer: Bool) {
   claim every state: Registers {

@@ -1,7 +1,7 @@
 // Finds the tests that lie ahead of each block, so that paths that answer them differently can be
 // kept apart. This only guides what's copied: a wrong question can waste bytes, but skips no test.
 
-import ../bytecode { Comparison, Condition, Instruction, Operand, Statement }
+import ../bytecode { Comparison, Condition, Instruction, Operand, Operation, Statement }
 import ./blocks { Block, BlockId, statement_at }
 import ./faithful
 import ./loops { Loops }
@@ -10,8 +10,11 @@ import ./loops { Loops }
 pub const max_questions = 16
 
 // A later test, in terms of the registers as they are at the start of a block. The distance is the
-// fewest bytes between the two.
-pub data Question { condition: Condition, distance: Size }
+// fewest bytes between the two. They have the same answer only if the left register is within
+// `unwrapped`, since other values wrap in the arithmetic on the way.
+pub data Question { condition: Condition, distance: Size, unwrapped: Span = Span {} }
+
+pub data Span { low: Int = Int.min_value(), high: Int = Int.max_value() }
 
 // The questions of block id are from bounds[id + 1] up to bounds[id], since they're found backward.
 pub type Lookahead { questions: List<Question>, bounds: List<Size> }
@@ -71,10 +74,10 @@ fn find_questions(
       invariant every kept in ahead.questions { kept.distance <= reach }
 
       if question.distance > reach or ahead.questions.size - first == max_questions { break }
-      condition = before_body(question.condition, block, input) else continue
-      if keeps(id, condition)
-          and not ahead.questions[first..].any(kept => kept.condition == condition) {
-        ahead.questions.push(Question { ..question, condition })
+      asked = before_body(question, block, input) else continue
+      if keeps(id, asked.condition)
+          and not ahead.questions[first..].any(kept => kept.repeats(asked)) {
+        ahead.questions.push(asked)
       }
     }
 
@@ -89,13 +92,33 @@ pub fn Lookahead.at(self, id: BlockId) -> [Question] {
   @questions[@bounds[Int(id) + 1]..@bounds[id]]
 }
 
-fn before_body(at_exit: Condition, block: Block, input: [Instruction]) -> Condition? {
-  var condition = at_exit
+fn Question.repeats(self, other: Question) -> Bool {
+  @condition == other.condition and @unwrapped == other.unwrapped
+}
+
+fn before_body(at_exit: Question, block: Block, input: [Instruction]) -> Question? {
+  var condition = at_exit.condition, unwrapped = at_exit.unwrapped
   for at in reverse block.start..block.end {
-    condition = try before(condition, statement_at(input, at))
+    statement = statement_at(input, at)
+    if statement is :compute(changed, _, operation, :constant(amount))
+        and changed == condition.left {
+      unwrapped = try unwrapped.before(operation, amount)
+    }
+
+    condition = try before(condition, statement)
   }
 
-  condition
+  Question { ..at_exit, condition, unwrapped }
+}
+
+// Returns the 64-bit values that an operation takes into this span without wrapping.
+fn Span.before(self, operation: Operation, amount: Int) -> Span? {
+  match operation {
+    :add => Span { low: @low.saturating_sub(amount), high: @high.saturating_sub(amount) }
+    :subtract => Span { low: @low.saturating_add(amount), high: @high.saturating_add(amount) }
+    :multiply if amount > 0 => Span { low: @low.ceil_div(amount), high: @high.floor_div(amount) }
+    :multiply => none
+  }
 }
 
 // Returns what to ask before a statement, to learn a condition's answer after it.

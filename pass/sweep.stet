@@ -218,8 +218,9 @@ fn affordable_questions(sorted: [Arrival], questions: [Question], room: Size) ->
 // Packs two bits for each question, with the nearest at the top.
 fn answer_bits(known: Facts, questions: [Question]) -> u64 {
   var bits: u64 = 0
-  for at, question in questions {
-    if known.answer(question.condition) is some(answer) {
+  for at, Question { condition, unwrapped, .. } in questions {
+    if known.answer(condition) is some(answer)
+        and known.is_within(condition.left, unwrapped.low, unwrapped.high) {
       bits |= (u64(answer) + 1) << (62 - 2 * at)
     }
   }

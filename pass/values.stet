@@ -30,6 +30,8 @@ pub fn Values.has(self, value: Int) -> Bool {
   @low <= value <= @high and not @gaps.any(gap => gap.has(value))
 }
 
+pub fn Values.are_within(self, low: Int, high: Int) -> Bool { low <= @low and @high <= high }
+
 // How one of these values may stand to a number.
 pub fn Values.orders_to(self, number: Int) -> Orders {
   claim every x: Int {
