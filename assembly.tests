@@ -35,3 +35,12 @@ test "a mistake is reported with its line" {
   expect assemble("a:\ngoto b") fails SyntaxError { line: 2, problem: :unknown_label("b") }
   expect assemble("a:\nstop\na:") fails SyntaxError { line: 3, problem: :repeated_label("a") }
 }
+
+test "a space before a label's colon isn't part of its name" {
+  expect assemble("goto a\na :\nact 1 0\na:") fails SyntaxError {
+    line: 4,
+    problem: :repeated_label("a"),
+  }
+
+  expect assemble("a :\ngoto a") == assemble("a:\ngoto a")
+}
