@@ -37,7 +37,7 @@ pub fn assemble(source: Str) -> List<u8> fails SyntaxError {
   for index, whole_line in source.lines() {
     line = index + 1
     text = whole_line.cut('#').0.trim()
-    if text.strip_suffix(":") is some(label) and label.words().count() == 1 {
+    if text.strip_suffix(":") is some(name) and name.words().list() is [label] {
       if labels.has(label) { fail SyntaxError { line, problem: :repeated_label(label) } }
       labels[label] = Target(lines.size)
     } else if not text.is_empty() {
