@@ -44,3 +44,7 @@ test "a space before a label's colon isn't part of its name" {
 
   expect assemble("a :\ngoto a") == assemble("a:\ngoto a")
 }
+
+test "a comment ends at a carriage return" {
+  expect assemble("# fee\ract 1 0\r") == assemble("act 1 0")
+}
