@@ -60,3 +60,25 @@ test "a listing assembles to the bytes that it came from" {
     expect assembly.assemble(assembly.disassemble(code)) == code
   }
 }
+
+test "spaces, comments and the kind of line end don't change what a listing means" {
+  line_end = each("\n", "\r\n", "\r")
+  for seed in 0..100 {
+    var rng = random.new(seed), source = ""
+    code = bytecode.encode(programs.random_program(edit rng, :tangle, programs.small_palette))
+    lines = assembly.disassemble(code).lines()
+    for line in lines {
+      space = [" ", "\t", "  "][rng.below(3)]
+      comment = ["", space, "# stop", " #L0:"][rng.below(4)]
+      source.add("{line.replace(":", " :").replace(" ", space)}{comment}{line_end}")
+    }
+
+    expect assembly.assemble(source) == code
+    _ = assembly.assemble("{source}halt") catch mistake {
+      expect mistake == assembly.SyntaxError { line: lines.size + 1, problem: :unknown_instruction }
+      continue
+    }
+
+    panic("halt isn't an instruction")
+  }
+}
