@@ -33,8 +33,10 @@ SyntaxError is Shown {
 }
 
 pub fn assemble(source: Str) -> List<u8> fails SyntaxError {
+  // A lone CR has to end a line too, or a comment would swallow the lines after it.
+  plain_source = source.replace("\r\n", "\n").replace("\r", "\n")
   var labels = Map<Text, Target>(), lines = List<(Size, Str)>()
-  for index, whole_line in source.lines() {
+  for index, whole_line in plain_source.lines() {
     line = index + 1
     text = whole_line.cut('#').0.trim()
     if text.strip_suffix(":") is some(name) and name.words().list() is [label] {
