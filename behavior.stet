@@ -15,7 +15,13 @@ pub data Answer { value: Int }
 
 // The host gives answers[n] to the action numbered n, or 0 if the list is too short. Whatever a
 // real host does in a run, some list does the same.
-pub spec data State { cpu: Cpu, performed: List<Performed>, answers: List<Answer> }
+pub spec data State {
+  cpu: Cpu,
+  performed: List<Performed>,
+  answers: List<Answer>,
+  // Unlike the end of the code, a `stop` also keeps any rules that are joined on from running.
+  has_met_stop: Bool = false,
+}
 
 // `at` is the position of the next instruction, and `tests` counts those that have run.
 pub spec data Run { state: State, at: Int = 0, tests: Int = 0 }
@@ -35,7 +41,7 @@ pub spec fn Run.after(self, program: [Instruction], steps: Int) -> Run {
 pub spec fn Run.step(self, program: [Instruction]) -> Run {
   instruction = program.get(@at) else return self
   match instruction {
-    :stop => Run { ..self, at: program.size }
+    :stop => Run { ..self, state: State { ..@state, has_met_stop: true }, at: program.size }
     :jump(target) => Run { ..self, at: target }
     :statement(statement) => Run { ..self, state: @state.after(statement), at: @at + 1 }
     :test(condition, if_true, if_false) => {

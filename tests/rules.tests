@@ -133,6 +133,26 @@ test "loops that are longer than an edge is followed keep the rules" {
   }
 }
 
+test "rules that are joined on run after the first, optimized or not, unless it meets a stop" {
+  for seed in 0..500 {
+    var rng = random.new(seed)
+    first = programs.random_program(edit rng, :rules, small_palette)
+    second = programs.random_program(edit rng, :rules, small_palette)
+    start = programs.random_registers(edit rng, small_palette)
+
+    // The host always answers 1, so the second part can be run by itself.
+    before = model.run(first, start, [1], 99)
+    has_met_stop = before.steps.any(step => first[step.position] is :stop)
+    after = model.run(second, before.registers, [1], if has_met_stop { 0 } else { 99 })
+    actions = (before.steps + after.steps).filter_map(step => step.action)
+    for code in [bytecode.encode(first), shortcut.optimize(bytecode.encode(first), 500).code] {
+      joined = model.run(bytecode.decode(code + bytecode.encode(second)), start, [1], 99)
+      expect joined.steps.filter_map(step => step.action) == actions
+      expect joined.has_stopped and joined.registers == after.registers
+    }
+  }
+}
+
 test "the surplus counts repeated instructions, but not a jump that replaces a test" {
   act: Instruction = :statement(:act(1, :constant(0)))
   compare: Instruction = :test(Condition { left: 0, comparison: :less, right: :register(1) }, 1, 2)
