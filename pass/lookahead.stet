@@ -10,9 +10,9 @@ import ./loops { Loops }
 pub const max_questions = 16
 
 // A later test, in terms of the registers as they are at the start of a block. The distance is the
-// fewest bytes between the two. They have the same answer only if the left register is within
-// `unwrapped`, since other values wrap in the arithmetic on the way.
-pub data Question { condition: Condition, distance: Size, unwrapped: Span = Span {} }
+// fewest bytes between the two. If there's arithmetic on the way, they have the same answer only
+// while the left register is within `unwrapped`. Few questions have that, so it's stored apart.
+pub data Question { condition: Condition, distance: u32, unwrapped: Frozen<Span>? = none }
 
 pub data Span { low: Int = Int.min_value(), high: Int = Int.max_value() }
 
@@ -52,17 +52,17 @@ fn find_questions(
   var at_exit = List<Question>()
   for id, block in reverse graph {
     invariant ahead.covers(id, graph.size) and ahead.bounds[id] == ahead.questions.size
-    invariant every kept in ahead.questions { kept.distance <= reach }
 
     at_exit.clear()
-    if block.exit is :test(condition, _, _) {
+    if block.exit is :test(condition, _, _) and block.body_size <= reach {
       at_exit.push(Question { condition, distance: block.body_size })
     }
 
     block.exit.each_target(target => {
       if target <= id { return }
       for later in ahead.at(target) {
-        at_exit.push(Question { ..later, distance: later.distance + block.byte_size() })
+        distance = Int(later.distance) + block.byte_size()
+        if distance <= reach { at_exit.push(Question { ..later, distance: u32(distance) }) }
       }
     })
 
@@ -71,9 +71,8 @@ fn find_questions(
     spec bounds = ahead.bounds
     for question in at_exit {
       invariant ahead.bounds == bounds and first <= ahead.questions.size <= first + max_questions
-      invariant every kept in ahead.questions { kept.distance <= reach }
 
-      if question.distance > reach or ahead.questions.size - first == max_questions { break }
+      if ahead.questions.size - first == max_questions { break }
       asked = before_body(question, block, input) else continue
       if keeps(id, asked.condition)
           and not ahead.questions[first..].any(kept => kept.repeats(asked)) {
@@ -102,7 +101,8 @@ fn before_body(at_exit: Question, block: Block, input: [Instruction]) -> Questio
     statement = statement_at(input, at)
     if statement is :compute(changed, _, operation, :constant(amount))
         and changed == condition.left {
-      unwrapped = try unwrapped.before(operation, amount)
+      after = unwrapped?.value else Span {}
+      unwrapped = Frozen.of(try after.before(operation, amount))
     }
 
     condition = try before(condition, statement)

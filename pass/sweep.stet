@@ -219,10 +219,11 @@ fn affordable_questions(sorted: [Arrival], questions: [Question], room: Size) ->
 fn answer_bits(known: Facts, questions: [Question]) -> u64 {
   var bits: u64 = 0
   for at, Question { condition, unwrapped, .. } in questions {
-    if known.answer(condition) is some(answer)
-        and known.is_within(condition.left, unwrapped.low, unwrapped.high) {
-      bits |= (u64(answer) + 1) << (62 - 2 * at)
+    if unwrapped is some(span) and not known.is_within(condition.left, span.low, span.high) {
+      continue
     }
+
+    if known.answer(condition) is some(answer) { bits |= (u64(answer) + 1) << (62 - 2 * at) }
   }
 
   bits
