@@ -5,6 +5,11 @@
   machine with relative jumps, so rules are strung together by joining their bytes. It allows loops.
 - **Does the limit bound the copies, or the net growth?** SPEC.md speaks of both. Here it bounds the
   copies, which is stricter: removing other code earns no room for more of them.
+- **Can a total be any 64-bit number?** Here it can, and arithmetic wraps. So `total < 2000` doesn't
+  settle `total - 500 < 9000` until some test gives the total a floor. A caller could instead state
+  each register's range, and the results would then be right only for orders within it.
+- **Does the rule compiler put rare cases out of line, and jump back?** Here any jump back counts as
+  a loop, so such rules keep many of their answered tests. Ordering the blocks first would mend that.
 
 ## Rules that must always hold
 1. Every order gets the same actions, with the same values and in the same order, as it did before.
@@ -20,5 +25,6 @@
 - A test that isn't settled is kept, even if both of its sides lead to the same place.
 - A copy needs room for the jump at its end, even if the layout then makes that jump needless. So
   `copied_bytes` can be well under a limit that held the pass back.
+- In the text form, a line ends at LF, CR LF or CR, and a label may have spaces before its colon.
 - Code is at most 2^31 - 1 bytes, which is a jump's reach. The pass stays within that whatever the
   limit, `decode` refuses more, and `encode` and `assemble` panic.

@@ -68,15 +68,21 @@ bytecode.stet has the encoding.
 The nearest tests get their copies first, all over the program. A limit of 0 still skips tests that
 need no copying. Code that can't be reached is dropped. The pass is a heuristic, and leaves some
 answered tests in place:
-- It copies for the 16 nearest different tests ahead. It sees those through register copies, and
-  through adding or subtracting a constant or multiplying by a positive one.
-- It keeps a path apart only if that path already answers one of them. What's known on every path
-  is carried any distance, up to 256 gaps in a register's range and 64 relations between registers.
-- It copies within a loop, but never a loop's head, where it forgets each register that the loop
-  changes. Nested loops count as one.
+- It copies for the 16 nearest different tests ahead, and sees those through register copies. It
+  also sees a test against a number through adding or subtracting a constant, or multiplying by a
+  positive one, if the path's range shows that this can't wrap.
+- It keeps a path apart only if that path already answers one of them. Without copying, a path skips
+  up to 256 tests and jumps in a row.
+- What's known on every path is carried any distance, up to 256 gaps in a register's range and 64
+  relations between registers. If paths settle a test of two registers by different ranges, that's
+  kept for the next 16 such tests. Relations aren't chained, as from `r0 < r1` and `r1 < r2`.
+- It copies within a loop, but never a loop's head. There it knows only what held before the loop,
+  of registers that the loop doesn't change. Any jump back counts as a loop, and nested loops count
+  as one.
 
-Time and memory grow with the size of the code plus the limit, so choose a limit that you could
-afford to have used. These are the checkout rules of bench/main.stet:
+Time and memory grow with the size of the code plus the limit, and memory can be hundreds of times
+that size. Choose a limit that you could afford to have used: with no real limit, 32 small rules can
+grow to 1.7 MB. These are the checkout rules of bench/main.stet:
 
 | Rules | Code | Limit | New code | Tests for each order | Time |
 |-:|-:|-:|-:|-:|-:|
@@ -90,7 +96,8 @@ afford to have used. These are the checkout rules of bench/main.stet:
 are about the bytes that it returns.
 - **No order is changed.** Whatever the registers hold and the host answers, the new code performs
   the same actions, with the same values and in the same order. It stops if and only if the old
-  code would have, and leaves the same values in the registers.
+  code would have, and leaves the same values in the registers. It meets a `stop` just when the old
+  code did, which matters if you join more rules on afterward.
 - **A skipped test had only one answer.** Each run of the new code is a run of the old, with some
   tests and jumps left out, and `origins` says where in the old code it is. The facts that settle a
   test are true whenever a run gets there, including in loops and where paths have met.
@@ -130,4 +137,5 @@ are about the bytes that it returns.
 The tests also check the proved rules again, on the code as it's built. Thousands of random programs
 run before and after the pass in that separate interpreter. They include tangled and long loops, high
 registers, and constants at the ends of 32 bits, and their copies are also counted without `origins`.
-The scripts in test/ optimize thousands of rules, with loops and all 256 registers.
+Other tests check that a path which skips a test on its own still does when other paths meet it. The
+scripts in test/ optimize thousands of rules, with loops and all 256 registers, and measure memory.
