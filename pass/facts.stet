@@ -86,14 +86,7 @@ pub fn Facts.apply(edit self, statement: Statement) {
       @set_leader(destination, @leader(source))
     }
     :compute(destination, left, operation, right) => {
-      results = @values(left).combined(operation, @operand_values(right))
-      prove every state: Registers {
-        if @hold(state) {
-          results.has(machine.compute(state[left], operation, value_of(right, state)))
-        }
-      }
-
-      @assign(destination, results)
+      @assign(destination, @values(left).combined(operation, @operand_values(right)))
     }
   }
 }

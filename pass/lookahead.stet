@@ -1,5 +1,6 @@
 // Finds the tests that lie ahead of each block, so that paths that answer them differently can be
-// kept apart. This only guides what's copied: a wrong question can waste bytes, but skips no test.
+// kept apart. This only guides what's copied: a wrong question can waste bytes or leave a test in
+// place, but can't change what an order does.
 
 import ../bytecode { Comparison, Condition, Instruction, Operand, Operation, Statement }
 import ./blocks { Block, BlockId, statement_at }
