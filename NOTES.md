@@ -1,15 +1,7 @@
 # Notes
 
 ## Open questions about the spec
-- **What is the bytecode?** SPEC.md calls it invented and doesn't give it. Here it's a register
-  machine with relative jumps, so rules are strung together by joining their bytes. It allows loops.
-- **Does the limit bound the copies, or the net growth?** SPEC.md speaks of both. Here it bounds the
-  copies, which is stricter: removing other code earns no room for more of them.
-- **Can a total be any 64-bit number?** Here it can, and arithmetic wraps. So `total < 2000` doesn't
-  settle `total - 500 < 9000` until some test gives the total a floor. A caller could instead state
-  each register's range, and the results would then be right only for orders within it.
-- **Does the rule compiler put rare cases out of line, and jump back?** Here any jump back counts as
-  a loop, so such rules keep many of their answered tests. Ordering the blocks first would mend that.
+None.
 
 ## Rules that must always hold
 1. Every order gets the same actions, with the same values and in the same order, as it did before.
@@ -20,6 +12,9 @@
 5. Damaged bytecode is refused with the place of the damage, and never turned into other code.
 
 ## Other rules
+- The limit bounds the copies. Removing other code earns no room for more of them.
+- A total may be any 64-bit number, and arithmetic wraps. So `total < 2000` doesn't settle
+  `total - 500 < 9000` until some test gives the total a floor.
 - The registers end with the same values as before, since the host may read any of them.
 - A program that never stopped still never stops.
 - A test that isn't settled is kept, even if both of its sides lead to the same place.
