@@ -1,7 +1,9 @@
 # Notes
 
 ## Open questions about the spec
-None.
+- **Does the rule compiler enter a loop anywhere but at its top?** If a rare case jumps back to just
+  that entrance, it can look like the loop's own jump back. The entrance is then taken for a head,
+  which can keep a test that the in-line form skips. Here that counts as a limit of real loops.
 
 ## Rules that must always hold
 1. Every order gets the same actions, with the same values and in the same order, as it did before.
@@ -10,6 +12,8 @@ None.
 3. Duplicated code never exceeds the byte limit, and the code never grows by more than that.
 4. No order takes more instructions, or more tests, than it did before.
 5. Damaged bytecode is refused with the place of the damage, and never turned into other code.
+6. Where a rule's rare case is placed doesn't decide whether an order skips its answered tests, given
+   room for the copies. Real loops keep the limits in README.md.
 
 ## Other rules
 - The limit bounds the copies. Removing other code earns no room for more of them.

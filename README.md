@@ -77,8 +77,10 @@ answered tests in place:
   relations between registers. If paths settle a test of two registers by different ranges, that's
   kept for the next 16 such tests. Relations aren't chained, as from `r0 < r1` and `r1 < r2`.
 - It copies within a loop, but never a loop's head. There it knows only what held before the loop,
-  of registers that the loop doesn't change. Any jump back counts as a loop, and nested loops count
-  as one.
+  of registers that the loop doesn't change. Nested loops count as one. If a loop is entered
+  anywhere but at its top, its layout can affect which blocks are heads, and so what's skipped.
+- A jump back is a loop only if the code can lead from its target round to it again. A rare case
+  that's out of line, even within a loop, is moved in line and treated like any other code.
 
 Time and memory grow with the size of the code plus the limit, and memory can be hundreds of times
 that size. Choose a limit that you could afford to have used: with no real limit, 32 small rules can
@@ -137,5 +139,6 @@ are about the bytes that it returns.
 The tests also check the proved rules again, on the code as it's built. Thousands of random programs
 run before and after the pass in that separate interpreter. They include tangled and long loops, high
 registers, and constants at the ends of 32 bits, and their copies are also counted without `origins`.
-Other tests check that a path which skips a test on its own still does when other paths meet it. The
-scripts in test/ optimize thousands of rules, with loops and all 256 registers, and measure memory.
+Other tests check that a path which skips a test on its own still does when other paths meet it, and
+wherever its rare cases are placed. The scripts in test/ optimize thousands of rules, with loops and
+all 256 registers, and measure memory.

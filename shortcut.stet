@@ -50,7 +50,7 @@ pub fn optimize(code: [u8], byte_limit: Size) -> Optimized fails Damaged {
 
   // The result has to fit the format too.
   limit = min(byte_limit, bytecode.max_code_size - code.size)
-  var graph = blocks.divide(input), room: Size = limit
+  var graph = layout.bring_in_line(blocks.divide(input)), room: Size = limit
   for reach in reaches {
     invariant faithful.is_faithful(graph, input) and faithful.is_laid_out(graph)
     invariant copies.among(copies.block_pieces(graph)) + room <= limit

@@ -24,6 +24,13 @@ pub fn Block.has_body(self) -> Bool { @start < @end }
 
 pub fn Block.byte_size(self) -> Size { @body_size + (@exit.instruction()?.byte_size() else 0) }
 
+pub fn all_ids(block_count: Size) -> List<BlockId> {
+  proved require block_count <= 1 << 32
+  claim result.size == block_count and every at, id in result { id == at }
+
+  List.filled_by(block_count, id => BlockId(id))
+}
+
 // Returns the statement at a position in some block's body.
 pub fn statement_at(input: [Instruction], at: Int) -> Statement {
   :statement(statement) = input[at] else panic("a body has only statements")

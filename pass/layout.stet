@@ -1,13 +1,63 @@
-// Tidies the blocks after a sweep: merges versions that came out the same, drops those that can't
-// be reached, and puts the rest in an order that needs few jumps.
+// Puts the blocks in order for the first sweep, and tidies them after each one: merges versions
+// that came out the same, drops those that can't be reached, and puts the rest in an order that
+// needs few jumps.
 
-part proofs/merge, proofs/arrange
+part proofs/merge, proofs/arrange, proofs/ranks
 
 import ../behavior { State }
 import ../bytecode { Instruction }
 import ./blocks { Block, BlockId, is_renamed }
 import ./copies { among, block_pieces }
 import ./faithful { are_alike, enters, has_target, is_faithful, is_linked, is_safe, target_of }
+import ./flow
+import ./loops { Loops }
+
+// Moves each rare case that's out of line ahead of the block that it jumps back to, since a sweep
+// takes any exit that leads back for a loop's.
+pub fn bring_in_line(take graph: List<Block>) -> List<Block> {
+  proved require is_linked(graph), faithful.is_laid_out(graph)
+  claim faithful.is_laid_out(result)
+  claim among(block_pieces(result)) <= among(block_pieces(graph))
+  claim every input: List<Instruction> {
+    if is_faithful(graph, input) { is_faithful(result, input) }
+  }
+
+  claim never panics
+
+  if Loops.of(graph).list.is_empty() { return graph }
+
+  (ranks, is_reached) = (find_ranks(graph), find_reached(graph))
+  reached = blocks.all_ids(graph.size).filter(id => is_reached[id])
+  order = reached.map(id => (ranks[id], id)).sorted().map(((_, id)) => id)
+  proof ranks_make_an_arrangement(graph, is_reached, ranks, order)
+  reordered(graph, order)
+}
+
+// Ranks the blocks in the order of their flow, as far as that takes no new jump.
+fn find_ranks(graph: [Block]) -> List<Int> {
+  proved require is_linked(graph), faithful.is_laid_out(graph)
+  claim are_ranks(result, graph)
+
+  var ranks = List.filled(graph.size, 0)
+  for rank, id in flow.order(graph) { ranks[id] = rank }
+
+  // The code's start and end stay where they are, and a block moves with the one it falls into.
+  ranks[graph.size - 1] = Int.max_value()
+  first_exit = graph.find_where(block => block.exit is not :fall(_)) else panic("the code ends")
+  ranks[first_exit] = 0
+  for id, block in reverse graph {
+    invariant ranks.size == graph.size and every rank in ranks { 0 <= rank }
+    invariant every at in min(id, first_exit)..=first_exit { ranks[at] == 0 }
+    invariant first_exit == graph.size - 1 or ranks[graph.size - 1] == Int.max_value()
+    invariant every done in id..graph.size {
+      graph[done].exit is not :fall(_) or ranks.get(done + 1) == ranks[done]
+    }
+
+    if block.exit is :fall(_) { ranks[id] = ranks[id + 1] }
+  }
+
+  ranks
+}
 
 pub fn tidy(take graph: List<Block>) -> List<Block> {
   proved require is_linked(graph), faithful.versions_agree(graph)

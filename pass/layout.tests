@@ -1,4 +1,6 @@
+import random
 import ../bytecode { Condition }
+import ../tests/programs { Shape }
 import ./blocks { Exit }
 
 const is_small = Condition { left: 0, comparison: :less, right: :constant(5) }
@@ -51,4 +53,31 @@ test "a jump to a jump goes straight there, and what can't be reached is dropped
 test "the first block stays first, even if its chain ends late" {
   graph: List<Block> = [full(0, :jump(2)), full(2, :stop), full(4, :jump(1))]
   expect tidy(graph) == [full(0, :jump(1)), full(4, :jump(2)), full(2, :stop)]
+}
+
+fn leads_to(graph: [Block], from: Int, goal: Int) -> Bool {
+  var seen = Set<Int>(), pending: List<Int> = [from]
+  while pending.pop() is some(id) {
+    if seen.has(id) { continue }
+    seen.add(id)
+    graph[id].exit.each_target(target => pending.push(target))
+  }
+
+  seen.has(goal)
+}
+
+test "once the blocks are in line, an exit leads back only if it did before, and in a real loop" {
+  shape = each(Shape.all)
+  for seed in 0..1000 {
+    var rng = random.new(seed)
+    input = programs.random_program(edit rng, shape, programs.small_palette)
+    graph = bring_in_line(blocks.divide(input))
+    for id, block in graph {
+      block.exit.each_target(target => {
+        if target <= id {
+          expect graph[target].start <= block.start and leads_to(graph, target, id)
+        }
+      })
+    }
+  }
 }

@@ -98,3 +98,32 @@ test "300 rules skip their tests, with each rare case after its rule or after th
 
   expect tests <= 160 * most
 }
+
+test "a rare case skips its test wherever its loop is entered, and wherever it's placed" {
+  (entry, place) = (each("top", "middle", "next"), each(0..3))
+  var rare = List.filled(3, Text(""))
+  rare[place] = "rare: act 1 r0; goto back;"
+  source = """
+    goto start; {rare[0]} start: goto {entry}
+    top: act 4 r0
+    middle: if r1 == 7 goto rare
+    back: act 2 r0; if r1 != 7 goto next; act 3 r0; goto next; {rare[1]}
+    next: r5 = r5 - 1; if r5 > 0 goto top; goto end; {rare[2]}
+    end:
+    """
+
+  // The loop's test runs three times, and the rule has one test for each lap.
+  laps = if entry == "next" { 2 } else { 3 }
+  expect Trial(source, 999).run([0, each(7, 8), 0, 0, 0, 3]).tests == 3 + laps
+}
+
+test "a loop that's entered at its test still skips that test within a lap" {
+  source = """
+    goto next
+    top: r5 = r5 - 1; if r5 > 0 goto more; act 1 r0
+    more: act 2 r0
+    next: if r5 > 0 goto top
+    """
+
+  expect Trial(source, 999).run([0, 0, 0, 0, 0, 3]).tests == 1 + 3
+}
