@@ -14,6 +14,7 @@
 5. Damaged bytecode is refused with the place of the damage, and never turned into other code.
 6. Where a rule's rare case is placed doesn't decide whether an order skips its answered tests, given
    room for the copies. Real loops keep the limits in README.md.
+7. Memory stays in proportion to the code plus the limit.
 
 ## Other rules
 - The limit bounds the copies. Removing other code earns no room for more of them.

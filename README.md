@@ -76,6 +76,8 @@ answered tests in place:
 - What's known on every path is carried any distance, up to 256 gaps in a register's range and 64
   relations between registers. If paths settle a test of two registers by different ranges, that's
   kept for the next 16 such tests. Relations aren't chained, as from `r0 < r1` and `r1 < r2`.
+- Where two paths meet, a range that includes the other path's is kept whole. The ranges that have
+  to be built anew keep 512 gaps between them, and beyond that just their ends.
 - It copies within a loop, but never a loop's head. There it knows only what held before the loop,
   of registers that the loop doesn't change. Nested loops count as one. If a loop is entered
   anywhere but at its top, its layout can affect which blocks are heads, and so what's skipped.
@@ -83,8 +85,9 @@ answered tests in place:
   that's out of line, even within a loop, is moved in line and treated like any other code.
 
 Time and memory grow with the size of the code plus the limit, and memory can be hundreds of times
-that size. Choose a limit that you could afford to have used: with no real limit, 32 small rules can
-grow to 1.7 MB. These are the checkout rules of bench/main.stet:
+that size, or about 1,500 times for code that's contrived to be costly. Choose a limit that you could
+afford to have used: with no real limit, 32 small rules can grow to 1.7 MB. These are the checkout
+rules of bench/main.stet:
 
 | Rules | Code | Limit | New code | Tests for each order | Time |
 |-:|-:|-:|-:|-:|-:|

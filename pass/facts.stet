@@ -11,6 +11,10 @@ import ./values { Values, anything }
 // Older relations are forgotten, since the list is searched and copied at every test.
 const max_relations = 64
 
+// The ranges that are built where two paths meet have this many gaps between them. Otherwise a few
+// bytes of code could take a long list for every register.
+const max_new_gaps = 512
+
 type Range { register: Register, values: Values }
 type Relation { left: Register, right: Register, orders: Orders }
 
@@ -118,7 +122,7 @@ pub fn Facts.joined(self, other: Facts) -> Facts {
     if @hold(state) or other.hold(state) { result.hold(state) }
   }
 
-  var joined = Facts {}, new_leaders = List<Register>()
+  var joined = Facts {}, new_leaders = List<Register>(), spare_gaps: Size = max_new_gaps
   for at, leader in @leaders {
     register = Register(at)
     if leader == register { continue }
@@ -130,16 +134,18 @@ pub fn Facts.joined(self, other: Facts) -> Facts {
       joined.set_leader(register, found)
     } else {
       new_leaders.push(register)
-      joined.set_values(register, @values(register).union(other.values(register)))
+      joined.set_union(register, @values(register), other.values(register), edit spare_gaps)
     }
   }
 
   for range in @ranges {
     theirs = other.values(range.register)
-    if theirs == range.values {
+    if range.values.include(theirs) {
       joined.set_range(range)
+    } else if other.range(range.register) is some(wider) and wider.values.include(range.values) {
+      joined.set_range(wider)
     } else {
-      joined.set_values(range.register, range.values.union(theirs))
+      joined.set_union(range.register, range.values, theirs, edit spare_gaps)
     }
   }
 
@@ -152,6 +158,16 @@ pub fn Facts.joined(self, other: Facts) -> Facts {
   }
 
   joined
+}
+
+fn Facts.set_union(edit self, leader: Register, a: Values, b: Values, edit spare_gaps: Size) {
+  claim every state: Registers {
+    if (old self).hold(state) and (a.has(state[leader]) or b.has(state[leader])) { @hold(state) }
+  }
+
+  either = a.union(b, spare_gaps)
+  spare_gaps -= either.gap_count()
+  @set_values(leader, either)
 }
 
 // Weakens a relation until it holds on another path too.
@@ -254,9 +270,12 @@ fn Facts.values(self, register: Register) -> read Values {
     if @hold(state) { result.has(state[register]) }
   }
 
-  leader = @leader(register)
+  if @range(@leader(register)) is some(range) { range.values } else { anything }
+}
+
+fn Facts.range(self, leader: Register) -> read Frozen<Range>? {
   at = @ranges.partition_point(range => range.register < leader)
-  if at < @ranges.size and @ranges[at].register == leader { @ranges[at].values } else { anything }
+  if at < @ranges.size and @ranges[at].register == leader { @ranges[at] } else { none }
 }
 
 fn Facts.operand_values(self, operand: Operand) -> Values {
@@ -302,7 +321,9 @@ fn Facts.narrow(edit self, leader: Register, possible: Orders, other: Operand) {
 
   var narrowed = copy @values(leader)
   narrowed.narrow(possible, @operand_values(other))
-  @set_values(leader, narrowed)
+
+  // A range that hasn't changed stays shared.
+  if narrowed != @values(leader) { @set_values(leader, narrowed) }
 }
 
 // Whether the facts are true of the machine's registers.

@@ -67,6 +67,25 @@ test "past the limit on relations, the oldest is forgotten" {
   expect facts.says("r255 != r0") is none and facts.says("r255 != r1") == true
 }
 
+// Rules out 1 to 399 by twos, and one more number, for each of r0 to r3.
+fn after_blocklists(extra: Int) -> Facts {
+  blocked = List.filled_by(200, i => 2 * i + 1) + [extra]
+  after(List.filled_by(4, r => blocked.map(value => "if r{r} != {value}").join(";")).join(";"))
+}
+
+test "where paths meet, new ranges keep 512 gaps between them" {
+  facts = after_blocklists(500).joined(after_blocklists(600))
+  expect facts.says(each("r0 != 399", "r1 != 399", "r2 != 223")) == true
+  expect facts.says(each("r0 != 500", "r0 != 600", "r2 != 225", "r3 != 1")) is none
+}
+
+test "where paths meet, a range that includes the other's is kept whole" {
+  (wide, narrow) = (after_blocklists(1), after_blocklists(500))
+  for facts in [wide.joined(narrow), narrow.joined(wide)] {
+    expect facts.says("r3 != 399") == true and facts.says("r3 != 500") is none
+  }
+}
+
 fn is_true(condition: Condition, registers: Registers) -> Bool {
   right = machine.value_of(condition.right, registers)
   machine.compare(registers[condition.left], condition.comparison, right)

@@ -130,14 +130,42 @@ fn Values.remove(edit self, removed: Gap) {
   }
 }
 
-pub fn Values.union(self, other: Values) -> Values {
+pub fn Values.gap_count(self) -> Size { @gaps.size }
+
+// Whether each of the others is one of these values.
+pub fn Values.include(self, other: Values) -> Bool {
+  claim every x: Int {
+    if result and other.has(x) { @has(x) }
+  }
+
+  if self == other { return true }
+  if not other.are_within(@low, @high) { return false }
+
+  var theirs = other.first_exclusion()
+  for gap in @gaps {
+    while other.exclusion(theirs) is some(passed) and passed.last < gap.last {
+      decreases other.gaps.size + 1 - theirs
+
+      theirs += 1
+    }
+
+    around = other.exclusion(theirs) else return false
+    if around.first > gap.first { return false }
+  }
+
+  true
+}
+
+// Keeps the lowest of the gaps, if there are more than most_gaps.
+pub fn Values.union(self, other: Values, most_gaps: Size = max_gaps) -> Values {
+  claim result.gap_count() <= most_gaps
   claim every x: Int {
     if @has(x) or other.has(x) { result.has(x) }
   }
 
   (low, high) = (min(@low, other.low), max(@high, other.high))
   var gaps = List<Gap>(), mine = @first_exclusion(), theirs = other.first_exclusion()
-  while gaps.size < max_gaps {
+  while gaps.size < min(most_gaps, max_gaps) {
     decreases max(@gaps.size + 1 - mine, 0) + max(other.gaps.size + 1 - theirs, 0)
 
     a = @exclusion(mine) else break
@@ -147,6 +175,7 @@ pub fn Values.union(self, other: Values) -> Values {
     if a.last < b.last { mine += 1 } else { theirs += 1 }
   }
 
+  gaps.shrink_to_fit()
   Values { low, high, gaps }
 }
 

@@ -34,6 +34,12 @@ test "the union of small sets is exact" {
   })
 }
 
+test "a small set includes just its subsets" {
+  each_pair_of_sets((xs, ys) => {
+    expect values_of(xs).include(values_of(ys)) == ys.all(y => xs.has(y))
+  })
+}
+
 test "the orders of small sets are exact" {
   each_pair_of_sets((xs, ys) => {
     expected = Orders {
