@@ -1,9 +1,9 @@
 // Checks that memory is in proportion to the code plus the limit, when thousands of pairs of paths
-// meet that know nearly the same about many registers. twin_lists.sh runs it for each kind of list.
+// meet that know nearly the same about many registers. test/twin_lists.sh runs it for each kind.
 
 import unix { Process }
-import ../../assembly
-import ../../shortcut
+import ../assembly
+import ../shortcut
 
 const memory_per_byte = 400
 
