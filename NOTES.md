@@ -12,8 +12,8 @@
 3. Duplicated code never exceeds the byte limit, and the code never grows by more than that.
 4. No order takes more instructions, or more tests, than it did before.
 5. Damaged bytecode is refused with the place of the damage, and never turned into other code.
-6. Where a rule's rare case is placed doesn't decide whether an order skips its answered tests, given
-   room for the copies. Real loops keep the limits in README.md.
+6. Where a rule's rare case is placed doesn't decide whether an order skips its answered tests,
+   given room for the copies. Real loops keep the limits in README.md.
 7. Memory stays in proportion to the code plus the limit.
 
 ## Other rules

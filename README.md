@@ -72,7 +72,8 @@ answered tests in place:
   also sees a test against a number through adding or subtracting a constant, or multiplying by a
   positive one, if the path's range shows that this can't wrap.
 - It keeps a path apart only if that path already answers one of them. Without copying, a path skips
-  up to 256 tests and jumps in a row.
+  up to 256 tests and jumps in a row. It stops sooner if it has gone through 2,048 gaps in comparing
+  one register's range with another's.
 - What's known on every path is carried any distance, up to 256 gaps in a register's range and 64
   relations between registers. If paths settle a test of two registers by different ranges, that's
   kept for the next 16 such tests. Relations aren't chained, as from `r0 < r1` and `r1 < r2`.
@@ -85,7 +86,7 @@ answered tests in place:
   that's out of line, even within a loop, is moved in line and treated like any other code.
 
 Time and memory grow with the size of the code plus the limit, and memory can be hundreds of times
-that size, or about 1,500 times for code that's contrived to be costly. Choose a limit that you could
+that size, or over a thousand for code that's contrived to be costly. Choose a limit that you could
 afford to have used: with no real limit, 32 small rules can grow to 1.7 MB. These are the checkout
 rules of bench/main.stet:
 
@@ -107,8 +108,8 @@ are about the bytes that it returns.
   tests and jumps left out, and `origins` says where in the old code it is. The facts that settle a
   test are true whenever a run gets there, including in loops and where paths have met.
 - **No order takes longer,** in instructions or in tests.
-- **The limit holds.** `copied_bytes` is what's left of the new code once the largest version of each
-  old instruction is set aside. It's at most the limit, and the code grows by no more than it.
+- **The limit holds.** `copied_bytes` is what's left of the new code once the largest version of
+  each old instruction is set aside. It's at most the limit, and the code grows by no more than it.
 - **Only damaged code is refused,** and all of it is. The damage that's named is really there.
 - **It always ends, and never panics.**
 
@@ -119,16 +120,18 @@ are about the bytes that it returns.
 - `disassemble` never panics, and nor does `machine.run` on a program that `decode` returned.
 
 **Where the proofs stop:**
-- behavior.stet defines what a program does, using the machine's `compare`, `compute` and `value_of`.
-  bytecode_format.stet defines the format. Nothing can prove a definition, so tests compare the
-  machine with a separate interpreter, and the encoder with bytes that were worked out by hand.
+- behavior.stet defines what a program does, using the machine's `compare`, `compute` and
+  `value_of`. bytecode_format.stet defines the format. Nothing can prove a definition, so tests
+  compare the machine with a separate interpreter, and the encoder with bytes that were worked out
+  by hand.
 - They set no limit on time or memory, and don't cover running out of either.
 - The machine's claims are proved for the `perform` functions in this package, one of which gives
   any answers at all. They don't cover a panic or a failure in yours.
 - A damaged program may have several faults, and the one that's named needn't be the first.
 
-**Checked at run time:** `encode` panics if a program that you built has a target beyond its end, and
-`machine.run` does if it goes there. `encode` and `assemble` panic if the code would be too large.
+**Checked at run time:** `encode` panics if a program that you built has a target beyond its end,
+and `machine.run` does if it goes there. `encode` and `assemble` panic if the code would be too
+large.
 
 **Only tested:**
 - That the pass finds anything to skip, and all that's under "What it finds". A pass that returned
@@ -140,8 +143,8 @@ are about the bytes that it returns.
   steps.
 
 The tests also check the proved rules again, on the code as it's built. Thousands of random programs
-run before and after the pass in that separate interpreter. They include tangled and long loops, high
-registers, and constants at the ends of 32 bits, and their copies are also counted without `origins`.
-Other tests check that a path which skips a test on its own still does when other paths meet it, and
-wherever its rare cases are placed. The scripts in test/ optimize thousands of rules, with loops and
-all 256 registers, and measure memory.
+run before and after the pass in that separate interpreter. They include tangled and long loops,
+high registers, and constants at the ends of 32 bits, and their copies are also counted without
+`origins`. Other tests check that a path which skips a test on its own still does when other paths
+meet it, and wherever its rare cases are placed. The scripts in test/ optimize thousands of rules,
+with loops and all 256 registers, and measure memory and time.

@@ -40,6 +40,23 @@ test "a value that was ruled out is still ruled out after arithmetic" {
     == listing("{guards}; {step}; act 1 0; end:")
 }
 
+test "a path skips tests of long lists up to 2,048 gaps, or all if it's alone or copied" {
+  bounds = "if r2 < 0 goto end; if r2 > 499 goto end; if r3 < 0 goto end; if r3 > 499 goto end;"
+  blocked = List.filled_by(500, i => "if r{2 + i % 2} == {i} goto end;").join("")
+  lists = bounds + blocked + List.filled_by(8, i => "r{4 + i} = r3 + 0;").join("")
+  rest = "act 1 r0; end:"
+  checks = List.filled_by(8, i => "if r2 == r{4 + i} goto end;").join("")
+  expect optimized("{lists} {checks} {rest}") == listing("{lists} {rest}")
+
+  // Each test takes 498 gaps, so after five the path joins one that knows nothing.
+  code = code_of("if r0 == 1 goto check; {lists} goto check; check: {checks} {rest}")
+  (byte_limit, checks_left) = each((0, 3), (999, 0))
+  program = bytecode.decode(optimize(code, byte_limit).code)
+  var registers = [0; bytecode.register_count]
+  registers[2..4].copy_from([1, 2])
+  expect machine.run(program, edit registers, 999, (_, _) => 0).tests == 505 + checks_left
+}
+
 test "a test stays if its operand has changed" {
   change = each("r0 = ask 3 0", "r0 = r0 - 1", "r1 = r2")
   source = "if r0 < r1 goto a; act 1 0; a: {change}; if r0 < r1 goto b; act 2 0; b:"

@@ -46,6 +46,12 @@ pub fn Facts.answer(self, condition: Condition) -> Bool? {
   @orders(condition.left, condition.right).answer(condition.comparison)
 }
 
+// How many gaps `answer` goes through, to see whether a condition's two registers may be equal.
+pub fn Facts.gaps_passed(self, condition: Condition) -> Size {
+  :register(right) = condition.right else return 0
+  @values(condition.left).overlap(@values(right)).gaps_passed
+}
+
 // Whether a register is known to be from low to high.
 pub fn Facts.is_within(self, register: Register, low: Int, high: Int) -> Bool {
   @values(register).are_within(low, high)

@@ -20,6 +20,10 @@ import ./loops { Loop, Loops }
 // Otherwise a long run of answered tests would be quadratic, and an empty loop would never end.
 const max_skips = 256
 
+// A test of two registers can take hundreds of gaps to answer, so an edge also stops once its tests
+// have taken this many.
+const max_gaps_passed = 2048
+
 // One way out of a new block. Only a test has a false side.
 type Edge { source: BlockId, is_false_side: Bool = false }
 
@@ -455,13 +459,14 @@ fn Sweep.landing(self, current: BlockId, target: BlockId, known: Facts) -> Block
     and (result > current or (@is_head[result] and result >= @region.first))
   claim may_skip(@graph, @input, known, target, result)
 
-  var landing = target, at = target
+  var landing = target, at = target, gaps_passed = 0
   for _ in 0..max_skips {
     invariant min(@region.first, current + 1) <= at < @graph.size
       and may_skip(@graph, @input, known, target, at)
 
-    if @graph[at].has_body() { break }
+    if @graph[at].has_body() or gaps_passed >= max_gaps_passed { break }
     :jump(next) = settled(@graph[at].exit, known) else break
+    if @graph[at].exit is :test(condition, _, _) { gaps_passed += known.gaps_passed(condition) }
     proof one_more_skip(@graph, @input, known, target, at, next)
     at = next
     if at > current or @is_head[at] { landing = at }

@@ -14,6 +14,8 @@ type Gap { first: Int, last: Int }
 // The gaps are in order, and touch neither each other nor the ends. Only precision depends on that.
 pub type Values { low: Int, high: Int, gaps: List<Gap> = [] }
 
+pub data Overlap { is_found: Bool, gaps_passed: Size }
+
 pub const anything = Values.between(Int.min_value(), Int.max_value())
 
 pub fn Values.between(low: Int, high: Int) -> Values { Values { low, high } }
@@ -60,9 +62,37 @@ pub fn Values.orders(self, other: Values) -> Orders {
 
   if other.low == other.high { return @orders_to(other.low) }
 
-  var common = copy self
-  common.intersect(other)
-  Orders { less: @low < other.high, equal: common.low <= common.high, greater: @high > other.low }
+  Orders { less: @low < other.high, equal: @overlap(other).is_found, greater: @high > other.low }
+}
+
+// Looks for a value that both may hold, going up through the gaps until it finds one.
+pub fn Values.overlap(self, other: Values) -> Overlap {
+  claim every x: Int {
+    if @has(x) and other.has(x) { result.is_found }
+  }
+
+  var lowest = i128(max(@low, other.low)), gaps_passed: Size = 0
+  var mine = @gaps.partition_point(gap => gap.last < lowest)
+  var theirs = other.gaps.partition_point(gap => gap.last < lowest)
+  while lowest <= min(@high, other.high) {
+    invariant gaps_passed <= mine + theirs and every x: Int {
+      if @has(x) and other.has(x) { x >= lowest }
+    }
+
+    decreases @gaps.size - mine + other.gaps.size - theirs
+
+    if @gaps.get(mine) is some(gap) and gap.first <= lowest {
+      (lowest, mine) = (max(lowest, i128(gap.last) + 1), mine + 1)
+    } else if other.gaps.get(theirs) is some(gap) and gap.first <= lowest {
+      (lowest, theirs) = (max(lowest, i128(gap.last) + 1), theirs + 1)
+    } else {
+      return Overlap { is_found: true, gaps_passed }
+    }
+
+    gaps_passed += 1
+  }
+
+  Overlap { is_found: false, gaps_passed }
 }
 
 // Keeps the values that stand in one of these orders to one of the others.
