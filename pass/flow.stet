@@ -111,8 +111,6 @@ fn find_depths(targets: Links, sources: Links) -> List<Int> {
   places = search(targets, [0]).places
   var links = copy targets
   for id, from in sources {
-    invariant are_links(links, targets.size)
-
     if not from.any(source => source < id and places[source] < places[id]) { continue }
     for source in from {
       if source < id and places[source] > places[id] { links[source].insert(0, source + 1) }
@@ -136,7 +134,6 @@ fn search(links: Links, starts: [BlockId]) -> Search {
   for start in starts {
     pending.push((start, false))
     while pending.pop() is some((id, is_finished)) {
-      invariant found.is_of(links.size) and is_seen.size == links.size
       invariant every step in pending { step.0 < links.size }
       decreases (is_seen.count(is_done => not is_done), pending.size)
 

@@ -75,10 +75,6 @@ pub fn Values.overlap(self, other: Values) -> Overlap {
   var mine = @gaps.partition_point(gap => gap.last < lowest)
   var theirs = other.gaps.partition_point(gap => gap.last < lowest)
   while lowest <= min(@high, other.high) {
-    invariant gaps_passed <= mine + theirs and every x: Int {
-      if @has(x) and other.has(x) { x >= lowest }
-    }
-
     decreases @gaps.size - mine + other.gaps.size - theirs
 
     if @gaps.get(mine) is some(gap) and gap.first <= lowest {

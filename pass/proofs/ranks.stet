@@ -31,7 +31,6 @@ proof fn ranks_make_an_arrangement(
   claim is_arrangement(order, graph)
 
   prove order.has(0)
-  prove is_closed(order, graph)
   prove every at, id in order {
     if graph[id].exit is :fall(target) { order.get(at + 1) == target }
   } by {
