@@ -1,4 +1,5 @@
-// Finds the loops, so that a sweep can go through the blocks just once, in order.
+// Finds the loops, so that a sweep can go through the blocks just once, in order. Any exit that
+// leads back counts, so rare cases have to be brought in line first.
 
 import bitset { BitSet }
 import ../bytecode { Instruction, Register }
