@@ -1,11 +1,10 @@
 # Notes
 
 ## Open questions about the spec
-- **Does the rule compiler enter a loop anywhere but at its top?** If a rare case jumps back to just
-  that entrance, it can look like the loop's own jump back. The entrance is then taken for a head,
-  which can keep a test that the in-line form skips. Here that counts as a limit of real loops.
+None.
 
 ## Rules that must always hold
+The first seven hold with samples or without, and for every order, sampled or not.
 1. Every order gets the same actions, with the same values and in the same order, as it did before.
 2. A test is skipped only when what's known on that path forces its result, and nothing has changed
    its operands since.
@@ -14,11 +13,21 @@
 5. Damaged bytecode is refused with the place of the damage, and never turned into other code.
 6. Where a rule's rare case is placed doesn't decide whether an order skips its answered tests,
    given room for the copies. Real loops keep the limits in README.md.
-7. Memory stays in proportion to the code plus the limit.
+7. Memory stays in proportion to the code plus the limit. It may also grow with the list of samples,
+   but not with the steps that they take.
+8. In total, the samples take no more tests than in the code that the same limit gives without them.
+9. The two totals are just what running the samples gives.
+10. Trying a sample performs no real action.
 
 ## Other rules
 - The limit bounds the copies. Removing other code earns no room for more of them.
-- A total may be any 64-bit number, and arithmetic wraps. So `total < 2000` doesn't settle
+- Room goes first to the copies that save the samples the most tests for their bytes, and what they
+  can't use goes to other paths. One limit covers both.
+- A sample with a count of 0 isn't run. With no others, the code is what `optimize` gives.
+- The new code doesn't depend on the samples' order, or on whether equal ones are listed apart.
+- Damage is reported before any sample is run. Otherwise the first sample that runs out of steps or
+  answers in the old code fails the call, with whichever happened to it first.
+- An order's total may be any 64-bit number, and arithmetic wraps. So `total < 2000` doesn't settle
   `total - 500 < 9000` until some test gives the total a floor.
 - The registers end with the same values as before, since the host may read any of them.
 - A program that never stopped still never stops.
