@@ -10,6 +10,7 @@ import ./pass/copies
 import ./pass/faithful
 import ./pass/layout
 import ./pass/sweep
+import ./samples { Sample, Unfinished }
 
 // How many bytes ahead each sweep looks. Near tests are the cheapest to skip, so all over the
 // program they get their copies before any far ones do.
@@ -22,6 +23,16 @@ pub data Optimized {
   copied_bytes: Size,
   // For each instruction of the new code, the position of the old one that it stands for.
   origins: List<Target>,
+}
+
+pub data Tuned {
+  // These three are as in Optimized.
+  code: List<u8>,
+  copied_bytes: Size,
+  origins: List<Target>,
+  // The tests that the samples take in the old code and the new, each multiplied by its count.
+  old_tests: i128,
+  new_tests: i128,
 }
 
 // Returns code that performs the same actions in the same order, and in which no path is longer.
@@ -76,5 +87,20 @@ pub fn optimize(code: [u8], byte_limit: Size) -> Optimized fails Damaged {
     code: new_code,
     copied_bytes: copies.in_program(output, input.size),
     origins: output.origins,
+  }
+}
+
+// Does what optimize does, but spends the limit first where it saves these orders the most tests.
+// Each of them has to finish the old code within max_steps.
+pub fn optimize_for(code: [u8], byte_limit: Size, orders: [Sample], max_steps: Size) -> Tuned
+    fails Damaged | Unfinished {
+  old_tests = samples.total_tests(bytecode.decode(code), orders, max_steps)
+  plain = optimize(code, byte_limit)
+  Tuned {
+    code: plain.code,
+    copied_bytes: plain.copied_bytes,
+    origins: plain.origins,
+    old_tests,
+    new_tests: samples.total_tests(bytecode.decode(plain.code), orders, max_steps),
   }
 }

@@ -1,0 +1,33 @@
+// Builds rules and sample orders, for the tests of optimize_for.
+
+import ../assembly
+import ../bytecode { register_count }
+import ../samples { Sample }
+
+pub const ample_steps = 1_000_000
+
+// Assembles lines that are separated by semicolons, where a label can share its line.
+pub fn code_of(source: Str) -> List<u8> {
+  assembly.assemble(source.replace(";", "\n").replace(":", ":\n"))
+}
+
+// The registers after those that are given are 0.
+pub fn sample(start: [Int], count: u32 = 1, answers: [Int] = []) -> Sample {
+  var registers = [0; register_count]
+  registers[..start.size].copy_from(start)
+  Sample { registers, answers, count }
+}
+
+// One test can be skipped before the loop, and one in each lap. Either takes a copy of 9 bytes.
+pub fn rules_with_a_loop() -> List<u8> {
+  code_of("""
+    if r0 < 5000 goto a; act 1 r0; a: act 2 r0; if r0 < 9000 goto top; act 3 r0
+    top: r2 = ask 9 r5
+    if r2 < 50 goto b; act 4 r2; b: act 5 r2; if r2 < 90 goto next; act 6 r2
+    next: r5 = r5 - 1; if r5 > 0 goto top
+    """)
+}
+
+pub fn three_laps(answers: [Int], count: u32 = 1) -> Sample {
+  sample([100, 0, 0, 0, 0, 3], count, answers)
+}
