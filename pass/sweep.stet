@@ -1,6 +1,7 @@
 // Goes through the blocks in order, carrying facts along each edge, and builds new blocks in which
 // a path skips the tests that it has already answered. Where paths meet that answer later tests
-// differently, each gets its own version of the block, for as long as there's room.
+// differently, each gets its own version of the block, for as long as there's room. So does
+// each path that a plan puts in a lane of its own.
 
 part proofs/arrivals, proofs/room, proofs/sweep
 
@@ -15,6 +16,7 @@ import ./faithful {
 import ./facts { Facts }
 import ./lookahead { Lookahead, Question, max_questions }
 import ./loops { Loop, Loops }
+import ./plan { Lane, Plan, Turn, common_lane }
 
 // An edge is followed past this many blocks, and then travels on with the others that get there.
 // Otherwise a long run of answered tests would be quadratic, and an empty loop would never end.
@@ -28,7 +30,7 @@ const max_gaps_passed = 2048
 type Edge { source: BlockId, is_false_side: Bool = false }
 
 // Edges that lead to one block, and what's known on all of them. They're grouped by their answers.
-type Arrival { edges: List<Edge>, facts: Facts, answers: u64 = 0 }
+type Arrival { edges: List<Edge>, facts: Facts, lane: Lane = common_lane, answers: u64 = 0 }
 
 type Sweep {
   input: [Instruction],
@@ -37,6 +39,7 @@ type Sweep {
   ahead: Lookahead,
   // The later tests between two registers, whose answers have to outlast a meeting of paths.
   pairs: Lookahead,
+  plan: read Plan,
   // How many more bytes may be copied.
   room: Size,
   // For each block that's still to be visited, the paths that have reached it.
@@ -50,13 +53,14 @@ type Sweep {
   first_room: ProofOnly<Size>,
 }
 
-// Copies at most room bytes, for the sake of tests that are at most reach bytes ahead.
-// The result has to be tidied before it's flattened or swept again.
+// Copies at most room bytes, for the plan if there is one, or else for tests that are at most reach
+// bytes ahead. The result has to be tidied before it's flattened or swept again.
 pub fn skip_answered_tests(
   graph: [Block],
   input: [Instruction],
   room: Size,
   reach: Size,
+  planned: Plan = Plan.new(),
 ) -> List<Block> {
   proved require is_faithful(graph, input), faithful.is_laid_out(graph)
   proved require reach <= bytecode.max_code_size, graph.size + room <= 1 << 32
@@ -71,6 +75,7 @@ pub fn skip_answered_tests(
     is_head: found.is_head,
     ahead: Lookahead.of(graph, input, found, reach),
     pairs: Lookahead.of_pairs(graph, input),
+    plan: planned,
     room,
     arrivals: List.filled(graph.size, List<Arrival>()),
     region: proof_only(no_loop(graph)),
@@ -118,7 +123,8 @@ fn Sweep.visit(edit self, id: BlockId) {
   claim @has_reached(id + 1) and @has_setting_of(old self) and @region == old @region
 
   spec (start, end) = (@graph[id].start, @graph[id].end)
-  var groups = grouped(@arrivals[id].take(), @ahead.at(id), @pairs.at(id), @room)
+  questions: [Question] = if @plan.is_empty() { @ahead.at(id) } else { [] }
+  var groups = grouped(@arrivals[id].take(), questions, @pairs.at(id), @room)
   proof Sweep.takes_arrivals(old self, self, id)
   proof @notes().survive_regrouping((old @arrivals)[id], groups, id)
 
@@ -164,7 +170,7 @@ fn Sweep.visit(edit self, id: BlockId) {
   proof Sweep.original_is_free(old self, copied, self, id)
 }
 
-// Merges the arrivals that give the same answers, to the questions that there's room to reach.
+// Merges a lane's arrivals that give the same answers, to the questions that there's room to reach.
 // Those that answer the nearest questions come first.
 fn grouped(
   take arrivals: List<Arrival>,
@@ -180,7 +186,7 @@ fn grouped(
   if arrivals.size <= 1 { return arrivals }
   for edit arrival in arrivals { arrival.answers = answer_bits(arrival.facts, questions) }
 
-  arrivals.sort_by(arrival => arrival.answers)
+  arrivals.sort_by(arrival => (arrival.lane, arrival.answers))
   affordable = affordable_questions(arrivals, questions, room)
 
   spec sorted = arrivals
@@ -190,7 +196,9 @@ fn grouped(
     decreases arrivals.size
 
     spec before = groups
-    if edit groups.last() is some(group) and shared_answers(group, arrival) >= affordable {
+    if edit groups.last() is some(group)
+        and group.lane == arrival.lane
+        and shared_answers(group, arrival) >= affordable {
       group.absorb(arrival, pairs)
     } else {
       groups.push(arrival)
@@ -388,11 +396,18 @@ fn Sweep.add_version(edit self, id: BlockId, take arrival: Arrival) {
     @connect(edge, source)
   }
 
-  @leave(id, source, block.exit, take arrival.facts)
+  @leave(id, arrival.lane, source, block.exit, take arrival.facts)
 }
 
 // Sends a new block's paths on. Until they're connected, its exit still names the old blocks.
-fn Sweep.leave(edit self, current: BlockId, source: BlockId, exit: Exit, take known: Facts) {
+fn Sweep.leave(
+  edit self,
+  current: BlockId,
+  lane: Lane,
+  source: BlockId,
+  exit: Exit,
+  take known: Facts,
+) {
   proved require @is_sound(current + 1, current + 1), @notes().can_leave(current, source)
   proved require @versions[source].block.exit == exit, @versions[source].known == known
   claim @is_sound(current + 1, current + 1) and @only_routes_edges(old self)
@@ -402,11 +417,11 @@ fn Sweep.leave(edit self, current: BlockId, source: BlockId, exit: Exit, take kn
     // This edge has no instruction, so it can't be pointed anywhere else.
     :fall(target) => {
       proof @notes().exit_is_taken(current, Edge { source }, target, known)
-      @wait_at(current, Edge { source }, target, known)
+      @wait_at(current, lane, Edge { source }, target, known)
     }
     :jump(target) => {
       proof @notes().exit_is_taken(current, Edge { source }, target, known)
-      @send(current, Edge { source }, target, known)
+      @send(current, lane, Edge { source }, target, known)
     }
     :test(condition, if_true, if_false) => {
       var when_true = copy known
@@ -414,14 +429,21 @@ fn Sweep.leave(edit self, current: BlockId, source: BlockId, exit: Exit, take kn
       known.assume(condition, false)
       proof @notes().exit_is_taken(current, Edge { source }, if_true, when_true)
       proof @notes().exit_is_taken(current, Edge { source, is_false_side: true }, if_false, known)
-      @send(current, Edge { source }, if_true, when_true)
-      @send(current, Edge { source, is_false_side: true }, if_false, known)
+      @send(current, lane, Edge { source }, if_true, when_true)
+      @send(current, lane, Edge { source, is_false_side: true }, if_false, known)
     }
     :stop | :end => {}
   }
 }
 
-fn Sweep.send(edit self, current: BlockId, edge: Edge, target: BlockId, take known: Facts) {
+fn Sweep.send(
+  edit self,
+  current: BlockId,
+  lane: Lane,
+  edge: Edge,
+  target: BlockId,
+  take known: Facts,
+) {
   proved require @is_sound(current + 1, current + 1), @notes().can_leave(current, edge.source)
   proved require @notes().is_sent(edge, target, known), has_target(@graph[current].exit, target)
   proved require @versions[edge.source].block.exit is not :fall(_)
@@ -430,7 +452,7 @@ fn Sweep.send(edit self, current: BlockId, edge: Edge, target: BlockId, take kno
   landing = @landing(current, target, known)
   proof @notes().edge_may_skip(edge, target, landing, known)
   if landing > current {
-    @wait_at(current, edge, landing, known)
+    @wait_at(current, lane, edge, landing, known)
   } else {
     head = @new_heads.get(landing) else panic("a head is built before its loop")
     proof @notes().edge_may_go_back(current, edge, landing, known, head)
@@ -438,12 +460,20 @@ fn Sweep.send(edit self, current: BlockId, edge: Edge, target: BlockId, take kno
   }
 }
 
-fn Sweep.wait_at(edit self, current: BlockId, edge: Edge, target: BlockId, take known: Facts) {
+fn Sweep.wait_at(
+  edit self,
+  current: BlockId,
+  lane: Lane,
+  edge: Edge,
+  target: BlockId,
+  take known: Facts,
+) {
   proved require @is_sound(current + 1, current + 1), @notes().can_leave(current, edge.source)
   proved require @notes().is_sent(edge, target, known), target > current
   claim @is_sound(current + 1, current + 1) and @only_routes_edges(old self) and @is_handled(edge)
 
-  arrival = Arrival { edges: [edge], facts: known }
+  turn = Turn { lane, block: current, is_false_side: edge.is_false_side }
+  arrival = Arrival { edges: [edge], facts: known, lane: @plan.lane_after(turn, target) }
   proof @notes().edge_may_wait(current, edge, target, arrival)
   @arrivals[target].push(arrival)
 }

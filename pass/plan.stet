@@ -1,0 +1,33 @@
+// Tells a sweep which paths to keep apart. Each such path has a lane, and a block gets a version
+// for each lane that goes through it. This only guides what's copied: a wrong plan can waste bytes,
+// but can't change what an order does.
+
+import ./blocks { BlockId }
+
+pub type Lane = Size
+
+// The lane of every path that isn't kept apart.
+pub const common_lane = 0
+
+// One way out of a block, within a lane. Only a test has a false side.
+pub data Turn { lane: Lane, block: BlockId, is_false_side: Bool }
+
+pub type Plan { turns: Map<Turn, Lane> = Map(), copies: Set<(Lane, BlockId)> = Set() }
+
+pub fn Plan.new() -> Plan { Plan {} }
+
+pub fn Plan.is_empty(self) -> Bool { @turns.is_empty() }
+
+// Starts a lane for the paths that take a turn.
+pub fn Plan.branch_off(edit self, turn: Turn) -> Lane {
+  @turns.get_or_insert(turn, @turns.size + 1)
+}
+
+pub fn Plan.add_copy(edit self, lane: Lane, block: BlockId) { @copies.add((lane, block)) }
+
+// A path stays in its lane, or the one that it turns into, as far as that lane has copies.
+pub fn Plan.lane_after(self, turn: Turn, target: BlockId) -> Lane {
+  if @is_empty() { return common_lane }
+  lane = @turns.get(turn) else turn.lane
+  if @copies.has((lane, target)) { lane } else { common_lane }
+}
