@@ -51,6 +51,15 @@ pub fn Exit.each_target(self, visit: fn(BlockId)) {
   if self is :test(_, _, target) { visit(target) }
 }
 
+// Only a test has a false side.
+pub fn Exit.target(self, is_false_side: Bool) -> BlockId? {
+  match self {
+    :test(_, if_true, if_false) => if is_false_side { if_false } else { if_true }
+    :fall(target) | :jump(target) if not is_false_side => target
+    else => none
+  }
+}
+
 pub fn Exit.redirected(self, to: fn(BlockId) -> BlockId) -> Exit {
   match self {
     :fall(target) => :fall(to(target))
