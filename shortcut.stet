@@ -4,12 +4,13 @@
 pub module
 
 import ./behavior
-import ./bytecode { Damaged, Target }
-import ./pass/blocks
+import ./bytecode { Damaged, Instruction, Target }
+import ./pass/blocks { Block }
 import ./pass/copies
 import ./pass/faithful
 import ./pass/layout
 import ./pass/sweep
+import ./pass/tuning
 import ./samples { Sample, Unfinished }
 
 // How many bytes ahead each sweep looks. Near tests are the cheapest to skip, so all over the
@@ -61,7 +62,53 @@ pub fn optimize(code: [u8], byte_limit: Size) -> Optimized fails Damaged {
 
   // The result has to fit the format too.
   limit = min(byte_limit, bytecode.max_code_size - code.size)
-  var graph = layout.bring_in_line(blocks.divide(input)), room: Size = limit
+  written(nearest_first(layout.bring_in_line(blocks.divide(input)), input, limit), input)
+}
+
+// Does what optimize does, but spends the limit first where it saves these orders the most tests.
+// Each of them has to finish the old code within max_steps.
+pub fn optimize_for(code: [u8], byte_limit: Size, orders: [Sample], max_steps: Size) -> Tuned
+    fails Damaged | Unfinished {
+  input = bytecode.decode(code)
+  old_tests = samples.total_tests(input, orders, max_steps)
+  plain = measured(optimize(code, byte_limit), old_tests, orders, max_steps)
+  if plain.new_tests == 0 or byte_limit == 0 { return plain }
+
+  ceiling = bytecode.max_code_size - code.size
+  graph = samples_first(input, orders, min(byte_limit, ceiling), ceiling)
+  tuned = measured(written(graph, input), old_tests, orders, max_steps)
+  if tuned.new_tests < plain.new_tests { tuned } else { plain }
+}
+
+fn measured(
+  take optimized: Optimized,
+  old_tests: i128,
+  orders: [Sample],
+  max_steps: Size,
+) -> Tuned {
+  Optimized { code, copied_bytes, origins } = take optimized
+  new_tests = samples.total_tests(bytecode.decode(code), orders, max_steps)
+  Tuned { code, copied_bytes, origins, old_tests, new_tests }
+}
+
+// What the samples can't use goes to other paths.
+fn samples_first(
+  input: [Instruction],
+  orders: [Sample],
+  limit: Size,
+  ceiling: Size,
+) -> List<Block> {
+  uncopied = nearest_first(layout.bring_in_line(blocks.divide(input)), input, 0)
+  tuned = tuning.spend_on_samples(uncopied, input, orders, limit, ceiling)
+  room = limit - tuning.bytes_copied(tuned, input)
+  spread = nearest_first(tuned, input, min(copies.in_blocks(tuned, input.size) + room, ceiling))
+
+  // A new layout might need some of the jumps that the samples' copies had left off.
+  if tuning.bytes_copied(spread, input) <= limit { spread } else { tuned }
+}
+
+fn nearest_first(take graph: List<Block>, input: [Instruction], limit: Size) -> List<Block> {
+  var room: Size = limit - copies.in_blocks(graph, input.size)
   for reach in reaches {
     invariant faithful.is_faithful(graph, input) and faithful.is_laid_out(graph)
     invariant copies.among(copies.block_pieces(graph)) + room <= limit
@@ -77,6 +124,10 @@ pub fn optimize(code: [u8], byte_limit: Size) -> Optimized fails Damaged {
     if room <= reach { break }
   }
 
+  graph
+}
+
+fn written(graph: [Block], input: [Instruction]) -> Optimized {
   proof blocks.blocks_only_grow_by_copies(graph, input)
   output = blocks.flatten(graph, input)
   proof copies.growth_is_copies(output.program, output.origins, input)
@@ -87,20 +138,5 @@ pub fn optimize(code: [u8], byte_limit: Size) -> Optimized fails Damaged {
     code: new_code,
     copied_bytes: copies.in_program(output, input.size),
     origins: output.origins,
-  }
-}
-
-// Does what optimize does, but spends the limit first where it saves these orders the most tests.
-// Each of them has to finish the old code within max_steps.
-pub fn optimize_for(code: [u8], byte_limit: Size, orders: [Sample], max_steps: Size) -> Tuned
-    fails Damaged | Unfinished {
-  old_tests = samples.total_tests(bytecode.decode(code), orders, max_steps)
-  plain = optimize(code, byte_limit)
-  Tuned {
-    code: plain.code,
-    copied_bytes: plain.copied_bytes,
-    origins: plain.origins,
-    old_tests,
-    new_tests: samples.total_tests(bytecode.decode(plain.code), orders, max_steps),
   }
 }

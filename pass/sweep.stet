@@ -32,6 +32,8 @@ type Edge { source: BlockId, is_false_side: Bool = false }
 // Edges that lead to one block, and what's known on all of them. They're grouped by their answers.
 type Arrival { edges: List<Edge>, facts: Facts, lane: Lane = common_lane, answers: u64 = 0 }
 
+pub data Landing { block: BlockId, tests_passed: Size = 0 }
+
 type Sweep {
   input: [Instruction],
   graph: [Block],
@@ -449,7 +451,7 @@ fn Sweep.send(
   proved require @versions[edge.source].block.exit is not :fall(_)
   claim @is_sound(current + 1, current + 1) and @only_routes_edges(old self) and @is_handled(edge)
 
-  landing = @landing(current, target, known)
+  landing = landing_of(@graph, @is_head, current, target, known).block
   proof @notes().edge_may_skip(edge, target, landing, known)
   if landing > current {
     @wait_at(current, lane, edge, landing, known)
@@ -481,32 +483,56 @@ fn Sweep.wait_at(
 // Follows an edge past jumps and answered tests that have no statements before them, which takes no
 // copying. Of the blocks that have been visited, it can only land on a head, since the others were
 // built on facts that this path may not share.
-fn Sweep.landing(self, current: BlockId, target: BlockId, known: Facts) -> BlockId {
-  proved require is_setting(@graph, @input, @is_head),
-    @notes().can_visit(current),
-    has_target(@graph[current].exit, target)
-  claim result < @graph.size
-    and (result > current or (@is_head[result] and result >= @region.first))
-  claim may_skip(@graph, @input, known, target, result)
+pub fn landing_of(
+  graph: [Block],
+  is_head: [Bool],
+  current: BlockId,
+  target: BlockId,
+  known: Facts,
+) -> Landing {
+  proved require faithful.is_linked(graph), is_head.size == graph.size, target < graph.size
+  claim result.block < graph.size
+    and (result.block == target or result.block > current or is_head[result.block])
+  claim every floor in 0..=target {
+    if is_floor(graph, floor) { result.block >= floor }
+  }
 
-  var landing = target, at = target, gaps_passed = 0
+  claim every input: List<Instruction> {
+    if is_well_formed(graph, input) { may_skip(graph, input, known, target, result.block) }
+  }
+
+  var landing = Landing { block: target }, at = target, tests_passed: Size = 0, gaps_passed = 0
   for _ in 0..max_skips {
-    invariant min(@region.first, current + 1) <= at < @graph.size
-      and may_skip(@graph, @input, known, target, at)
+    invariant at < graph.size and every floor in 0..=target {
+      if is_floor(graph, floor) { at >= floor }
+    }
 
-    if @graph[at].has_body() or gaps_passed >= max_gaps_passed { break }
-    :jump(next) = settled(@graph[at].exit, known) else break
-    if @graph[at].exit is :test(condition, _, _) { gaps_passed += known.gaps_passed(condition) }
-    proof one_more_skip(@graph, @input, known, target, at, next)
+    invariant every input: List<Instruction> {
+      if is_well_formed(graph, input) { may_skip(graph, input, known, target, at) }
+    }
+
+    if graph[at].has_body() or gaps_passed >= max_gaps_passed { break }
+    :jump(next) = settled(graph[at].exit, known) else break
+    if graph[at].exit is :test(condition, _, _) {
+      tests_passed += 1
+      gaps_passed += known.gaps_passed(condition)
+    }
+
+    prove every input: List<Instruction> {
+      if is_well_formed(graph, input) { may_skip(graph, input, known, target, next) }
+    } by {
+      one_more_skip(graph, input, known, target, at, next)
+    }
+
     at = next
-    if at > current or @is_head[at] { landing = at }
+    if at > current or is_head[at] { landing = Landing { block: at, tests_passed } }
   }
 
   landing
 }
 
 // Turns a test into a jump if the facts force its result. No test is skipped in any other way.
-fn settled(exit: Exit, known: Facts) -> Exit {
+pub fn settled(exit: Exit, known: Facts) -> Exit {
   claim every state: Registers {
     if known.hold(state) { successor(result, state) == successor(exit, state) }
   }

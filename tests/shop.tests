@@ -2,6 +2,7 @@
 
 import ../assembly
 import ../bytecode { register_count }
+import ../machine
 import ../samples { Sample }
 
 pub const ample_steps = 1_000_000
@@ -30,4 +31,17 @@ pub fn rules_with_a_loop() -> List<u8> {
 
 pub fn three_laps(answers: [Int], count: u32 = 1) -> Sample {
   sample([100, 0, 0, 0, 0, 3], count, answers)
+}
+
+pub fn joined_rules(count: Size, rule: fn(Int) -> Text) -> List<u8> {
+  List.filled_by(count, k => code_of(rule(k))).flat_map(code => code)
+}
+
+// The host always answers 0.
+pub fn tests_in(code: [u8], orders: [Sample]) -> Int {
+  program = bytecode.decode(code)
+  orders.sum(order => {
+    var registers = order.registers
+    machine.run(program, edit registers, ample_steps, (_, _) => 0).tests * order.count
+  })
 }

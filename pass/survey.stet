@@ -1,0 +1,129 @@
+// What there is to go on in choosing copies for the samples: their traces, and what each block
+// knows as it is.
+
+import ../bytecode { Instruction }
+import ../samples { Sample }
+import ./blocks { Block, BlockId, Exit, statement_at }
+import ./facts { Facts }
+import ./loops { Loops }
+import ./sweep
+import ./traces { Route, Trace }
+
+// The positions of some traces in a survey's list.
+pub type Traffic = List<u32>
+
+pub data Survey {
+  graph: [Block],
+  input: [Instruction],
+  is_head: List<Bool>,
+  traces: List<Trace>,
+  // What's known at the start of each block, on all the paths into it. It's none if there are none.
+  facts: List<Facts?>,
+}
+
+pub fn Survey.of(
+  graph: [Block],
+  input: [Instruction],
+  orders: [Sample],
+  routes: [Route],
+) -> Survey {
+  found = Loops.of(graph)
+  var survey = Survey {
+    graph,
+    input,
+    is_head: found.is_head,
+    traces: traces.record(graph, input, found.is_head, orders, routes),
+    facts: List<Facts?>.filled(graph.size, none),
+  }
+
+  survey.find_facts(found)
+  survey
+}
+
+// This is a guess at what a sweep will know, which takes each loop to be entered at its top.
+fn Survey.find_facts(edit self, found: Loops) {
+  @facts[0] = Facts.unknown()
+  var lasting = Facts.unknown(), loops_entered: Size = 0
+  for id in 0..@graph.size {
+    if found.list.get(loops_entered) is some(entered) and entered.first == id {
+      loops_entered += 1
+      lasting = @facts[id] else Facts.unknown()
+      for register in entered.changed_registers(@graph, @input) { lasting.forget(register) }
+    }
+
+    if @is_head[id] { @facts[id] = lasting }
+    var known = copy @facts[id] else continue
+    exit = @pass_through(BlockId(id), edit known)
+    for is_false_side in [false, true] {
+      target = exit.target(is_false_side) else continue
+      if target <= id { continue }
+      sent = on_side(known, exit, is_false_side)
+      @facts[target] = if @facts[target] is some(others) { others.joined(sent) } else { sent }
+    }
+  }
+}
+
+// Moves the facts past a block's body, and returns the exit that it has for a path that knows them.
+pub fn Survey.pass_through(self, id: BlockId, edit known: Facts) -> Exit {
+  for at in @graph[id].start..@graph[id].end { known.apply(statement_at(@input, at)) }
+
+  sweep.settled(@graph[id].exit, known)
+}
+
+// Adds what a path learns by taking one side of an exit.
+fn on_side(take known: Facts, exit: Exit, is_false_side: Bool) -> Facts {
+  if exit is :test(condition, _, _) { known.assume(condition, not is_false_side) }
+  known
+}
+
+// One side of a block's exit. It's a fork if some of the block's traffic took the other.
+pub data Edge {
+  source: BlockId,
+  exit: Exit,
+  is_false_side: Bool,
+  is_fork: Bool,
+  target: BlockId,
+  flow: Flow,
+}
+
+// Calls visit with each side of a block's exit that some of the traffic takes.
+pub fn Survey.each_edge(self, source: BlockId, exit: Exit, take flow: Flow, visit: fn(take Edge)) {
+  turning = if exit is :test(_, _, _) {
+    flow.traffic.count(at => @traces[at].takes_false_side(source))
+  } else {
+    0
+  }
+
+  if turning == 0 or turning == flow.traffic.size {
+    is_false_side = turning > 0
+    target = exit.target(is_false_side) else return
+    flow.facts = on_side(take flow.facts, exit, is_false_side)
+    visit(Edge { source, exit, is_false_side, is_fork: false, target, flow })
+    return
+  }
+
+  for is_false_side in [false, true] {
+    target = exit.target(is_false_side) else continue
+    traffic = flow.traffic.filter(at => @traces[at].takes_false_side(source) == is_false_side)
+    part = @flow(traffic, on_side(flow.facts, exit, is_false_side))
+    visit(Edge { source, exit, is_false_side, is_fork: true, target, flow: part })
+  }
+}
+
+// Some traces that are at one place, how many orders they stand for, and what's known on them all.
+pub data Flow { traffic: Traffic, weight: F64, facts: Facts }
+
+// The traces that weren't kept may be like several that were, but none is just like a single one.
+pub fn Survey.flow(self, take traffic: Traffic, take known: Facts) -> Flow {
+  weight = if traffic is [only] {
+    @traces[only].count
+  } else {
+    traffic.sum(at => @traces[at].weight)
+  }
+
+  Flow { traffic, weight, facts: known }
+}
+
+pub fn Survey.joined(self, a: Flow, b: Flow) -> Flow {
+  @flow(a.traffic + b.traffic, a.facts.joined(b.facts))
+}

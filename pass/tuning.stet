@@ -1,0 +1,56 @@
+// Spends the room on the samples, in rounds. Each takes the copies that pay at some price, in tests
+// for each byte, and the next has a lower one. So the best copies come first, wherever they are.
+
+import ../bytecode { Instruction }
+import ../samples { Sample }
+import ./blocks { Block }
+import ./copies
+import ./layout
+import ./planner
+import ./survey { Survey }
+import ./sweep
+import ./traces
+
+// Each round's price is this share of the last. With a smaller one, middling copies crowd out good
+// ones.
+const price_step = 0.7
+
+// About 20 is usual. This is enough for counts that are as far apart as they can be.
+const max_rounds = 100
+
+// The result's copies take at most `limit` bytes once it's flattened, and `ceiling` as blocks. The
+// two differ by the jumps that are left off, which are about half of a long run of copies.
+pub fn spend_on_samples(
+  take graph: List<Block>,
+  input: [Instruction],
+  orders: [Sample],
+  limit: Size,
+  ceiling: Size,
+) -> List<Block> {
+  routes = traces.routes_of(graph, input, orders)
+
+  // Nothing pays in the first round, which only finds the price to start from.
+  var price = F64.max_value(), room: Int = limit
+  for _ in 0..max_rounds {
+    // The last few bytes of a large limit aren't worth more rounds.
+    if room <= limit / 1000 { break }
+    proposal = planner.propose(Survey.of(graph, input, orders, routes), price, room)
+    if proposal.best_rate == 0.0 { break }
+    price = price_step * min(price, proposal.best_rate)
+    if proposal.plan.is_empty() { continue }
+
+    spare = ceiling - copies.in_blocks(graph, input.size)
+    swept = layout.tidy(sweep.skip_answered_tests(graph, input, spare, 0, proposal.plan))
+
+    // The plan only guessed which jumps would be left off. If it was over, the next has that much
+    // less.
+    left = limit - bytes_copied(swept, input)
+    if left >= 0 { (graph, room) = (swept, left) } else { room += left }
+  }
+
+  graph
+}
+
+pub fn bytes_copied(graph: [Block], input: [Instruction]) -> Size {
+  copies.in_program(blocks.flatten(graph, input), input.size)
+}

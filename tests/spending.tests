@@ -1,0 +1,111 @@
+// Checks that optimize_for spends the room where it saves the samples the most.
+
+import ../bytecode
+import ../samples { Sample }
+import ../shortcut { Tuned, optimize }
+import ./model
+import ./shop { ample_steps, code_of, joined_rules, sample, tests_in }
+
+fn tuned(code: [u8], byte_limit: Size, orders: [Sample]) -> Tuned {
+  shortcut.optimize_for(code, byte_limit, orders, ample_steps)
+}
+
+fn two_branches() -> List<u8> {
+  code_of("""
+    if r1 == 1 goto b
+    if r0 < 5000 goto a2; act 1 r0; a2: act 2 r0; if r0 < 9000 goto end; act 3 r0; goto end
+    b: if r0 < 5000 goto b2; act 4 r0; b2: act 5 r0; if r0 < 9000 goto end; act 6 r0
+    end:
+    """)
+}
+
+// There are 300 rules on the country and the total, and on the tier if there's more than one.
+fn shop_rules(tiers: Int = 1) -> List<u8> {
+  joined_rules(300, k => {
+    tier = if tiers > 1 { "if r2 < {k % tiers} goto end;" } else { "" }
+    total = "if r0 < {1000 * (1 + k % 7)} goto end; act 2 r0; end:"
+    "if r1 != {k % 20} goto next; act 1 r0; next: {tier} {total}"
+  })
+}
+
+// Nine orders in ten are from the home country, if there is one.
+fn shop_orders(home: Int?, tiers: Int = 1) -> List<Sample> {
+  List.filled_by(160 * tiers, n => {
+    country = n / 8 % 20
+    sample([500 + n % 8 * 1000, country, n / 160], if home == country { 171 } else { 1 })
+  })
+}
+
+test "room for one copy goes to the commoner order" {
+  (a, b) = each((1, 10), (10, 1), (1000, 1001), (1001, 1000))
+  orders = [sample([100, 0], u32(a)), sample([100, 1], u32(b))]
+  found = tuned(two_branches(), 9, orders)
+  expect found.old_tests == 3 * (a + b)
+  expect found.new_tests == 2 * max(a, b) + 3 * min(a, b)
+  expect tests_in(found.code, [sample([100, if a > b { 0 } else { 1 }])]) == 2
+}
+
+test "orders that are unlike the sample get the same actions" {
+  code = tuned(two_branches(), each(0, 9, 1000), [sample([100, 1])]).code
+  order = [each(100, 4999, 5000, 8999, 9000), each(0, 1)]
+  before = model.run(bytecode.decode(two_branches()), order, [], 99)
+  after = model.run(bytecode.decode(code), order, [], 99)
+  expect after.steps.filter_map(step => step.action) == before.steps.filter_map(step => step.action)
+}
+
+test "a test in a loop counts each time that it's run" {
+  found = tuned(shop.rules_with_a_loop(), 9, [shop.three_laps([10, 10, 10])])
+  expect found.old_tests == 11 and found.new_tests == 8
+  expect tuned(shop.rules_with_a_loop(), 9, [shop.three_laps([10, 10, 10, 10])]) == found
+}
+
+test "the home country's orders get the room" {
+  (byte_limit, most) = each((3000, 400), (10_000, 120))
+  found = tuned(shop_rules(), byte_limit, shop_orders(each(3, 19)))
+  expect found.old_tests == 912_000
+  expect found.new_tests <= 1520 * most
+}
+
+test "the home country's orders get the room, when the rules test three registers" {
+  set_time_limit(120s)
+  (byte_limit, most) = each((10_000, 250), (40_000, 120))
+  found = tuned(shop_rules(3), byte_limit, shop_orders(3, 3))
+  expect found.old_tests == 3_648_000
+  expect found.new_tests <= 4560 * most
+}
+
+test "orders that are all as common as each other are no worse off" {
+  byte_limit = each(0, 3000, 10_000, 40_000)
+  expect tuned(shop_rules(), byte_limit, shop_orders(none)).new_tests
+    <= tests_in(optimize(shop_rules(), byte_limit).code, shop_orders(none))
+}
+
+test "room that the sample can't use goes to other orders" {
+  (byte_limit, most) = each((10_000, 400), (40_000, 250), (1_000_000, 16))
+  found = tuned(shop_rules(), byte_limit, [sample([500, 3])])
+  expect found.new_tests <= 10
+  expect tests_in(found.code, shop_orders(none)) <= 160 * most
+}
+
+test "the order of the list doesn't matter, and nor does listing equal samples apart" {
+  orders = shop_orders(3)
+  apart = orders.flat_map(order => List.filled(order.count, Sample { ..order, count: 1 }))
+  found = tuned(shop_rules(), 10_000, orders)
+  expect tuned(shop_rules(), 10_000, orders.reversed()) == found
+  expect tuned(shop_rules(), 10_000, apart) == found
+}
+
+test "with no samples that count, the result is optimize's" {
+  orders = shop_orders(3).map(order => Sample { ..order, count: 0 })
+  shortcut.Optimized { code, copied_bytes, origins } = optimize(shop_rules(), 10_000)
+  expect tuned(shop_rules(), 10_000, orders[..each(0, 160)])
+    == Tuned { code, copied_bytes, origins, old_tests: 0, new_tests: 0 }
+}
+
+test "a rare order gets its copy too, however common the other is" {
+  unused = code_of(
+    "if r9 == 0 goto b; if r5 < 5 goto a; act 1 r0; a: act 2 r0; if r5 < 9 goto b; stop; b:"
+  )
+  orders = [sample([100, 0], u32.max_value()), sample([100, 1])]
+  expect tuned(unused + two_branches(), 18, orders).new_tests == 3 << 32
+}
