@@ -1,20 +1,25 @@
 // Weighs copies that could be made, by the tests that they save and the bytes that they take.
 
 import ./blocks { BlockId }
-import ./plan { Lane, Plan, Turn, common_lane }
+import ./plan { Lane, Plan, Side, common_lane }
 
 // A copy of a block. It comes later in its list than its parent, and is no use without it.
 pub data Copied {
   block: BlockId,
   parent: Size?,
-  // The block and the side by which it starts a lane. If that's none, it's in its parent's lane.
-  turn: (BlockId, Bool)? = none,
+  // The side by which it starts a lane. If that's none, it's in its parent's lane.
+  turn: Side? = none,
   bytes: Int,
   saved: F64,
 }
 
-// The copies that one edge could have, and their totals.
-pub type Offer { copies: List<Copied> = [], pub readonly bytes: Int = 0, saved: F64 = 0.0 }
+// The copies that some edges could share, and their totals.
+pub type Offer {
+  entrances: List<Side>,
+  copies: List<Copied> = [],
+  pub readonly bytes: Int = 0,
+  saved: F64 = 0.0,
+}
 
 // Marks the copies that, with their descendants, save more than price tests for each byte.
 pub fn paying(copies: [Copied], price: F64) -> List<Bool> {
@@ -36,8 +41,8 @@ pub fn paying(copies: [Copied], price: F64) -> List<Bool> {
   pays
 }
 
-pub fn Offer.of(copies: [Copied], is_kept: [Bool]) -> Offer {
-  var offer = Offer {}, places = List<Size>()
+pub fn Offer.of(entrances: [Side], copies: [Copied], is_kept: [Bool]) -> Offer {
+  var offer = Offer { entrances }, places = List<Size>()
   for at, copied in copies {
     places.push(offer.copies.size)
     if not is_kept[at] { continue }
@@ -72,19 +77,17 @@ fn Offer.cut_to(self, room: Int) -> Offer {
     count += 1
   }
 
-  Offer.of(@copies[..count], paying(@copies[..count], 0.0))
+  Offer.of(@entrances, @copies[..count], paying(@copies[..count], 0.0))
 }
 
 pub fn plan_of(chosen: [Offer]) -> Plan {
   var planned = Plan.new()
   for offer in chosen {
+    first = planned.branch_off(common_lane, offer.entrances)
     var lanes = List<Lane>()
     for copied in offer.copies {
-      var lane: Lane = if copied.parent is some(parent) { lanes[parent] } else { common_lane }
-      if copied.turn is some((block, is_false_side)) {
-        lane = planned.branch_off(Turn { lane, block, is_false_side })
-      }
-
+      var lane: Lane = if copied.parent is some(parent) { lanes[parent] } else { first }
+      if copied.turn is some(side) { lane = planned.branch_off(lane, [side]) }
       planned.add_copy(lane, copied.block)
       lanes.push(lane)
     }

@@ -9,25 +9,27 @@ pub type Lane = Size
 // The lane of every path that isn't kept apart.
 pub const common_lane = 0
 
-// One way out of a block, within a lane. Only a test has a false side.
-pub data Turn { lane: Lane, block: BlockId, is_false_side: Bool }
+// One way out of a block. Only a test has a false side.
+pub data Side { block: BlockId, is_false: Bool }
 
-pub type Plan { turns: Map<Turn, Lane> = Map(), copies: Set<(Lane, BlockId)> = Set() }
+pub type Plan { turns: Map<(Lane, Side), Lane> = Map(), copies: Set<(Lane, BlockId)> = Set() }
 
 pub fn Plan.new() -> Plan { Plan {} }
 
 pub fn Plan.is_empty(self) -> Bool { @turns.is_empty() }
 
-// Starts a lane for the paths that take a turn.
-pub fn Plan.branch_off(edit self, turn: Turn) -> Lane {
-  @turns.get_or_insert(turn, @turns.size + 1)
+// Starts a lane for the paths that leave another by any of these sides.
+pub fn Plan.branch_off(edit self, from: Lane, sides: [Side]) -> Lane {
+  lane = @turns.size + 1
+  for side in sides { @turns[(from, side)] = lane }
+  lane
 }
 
 pub fn Plan.add_copy(edit self, lane: Lane, block: BlockId) { @copies.add((lane, block)) }
 
 // A path stays in its lane, or the one that it turns into, as far as that lane has copies.
-pub fn Plan.lane_after(self, turn: Turn, target: BlockId) -> Lane {
+pub fn Plan.lane_after(self, from: Lane, side: Side, target: BlockId) -> Lane {
   if @is_empty() { return common_lane }
-  lane = @turns.get(turn) else turn.lane
+  lane = @turns.get((from, side)) else from
   if @copies.has((lane, target)) { lane } else { common_lane }
 }

@@ -2,6 +2,8 @@
 // that has other ways in, and takes the best offers that fit.
 
 import ./blocks { BlockId }
+import ./facts { Facts }
+import ./lookahead { Question }
 import ./offers { Offer }
 import ./plan { Plan }
 import ./probe { Finding, Shape, Terms }
@@ -28,9 +30,10 @@ pub fn propose(seen: Survey, price: F64, room: Size) -> Proposal {
   var ways_in = List.filled(seen.graph.size, 0)
   for block in seen.graph { block.exit.each_target(target => ways_in[target] += 1) }
 
-  var arriving = List.filled(seen.graph.size, Traffic())
-  for at, each_trace in seen.traces { arriving[each_trace.start].push(u32(at)) }
+  var starting = List.filled(seen.graph.size, Traffic())
+  for at, each_trace in seen.traces { starting[each_trace.start].push(u32(at)) }
 
+  var arriving = List.filled(seen.graph.size, List<Edge>())
   var planner = Planner {
     survey: seen,
     price,
@@ -39,14 +42,17 @@ pub fn propose(seen: Survey, price: F64, room: Size) -> Proposal {
   }
 
   for at in 0..seen.graph.size {
-    (id, traffic) = (BlockId(at), arriving[at].take())
+    (id, edges) = (BlockId(at), arriving[at].take())
+    traffic = starting[id] + edges.flat_map(edge => edge.flow.traffic)
     if traffic.is_empty() { continue }
+    if ways_in[id] > 1 {
+      for _, alike in planner.grouped(edges, seen.ahead.at(id)) { planner.consider(alike) }
+    }
+
     var known = copy seen.facts[id] else continue
     exit = seen.pass_through(id, edit known)
     seen.each_edge(id, exit, seen.flow(traffic, known), edge => {
-      if seen.is_head[edge.target] { return }
-      arriving[edge.target].extend(edge.flow.traffic)
-      if ways_in[edge.target] > 1 { planner.consider(edge) }
+      if not seen.is_head[edge.target] { arriving[edge.target].push(edge) }
     })
   }
 
@@ -56,24 +62,67 @@ pub fn propose(seen: Survey, price: F64, room: Size) -> Proposal {
   }
 }
 
-fn Planner.consider(edit self, take edge: Edge) {
-  free = edge.flow.traffic.filter(at => @free_from[at] <= edge.source)
-  if free.is_empty() { return }
-  edge.flow = @survey.flow(free, edge.flow.facts)
+// Groups edges by the nearest question that they answer, without the traces that an offer has.
+fn Planner.grouped(
+  self,
+  take edges: List<Edge>,
+  questions: [Question],
+) -> Map<(Size, Bool)?, List<Edge>> {
+  var groups = Map<(Size, Bool)?, List<Edge>>()
+  for edge in take edges {
+    free = edge.flow.traffic.filter(at => @free_from[at] <= edge.side.block)
+    if free.is_empty() { continue }
+    answer = nearest_answer(edge.flow.facts, questions)
+    groups.get_or_insert(answer, [])
+      .push(Edge { ..edge, flow: @survey.flow(free, edge.flow.facts) })
+  }
 
+  groups
+}
+
+fn nearest_answer(known: Facts, questions: [Question]) -> (Size, Bool)? {
+  for at, question in questions {
+    if known.answer(question.condition) is some(answer) { return (at, answer) }
+  }
+
+  none
+}
+
+// Edges that share their copies pay for them once, but each may skip more with its own.
+fn Planner.consider(edit self, alike: [Edge]) {
+  var chosen = List<Finding>()
+  for at in 0..alike.size { chosen.push(@explore(alike[at..at + 1])) }
+
+  if alike.size > 1 {
+    together = @explore(alike)
+    if together.offer.profit(@price) > chosen.sum(found => found.offer.profit(@price)) {
+      chosen = [together]
+    }
+  }
+
+  for found in take chosen { @accept(found) }
+}
+
+fn Planner.explore(edit self, edges: [Edge]) -> Finding {
   terms = Terms { price: @price, room: @room, patience: @next_patience() }
-  tree = probe.explore(@survey, edge, :tree, terms)
-  region = probe.explore(@survey, edge, :region, terms)
-  @best_rate = max(@best_rate, max(tree.best_rate, region.best_rate))
-  best = if tree.offer.profit(@price) > region.offer.profit(@price) { tree } else { region }
-  if best.offer.bytes == 0 { return }
+  tree = probe.explore(@survey, edges, :tree, terms)
+  @best_rate = max(@best_rate, tree.best_rate)
+  if not tree.has_forked { return tree }
 
-  for (traffic, block) in best.returns {
+  region = probe.explore(@survey, edges, :region, terms)
+  @best_rate = max(@best_rate, region.best_rate)
+  if tree.offer.profit(@price) > region.offer.profit(@price) { tree } else { region }
+}
+
+fn Planner.accept(edit self, take found: Finding) {
+  if found.offer.bytes == 0 { return }
+  for (traffic, block) in found.returns {
     for at in traffic { @free_from[at] = block }
   }
 
-  @new_bytes += best.offer.bytes
-  @offered.push(best.offer)
+  // The worst offers are dropped from time to time, to keep memory in proportion to the room.
+  @new_bytes += found.offer.bytes
+  @offered.push(found.offer)
   if @new_bytes > @room {
     @offered = offers.best_within(@offered.take(), @room)
     @new_bytes = 0
@@ -86,5 +135,5 @@ fn Planner.consider(edit self, take edge: Edge) {
 fn Planner.next_patience(edit self) -> Size {
   span = if @probes == 0 { @survey.graph.size } else { 1 << u64(@probes).trailing_zeros() }
   @probes += 1
-  min_patience * span
+  min_patience + 2 * span
 }

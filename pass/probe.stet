@@ -1,5 +1,6 @@
-// Looks ahead from one edge, to find the copies that would pay if its samples were kept apart. A
-// copy pays if the tests that it saves are worth its bytes, at a price in tests for each byte.
+// Looks ahead from some edges into a block, to find the copies that would pay if their samples were
+// kept apart. A copy pays if the tests that it saves are worth its bytes, at a price in tests for
+// each byte.
 
 import sorted { SortedMap }
 import ../bytecode { Instruction }
@@ -21,6 +22,8 @@ pub data Terms { price: F64, room: Size, patience: Size }
 
 pub data Finding {
   offer: Offer,
+  // If a tree never forked, a region would be just the same.
+  has_forked: Bool,
   // Where the traces come back to blocks that aren't copied, if the offer is taken.
   returns: List<(Traffic, BlockId)>,
   // The most tests that any path saved for each byte, whether or not that paid.
@@ -47,19 +50,23 @@ type Probe {
   best_rate: F64 = 0.0,
 }
 
-pub fn explore(seen: Survey, take first: Edge, shape: Shape, terms: Terms) -> Finding {
+pub fn explore(seen: Survey, edges: [Edge], shape: Shape, terms: Terms) -> Finding {
   var probe = Probe { survey: seen, shape, terms }
-  _ = probe.send(first, none)
+  _ = probe.send(seen.merged(edges), none)
   while probe.waiting.pop_first() is some(next) {
-    var paths = take next.value
-    while paths.pop() is some(path) {
-      probe.copy_block(if shape == :tree { path } else { probe.merged(path, paths.take()) })
+    if shape == :tree {
+      for path in take next.value { probe.copy_block(path) }
+    } else {
+      // A region is taken in order, as far as it pays, so each copy's parent is the one before it.
+      edge = seen.merged(next.value.map(path => path.edge))
+      probe.copy_block(Path { edge, parent: Size.of(probe.copies.size - 1) })
     }
   }
 
   is_kept = offers.paying(probe.copies, terms.price)
   Finding {
-    offer: Offer.of(probe.copies, is_kept),
+    offer: Offer.of(edges.map(edge => edge.side), probe.copies, is_kept),
+    has_forked: probe.copies.any(copied => copied.turn is not none),
     returns: probe.returns(is_kept),
     best_rate: probe.best_rate,
   }
@@ -84,25 +91,13 @@ fn Probe.send(edit self, take edge: Edge, parent: Size?) -> F64 {
   landing = if edge.exit is :fall(_) {
     Landing { block: edge.target }
   } else {
-    sweep.landing_of(@survey.graph, @survey.is_head, edge.source, edge.target, edge.flow.facts)
+    sweep.landing_of(@survey.graph, @survey.is_head, edge.side.block, edge.target, edge.flow.facts)
   }
 
   saved = F64(landing.tests_passed) * edge.flow.weight
   edge.target = landing.block
   @waiting.get_or_insert(landing.block, []).push(Path { edge, parent })
   saved
-}
-
-// A region is taken in order, as far as it pays, so each copy's parent is the one before it.
-fn Probe.merged(self, take path: Path, others: [Path]) -> Path {
-  for Path { edge, .. } in others {
-    path.edge.flow = @survey.joined(path.edge.flow, edge.flow)
-
-    // The layout puts a block after one that falls into it, or else after one that jumps to it.
-    if edge.exit is :fall(_) or path.edge.exit is :test(_, _, _) { path.edge.exit = edge.exit }
-  }
-
-  Path { edge: path.edge, parent: Size.of(@copies.size - 1) }
 }
 
 fn Probe.copy_block(edit self, take path: Path) {
@@ -124,8 +119,8 @@ fn Probe.copy_block(edit self, take path: Path) {
     return
   }
 
-  starts_lane = path.parent is none or (@shape == :tree and path.edge.is_fork)
-  turn = if starts_lane { some((path.edge.source, path.edge.is_false_side)) } else { none }
+  starts_lane = path.parent is not none and @shape == :tree and path.edge.is_fork
+  turn = if starts_lane { some(path.edge.side) } else { none }
   var saved = if exit != @survey.graph[id].exit { weight } else { 0.0 }
   at = @copies.size
   seen = @survey

@@ -5,7 +5,9 @@ import ../bytecode { Instruction }
 import ../samples { Sample }
 import ./blocks { Block, BlockId, Exit, statement_at }
 import ./facts { Facts }
+import ./lookahead { Lookahead }
 import ./loops { Loops }
+import ./plan { Side }
 import ./sweep
 import ./traces { Route, Trace }
 
@@ -16,6 +18,7 @@ pub data Survey {
   graph: [Block],
   input: [Instruction],
   is_head: List<Bool>,
+  ahead: Lookahead,
   traces: List<Trace>,
   // What's known at the start of each block, on all the paths into it. It's none if there are none.
   facts: List<Facts?>,
@@ -32,6 +35,7 @@ pub fn Survey.of(
     graph,
     input,
     is_head: found.is_head,
+    ahead: Lookahead.of(graph, input, found, bytecode.max_code_size),
     traces: traces.record(graph, input, found.is_head, orders, routes),
     facts: List<Facts?>.filled(graph.size, none),
   }
@@ -54,10 +58,10 @@ fn Survey.find_facts(edit self, found: Loops) {
     if @is_head[id] { @facts[id] = lasting }
     var known = copy @facts[id] else continue
     exit = @pass_through(BlockId(id), edit known)
-    for is_false_side in [false, true] {
-      target = exit.target(is_false_side) else continue
+    for is_false in [false, true] {
+      target = exit.target(is_false) else continue
       if target <= id { continue }
-      sent = on_side(known, exit, is_false_side)
+      sent = on_side(known, exit, is_false)
       @facts[target] = if @facts[target] is some(others) { others.joined(sent) } else { sent }
     }
   }
@@ -71,20 +75,13 @@ pub fn Survey.pass_through(self, id: BlockId, edit known: Facts) -> Exit {
 }
 
 // Adds what a path learns by taking one side of an exit.
-fn on_side(take known: Facts, exit: Exit, is_false_side: Bool) -> Facts {
-  if exit is :test(condition, _, _) { known.assume(condition, not is_false_side) }
+fn on_side(take known: Facts, exit: Exit, is_false: Bool) -> Facts {
+  if exit is :test(condition, _, _) { known.assume(condition, not is_false) }
   known
 }
 
 // One side of a block's exit. It's a fork if some of the block's traffic took the other.
-pub data Edge {
-  source: BlockId,
-  exit: Exit,
-  is_false_side: Bool,
-  is_fork: Bool,
-  target: BlockId,
-  flow: Flow,
-}
+pub data Edge { side: Side, exit: Exit, is_fork: Bool, target: BlockId, flow: Flow }
 
 // Calls visit with each side of a block's exit that some of the traffic takes.
 pub fn Survey.each_edge(self, source: BlockId, exit: Exit, take flow: Flow, visit: fn(take Edge)) {
@@ -95,18 +92,18 @@ pub fn Survey.each_edge(self, source: BlockId, exit: Exit, take flow: Flow, visi
   }
 
   if turning == 0 or turning == flow.traffic.size {
-    is_false_side = turning > 0
-    target = exit.target(is_false_side) else return
-    flow.facts = on_side(take flow.facts, exit, is_false_side)
-    visit(Edge { source, exit, is_false_side, is_fork: false, target, flow })
+    is_false = turning > 0
+    target = exit.target(is_false) else return
+    flow.facts = on_side(take flow.facts, exit, is_false)
+    visit(Edge { side: Side { block: source, is_false }, exit, is_fork: false, target, flow })
     return
   }
 
-  for is_false_side in [false, true] {
-    target = exit.target(is_false_side) else continue
-    traffic = flow.traffic.filter(at => @traces[at].takes_false_side(source) == is_false_side)
-    part = @flow(traffic, on_side(flow.facts, exit, is_false_side))
-    visit(Edge { source, exit, is_false_side, is_fork: true, target, flow: part })
+  for is_false in [false, true] {
+    target = exit.target(is_false) else continue
+    traffic = flow.traffic.filter(at => @traces[at].takes_false_side(source) == is_false)
+    part = @flow(traffic, on_side(flow.facts, exit, is_false))
+    visit(Edge { side: Side { block: source, is_false }, exit, is_fork: true, target, flow: part })
   }
 }
 
@@ -124,6 +121,19 @@ pub fn Survey.flow(self, take traffic: Traffic, take known: Facts) -> Flow {
   Flow { traffic, weight, facts: known }
 }
 
-pub fn Survey.joined(self, a: Flow, b: Flow) -> Flow {
-  @flow(a.traffic + b.traffic, a.facts.joined(b.facts))
+// Returns one edge that stands for several into the same block.
+pub fn Survey.merged(self, edges: [Edge]) -> Edge {
+  var all = copy edges[0]
+  if edges.size == 1 { return all }
+
+  for edge in edges[1..] {
+    all.flow.traffic.extend(edge.flow.traffic)
+    all.flow.facts = all.flow.facts.joined(edge.flow.facts)
+
+    // The layout puts a block after one that falls into it, or else after one that jumps to it.
+    if edge.exit is :fall(_) or all.exit is :test(_, _, _) { all.exit = edge.exit }
+  }
+
+  all.flow = @flow(take all.flow.traffic, take all.flow.facts)
+  all
 }

@@ -16,7 +16,7 @@ import ./faithful {
 import ./facts { Facts }
 import ./lookahead { Lookahead, Question, max_questions }
 import ./loops { Loop, Loops }
-import ./plan { Lane, Plan, Turn, common_lane }
+import ./plan { Lane, Plan, Side, common_lane }
 
 // An edge is followed past this many blocks, and then travels on with the others that get there.
 // Otherwise a long run of answered tests would be quadratic, and an empty loop would never end.
@@ -474,8 +474,8 @@ fn Sweep.wait_at(
   proved require @notes().is_sent(edge, target, known), target > current
   claim @is_sound(current + 1, current + 1) and @only_routes_edges(old self) and @is_handled(edge)
 
-  turn = Turn { lane, block: current, is_false_side: edge.is_false_side }
-  arrival = Arrival { edges: [edge], facts: known, lane: @plan.lane_after(turn, target) }
+  side = Side { block: current, is_false: edge.is_false_side }
+  arrival = Arrival { edges: [edge], facts: known, lane: @plan.lane_after(lane, side, target) }
   proof @notes().edge_may_wait(current, edge, target, arrival)
   @arrivals[target].push(arrival)
 }

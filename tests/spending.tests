@@ -109,3 +109,17 @@ test "a rare order gets its copy too, however common the other is" {
   orders = [sample([100, 0], u32.max_value()), sample([100, 1])]
   expect tuned(unused + two_branches(), 18, orders).new_tests == 3 << 32
 }
+
+test "a copy that several paths can share is worth what it saves them all" {
+  lone = code_of("if r0 < 5 goto a; act 1 r0; a: act 2 r0; if r0 < 9 goto b; act 3 r0; b:")
+  shared_by_two = code_of(
+    "if r1 == 1 goto a; if r1 == 2 goto a; act 1 r0; a: act 2 r0; if r1 < 9 goto b; act 3 r0; b:"
+  )
+  (count, saved) = each((11, 12), (13, 13))
+  found = tuned(lone + shared_by_two, 9, [
+    sample([0, 0], u32(count)),
+    sample([7, 1], 6),
+    sample([7, 2], 6),
+  ])
+  expect found.old_tests - found.new_tests == saved
+}
