@@ -7,6 +7,7 @@ import ./lookahead { Question }
 import ./offers { Offer }
 import ./plan { Plan }
 import ./probe { Finding, Shape, Terms }
+import ./scout
 import ./survey { Edge, Survey, Traffic }
 
 const min_patience = 8
@@ -16,6 +17,7 @@ pub data Proposal { plan: Plan, best_rate: F64 }
 
 type Planner {
   survey: read Survey,
+  horizons: List<BlockId>,
   price: F64,
   room: Size,
   // For each trace, the block from which no offer has it.
@@ -36,6 +38,7 @@ pub fn propose(seen: Survey, price: F64, room: Size) -> Proposal {
   var arriving = List.filled(seen.graph.size, List<Edge>())
   var planner = Planner {
     survey: seen,
+    horizons: scout.horizons(seen),
     price,
     room,
     free_from: List.filled(seen.traces.size, BlockId(0)),
@@ -104,13 +107,14 @@ fn Planner.consider(edit self, alike: [Edge]) {
 }
 
 fn Planner.explore(edit self, edges: [Edge]) -> Finding {
-  terms = Terms { price: @price, room: @room, patience: @next_patience() }
-  tree = probe.explore(@survey, edges, :tree, terms)
-  @best_rate = max(@best_rate, tree.best_rate)
-  if not tree.has_forked { return tree }
-
+  horizon = edges.map(edge => @horizons[edge.side.block]).max() else 0
+  terms = Terms { price: @price, room: @room, patience: @next_patience(), horizon }
   region = probe.explore(@survey, edges, :region, terms)
   @best_rate = max(@best_rate, region.best_rate)
+  if not region.has_forked { return region }
+
+  tree = probe.explore(@survey, edges, :tree, terms)
+  @best_rate = max(@best_rate, tree.best_rate)
   if tree.offer.profit(@price) > region.offer.profit(@price) { tree } else { region }
 }
 

@@ -17,12 +17,12 @@ const reinvested = 0.9
 // again, so tests about other things don't multiply the copies.
 pub type Shape = tree | region
 
-// A probe that isn't paying its way goes on for `patience` blocks.
-pub data Terms { price: F64, room: Size, patience: Size }
+// A probe that isn't paying its way goes on for `patience` blocks, and at least to the horizon.
+pub data Terms { price: F64, room: Size, patience: Size, horizon: BlockId }
 
 pub data Finding {
   offer: Offer,
-  // If a tree never forked, a region would be just the same.
+  // If the samples never parted, the other shape would be just the same.
   has_forked: Bool,
   // Where the traces come back to blocks that aren't copied, if the offer is taken.
   returns: List<(Traffic, BlockId)>,
@@ -37,7 +37,14 @@ type Path { edge: Edge, parent: Size? }
 type Ending { traffic: Traffic, parent: Size?, block: BlockId }
 
 // How things stand after a copy and its ancestors. The surplus is bytes that they've lately earned.
-type Account { weight: F64, patience: F64, surplus: F64 = 0.0, bytes: Int = 0, saved: F64 = 0.0 }
+type Account {
+  weight: F64,
+  patience: F64,
+  horizon: BlockId,
+  surplus: F64 = 0.0,
+  bytes: Int = 0,
+  saved: F64 = 0.0,
+}
 
 type Probe {
   survey: read Survey,
@@ -47,6 +54,7 @@ type Probe {
   ended: List<Ending> = [],
   copies: List<Copied> = [],
   accounts: List<Account> = [],
+  has_forked: Bool = false,
   best_rate: F64 = 0.0,
 }
 
@@ -66,7 +74,7 @@ pub fn explore(seen: Survey, edges: [Edge], shape: Shape, terms: Terms) -> Findi
   is_kept = offers.paying(probe.copies, terms.price)
   Finding {
     offer: Offer.of(edges.map(edge => edge.side), probe.copies, is_kept),
-    has_forked: probe.copies.any(copied => copied.turn is not none),
+    has_forked: probe.has_forked,
     returns: probe.returns(is_kept),
     best_rate: probe.best_rate,
   }
@@ -95,6 +103,7 @@ fn Probe.send(edit self, take edge: Edge, parent: Size?) -> F64 {
   }
 
   saved = F64(landing.tests_passed) * edge.flow.weight
+  if edge.is_fork { @has_forked = true }
   edge.target = landing.block
   @waiting.get_or_insert(landing.block, []).push(Path { edge, parent })
   saved
@@ -114,7 +123,9 @@ fn Probe.copy_block(edit self, take path: Path) {
       or @survey.is_head[id]
       or account.bytes + bytes > @terms.room
       or @copies.size >= @terms.room + @terms.patience
-      or (account.patience < 1.0 and account.surplus < F64(max(bytes, 1))) {
+      or (id > account.horizon
+        and account.patience < 1.0
+        and account.surplus < F64(max(bytes, 1))) {
     @ended.push(Ending { traffic: path.edge.flow.traffic, parent: path.parent, block: id })
     return
   }
@@ -136,11 +147,19 @@ fn Probe.copy_block(edit self, take path: Path) {
   @best_rate = max(@best_rate, account.saved / F64(account.bytes))
 }
 
-// The branches of a tree share out what their parent had left.
+// The branches of a tree share out what their parent had left, and only the main one keeps its
+// horizon.
 fn Probe.account_of(self, path: Path) -> Account {
   weight = path.edge.flow.weight
-  parent = path.parent else return Account { weight, patience: F64(@terms.patience) }
+  parent = path.parent
+    else return Account { weight, patience: F64(@terms.patience), horizon: @terms.horizon }
   before = @accounts[parent]
   share = if @shape == :tree { weight / before.weight } else { 1.0 }
-  Account { ..before, weight, patience: share * before.patience, surplus: share * before.surplus }
+  Account {
+    ..before,
+    weight,
+    patience: share * before.patience,
+    surplus: share * before.surplus,
+    horizon: if share > 0.5 { before.horizon } else { 0 },
+  }
 }

@@ -4,8 +4,10 @@
 import random { Rng }
 import ../assembly
 import ../bytecode { Instruction }
+import ../samples { Sample }
 import ../shortcut
 import ./model
+import ./shop { sample }
 
 type Place = in_line | after_its_rule | after_all | before_all
 
@@ -76,12 +78,18 @@ fn Writer.rule_loop(edit self, name: Str, depth: Int) -> Text {
 }
 
 // For each of some orders, how many tests it takes once the rules are optimized.
-fn tests_taken(seed: Int, places: [Place]) -> List<Int> {
+fn tests_taken(seed: Int, places: [Place], orders: [Sample]) -> List<Int> {
   var writer = Writer { rng: random.new(seed), places }
   rules = writer.rules(2, "end")
   source = "goto start; {writer.first} start: {rules} goto end; {writer.last} end:"
   code = assembly.assemble(source.replace(";", "\n").replace(":", ":\n"))
-  program = bytecode.decode(shortcut.optimize(code, 1_000_000).code)
+  program = bytecode.decode(
+    if orders.is_empty() {
+      shortcut.optimize(code, 1_000_000).code
+    } else {
+      shortcut.optimize_for(code, 1_000_000, orders, 9999).code
+    }
+  )
   List.filled_by(9, order => {
     run = model.run(program, [order / 3, order % 3, 0, 0], [0, 1, 2, 3], 9999)
     Int(run.steps.count(step => program[step.position] is :test(_, _, _)))
@@ -90,10 +98,12 @@ fn tests_taken(seed: Int, places: [Place]) -> List<Int> {
 
 test "where a rare case is placed doesn't decide how many tests an order takes" {
   set_time_limit(120s)
+  laps = List.filled(999, 2)
+  orders = [sample([0, 1], 9, laps), sample([2, 2], 1, laps)][..each(0, 2)]
   for seed in 0..500 {
-    in_line = tests_taken(seed, [:in_line])
-    expect tests_taken(seed, [:after_its_rule]) == in_line
-    expect tests_taken(seed, [:after_all]) == in_line
-    expect tests_taken(seed, Place.all) == in_line
+    in_line = tests_taken(seed, [:in_line], orders)
+    expect tests_taken(seed, [:after_its_rule], orders) == in_line
+    expect tests_taken(seed, [:after_all], orders) == in_line
+    expect tests_taken(seed, Place.all, orders) == in_line
   }
 }

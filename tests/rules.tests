@@ -1,10 +1,13 @@
 // Checks the rules in NOTES.md on random programs, by running the old and new code in the model.
+// Each program is optimized without samples and with them.
 
 import random { Rng }
 import ../bytecode { Condition, Instruction }
-import ../shortcut { Optimized }
+import ../samples { Sample }
+import ../shortcut { Optimized, Tuned }
 import ./model { Step }
 import ./programs { Palette, Shape, small_palette }
+import ./shop
 
 // The new run has to be the old run with some tests and jumps left out. So it performs the same
 // actions, goes the way that each skipped test would have sent it, and is no longer.
@@ -87,8 +90,72 @@ fn expect_true_origins(input: [Instruction], output: [Instruction], origins: [u3
 }
 
 fn expect_rules(edit rng: Rng, input: [Instruction], palette: Palette, byte_limit: Size) {
+  expect_kept(
+    edit rng,
+    input,
+    palette,
+    byte_limit,
+    shortcut.optimize(bytecode.encode(input), byte_limit),
+  )
+  tuned = tuned_to_random_orders(edit rng, input, palette, byte_limit)
+  expect_kept(edit rng, input, palette, byte_limit, tuned)
+}
+
+// Also checks the totals against the model, and that the samples are no worse off for being given.
+fn tuned_to_random_orders(
+  edit rng: Rng,
+  input: [Instruction],
+  palette: Palette,
+  byte_limit: Size,
+) -> Optimized {
+  max_steps = max(80, 3 * input.size)
+  var orders = List<Sample>(), starts = List<List<Int>>()
+  for _ in 0..4 {
+    start = programs.random_registers(edit rng, palette)
+    run = model.run(input, start, palette.values(), max_steps)
+    if not run.has_stopped { continue }
+    orders.push(shop.sample(start, u32(rng.below(1 << rng.below(33))), answers_given(run, input)))
+    starts.push(start)
+  }
+
+  old_code = bytecode.encode(input)
+  tuned = shortcut.optimize_for(old_code, byte_limit, orders, max_steps)
+  expect shortcut.optimize_for(old_code, byte_limit, orders.reversed(), max_steps) == tuned
+
+  totals = [old_code, tuned.code, shortcut.optimize(old_code, byte_limit).code].map(bytes => {
+    var total: i128 = 0
+    program = bytecode.decode(bytes)
+    for at, start in starts {
+      steps = model.run(program, start, palette.values(), max_steps).steps
+      total += steps.count(step => program[step.position] is :test(_, _, _)) * orders[at].count
+    }
+
+    total
+  })
+
+  expect tuned.old_tests == totals[0] and tuned.new_tests == totals[1] and totals[1] <= totals[2]
+  Tuned { code, copied_bytes, origins, .. } = tuned
+  Optimized { code, copied_bytes, origins }
+}
+
+fn answers_given(run: model.Run, program: [Instruction]) -> List<Int> {
+  var answers = List<Int>()
+  for at, step in run.steps {
+    :statement(:ask(to, _, _)) = program[step.position] else continue
+    answers.push((run.steps.get(at + 1)?.registers else run.registers)[to])
+  }
+
+  answers
+}
+
+fn expect_kept(
+  edit rng: Rng,
+  input: [Instruction],
+  palette: Palette,
+  byte_limit: Size,
+  optimized: Optimized,
+) {
   code = bytecode.encode(input)
-  optimized = shortcut.optimize(code, byte_limit)
   output = bytecode.decode(optimized.code)
   expect_true_origins(input, output, optimized.origins)
   expect surplus_bytes(input, output) <= optimized.copied_bytes
