@@ -3,13 +3,14 @@
 
 import ./blocks { BlockId }
 import ./facts { Facts }
-import ./lookahead { Question }
+import ./lookahead { Lookahead, Question }
 import ./offers { Offer }
 import ./plan { Plan }
-import ./probe { Finding, Shape, Terms }
+import ./probe { Finding, Terms }
 import ./scout
 import ./survey { Edge, Survey, Traffic }
 
+// Every probe may go this many blocks before it has to pay its way.
 const min_patience = 8
 
 // `best_rate` is the most tests that any copies were seen to save for each byte.
@@ -29,12 +30,10 @@ type Planner {
 }
 
 pub fn propose(seen: Survey, price: F64, room: Size) -> Proposal {
-  var ways_in = List.filled(seen.graph.size, 0)
-  for block in seen.graph { block.exit.each_target(target => ways_in[target] += 1) }
-
   var starting = List.filled(seen.graph.size, Traffic())
   for at, each_trace in seen.traces { starting[each_trace.start].push(u32(at)) }
 
+  ahead = Lookahead.of(seen.graph, seen.input, seen.loops, room)
   var arriving = List.filled(seen.graph.size, List<Edge>())
   var planner = Planner {
     survey: seen,
@@ -48,14 +47,14 @@ pub fn propose(seen: Survey, price: F64, room: Size) -> Proposal {
     (id, edges) = (BlockId(at), arriving[at].take())
     traffic = starting[id] + edges.flat_map(edge => edge.flow.traffic)
     if traffic.is_empty() { continue }
-    if ways_in[id] > 1 {
-      for _, alike in planner.grouped(edges, seen.ahead.at(id)) { planner.consider(alike) }
+    if seen.facts[id] is not none {
+      for _, alike in planner.grouped(edges, ahead.at(id)) { planner.consider(alike) }
     }
 
-    var known = copy seen.facts[id] else continue
+    var known = copy (seen.facts[id] else edges[0].flow.facts)
     exit = seen.pass_through(id, edit known)
     seen.each_edge(id, exit, seen.flow(traffic, known), edge => {
-      if not seen.is_head[edge.target] { arriving[edge.target].push(edge) }
+      if not seen.loops.is_head[edge.target] { arriving[edge.target].push(edge) }
     })
   }
 
@@ -93,17 +92,16 @@ fn nearest_answer(known: Facts, questions: [Question]) -> (Size, Bool)? {
 
 // Edges that share their copies pay for them once, but each may skip more with its own.
 fn Planner.consider(edit self, alike: [Edge]) {
-  var chosen = List<Finding>()
-  for at in 0..alike.size { chosen.push(@explore(alike[at..at + 1])) }
-
   if alike.size > 1 {
     together = @explore(alike)
-    if together.offer.profit(@price) > chosen.sum(found => found.offer.profit(@price)) {
-      chosen = [together]
+    profit = together.offer.profit(@price)
+    if profit > 0.0 and profit > alike.sum(edge => @explore([edge]).offer.profit(@price)) {
+      @accept(together)
+      return
     }
   }
 
-  for found in take chosen { @accept(found) }
+  for edge in alike { @accept(@explore([edge])) }
 }
 
 fn Planner.explore(edit self, edges: [Edge]) -> Finding {

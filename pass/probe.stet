@@ -6,7 +6,7 @@ import sorted { SortedMap }
 import ../bytecode { Instruction }
 import ./blocks { Block, BlockId }
 import ./offers { Copied, Offer }
-import ./survey { Edge, Flow, Survey, Traffic }
+import ./survey { Edge, Survey, Traffic }
 import ./sweep { Landing }
 
 // A path counts only this share of what it saves toward going on. Otherwise, at just the wrong
@@ -99,11 +99,13 @@ fn Probe.send(edit self, take edge: Edge, parent: Size?) -> F64 {
   landing = if edge.exit is :fall(_) {
     Landing { block: edge.target }
   } else {
-    sweep.landing_of(@survey.graph, @survey.is_head, edge.side.block, edge.target, edge.flow.facts)
+    sweep.landing_of(
+      @survey.graph, @survey.loops.is_head, edge.side.block, edge.target, edge.flow.facts,
+    )
   }
 
   saved = F64(landing.tests_passed) * edge.flow.weight
-  if edge.is_fork { @has_forked = true }
+  if edge.is_fork and parent is not none { @has_forked = true }
   edge.target = landing.block
   @waiting.get_or_insert(landing.block, []).push(Path { edge, parent })
   saved
@@ -120,7 +122,7 @@ fn Probe.copy_block(edit self, take path: Path) {
   bytes = size - if saves_jump { Instruction.jump(0).byte_size() } else { 0 }
   var account = @account_of(path)
   if size == 0
-      or @survey.is_head[id]
+      or @survey.loops.is_head[id]
       or account.bytes + bytes > @terms.room
       or @copies.size >= @terms.room + @terms.patience
       or (id > account.horizon

@@ -49,7 +49,7 @@ fn steps_of(seen: Survey, followed: Trace) -> List<Side> {
     is_false = followed.takes_false_side(id)
     steps.push(Side { block: id, is_false })
     id = seen.graph[id].exit.target(is_false) else return steps
-    if seen.is_head[id] { return steps }
+    if seen.loops.is_head[id] { return steps }
   }
 }
 
@@ -59,16 +59,22 @@ fn latest_start(seen: Survey, steps: [Side], edit credit: Int) -> Size {
   var too_few: Size = 0, enough = steps.size
   while too_few + 1 < enough {
     count = min(2 * too_few + 1, (too_few + enough) / 2)
-    credit -= count
-    if answers_last(seen, steps.last_items(count)) { enough = count } else { too_few = count }
+    if answers_last(seen, steps, steps.size - count, edit credit) {
+      enough = count
+    } else {
+      too_few = count
+    }
   }
 
   steps.size - enough
 }
 
-fn answers_last(seen: Survey, steps: [Side]) -> Bool {
-  var known = known_at(seen, steps[0].block), is_answered = false
-  for step in steps { is_answered = take_step(seen, step, edit known) }
+// Whether a path that's kept apart from one step on answers the last step's test.
+fn answers_last(seen: Survey, steps: [Side], from: Size, edit credit: Int) -> Bool {
+  met = steps[..from + 1].find_last_where(step => seen.facts[step.block] is not none) else 0
+  credit -= steps.size - met
+  var known = known_at(seen, steps[met].block), is_answered = false
+  for step in steps[met..] { is_answered = take_step(seen, step, edit known) }
 
   is_answered
 }

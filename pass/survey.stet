@@ -5,7 +5,6 @@ import ../bytecode { Instruction }
 import ../samples { Sample }
 import ./blocks { Block, BlockId, Exit, statement_at }
 import ./facts { Facts }
-import ./lookahead { Lookahead }
 import ./loops { Loops }
 import ./plan { Side }
 import ./sweep
@@ -17,10 +16,10 @@ pub type Traffic = List<u32>
 pub data Survey {
   graph: [Block],
   input: [Instruction],
-  is_head: List<Bool>,
-  ahead: Lookahead,
+  loops: Loops,
   traces: List<Trace>,
-  // What's known at the start of each block, on all the paths into it. It's none if there are none.
+  // What's known at the first block, at each head and wherever paths meet. Any other block knows
+  // what its one way in does, which could take kilobytes to keep.
   facts: List<Facts?>,
 }
 
@@ -34,29 +33,32 @@ pub fn Survey.of(
   var survey = Survey {
     graph,
     input,
-    is_head: found.is_head,
-    ahead: Lookahead.of(graph, input, found, bytecode.max_code_size),
+    loops: found,
     traces: traces.record(graph, input, found.is_head, orders, routes),
     facts: List<Facts?>.filled(graph.size, none),
   }
 
-  survey.find_facts(found)
+  survey.find_facts()
   survey
 }
 
 // This is a guess at what a sweep will know, which takes each loop to be entered at its top.
-fn Survey.find_facts(edit self, found: Loops) {
+fn Survey.find_facts(edit self) {
+  var ways_in = List.filled(@graph.size, 0)
+  for block in @graph { block.exit.each_target(target => ways_in[target] += 1) }
+
   @facts[0] = Facts.unknown()
   var lasting = Facts.unknown(), loops_entered: Size = 0
   for id in 0..@graph.size {
-    if found.list.get(loops_entered) is some(entered) and entered.first == id {
+    if @loops.list.get(loops_entered) is some(entered) and entered.first == id {
       loops_entered += 1
       lasting = @facts[id] else Facts.unknown()
       for register in entered.changed_registers(@graph, @input) { lasting.forget(register) }
     }
 
-    if @is_head[id] { @facts[id] = lasting }
-    var known = copy @facts[id] else continue
+    if @loops.is_head[id] { @facts[id] = lasting }
+    var known = @facts[id].take() else continue
+    if id == 0 or @loops.is_head[id] or ways_in[id] > 1 { @facts[id] = known }
     exit = @pass_through(BlockId(id), edit known)
     for is_false in [false, true] {
       target = exit.target(is_false) else continue
@@ -122,11 +124,11 @@ pub fn Survey.flow(self, take traffic: Traffic, take known: Facts) -> Flow {
 }
 
 // Returns one edge that stands for several into the same block.
-pub fn Survey.merged(self, edges: [Edge]) -> Edge {
-  var all = copy edges[0]
-  if edges.size == 1 { return all }
+pub fn Survey.merged(self, take edges: List<Edge>) -> Edge {
+  var all = edges.swap_remove(0)
+  if edges.is_empty() { return all }
 
-  for edge in edges[1..] {
+  for edge in edges {
     all.flow.traffic.extend(edge.flow.traffic)
     all.flow.facts = all.flow.facts.joined(edge.flow.facts)
 
