@@ -3,6 +3,7 @@
 import ./behavior { Run, State, Steps, is_shortcut }
 import ./bytecode { Instruction, Target }
 import ./machine { Registers }
+import ./samples { Sample }
 import ./shortcut
 
 // Whether a run of the new program does all that one of the original does, in no more steps.
@@ -47,6 +48,27 @@ pub proof fn no_order_is_changed(code: [u8], byte_limit: Size, start: State, ste
       and shortcut.optimize(code, byte_limit) returns optimized
       and bytecode.decode(optimized.code) returns program {
     shortcut_changes_no_order(program, optimized.origins, original, start, steps)
+  }
+}
+
+// The same holds with samples, whether or not the order is like any of them.
+pub proof fn samples_change_no_order(
+  code: [u8],
+  byte_limit: Size,
+  orders: [Sample],
+  max_steps: Size,
+  start: State,
+  steps: Int,
+) {
+  claim if shortcut.optimize_for(code, byte_limit, orders, max_steps) returns tuned {
+    (original, program) = (bytecode.decode(code), bytecode.decode(tuned.code))
+    keeps_up(program, original, start, steps) and adds_nothing(program, original, start, steps)
+  }
+
+  if bytecode.decode(code) returns original
+      and shortcut.optimize_for(code, byte_limit, orders, max_steps) returns tuned
+      and bytecode.decode(tuned.code) returns program {
+    shortcut_changes_no_order(program, tuned.origins, original, start, steps)
   }
 }
 

@@ -2,6 +2,9 @@
 
 pub module
 
+part proofs/samples
+
+import ./behavior { Answer, Cpu, Run, State }
 import ./bytecode { Condition, Instruction, Statement }
 import ./machine { Registers, value_of }
 
@@ -25,8 +28,17 @@ Unfinished is Shown {
 // Adds up the tests that the samples take, with each one's multiplied by its count.
 pub fn total_tests(program: [Instruction], orders: [Sample], max_steps: Size) -> i128
     fails Unfinished {
+  claim if succeeds {
+    all_finish(program, orders, max_steps) and result == tests_taken(program, orders, max_steps)
+  }
+
+  claim if fails failure { failure.is_first(program, orders, max_steps) }
+
   var total: i128 = 0
   for position, sample in orders {
+    invariant all_finish(program, orders[..position], max_steps)
+    invariant total == tests_taken(program, orders[..position], max_steps)
+
     if sample.count == 0 { continue }
     tests = sample.tests_in(program, max_steps) catch ran_out_of {
       fail Unfinished { position, ran_out_of }
@@ -39,8 +51,25 @@ pub fn total_tests(program: [Instruction], orders: [Sample], max_steps: Size) ->
 }
 
 fn Sample.tests_in(self, program: [Instruction], max_steps: Size) -> Size fails Shortage {
+  claim if succeeds {
+    @shortage(program, max_steps) is none and result == @after(program, max_steps).tests
+  }
+
+  claim if fails lacking { @shortage(program, max_steps) == lacking }
+
   var replay = Replay.of(self), at = 0, tests: Size = 0
-  for _ in 0..max_steps {
+  for steps in 0..max_steps {
+    invariant replay.answers_left.size <= @answers.size
+      and replay.answers_left == @answers[@answers.size - replay.answers_left.size..]
+    invariant @after(program, steps) == Progress {
+      cpu: Cpu { registers: replay.registers },
+      at,
+      tests,
+      asks: @answers.size - replay.answers_left.size,
+    }
+
+    proof @goes_on(program, steps, max_steps)
+    proof @goes_on(program, steps + 1, max_steps)
     if at == program.size { break }
     match program[at] {
       :stop => at = program.size

@@ -6,7 +6,7 @@ pub module
 import ./behavior
 import ./bytecode { Damaged, Instruction, Target }
 import ./pass/blocks { Block }
-import ./pass/copies
+import ./pass/copies { is_within }
 import ./pass/faithful
 import ./pass/layout
 import ./pass/sweep
@@ -69,6 +69,41 @@ pub fn optimize(code: [u8], byte_limit: Size) -> Optimized fails Damaged {
 // Each of them has to finish the old code within max_steps.
 pub fn optimize_for(code: [u8], byte_limit: Size, orders: [Sample], max_steps: Size) -> Tuned
     fails Damaged | Unfinished {
+  // These are optimize's claims, and are about every order.
+  claim if succeeds {
+    bytecode.decode(code) returns original
+      and bytecode.decode(result.code) returns program
+      and behavior.is_shortcut(program, result.origins, original)
+      and result.copied_bytes == copies.duplicated_bytes(program, result.origins, original)
+  }
+
+  claim if succeeds {
+    result.copied_bytes <= byte_limit and result.code.size <= code.size + result.copied_bytes
+  }
+
+  // The totals are what running the samples gives.
+  claim if succeeds {
+    bytecode.decode(code) returns original
+      and bytecode.decode(result.code) returns program
+      and samples.all_finish(original, orders, max_steps)
+      and samples.all_finish(program, orders, max_steps)
+      and result.old_tests == samples.tests_taken(original, orders, max_steps)
+      and result.new_tests == samples.tests_taken(program, orders, max_steps)
+  }
+
+  // The code is optimize's, unless the samples take fewer tests in it.
+  claim if succeeds {
+    optimize(code, byte_limit) returns untuned
+      and bytecode.decode(untuned.code) returns program
+      and (result.code == untuned.code
+        or result.new_tests < samples.tests_taken(program, orders, max_steps))
+  }
+
+  claim if fails Damaged(damage) { bytecode.decode(code) fails found and found == damage }
+  claim if fails Unfinished(failure) {
+    bytecode.decode(code) returns original and failure.is_first(original, orders, max_steps)
+  }
+
   input = bytecode.decode(code)
   old_tests = samples.total_tests(input, orders, max_steps)
   plain = measured(optimize(code, byte_limit), old_tests, orders, max_steps)
@@ -87,7 +122,10 @@ fn measured(
   max_steps: Size,
 ) -> Tuned {
   Optimized { code, copied_bytes, origins } = take optimized
-  new_tests = samples.total_tests(bytecode.decode(code), orders, max_steps)
+  new_tests = samples.total_tests(bytecode.decode(code), orders, max_steps) catch _ {
+    panic("the new code asks the same questions as the old, in no more steps")
+  }
+
   Tuned { code, copied_bytes, origins, old_tests, new_tests }
 }
 
@@ -98,6 +136,11 @@ fn samples_first(
   limit: Size,
   ceiling: Size,
 ) -> List<Block> {
+  proved require bytecode.is_encodable(input),
+    limit <= ceiling,
+    bytecode.size_of(input) + ceiling <= bytecode.max_code_size
+  claim is_within(result, input, ceiling) and tuning.bytes_copied(result, input) <= limit
+
   uncopied = nearest_first(layout.bring_in_line(blocks.divide(input)), input, 0)
   tuned = tuning.spend_on_samples(uncopied, input, orders, limit, ceiling)
   room = limit - tuning.bytes_copied(tuned, input)
@@ -107,7 +150,12 @@ fn samples_first(
   if tuning.bytes_copied(spread, input) <= limit { spread } else { tuned }
 }
 
+// Spends what's left of the limit as if all paths were equally common.
 fn nearest_first(take graph: List<Block>, input: [Instruction], limit: Size) -> List<Block> {
+  proved require is_within(graph, input, limit)
+  claim is_within(result, input, limit)
+  claim never panics
+
   var room: Size = limit - copies.in_blocks(graph, input.size)
   for reach in reaches {
     invariant faithful.is_faithful(graph, input) and faithful.is_laid_out(graph)
@@ -128,6 +176,14 @@ fn nearest_first(take graph: List<Block>, input: [Instruction], limit: Size) -> 
 }
 
 fn written(graph: [Block], input: [Instruction]) -> Optimized {
+  proved require is_within(graph, input, copies.among(copies.block_pieces(graph)))
+  claim bytecode.decode(result.code) returns program
+    and behavior.is_shortcut(program, result.origins, input)
+    and result.copied_bytes == copies.duplicated_bytes(program, result.origins, input)
+  claim result.copied_bytes == tuning.bytes_copied(graph, input)
+  claim result.code.size <= bytecode.size_of(input) + result.copied_bytes
+  claim never panics
+
   proof blocks.blocks_only_grow_by_copies(graph, input)
   output = blocks.flatten(graph, input)
   proof copies.growth_is_copies(output.program, output.origins, input)

@@ -5,6 +5,7 @@ part proofs/copies
 import ../behavior
 import ../bytecode { Instruction, Target, size_of }
 import ./blocks { Block, Flattened }
+import ./faithful
 
 // A block or an instruction, and the position in the input that it came from.
 pub data Piece { origin: Target, size: Size }
@@ -54,6 +55,14 @@ fn Tally.new(input_size: Size) -> Tally { Tally { largest: List.filled(input_siz
 fn Tally.add(edit self, piece: Piece) {
   @copied += min(piece.size, @largest[piece.origin])
   @largest[piece.origin] = max(piece.size, @largest[piece.origin])
+}
+
+// Whether blocks can be swept or written out, and have at most `limit` bytes of copies, which the
+// format has room for.
+pub spec fn is_within(graph: [Block], input: [Instruction], limit: Int) -> Bool {
+  faithful.is_faithful(graph, input)
+    and faithful.is_laid_out(graph)
+    and among(block_pieces(graph)) <= limit <= bytecode.max_code_size - size_of(input)
 }
 
 // The bytes that are left of a program, once its largest version of each old instruction has been

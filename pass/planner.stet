@@ -1,6 +1,7 @@
 // Plans one sweep's copies for the samples. It probes from each edge by which they enter a block
 // that has other ways in, and takes the best offers that fit.
 
+import ../bytecode
 import ./blocks { BlockId }
 import ./facts { Facts }
 import ./lookahead { Lookahead, Question }
@@ -30,6 +31,8 @@ type Planner {
 }
 
 pub fn propose(seen: Survey, price: F64, room: Size) -> Proposal {
+  proved require room <= bytecode.max_code_size
+
   var starting = List.filled(seen.graph.size, Traffic())
   for at, each_trace in seen.traces { starting[each_trace.start].push(u32(at)) }
 

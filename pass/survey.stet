@@ -4,6 +4,7 @@
 import ../bytecode { Instruction }
 import ../samples { Sample }
 import ./blocks { Block, BlockId, Exit, statement_at }
+import ./faithful { is_well_formed }
 import ./facts { Facts }
 import ./loops { Loops }
 import ./plan { Side }
@@ -13,15 +14,16 @@ import ./traces { Route, Trace }
 // The positions of some traces in a survey's list.
 pub type Traffic = List<u32>
 
-pub data Survey {
-  graph: [Block],
-  input: [Instruction],
-  loops: Loops,
-  traces: List<Trace>,
+pub type Survey {
+  pub readonly graph: [Block],
+  pub readonly input: [Instruction],
+  pub readonly loops: Loops,
+  pub readonly traces: List<Trace>,
   // What's known at the first block, at each head and wherever paths meet. Any other block knows
   // what its one way in does, which could take kilobytes to keep.
-  facts: List<Facts?>,
+  pub readonly facts: List<Facts?>,
 }
+  claim is_well_formed(@graph, @input) and @loops.cover(@graph, @graph.size)
 
 pub fn Survey.of(
   graph: [Block],
@@ -29,6 +31,8 @@ pub fn Survey.of(
   orders: [Sample],
   routes: [Route],
 ) -> Survey {
+  proved require is_well_formed(graph, input)
+
   found = Loops.of(graph)
   var survey = Survey {
     graph,

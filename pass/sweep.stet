@@ -490,7 +490,8 @@ pub fn landing_of(
   target: BlockId,
   known: Facts,
 ) -> Landing {
-  proved require faithful.is_linked(graph), is_head.size == graph.size, target < graph.size
+  proved require faithful.is_linked(graph), is_head.size == graph.size
+  require target < graph.size
   claim result.block < graph.size
     and (result.block == target or result.block > current or is_head[result.block])
   claim every floor in 0..=target {

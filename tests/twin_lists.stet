@@ -52,11 +52,11 @@ fn main() {
   code = rule_sets(Lists.from_name("{name}") else panic("there's no such kind of list"))
 
   // No rule refuses this order.
-  var order = Sample { registers: [777; register_count] }
-  order.registers[1] = refusal_count
+  var orders = [Sample { registers: [777; register_count] }]
+  orders[0].registers[1] = refusal_count
   for byte_limit in [0, code.size] {
     _ = shortcut.optimize(code, byte_limit)
-    _ = shortcut.optimize_for(code, max(byte_limit, 9), [order], code.size)
+    _ = shortcut.optimize_for(code, max(byte_limit, 9), orders, code.size)
     :ok(_, _, peak) = Process.resource_usage() else panic("the system reports peak memory")
     if peak > memory_per_byte * (code.size + byte_limit) {
       panic("{name}: {code.size} bytes of code took {peak >> 20} MB, at a limit of {byte_limit}")
