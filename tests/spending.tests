@@ -1,5 +1,7 @@
 // Checks that optimize_for spends the room where it saves the samples the most.
 
+import random
+import ../assembly
 import ../bytecode
 import ../samples { Sample }
 import ../shortcut { Tuned, optimize }
@@ -122,4 +124,44 @@ test "a copy that several paths can share is worth what it saves them all" {
     sample([7, 2], 6),
   ])
   expect found.old_tests - found.new_tests == saved
+}
+
+// The same 300 rules, as another compiler or another shop might have them.
+type Variation = shuffled | out_of_line | in_a_loop | after_dear_rules
+
+fn varied_rules(variation: Variation) -> List<u8> {
+  var rng = random.new(1)
+  match variation {
+    :shuffled => joined_rules(300, _ => {
+      "if r1 != {rng.below(20)} goto a; act 1 r0; a: if r0 < {1000 * (1 + rng.below(7))} goto b; act 2 r0; b:"
+    })
+    :out_of_line => joined_rules(300, k => {
+      total = "if r0 < {1000 * (1 + k % 7)} goto end; act 2 r0; goto end"
+      "if r1 == {k % 20} goto rare; back: {total}; rare: act 1 r0; goto back; end:"
+    })
+    :in_a_loop =>
+      code_of("top: {assembly.disassemble(shop_rules())}; r5 = r5 + 1; if r5 < 3 goto top")
+    :after_dear_rules => {
+      joined_rules(20, k => "if r1 != {k} goto a; act 1 r0; a: {"act 2 r0;".repeat(200)}")
+        + shop_rules()
+    }
+  }
+}
+
+test "rules like the shop's are served as well" {
+  (byte_limit, percent) = each((3000, 66), (10_000, 20))
+  found = tuned(varied_rules(each(Variation.all)), byte_limit, shop_orders(11))
+  expect 100 * found.new_tests <= percent * found.old_tests
+}
+
+test "tests that have nothing to do with the country don't multiply its copies" {
+  code = joined_rules(
+    200,
+    k => "if r1 != {k % 20} goto a; act 1 r0; a: if r{2 + k} == 0 goto b; act 2 r0; b:",
+  )
+  var rng = random.new(1)
+  orders = List.filled_by(200, _ => sample([0, 0] + List.filled_by(200, _ => rng.below(2))))
+
+  // The other half of the orders gain just as much.
+  expect tests_in(tuned(code, 4000, orders[..100]).code, orders) == 200 * 201
 }
