@@ -33,7 +33,8 @@ The first seven hold with samples or without, and for every order, sampled or no
 - A program that never stopped still never stops.
 - A test that isn't settled is kept, even if both of its sides lead to the same place.
 - A copy needs room for the jump at its end, even if the layout then makes that jump needless. So
-  `copied_bytes` can be well under a limit that held the pass back.
+  `copied_bytes` can be well under a limit that held the pass back. Copies for samples get that room
+  back, and a run of them needs it just once.
 - In the text form, a line ends at LF, CR LF or CR, and a label may have spaces before its colon.
 - Code is at most 2^31 - 1 bytes, which is a jump's reach. The pass stays within that whatever the
   limit, `decode` refuses more, and `encode` and `assemble` panic.

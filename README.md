@@ -40,12 +40,70 @@ L49:
 | Call | What it does |
 |-|-|
 | `shortcut.optimize(code, byte_limit)` | Returns the new `code`, its `copied_bytes`, and the `origins` of its instructions. Fails if the code is damaged. |
+| `shortcut.optimize_for(code, byte_limit, orders, max_steps)` | Does the same for a list of sample orders, and also returns the tests that they take: `old_tests` and `new_tests`. |
+| `samples.total_tests(program, orders, max_steps)` | Gives that total for any decoded program. |
 | `bytecode.encode(program)`, `bytecode.decode(code)` | Convert between instructions and bytes. |
 | `assembly.assemble(source)`, `assembly.disassemble(code)` | Convert between text and bytes. |
 | `machine.run(program, edit registers, max_steps, perform)` | Runs instructions, calls `perform` for each action, and counts the steps and tests. |
 
 demo/main.stet runs some orders through four rules, before and after the pass. Build and run it with
 `stet run demo/main.stet`.
+
+## Giving it sample orders
+`optimize` takes all paths to be equally common. Give `optimize_for` yesterday's orders, and the
+room goes first to the copies that save them the most tests for their bytes. What they can't use
+goes to other paths. An order that's unlike any sample still gets the same actions, and takes no
+longer than in the old code.
+
+```stet
+import shop/shortcut
+import shop/shortcut/assembly
+import shop/shortcut/samples { Sample }
+
+fn order(total: Int, weight: Int, count: u32) -> Sample {
+  var registers = [0; 256]
+  registers[..2].copy_from([total, weight])
+  Sample { registers, answers: [], count }
+}
+
+fn main() {
+  cheap = "if r0 < 5000 goto a\nact 1 r0\na:\nact 2 r0\nif r0 < 9000 goto b\nact 3 r0\nb:"
+  light = "if r1 < 10 goto a\nact 4 r1\na:\nact 5 r1\nif r1 < 30 goto b\nact 6 r1\nb:"
+  code = assembly.assemble(cheap) + assembly.assemble(light)
+
+  // Most orders are dear and light, so the second rule gets the first copy.
+  orders = [order(9500, 2, 90), order(1000, 50, 10)]
+  for byte_limit in [0, 9, 18] {
+    tuned = shortcut.optimize_for(code, byte_limit, orders, 1000)
+    Console.print("limit {byte_limit}: {tuned.old_tests} tests become {tuned.new_tests}")
+  }
+}
+```
+
+```text
+limit 0: 400 tests become 400
+limit 9: 400 tests become 310
+limit 18: 400 tests become 300
+```
+
+- A sample has its starting `registers`, the host's `answers` to each `ask` in order, and a `count`
+  of the orders that it stands for. Spare answers are ignored, and a count of 0 isn't run. Running a
+  sample performs no real action.
+- Both totals are exact `i128`s, in which each sample's tests are multiplied by its count.
+- Damaged code fails as it does in `optimize`. Otherwise, the call fails with
+  `samples.Unfinished { position, ran_out_of }` for the first sample that runs out of `:steps` or
+  `:answers` in the old code.
+
+These are 1,000 of the benchmark's checkout rules, in 23 KB, for a shop that gets nine orders in ten
+from one country. It gives 1,000 samples, and the tests are the average of 100 other orders, which
+took 1,029 at first. To repeat it, build bench/main.stet, and run it with `1000 samples`.
+
+| Limit | Tests without samples | Tests with samples | New code | Time |
+|-:|-:|-:|-:|-:|
+| 2.3 KB | 880 | 713 | 25 KB | 0.6 s |
+| 5.8 KB | 802 | 512 | 28 KB | 0.6 s |
+| 23 KB | 563 | 76 | 44 KB | 1.1 s |
+| 92 KB | 229 | 19 | 111 KB | 1.5 s |
 
 ## The bytecode
 There are 256 registers, each a signed 64-bit number. The host puts the order in them before a run,
@@ -65,9 +123,9 @@ bytecode.stet has the encoding.
 | `# …` | Is a comment. |
 
 ## What it finds
-The nearest tests get their copies first, all over the program. A limit of 0 still skips tests that
-need no copying. Code that can't be reached is dropped. The pass is a heuristic, and leaves some
-answered tests in place:
+Without samples, the nearest tests get their copies first, all over the program. A limit of 0 still
+skips tests that need no copying. Code that can't be reached is dropped. The pass is a heuristic,
+and leaves some answered tests in place:
 - It copies for the 16 nearest different tests ahead, and sees those through register copies. It
   also sees a test against a number through adding or subtracting a constant, or multiplying by a
   positive one, if the path's range shows that this can't wrap.
@@ -97,6 +155,16 @@ rules of bench/main.stet:
 | 1,000 | 23 KB | 92 KB | 77 KB | 1,029 → 225 | 38 ms |
 | 500,000 | 12 MB | 12 MB | 19 MB | 516,000 → 274,000 | 13 s |
 
+With samples, the same limits hold on what's known and on loops, but a test can be any distance
+ahead. The choice is greedy, so it needn't be the best, and a larger limit can do a little worse:
+- It works in rounds, from the best copies down. There are usually 10 to 30, and at most 100. Each
+  runs one sample for each different path, so the call can take hundreds of times as long as
+  `optimize`. It may leave the last thousandth of the limit to other paths.
+- If the samples take more than some hundreds of different paths, counting each lap of a loop as
+  one, it may plan for the common ones and a fair draw of the rest. The totals count them all.
+- It looks for far tests along about 32 of the commonest paths that differ. Where such tests are
+  dense, it finds only some of them in each round.
+
 ## What's proved
 **Of `optimize`,** for any bytes and any limit. The claims are in shortcut.stet and proved.stet, and
 are about the bytes that it returns.
@@ -112,6 +180,17 @@ are about the bytes that it returns.
   each old instruction is set aside. It's at most the limit, and the code grows by no more than it.
 - **Only damaged code is refused,** and all of it is. The damage that's named is really there.
 - **It always ends, and never panics.**
+
+**Of `optimize_for`,** for any bytes, limit and samples. The claims are in the same two files.
+- **The first five of those hold,** for every order, sampled or not, except that a sample can fail
+  the call too. That the call ends and never panics is only tested. The limit holds because each
+  round's code is measured, and dropped if it's over.
+- **The totals are what running the samples gives,** in the old code and the new.
+  proofs/samples.stet defines such a run, from behavior.stet's steps.
+- **The samples are no worse off** than in `optimize`'s code. That's checked on every call, which
+  returns that code unless its own takes fewer tests.
+- **A failure names the first sample that doesn't finish the old code,** and what it ran out of
+  first. If there's such a sample, the call doesn't succeed.
 
 **Of the rest:**
 - `encode` writes just the bytes that bytecode_format.stet gives. `decode` accepts just such bytes,
@@ -130,12 +209,14 @@ are about the bytes that it returns.
 - A damaged program may have several faults, and the one that's named needn't be the first.
 
 **Checked at run time:** `encode` panics if a program that you built has a target beyond its end,
-and `machine.run` does if it goes there. `encode` and `assemble` panic if the code would be too
-large.
+and `machine.run` and `total_tests` do if they go there. `encode` and `assemble` panic if the code
+would be too large. `optimize_for` would panic if a sample finished the old code and not the new.
 
 **Only tested:**
 - That the pass finds anything to skip, and all that's under "What it finds". A pass that returned
   its input would meet the claims above.
+- That the room goes to the samples' best copies, and the rest to other paths. That the order of the
+  list doesn't matter, or listing equal samples apart, and that no samples give `optimize`'s code.
 - The text form: that `assemble` reads each line rightly, and that a listing assembles to the same
   bytes.
 - That joining two programs' bytes runs one after the other.
@@ -143,8 +224,9 @@ large.
   steps.
 
 The tests also check the proved rules again, on the code as it's built. Thousands of random programs
-run before and after the pass in that separate interpreter. They include tangled and long loops,
-high registers, and constants at the ends of 32 bits, and their copies are also counted without
-`origins`. Other tests check that a path which skips a test on its own still does when other paths
-meet it, and wherever its rare cases are placed. The scripts in test/ optimize thousands of rules,
-with loops and all 256 registers, and measure memory and time.
+run before and after the pass, with samples and without, in that separate interpreter. They include
+tangled and long loops, high registers, and constants at the ends of 32 bits, and their copies are
+also counted without `origins`. Other tests check that a path which skips a test on its own still
+does when other paths meet it, and wherever its rare cases are placed. The scripts in test/ optimize
+thousands of rules, with loops, all 256 registers and thousands of samples, and measure memory and
+time.
