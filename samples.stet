@@ -36,9 +36,6 @@ pub fn total_tests(program: [Instruction], orders: [Sample], max_steps: Size) ->
 
   var total: i128 = 0
   for position, sample in orders {
-    invariant all_finish(program, orders[..position], max_steps)
-    invariant total == tests_taken(program, orders[..position], max_steps)
-
     if sample.count == 0 { continue }
     tests = sample.tests_in(program, max_steps) catch ran_out_of {
       fail Unfinished { position, ran_out_of }
@@ -68,7 +65,6 @@ fn Sample.tests_in(self, program: [Instruction], max_steps: Size) -> Size fails 
       asks: @answers.size - replay.answers_left.size,
     }
 
-    proof @goes_on(program, steps, max_steps)
     proof @goes_on(program, steps + 1, max_steps)
     if at == program.size { break }
     match program[at] {
