@@ -129,7 +129,7 @@ fn measured(
   Tuned { code, copied_bytes, origins, old_tests, new_tests }
 }
 
-// What the samples can't use goes to other paths.
+// What the samples can't use goes to other paths. The format has room for ceiling bytes of copies.
 fn samples_first(
   input: [Instruction],
   orders: [Sample],

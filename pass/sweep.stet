@@ -32,6 +32,7 @@ type Edge { source: BlockId, is_false_side: Bool = false }
 // Edges that lead to one block, and what's known on all of them. They're grouped by their answers.
 type Arrival { edges: List<Edge>, facts: Facts, lane: Lane = common_lane, answers: u64 = 0 }
 
+// Where an edge ends up, and how many tests it skipped on the way.
 pub data Landing { block: BlockId, tests_passed: Size = 0 }
 
 type Sweep {
