@@ -1,7 +1,12 @@
 # Notes
 
 ## Open questions about the spec
-None.
+- **May roomy code that's no larger than the old code have more copies than the limit?** The ticket
+  asks for it at every smaller limit, but SPEC.md says that duplicated code never exceeds the limit
+  (rule 3), and the ticket doesn't lift that. So such code is held back until the limit covers its
+  copies. One copy is enough: 300 country rules, and one rule that needs a copy of 9 bytes, go from
+  5,440 bytes to 1,624 at a limit of 9, and stay at 5,440 at 0. If the limit is only meant to bound
+  growth, SPEC.md and rule 3 have to change.
 
 ## Rules that must always hold
 The first seven hold with samples or without, and for every order, sampled or not.
@@ -21,6 +26,10 @@ The first seven hold with samples or without, and for every order, sampled or no
 
 ## Other rules
 - The limit bounds the copies. Removing other code earns no room for more of them.
+- The roomy code is what `optimize` gives when the limit is the old code's size. If it's no larger
+  than the old code, `optimize` gives it at every smaller limit that covers its `copied_bytes`.
+- At a limit below the old code's size, either call may also take the time and memory that making
+  the roomy code does.
 - Room goes first to the copies that save the samples the most tests for their bytes, and what they
   can't use goes to other paths. One limit covers both.
 - A sample with a count of 0 isn't run. With no others, the code is what `optimize` gives.
