@@ -61,8 +61,16 @@ pub fn optimize(code: [u8], byte_limit: Size) -> Optimized fails Damaged {
   input = bytecode.decode(code)
 
   // The result has to fit the format too.
-  limit = min(byte_limit, bytecode.max_code_size - code.size)
-  written(nearest_first(layout.bring_in_line(blocks.divide(input)), input, limit), input)
+  ceiling = bytecode.max_code_size - code.size
+
+  // A sweep needs room even for a copy whose original is dropped later. So the roomy code, which is
+  // what a limit of the code's own size gives, may fit a limit that's too small to make it in.
+  if byte_limit < code.size {
+    roomy = rewritten(input, min(code.size, ceiling))
+    if roomy.code.size <= code.size and roomy.copied_bytes <= byte_limit { return roomy }
+  }
+
+  rewritten(input, min(byte_limit, ceiling))
 }
 
 // Does what optimize does, but spends the limit first where it saves these orders the most tests.
@@ -113,6 +121,14 @@ pub fn optimize_for(code: [u8], byte_limit: Size, orders: [Sample], max_steps: S
   graph = samples_first(input, orders, min(byte_limit, ceiling), ceiling)
   tuned = measured(written(graph, input), old_tests, orders, max_steps)
   if tuned.new_tests < plain.new_tests { tuned } else { plain }
+}
+
+// Runs the pass without samples, and never has more than `limit` bytes of copies along the way.
+fn rewritten(input: [Instruction], limit: Size) -> Optimized {
+  proved require bytecode.is_encodable(input),
+    bytecode.size_of(input) + limit <= bytecode.max_code_size
+
+  written(nearest_first(layout.bring_in_line(blocks.divide(input)), input, limit), input)
 }
 
 fn measured(

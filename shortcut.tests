@@ -8,8 +8,11 @@ fn code_of(source: Str) -> List<u8> {
 
 fn listing(source: Str) -> Text { assembly.disassemble(code_of(source)) }
 
+// The pass has to get there within the limit too, or the roomy code could hide what it missed.
 fn optimized(source: Str, byte_limit: Size = 0) -> Text {
-  assembly.disassemble(optimize(code_of(source), byte_limit).code)
+  code = optimize(code_of(source), byte_limit).code
+  expect rewritten(bytecode.decode(code_of(source)), byte_limit).code == code
+  assembly.disassemble(code)
 }
 
 test "a test that's simply repeated disappears" {
@@ -51,10 +54,13 @@ test "a path skips tests of long lists up to 2,048 gaps, or all if it's alone or
   // Each test takes 498 gaps, so after five the path joins one that knows nothing.
   code = code_of("if r0 == 1 goto check; {lists} goto check; check: {checks} {rest}")
   (byte_limit, checks_left) = each((0, 3), (999, 0))
-  program = bytecode.decode(optimize(code, byte_limit).code)
+  program = bytecode.decode(rewritten(bytecode.decode(code), byte_limit).code)
   var registers = [0; bytecode.register_count]
   registers[2..4].copy_from([1, 2])
   expect machine.run(program, edit registers, 999, (_, _) => 0).tests == 505 + checks_left
+
+  // The copy is gone by the end, so optimize gives that code at any limit.
+  expect optimize(code, byte_limit) == rewritten(bytecode.decode(code), 999)
 }
 
 test "a test stays if its operand has changed" {

@@ -58,12 +58,14 @@ fn main() {
   orders = [Sample { registers: [999_999; register_count], answers: List.filled(rule_count, 1) }]
 
   // The peak never falls, so the trials that are allowed least go first.
-  trials.sort_by(((_, code, byte_limit)) => code.size + byte_limit)
+  trials.sort_by(((_, code, _)) => code.size)
   for (name, code, byte_limit) in trials {
     _ = shortcut.optimize(code, byte_limit)
     _ = shortcut.optimize_for(code, max(byte_limit, 9), orders, code.size)
     :ok(_, _, peak) = Process.resource_usage() else panic("the system reports peak memory")
-    if peak > memory_per_byte * (code.size + byte_limit) {
+
+    // At a small limit, a call also tries a limit of the code's size.
+    if peak > memory_per_byte * (code.size + max(byte_limit, code.size)) {
       panic("{name}: {code.size} bytes of code took {peak >> 20} MB, at a limit of {byte_limit}")
     }
   }

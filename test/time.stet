@@ -59,7 +59,9 @@ fn main() {
         start = micros_used()
         _ = shortcut.optimize(code, byte_limit)
         micros = micros_used() - start
-        if micros > micros_per_byte * (code.size + byte_limit) {
+
+        // At a small limit, the call also tries a limit of the code's size.
+        if micros > micros_per_byte * (code.size + max(byte_limit, code.size)) {
           panic("{overlap}, {use}: {code.size} bytes took {micros / 1000} ms at limit {byte_limit}")
         }
       }

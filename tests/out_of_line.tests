@@ -5,6 +5,7 @@ import ../assembly
 import ../bytecode { Instruction }
 import ../shortcut
 import ./model
+import ./shop
 
 type Outcome { actions: List<(Int, Int)>, tests: Int }
 
@@ -60,6 +61,9 @@ test "what's known is carried through a jump back, with no copy" {
   trial = Trial(discount_rule(500), 0)
   expect not assembly.disassemble(bytecode.encode(trial.after)).contains("2000")
   expect trial.run([6000, 7]) == Outcome { actions: [(2, 5500), (3, 5500)], tests: 2 }
+
+  held_back = shortcut.optimize(shop.rule_with_a_copy() + code_of(discount_rule(500)), 0)
+  expect not assembly.disassemble(held_back.code).contains("2000")
 }
 
 test "a test that the rare case unsettles stays on that path alone" {

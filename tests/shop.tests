@@ -1,4 +1,4 @@
-// Builds rules and sample orders, for the tests of optimize_for.
+// Builds rules and sample orders, for the other tests.
 
 import ../assembly
 import ../bytecode { register_count }
@@ -17,6 +17,11 @@ pub fn sample(start: [Int], count: u32 = 1, answers: [Int] = []) -> Sample {
   var registers = [0; register_count]
   registers[..start.size].copy_from(start)
   Sample { registers, answers, count }
+}
+
+// The copy takes 9 bytes, so code that has this rule doesn't get its roomy code at a smaller limit.
+pub fn rule_with_a_copy() -> List<u8> {
+  code_of("if r7 < 5 goto a; act 1 r7; a: act 2 r7; if r7 < 9 goto b; act 3 r7; b:")
 }
 
 // One test can be skipped before the loop, and one in each lap. Either takes a copy of 9 bytes.

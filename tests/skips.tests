@@ -6,6 +6,7 @@ import ../assembly
 import ../bytecode { Comparison, Condition, Instruction, Operation }
 import ../machine
 import ../shortcut
+import ./shop
 
 // These actions stand for the two answers.
 const if_true = 8
@@ -23,7 +24,10 @@ fn Meeting.optimized(self, byte_limit: Size) -> List<Instruction> {
 
   source.add("stop\nmeet:\nact 1 0\n{@between}if {@condition} goto yes\n")
   source.add("act {if_false} 0\nstop\nyes:\nact {if_true} 0\nend:")
-  bytecode.decode(shortcut.optimize(assembly.assemble(source), byte_limit).code)
+
+  // The roomy code could keep the paths apart, and so hide an answer that their meeting loses.
+  first = if byte_limit == 0 { shop.rule_with_a_copy() } else { List<u8>() }
+  bytecode.decode(shortcut.optimize(first + assembly.assemble(source), byte_limit).code)
 }
 
 // The answers that the code leaves open to a path, if any test but r9's could go either way.

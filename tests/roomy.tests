@@ -1,0 +1,77 @@
+// The roomy code is what a limit of the old code's size gives. Checks that a smaller limit gives it
+// too, if it takes no extra space.
+
+import ../bytecode { Damaged }
+import ../shortcut { Optimized, Tuned, optimize, optimize_for }
+import ./model
+import ./shop { ample_steps, joined_rules, sample, tests_in }
+
+fn country_rules(count: Size, countries: Int) -> List<u8> {
+  joined_rules(count, k => "if r1 != {k % countries} goto end; act {k} r0; end:")
+}
+
+fn actions_for(code: [u8], country: Int) -> List<Int> {
+  run = model.run(bytecode.decode(code), [0, country], [], ample_steps)
+  run.steps.filter_map(step => step.action).map(((action, _)) => action)
+}
+
+test "four country rules shrink, with no room for a copy" {
+  code = optimize(country_rules(4, 2), each(0, 4)).code
+  expect code.size == 49
+  expect [0, 1, 2].map(country => tests_in(code, [sample([0, country])])) == [1, 2, 2]
+  expect actions_for(code, 0) == [0, 2]
+  expect actions_for(code, 1) == [1, 3]
+  expect actions_for(code, 2).is_empty()
+}
+
+test "300 country rules get their roomy code at any small limit" {
+  code = country_rules(300, 20)
+  found = optimize(code, each(0, 5, 20, 100, 5399))
+  expect found == optimize(code, 5400)
+  expect found.code.size == 1575 and found.copied_bytes == 0
+  expect [0, 3, 19, 20].map(country => tests_in(found.code, [sample([0, country])]))
+    == [1, 4, 20, 20]
+}
+
+expect optimize(country_rules(300, 20)[..5399], 0) fails Damaged.truncated(5396)
+
+test "roomy code of the same size counts as no larger" {
+  code = joined_rules(300, k => "if r0 < {7500 - 25 * k} goto end; act {k} r0; end:")
+  found = optimize(code, each(0, 1000))
+  expect found == optimize(code, 5400) and found.code.size == code.size
+  expect [7500, 5000, 0].map(total => tests_in(found.code, [sample([total])])) == [1, 101, 300]
+}
+
+test "roomy code that's larger isn't given" {
+  code = joined_rules(300, k => {
+    total = "if r0 < {1000 * (1 + k % 7)} goto end; act 2 r0; end:"
+    "if r1 != {k % 20} goto next; act 1 r0; next: {total}"
+  })
+
+  expect [0, 1000, 10_000, code.size].map(byte_limit => optimize(code, byte_limit).code.size)
+    == [10_800, 11_743, 20_275, 21_040]
+}
+
+test "roomy code that's smaller still waits for a limit that covers its copies" {
+  code = country_rules(300, 20) + shop.rule_with_a_copy()
+  roomy = optimize(code, code.size)
+  expect code.size == 5440 and roomy.code.size == 1624 and roomy.copied_bytes == 9
+  expect optimize(code, 9) == roomy
+  expect optimize(code, 0).code == code
+
+  byte_limit = each(0, 8)
+  expect optimize(code, byte_limit).copied_bytes <= byte_limit
+  expect optimize_for(code, byte_limit, [sample([0, 3])], ample_steps).copied_bytes <= byte_limit
+}
+
+test "samples take no more tests than in the roomy code" {
+  found = optimize_for(country_rules(300, 20), each(0, 5, 100), [sample([0, 3], 10)], ample_steps)
+  expect found.old_tests == 3000 and found.new_tests <= 40
+}
+
+test "with no samples that count, the result is the roomy code" {
+  (rules, orders) = (country_rules(300, 20), [sample([0, 3], 0)])
+  Optimized { code, copied_bytes, origins } = optimize(rules, 5400)
+  expect optimize_for(rules, 0, orders[..each(0, 1)], ample_steps)
+    == Tuned { code, copied_bytes, origins, old_tests: 0, new_tests: 0 }
+}
