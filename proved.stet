@@ -72,6 +72,16 @@ pub proof fn samples_change_no_order(
   }
 }
 
+// The roomy code is what a limit of the code's own size gives. If it's no larger than the old code,
+// every smaller limit that covers its copies gives it too.
+pub proof fn roomy_code_is_not_held_back(code: [u8], byte_limit: Size) {
+  claim if shortcut.optimize(code, code.size) returns roomy
+      and roomy.code.size <= code.size
+      and roomy.copied_bytes <= byte_limit <= code.size {
+    shortcut.optimize(code, byte_limit) returns optimized and optimized == roomy
+  }
+}
+
 // The machine can run any code that decodes, whatever the host answers.
 pub fn decoded_code_runs(
   code: [u8],

@@ -52,6 +52,16 @@ pub fn optimize(code: [u8], byte_limit: Size) -> Optimized fails Damaged {
     result.copied_bytes <= byte_limit and result.code.size <= code.size + result.copied_bytes
   }
 
+  // The result is the pass's own at this limit, unless it's roomy code that takes no extra space.
+  claim if succeeds {
+    most = bytecode.max_code_size - code.size
+    bytecode.decode(code) returns original
+      and (result == rewritten(original, min(byte_limit, most))
+        or (byte_limit < code.size
+          and result == rewritten(original, min(code.size, most))
+          and result.code.size <= code.size))
+  }
+
   // It refuses damaged code, with the place of the damage, and accepts all other code.
   claim fails == (bytecode.decode(code) fails _)
   claim if fails damage { bytecode.has_damage(code, damage) }
