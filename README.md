@@ -49,6 +49,26 @@ L49:
 demo/main.stet runs some orders through four rules, before and after the pass. Build and run it with
 `stet run demo/main.stet`.
 
+## What a small limit gives
+The *roomy code* is what `optimize` gives when the limit is the old code's size. If it's no larger
+than the old code, you get it at every smaller limit that covers its `copied_bytes`. Rules that only
+need rearranging end up with no copies, so they get it at a limit of 0. These rules each test the
+country, and then act:
+
+| Rules | Countries | Code | New code at a limit of 0 | Tests for each order | Time |
+|-:|-:|-:|-:|-:|-:|
+| 300 | 20 | 5,400 bytes | 1,575 bytes | 300 → at most 20 | 1 ms |
+| 30,000 | 200 | 540,000 bytes | 123,795 bytes | 30,000 → at most 200 | 0.2 s |
+
+- The limit bounds the copies even in code that shrinks. Add a rule that needs a copy of 9 bytes to
+  those 300, and they shrink to 1,624 bytes at a limit of 9, but not at all at 0. If only the size
+  matters to you, pass the code's size as the limit, and see whether the result fits.
+- If the roomy code is larger, or has too many copies, the pass works within your limit. A limit of
+  0 then skips the tests that need no copying.
+- `optimize_for` gives the same code as `optimize`, unless it finds better for the samples.
+- At a limit below the code's size, both calls make the roomy code first. That takes its time and
+  memory, whether or not it's used.
+
 ## Giving it sample orders
 `optimize` takes all paths to be equally common. Give `optimize_for` yesterday's orders, and the
 room goes first to the copies that save them the most tests for their bytes. What they can't use
@@ -123,9 +143,8 @@ bytecode.stet has the encoding.
 | `# …` | Is a comment. |
 
 ## What it finds
-Without samples, the nearest tests get their copies first, all over the program. A limit of 0 still
-skips tests that need no copying. Code that can't be reached is dropped. The pass is a heuristic,
-and leaves some answered tests in place:
+Without samples, the nearest tests get their copies first, all over the program. Code that can't be
+reached is dropped. The pass is a heuristic, and leaves some answered tests in place:
 - It copies for the 16 nearest different tests ahead, and sees those through register copies. It
   also sees a test against a number through adding or subtracting a constant, or multiplying by a
   positive one, if the path's range shows that this can't wrap.
@@ -144,16 +163,17 @@ and leaves some answered tests in place:
   that's out of line, even within a loop, is moved in line and treated like any other code.
 
 Time and memory grow with the size of the code plus the limit, and memory can be hundreds of times
-that size, or over a thousand for code that's contrived to be costly. Choose a limit that you could
-afford to have used: with no real limit, 32 small rules can grow to 1.7 MB. These are the checkout
-rules of bench/main.stet:
+that size, or over a thousand for code that's contrived to be costly. A limit below the code's size
+saves neither. Choose a limit that you could afford to have used: with no real limit, 32 small rules
+can grow to 1.7 MB. These are the checkout rules of bench/main.stet, whose roomy code is larger:
 
 | Rules | Code | Limit | New code | Tests for each order | Time |
 |-:|-:|-:|-:|-:|-:|
-| 1,000 | 23 KB | 0 | 23 KB | 1,029 → 957 | 1 ms |
+| 1,000 | 23 KB | 0 | 23 KB | 1,029 → 957 | 15 ms |
 | 1,000 | 23 KB | 23 KB | 38 KB | 1,029 → 557 | 14 ms |
 | 1,000 | 23 KB | 92 KB | 77 KB | 1,029 → 225 | 38 ms |
-| 500,000 | 12 MB | 12 MB | 19 MB | 516,000 → 274,000 | 13 s |
+| 500,000 | 12 MB | 0 | 11 MB | 516,000 → 475,000 | 16 s |
+| 500,000 | 12 MB | 12 MB | 19 MB | 516,000 → 274,000 | 14 s |
 
 With samples, the same limits hold on what's known and on loops, but a test can be any distance
 ahead. The choice is greedy, so it needn't be the best, and a larger limit can do a little worse:
@@ -180,6 +200,8 @@ are about the bytes that it returns.
   each old instruction is set aside. It's at most the limit, and the code grows by no more than it.
 - **Only damaged code is refused,** and all of it is. The damage that's named is really there.
 - **It always ends, and never panics.**
+- **A smaller limit gives the roomy code,** if that's no larger than the old code and the limit
+  covers its copies. Otherwise the result is what the pass makes within the limit.
 
 **Of `optimize_for`,** for any bytes, limit and samples. The claims are in the same two files.
 - **The first five of those hold,** for every order, sampled or not, except that a sample can fail
