@@ -196,28 +196,30 @@ are about the bytes that it returns.
   tests and jumps left out, and `origins` says where in the old code it is. The facts that settle a
   test are true whenever a run gets there, including in loops and where paths have met.
 - **No order takes longer,** in instructions or in tests.
-- **The limit holds.** `copied_bytes` is what's left of the new code once the largest version of
-  each old instruction is set aside. It's at most the limit, and the code grows by no more than it.
+- **The limit holds.** `copied_bytes` is at most the limit, and the code grows by no more than
+  `copied_bytes`. Where an old instruction appears more than once, all but its largest version
+  count as copies. A jump that stands in for a skipped test is a version of that test.
 - **Only damaged code is refused,** and all of it is. The damage that's named is really there.
 - **It always ends, and never panics.**
-- **A smaller limit gives the roomy code,** if that's no larger than the old code and the limit
-  covers its copies. Otherwise the result is what the pass makes within the limit.
+- **A limit below the code's size gives the roomy code,** if that's no larger than the old code and
+  its `copied_bytes` is within the limit. Nothing is proved about which rules have such roomy code.
 
 **Of `optimize_for`,** for any bytes, limit and samples. The claims are in the same two files.
-- **The first five of those hold,** for every order, sampled or not, except that a sample can fail
-  the call too. That the call ends and never panics is only tested. The limit holds because each
-  round's code is measured, and dropped if it's over.
+- **No order is changed or takes longer,** sampled or not, and a skipped test had only one answer.
+- **The limit holds,** because each round's code is measured, and dropped if it's over.
+- **Damaged code is refused,** just as it is by `optimize`.
 - **The totals are what running the samples gives,** in the old code and the new.
   proofs/samples.stet defines such a run, from behavior.stet's steps.
 - **The samples are no worse off** than in `optimize`'s code. That's checked on every call, which
   returns that code unless its own takes fewer tests.
 - **A failure names the first sample that doesn't finish the old code,** and what it ran out of
-  first. If there's such a sample, the call doesn't succeed.
+  first. If there's such a sample, the call doesn't succeed. A sample with a count of 0 is ignored.
 
 **Of the rest:**
 - `encode` writes just the bytes that bytecode_format.stet gives. `decode` accepts just such bytes,
   reads them as the one program that they stand for, and never panics.
-- When `machine.run` finishes, its actions, registers and counts are those that behavior.stet gives.
+- When `machine.run` finishes, its actions, registers and count of tests are those that
+  behavior.stet gives. Its count of steps is never too low.
 - `disassemble` never panics, and nor does `machine.run` on a program that `decode` returned.
 
 **Where the proofs stop:**
@@ -237,13 +239,16 @@ would be too large. `optimize_for` would panic if a sample finished the old code
 **Only tested:**
 - That the pass finds anything to skip, and all that's under "What it finds". A pass that returned
   its input would meet the claims above.
-- That the room goes to the samples' best copies, and the rest to other paths. That the order of the
-  list doesn't matter, or listing equal samples apart, and that no samples give `optimize`'s code.
+- That `optimize_for` ends and never panics.
+- That the room goes to the samples' best copies, and the rest to other paths. REVIEWS.md has rules
+  for which it doesn't.
+- That the new code doesn't depend on the samples' order, or on whether equal ones are listed apart,
+  and that it's `optimize`'s code if there are no samples.
 - The text form: that `assemble` reads each line rightly, and that a listing assembles to the same
   bytes.
 - That joining two programs' bytes runs one after the other.
-- That the machine hands each action to `perform` and keeps its answer, and when it runs out of
-  steps.
+- That the machine hands each action to `perform` and keeps its answer, that it counts no extra
+  steps, and when it runs out of steps.
 
 The tests also check the proved rules again, on the code as it's built. Thousands of random programs
 run before and after the pass, with samples and without, in that separate interpreter. They include
