@@ -33,6 +33,17 @@ test "300 country rules get their roomy code at any small limit" {
     == [1, 4, 20, 20]
 }
 
+test "one rule for a new country doesn't hold the roomy code back" {
+  code = country_rules(300, 20) + shop.code_of("if r1 != 20 goto end; act 300 r0; end:")
+  found = optimize(code, each(0, 4))
+  expect code.size == 5418 and found.code.size == 1598 and found.copied_bytes == 0
+  expect [0, 3, 19, 20].map(country => tests_in(found.code, [sample([0, country])]))
+    == [1, 4, 20, 21]
+
+  tuned = optimize_for(code, 0, [sample([0, 3])], ample_steps)
+  expect tuned.old_tests == 301 and tuned.new_tests == 4
+}
+
 expect optimize(country_rules(300, 20)[..5399], 0) fails Damaged.truncated(5396)
 
 test "roomy code of the same size counts as no larger" {
