@@ -1,6 +1,7 @@
 // The roomy code is what a limit of the old code's size gives. Checks that a smaller limit gives it
 // too, if it takes no extra space.
 
+import random
 import ../bytecode { Damaged }
 import ../shortcut { Optimized, Tuned, optimize, optimize_for }
 import ./model
@@ -42,6 +43,17 @@ test "one rule for a new country doesn't hold the roomy code back" {
 
   tuned = optimize_for(code, 0, [sample([0, 3])], ample_steps)
   expect tuned.old_tests == 301 and tuned.new_tests == 4
+}
+
+test "country rules in any order get their roomy code at a limit of 0" {
+  countries = each(5, 50, 200)
+  for seed in 0..30 {
+    var rng = random.new(seed)
+    code = joined_rules(300, k => "if r1 != {rng.below(countries)} goto end; act {k} r0; end:")
+    found = optimize(code, 0)
+    expect found.code.size < code.size and found == optimize(code, code.size)
+    expect tests_in(found.code, [sample([0, countries])]) <= countries
+  }
 }
 
 expect optimize(country_rules(300, 20)[..5399], 0) fails Damaged.truncated(5396)

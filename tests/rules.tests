@@ -42,14 +42,14 @@ fn expect_same_run(
   }
 }
 
-// Counts the bytes that are left once one instruction has been set aside for each old one.
-fn duplicated_bytes(output: [Instruction], origins: [u32]) -> Int {
-  var sizes = Map<u32, List<Int>>(), total = 0
+// Counts the bytes of each old instruction, every time that it appears but the first.
+fn repeated_bytes(input: [Instruction], output: [Instruction], origins: [u32]) -> Int {
+  var seen = Set<u32>(), total = 0
   for at, instruction in output {
-    sizes.get_or_insert(origins[at], []).push(instruction.byte_size())
+    if without_targets(instruction) != without_targets(input[origins[at]]) { continue }
+    if seen.has(origins[at]) { total += instruction.byte_size() }
+    seen.add(origins[at])
   }
-
-  for _, versions in sizes { total += versions.sorted()[..versions.size - 1].sum() }
 
   total
 }
@@ -159,7 +159,8 @@ fn expect_kept(
   output = bytecode.decode(optimized.code)
   expect_true_origins(input, output, optimized.origins)
   expect surplus_bytes(input, output) <= optimized.copied_bytes
-  expect duplicated_bytes(output, optimized.origins) == optimized.copied_bytes
+  expect optimized.copied_bytes
+    == max(repeated_bytes(input, output, optimized.origins), optimized.code.size - code.size)
   expect optimized.copied_bytes <= byte_limit
   expect optimized.code.size <= code.size + optimized.copied_bytes
   for _ in 0..20 {
