@@ -1,19 +1,14 @@
 # Notes
 
 ## Open questions about the spec
-- **May roomy code that's no larger than the old code have more copies than the limit?** The ticket
-  asks for it at every smaller limit, but SPEC.md says that duplicated code never exceeds the limit
-  (rule 3), and the ticket doesn't lift that. So such code is held back until the limit covers its
-  copies. One copy is enough: 300 country rules, and one rule that needs a copy of 9 bytes, go from
-  5,440 bytes to 1,624 at a limit of 9, and stay at 5,440 at 0. If the limit is only meant to bound
-  growth, SPEC.md and rule 3 have to change.
+None.
 
 ## Rules that must always hold
 The first seven hold with samples or without, and for every order, sampled or not.
 1. Every order gets the same actions, with the same values and in the same order, as it did before.
 2. A test is skipped only when what's known on that path forces its result, and nothing has changed
    its operands since.
-3. Duplicated code never exceeds the byte limit, and the code never grows by more than that.
+3. Neither the repeated instructions nor the code's growth ever exceeds the byte limit.
 4. No order takes more instructions, or more tests, than it did before.
 5. Damaged bytecode is refused with the place of the damage, and never turned into other code.
 6. Where a rule's rare case is placed doesn't decide whether an order skips its answered tests,
@@ -25,6 +20,8 @@ The first seven hold with samples or without, and for every order, sampled or no
 10. Trying a sample performs no real action.
 
 ## Other rules
+- `copied_bytes` is the bytes of old instructions that are repeated, or the code's growth if that's
+  more. A jump that stands in for a skipped test repeats nothing.
 - The limit bounds the copies. Removing other code earns no room for more of them.
 - The roomy code is what `optimize` gives when the limit is the old code's size. If it's no larger
   than the old code, `optimize` gives it at every smaller limit that covers its `copied_bytes`.

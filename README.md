@@ -50,6 +50,9 @@ demo/main.stet runs some orders through four rules, before and after the pass. B
 `stet run demo/main.stet`.
 
 ## What a small limit gives
+The limit bounds `copied_bytes`, which is the bytes of old instructions that are repeated, or the
+code's growth if that's more. A jump that stands in for a skipped test repeats nothing.
+
 The *roomy code* is what `optimize` gives when the limit is the old code's size. If it's no larger
 than the old code, you get it at every smaller limit that covers its `copied_bytes`. Rules that only
 need rearranging end up with no copies, so they get it at a limit of 0. These rules each test the
@@ -60,8 +63,8 @@ country, and then act:
 | 300 | 20 | 5,400 bytes | 1,575 bytes | 300 → at most 20 | 1 ms |
 | 30,000 | 200 | 540,000 bytes | 123,795 bytes | 30,000 → at most 200 | 0.2 s |
 
-- The limit bounds the copies even in code that shrinks. Add a rule that needs a copy of 9 bytes to
-  those 300, and they shrink to 1,624 bytes at a limit of 9, but not at all at 0. If only the size
+- The limit bounds the copies even in code that shrinks. Add a rule that needs a copy of 4 bytes to
+  those 300, and they shrink to 1,624 bytes at a limit of 4, but not at all at 3. If only the size
   matters to you, pass the code's size as the limit, and see whether the result fits.
 - If the roomy code is larger, or has too many copies, the pass works within your limit. A limit of
   0 then skips the tests that need no copying.
@@ -196,9 +199,8 @@ are about the bytes that it returns.
   tests and jumps left out, and `origins` says where in the old code it is. The facts that settle a
   test are true whenever a run gets there, including in loops and where paths have met.
 - **No order takes longer,** in instructions or in tests.
-- **The limit holds.** `copied_bytes` is at most the limit, and the code grows by no more than
-  `copied_bytes`. Where an old instruction appears more than once, all but its largest version
-  count as copies. A jump that stands in for a skipped test is a version of that test.
+- **The limit holds.** `copied_bytes` is at most the limit, and is just the bytes of old
+  instructions that are repeated, or the code's growth if that's more.
 - **Only damaged code is refused,** and all of it is. The damage that's named is really there.
 - **It always ends, and never panics.**
 - **A limit below the code's size gives the roomy code,** if that's no larger than the old code and

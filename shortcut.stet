@@ -19,8 +19,8 @@ const reaches = [0, 16, 32, 64, 256, bytecode.max_code_size]
 
 pub data Optimized {
   code: List<u8>,
-  // The bytes of the new code that repeat an instruction, including jumps that replace a copied
-  // test.
+  // The bytes of old instructions that are repeated, or the code's growth if that's more. A jump
+  // that stands in for a skipped test repeats nothing.
   copied_bytes: Size,
   // For each instruction of the new code, the position of the old one that it stands for.
   origins: List<Target>,
@@ -218,7 +218,7 @@ fn written(graph: [Block], input: [Instruction]) -> Optimized {
   proof bytecode.valid_code_is_read(new_code, output.program)
   Optimized {
     code: new_code,
-    copied_bytes: copies.in_program(output, input.size),
+    copied_bytes: copies.in_program(output, input),
     origins: output.origins,
   }
 }

@@ -13,8 +13,8 @@ pub data Piece { origin: Target, size: Size }
 // For each origin, this has the size of its largest piece so far.
 type Tally { largest: List<Size>, copied: Size = 0 }
 
-// This counts jumps that flattening may leave off. blocks.flatten claims that it's never less than
-// in_program.
+// This counts jumps that stand in for tests, and those that flattening may leave off. So it's never
+// less than in_program.
 pub fn in_blocks(graph: [Block], input_size: Size) -> Size {
   spec pieces = block_pieces(graph)
   proved require can_tally(pieces, input_size)
@@ -32,22 +32,36 @@ pub fn in_blocks(graph: [Block], input_size: Size) -> Size {
   tally.copied
 }
 
-pub fn in_program(output: Flattened, input_size: Size) -> Size {
-  proved require output.origins.size == output.program.size
-  spec pieces = instruction_pieces(output.program, output.origins)
-  proved require can_tally(pieces, input_size)
-  claim result == among(pieces)
+// The bytes of old instructions that are repeated, or the code's growth if that's more.
+pub fn in_program(output: Flattened, input: [Instruction]) -> Size {
+  spec most = among(instruction_pieces(output.program, output.origins))
+  proved require behavior.is_shortcut(output.program, output.origins, input)
+  proved require max(input.size, size_of(input) + most) <= bytecode.max_code_size
+  claim result == duplicated_bytes(output.program, output.origins, input) and result <= most
   claim never panics
 
-  var tally = Tally.new(input_size)
+  spec pieces = old_pieces(output.program, output.origins, input)
+  proof smaller_pieces_have_fewer_copies(pieces, instruction_pieces(output.program, output.origins))
+  var tally = Tally.new(input.size)
   for at, instruction in output.program {
-    invariant tally.is_of(pieces[..at], input_size)
+    invariant tally.is_of(pieces[..at], input.size)
 
     proof one_more_piece(pieces, at)
-    tally.add(Piece { origin: output.origins[at], size: instruction.byte_size() })
+    origin = output.origins[at]
+    is_stand_in = instruction is :jump(_) and input[origin] is :test(_, _, _)
+    tally.add(Piece { origin, size: if is_stand_in { 0 } else { instruction.byte_size() } })
   }
 
-  tally.copied
+  proof bytes_are_kept_or_copied(pieces, input.size)
+  proof growth_is_copies(output.program, output.origins, input)
+  max(tally.copied, byte_size(output.program) - byte_size(input))
+}
+
+fn byte_size(program: [Instruction]) -> Size {
+  proved require size_of(program) <= bytecode.max_code_size
+  claim result == size_of(program)
+
+  program.sum(instruction => instruction.byte_size())
 }
 
 fn Tally.new(input_size: Size) -> Tally { Tally { largest: List.filled(input_size + 1, Size(0)) } }
@@ -65,14 +79,15 @@ pub spec fn is_within(graph: [Block], input: [Instruction], limit: Int) -> Bool 
     and among(block_pieces(graph)) <= limit <= bytecode.max_code_size - size_of(input)
 }
 
-// The bytes that are left of a program, once its largest version of each old instruction has been
-// set aside.
+// What the limit bounds: the bytes of the old instructions in a program, once one of each has been
+// set aside, or else its growth if that's more.
 pub spec fn duplicated_bytes(
   program: [Instruction],
   origins: [Target],
   original: [Instruction],
 ) -> Int {
-  size_of(program) - kept_bytes(instruction_pieces(program, origins), original.size)
+  pieces = old_pieces(program, origins, original)
+  max(total_of(pieces) - kept_bytes(pieces, original.size), size_of(program) - size_of(original))
 }
 
 // Adds up the largest piece of each origin before end.
@@ -108,4 +123,17 @@ pub spec fn block_pieces(graph: [Block]) -> [Piece] {
 pub spec fn instruction_pieces(program: [Instruction], origins: [Target]) -> [Piece] {
   range_list(0, program.size)
     .map(at => Piece { origin: origins.get(at) else 0, size: program.get(at)?.byte_size() else 0 })
+}
+
+// A jump that stands in for a skipped test is no old instruction, so its piece is empty.
+pub spec fn old_pieces(
+  program: [Instruction],
+  origins: [Target],
+  original: [Instruction],
+) -> [Piece] {
+  range_list(0, program.size).map(at => {
+    origin = origins.get(at) else 0
+    is_old = program.get(at) is not some(:jump(_)) or original.get(origin) is some(:jump(_))
+    Piece { origin, size: if is_old { program.get(at)?.byte_size() else 0 } else { 0 } }
+  })
 }

@@ -68,5 +68,5 @@ pub fn bytes_copied(graph: [Block], input: [Instruction]) -> Size {
   claim never panics
 
   proof blocks.blocks_only_grow_by_copies(graph, input)
-  copies.in_program(blocks.flatten(graph, input), input.size)
+  copies.in_program(blocks.flatten(graph, input), input)
 }

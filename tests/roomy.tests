@@ -78,13 +78,20 @@ test "roomy code that's larger isn't given" {
 test "roomy code that's smaller still waits for a limit that covers its copies" {
   code = country_rules(300, 20) + shop.rule_with_a_copy()
   roomy = optimize(code, code.size)
-  expect code.size == 5440 and roomy.code.size == 1624 and roomy.copied_bytes == 9
-  expect optimize(code, 9) == roomy
-  expect optimize(code, 0).code == code
+  expect code.size == 5440 and roomy.code.size == 1624 and roomy.copied_bytes == 4
+  expect optimize(code, 4) == roomy and optimize(code, 9) == roomy
+  expect optimize(code, 0).code == code and optimize(code, 3).code == code
 
-  byte_limit = each(0, 8)
+  byte_limit = each(0, 3, 8)
   expect optimize(code, byte_limit).copied_bytes <= byte_limit
   expect optimize_for(code, byte_limit, [sample([0, 3])], ample_steps).copied_bytes <= byte_limit
+}
+
+test "growth counts as copied, though nothing is repeated" {
+  code = country_rules(300, 300)
+  roomy = optimize(code, 5400)
+  expect roomy.code.size == 6895 and roomy.copied_bytes == 1495
+  expect optimize(code, 0).code.size == 5400
 }
 
 test "samples take no more tests than in the roomy code" {

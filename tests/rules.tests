@@ -55,20 +55,16 @@ fn repeated_bytes(input: [Instruction], output: [Instruction], origins: [u32]) -
 }
 
 // Finds copies without trusting the pass's origins: they're the instructions that the new code has
-// more of than the old. A jump may also replace a test. Removed code can hide some copies.
+// more of than the old. Any jump might stand in for a test, and removed code can hide some copies.
 fn surplus_bytes(input: [Instruction], output: [Instruction]) -> Int {
-  var surplus = Map<Instruction, Int>(), total = 0, jumps = 0
+  var surplus = Map<Instruction, Int>(), total = 0
   for instruction in output { surplus.get_or_insert(without_targets(instruction), 0) += 1 }
   for instruction in input { surplus.get_or_insert(without_targets(instruction), 0) -= 1 }
   for instruction, count in surplus {
-    match instruction {
-      :jump(_) => jumps += count
-      :test(_, _, _) if count < 0 => jumps += count
-      else => total += max(count, 0) * instruction.byte_size()
-    }
+    if instruction is not :jump(_) { total += max(count, 0) * instruction.byte_size() }
   }
 
-  total + max(jumps, 0) * Instruction.jump(0).byte_size()
+  total
 }
 
 fn without_targets(instruction: Instruction) -> Instruction {
@@ -225,7 +221,7 @@ test "the surplus counts repeated instructions, but not a jump that replaces a t
   act: Instruction = :statement(:act(1, :constant(0)))
   compare: Instruction = :test(Condition { left: 0, comparison: :less, right: :register(1) }, 1, 2)
   expect surplus_bytes([compare, act], [:jump(1), act]) == 0
-  expect surplus_bytes([compare, act], [compare, act, act, :jump(0)]) == 7 + 5
+  expect surplus_bytes([compare, act], [compare, act, act, :jump(0)]) == 7
   expect surplus_bytes([compare, act], [compare, compare]) == 11
 }
 

@@ -19,7 +19,7 @@ pub fn sample(start: [Int], count: u32 = 1, answers: [Int] = []) -> Sample {
   Sample { registers, answers, count }
 }
 
-// The copy takes 9 bytes, so code that has this rule doesn't get its roomy code at a smaller limit.
+// The copy repeats 4 bytes, so code with this rule doesn't get its roomy code at a smaller limit.
 pub fn rule_with_a_copy() -> List<u8> {
   code_of("if r7 < 5 goto a; act 1 r7; a: act 2 r7; if r7 < 9 goto b; act 3 r7; b:")
 }

@@ -56,7 +56,6 @@ pub proof fn growth_is_copies(program: [Instruction], origins: [Target], origina
   require behavior.is_shortcut(program, origins, original)
 
   spec pieces = instruction_pieces(program, origins)
-  claim among(pieces) == duplicated_bytes(program, origins, original)
   claim size_of(program) <= size_of(original) + among(pieces)
 
   bytes_are_kept_or_copied(pieces, original.size)
@@ -79,6 +78,22 @@ pub proof fn more_pieces_have_more_copies(pieces: [Piece], fewer: Int, more: Int
   claim among(pieces[..fewer]) <= among(pieces[..more])
 
   if fewer < more { more_pieces_have_more_copies(pieces, fewer, more - 1) }
+}
+
+proof fn smaller_pieces_have_fewer_copies(smaller: [Piece], pieces: [Piece]) {
+  require smaller.size == pieces.size
+  require every at, piece in pieces {
+    smaller[at].origin == piece.origin and smaller[at].size <= piece.size
+  }
+
+  decreases pieces.size
+  claim among(smaller) <= among(pieces)
+  claim every origin: Int { largest_of(smaller, origin) <= largest_of(pieces, origin) }
+
+  last = pieces.size - 1
+  if last >= 0 {
+    smaller_pieces_have_fewer_copies(smaller[..last], pieces[..last])
+  }
 }
 
 spec fn emptied(pieces: [Piece], at: Int) -> [Piece] {
