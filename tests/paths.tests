@@ -1,8 +1,11 @@
 // Checks that no sample takes a test that its path has answered, once the limit covers the samples'
 // path sizes.
 
+import random { Rng }
+import ../bytecode { Comparison }
 import ../samples { Sample }
 import ../shortcut { Tuned }
+import ./answers
 import ./shop { ample_steps, joined_rules, sample, tests_in }
 
 fn tuned(code: [u8], byte_limit: Size, orders: [Sample]) -> Tuned {
@@ -39,4 +42,52 @@ test "a sample that meets every rule tests each flag once" {
     each((300, 20, 1500), (300, 20, 2700), (300, 20, 21_600), (1000, 50, 5400))
   code = joined_rules(rules, k => "if r{k % flags} == 0 goto end; act {k} r0; end:")
   expect tuned(code, byte_limit, [sample(List.filled(flags, 1))]).new_tests == flags
+}
+
+const register_count = 6
+const value_count = 12
+
+fn random_test(edit rng: Rng) -> Text {
+  symbol = Comparison.all[rng.below(6)].symbol
+  "if r{rng.below(register_count)} {symbol} {rng.below(value_count)}"
+}
+
+fn random_rule(edit rng: Rng, k: Int) -> Text {
+  (first, second) = (random_test(edit rng), random_test(edit rng))
+  (to, from) = (rng.below(register_count), rng.below(register_count))
+  match rng.below(40) {
+    0 => "r{to} = ask {k} r0"
+    1 => "{first} goto end; r{to} = r{from}; end:"
+    2 => "{first} goto end; {second} goto end; if r0 != {from} goto end; stop; end:"
+    3..=5 => "act {k} r0"
+    6..=9 => "{first} goto other; act {k} r0; goto end; other: act {k} r1; end:"
+    10..=12 => "{first} goto rare; back: act {k} r0; goto end; rare: act {k} r1; goto back; end:"
+    13..=22 => "{first} goto end; {second} goto end; act {k} r0; end:"
+    else => "{first} goto end; act {k} r0; end:"
+  }
+}
+
+// The limit is so many times the samples' path sizes, and the host always answers 0.
+fn expect_no_answered_tests(code: [u8], starts: [List<Int>], times: Size) {
+  program = bytecode.decode(code)
+  paths = starts.map(start => answers.path_of(program, start))
+  sizes = Map.of(paths, path => (path.positions, path.size))
+  orders = starts.map(start => sample(start, 1, List.filled(program.size, 0)))
+  found = tuned(code, times * sizes.values().sum(), orders)
+  expect orders.map(order => tests_in(found.code, [order])) == paths.map(path => path.open_tests)
+}
+
+test "no sample takes an answered test, in any rules without loops" {
+  set_time_limit(120s)
+  times = each(1, 2, 10)
+  for seed in 0..100 {
+    var rng = random.new(seed)
+    code = joined_rules(1 + rng.below(120), k => random_rule(edit rng, k))
+    starts = List.filled_by(
+      1 + rng.below(5),
+      _ => List.filled_by(register_count, _ => rng.below(value_count)),
+    )
+
+    expect_no_answered_tests(code, starts + starts[..rng.below(2)], times)
+  }
 }
