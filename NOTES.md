@@ -29,6 +29,9 @@ The first seven hold with samples or without, and for every order, sampled or no
   the roomy code does.
 - Room goes first to the copies that save the samples the most tests for their bytes, and what they
   can't use goes to other paths. One limit covers both.
+- In code without loops, where the limit covers the samples' path sizes added together, no sample
+  takes a test that its path has answered. README.md defines a path size, and limits what's known.
+  Two samples are on the same path if every test comes out the same for both.
 - A sample with a count of 0 isn't run. With no others, the code is what `optimize` gives.
 - The new code doesn't depend on the samples' order, or on whether equal ones are listed apart.
 - Damage is reported before any sample is run. Otherwise the first sample that runs out of steps or

@@ -116,6 +116,10 @@ limit 18: 400 tests become 300
 - Damaged code fails as it does in `optimize`. Otherwise, the call fails with
   `samples.Unfinished { position, ran_out_of }` for the first sample that runs out of `:steps` or
   `:answers` in the old code.
+- A sample's *path size* is the bytes of the instructions that it runs, less the tests that its path
+  has already answered, plus 5 for a jump. In code without loops, if the limit covers the samples'
+  path sizes added together, no sample takes a test that its path has answered. Samples on the same
+  path count once, and the limits on what's known, under "What it finds", still hold.
 
 These are 1,000 of the benchmark's checkout rules, in 23 KB, for a shop that gets nine orders in ten
 from one country. It gives 1,000 samples, and the tests are the average of 100 other orders, which

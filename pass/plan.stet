@@ -12,9 +12,16 @@ pub const common_lane = 0
 // One way out of a block. Only a test has a false side.
 pub data Side { block: BlockId, is_false: Bool }
 
-pub type Plan { turns: Map<(Lane, Side), Lane> = Map(), copies: Set<(Lane, BlockId)> = Set() }
+pub type Plan {
+  turns: Map<(Lane, Side), Lane> = Map(),
+  copies: Set<(Lane, BlockId)> = Set(),
+  has_whole_paths: Bool = false,
+}
 
 pub fn Plan.new() -> Plan { Plan {} }
+
+// In this plan, a lane has a copy of every block that it reaches, up to a test where it has a turn.
+pub fn Plan.for_whole_paths() -> Plan { Plan { has_whole_paths: true } }
 
 pub fn Plan.is_empty(self) -> Bool { @turns.is_empty() }
 
@@ -25,11 +32,18 @@ pub fn Plan.branch_off(edit self, from: Lane, sides: [Side]) -> Lane {
   lane
 }
 
+pub fn Plan.turn(self, from: Lane, side: Side) -> Lane? { @turns.get((from, side)) }
+
 pub fn Plan.add_copy(edit self, lane: Lane, block: BlockId) { @copies.add((lane, block)) }
 
 // A path stays in its lane, or the one that it turns into, as far as that lane has copies.
 pub fn Plan.lane_after(self, from: Lane, side: Side, target: BlockId) -> Lane {
   if @is_empty() { return common_lane }
-  lane = @turns.get((from, side)) else from
+  lane = @turn(from, side) else from
+  if @has_whole_paths {
+    has_ended = lane == from and @turns.has((from, Side { ..side, is_false: not side.is_false }))
+    return if has_ended { common_lane } else { lane }
+  }
+
   if @copies.has((lane, target)) { lane } else { common_lane }
 }

@@ -84,7 +84,7 @@ pub fn record(
 }
 
 // Calls visit with each block that a sample runs, and whether it left by the false side of a test.
-fn follow(graph: [Block], input: [Instruction], sample: Sample, visit: fn(BlockId, Bool)) {
+pub fn follow(graph: [Block], input: [Instruction], sample: Sample, visit: fn(BlockId, Bool)) {
   var replay = Replay.of(sample), id: BlockId = 0
   loop {
     block = graph[id]

@@ -1,5 +1,6 @@
 // Spends the room on the samples, in rounds. Each takes the copies that pay at some price, in tests
 // for each byte, and the next has a lower one. So the best copies come first, wherever they are.
+// If a sample still takes an answered test, their whole paths are copied instead, where those fit.
 
 import ../bytecode { Instruction }
 import ../samples { Sample }
@@ -7,10 +8,13 @@ import ./blocks { Block }
 import ./copies { is_within }
 import ./faithful
 import ./layout
+import ./loops { Loops }
+import ./plan { Plan }
 import ./planner
 import ./survey { Survey }
 import ./sweep
-import ./traces
+import ./traces { Route }
+import ./whole_paths
 
 // Each round's price is this share of the last. With a smaller one, middling copies crowd out good
 // ones.
@@ -22,7 +26,7 @@ const max_rounds = 100
 // The result's copies take at most `limit` bytes once it's flattened, and `ceiling` as blocks. The
 // two differ by the jumps that are left off, which are about half of a long run of copies.
 pub fn spend_on_samples(
-  take graph: List<Block>,
+  graph: [Block],
   input: [Instruction],
   orders: [Sample],
   limit: Size,
@@ -32,6 +36,27 @@ pub fn spend_on_samples(
   claim is_within(result, input, ceiling) and bytes_copied(result, input) <= limit
 
   routes = traces.routes_of(graph, input, orders)
+  greedy = spend_in_rounds(graph, input, orders, routes, limit, ceiling)
+  if not Loops.of(graph).list.is_empty() { return greedy }
+  if not routes.any(route => whole_paths.has_answered_test(greedy, input, orders[route.position])) {
+    return greedy
+  }
+
+  planned = whole_paths.plan_within(graph, input, orders, routes, limit) else return greedy
+  whole = with_copies(graph, input, planned, ceiling)
+  if bytes_copied(whole, input) <= limit { whole } else { greedy }
+}
+
+fn spend_in_rounds(
+  take graph: List<Block>,
+  input: [Instruction],
+  orders: [Sample],
+  routes: [Route],
+  limit: Size,
+  ceiling: Size,
+) -> List<Block> {
+  proved require is_within(graph, input, 0), is_within(graph, input, ceiling), limit <= ceiling
+  claim is_within(result, input, ceiling) and bytes_copied(result, input) <= limit
 
   // Nothing pays in the first round, which only finds the price to start from.
   var price = F64.max_value(), room: Int = limit
@@ -46,11 +71,7 @@ pub fn spend_on_samples(
     price = price_step * min(price, proposal.best_rate)
     if proposal.plan.is_empty() { continue }
 
-    spare = ceiling - copies.in_blocks(graph, input.size)
-    proof blocks.blocks_only_grow_by_copies(graph, input)
-    swept = sweep.skip_answered_tests(graph, input, spare, 0, proposal.plan)
-    proof faithful.well_formed_versions_agree(swept, input)
-    tidied = layout.tidy(swept)
+    tidied = with_copies(graph, input, proposal.plan, ceiling)
 
     // The plan only guessed which jumps would be left off. If it was over, the next has that much
     // less.
@@ -59,6 +80,17 @@ pub fn spend_on_samples(
   }
 
   graph
+}
+
+fn with_copies(graph: [Block], input: [Instruction], planned: Plan, ceiling: Size) -> List<Block> {
+  proved require is_within(graph, input, ceiling)
+  claim is_within(result, input, ceiling)
+
+  spare = ceiling - copies.in_blocks(graph, input.size)
+  proof blocks.blocks_only_grow_by_copies(graph, input)
+  swept = sweep.skip_answered_tests(graph, input, spare, 0, planned)
+  proof faithful.well_formed_versions_agree(swept, input)
+  layout.tidy(swept)
 }
 
 pub fn bytes_copied(graph: [Block], input: [Instruction]) -> Size {

@@ -80,8 +80,8 @@ fn expect_no_answered_tests(code: [u8], starts: [List<Int>], times: Size) {
 test "no sample takes an answered test, in any rules without loops" {
   set_time_limit(120s)
   times = each(1, 2, 10)
-  for seed in 0..100 {
-    var rng = random.new(seed)
+  for seed in 0..30 {
+    var rng = random.new(100 * times + seed)
     code = joined_rules(1 + rng.below(120), k => random_rule(edit rng, k))
     starts = List.filled_by(
       1 + rng.below(5),

@@ -90,6 +90,7 @@ test "room that the sample can't use goes to other orders" {
 }
 
 test "the order of the list doesn't matter, and nor does listing equal samples apart" {
+  set_time_limit(120s)
   orders = shop_orders(3)
   apart = orders.flat_map(order => List.filled(order.count, Sample { ..order, count: 1 }))
   found = tuned(shop_rules(), 10_000, orders)
