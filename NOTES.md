@@ -38,6 +38,9 @@ The first seven hold with samples or without, and for every order, sampled or no
   answers in the old code fails the call, with whichever happened to it first.
 - An order's total may be any 64-bit number, and arithmetic wraps. So `total < 2000` doesn't settle
   `total - 500 < 9000` until some test gives the total a floor.
+- Where a register is another plus or minus a number, and the path's range shows that this can't
+  wrap, testing either against a number settles as much as testing the other would. The range may be
+  of either register, and may come from that very test. This ends when either changes.
 - The registers end with the same values as before, since the host may read any of them.
 - A program that never stopped still never stops.
 - A test that isn't settled is kept, even if both of its sides lead to the same place.

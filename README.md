@@ -155,6 +155,14 @@ reached is dropped. The pass is a heuristic, and leaves some answered tests in p
 - It copies for the 16 nearest different tests ahead, and sees those through register copies. It
   also sees a test against a number through adding or subtracting a constant, or multiplying by a
   positive one, if the path's range shows that this can't wrap.
+- Where a register is another plus or minus a number, as after `r9 = r0 - 500`, testing either
+  against a number settles as much as testing the other would, if the path's range of either shows
+  that this can't wrap. That carries through copies and further sums, and ends when either changes,
+  or where paths meet that don't both have the same sum.
+- That isn't done for a product, or for a sum or difference of two registers, even if one holds a
+  known number. Nor is it done for a sum that might undo an earlier one's wrap, as in
+  `r9 = r0 + 2` and then `r9 = r9 - 7` where r0 has no ceiling yet. A test of such a result says
+  nothing about what it was made from, and nor does a test of a sum against another register.
 - It keeps a path apart only if that path already answers one of them. Without copying, a path skips
   up to 256 tests and jumps in a row. It stops sooner if it has gone through 2,048 gaps in comparing
   one register's range with another's.

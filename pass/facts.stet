@@ -1,5 +1,7 @@
 // What's known about the registers at one point on a path.
 
+part offsets
+
 import ../behavior { State, is_met }
 import ../bytecode { Condition, Instruction, Operand, Register, Statement }
 import ../machine { Registers, value_of }
@@ -18,12 +20,13 @@ const max_new_gaps = 512
 type Range { register: Register, values: Values }
 type Relation { left: Register, right: Register, orders: Orders }
 
-// Registers that are known to be equal have the same leader, which is one of them. The ranges and
-// relations name only leaders, so what's learned about one register applies to all of its equals.
-// Every waiting path has its own facts, so a range, which can have kilobytes of gaps, is shared.
+// Registers that are known to be equal have the same leader, which is one of them. The other lists
+// name only leaders, so what's learned about one register applies to all of its equals. Every
+// waiting path has its own facts, so a range, which can have kilobytes of gaps, is shared.
 pub type Facts {
   leaders: List<Register> = [],      // A register beyond the end of this list leads itself.
   ranges: List<Frozen<Range>> = [],  // These are sorted by register.
+  offsets: List<Offset> = [],        // So are these, and a register has at most one.
   relations: List<Relation> = [],
 }
   claim @leaders.size <= bytecode.register_count
@@ -54,7 +57,7 @@ pub fn Facts.gaps_passed(self, condition: Condition) -> Size {
 
 // Whether a register is known to be from low to high.
 pub fn Facts.is_within(self, register: Register, low: Int, high: Int) -> Bool {
-  @values(register).are_within(low, high)
+  @latest_ends(register).are_within(low, high)
 }
 
 // Records the result of a test.
@@ -66,14 +69,17 @@ pub fn Facts.assume(edit self, condition: Condition, answer: Bool) {
   possible = @orders(condition.left, condition.right)
     .intersection(Orders.giving(condition.comparison, answer))
   left = @leader(condition.left)
-  @narrow(left, possible, condition.right)
+  @narrow(left, possible, @operand_values(condition.right))
+  if condition.right is :constant(number) { @narrow_base(left, possible, number) }
 
   :register(register) = condition.right else return
   right = @leader(register)
   if possible == only_equal {
-    if left != right { @replace_leader(right, left) }
+    if left == right { return }
+    if @offset_of(left) is not none { @offsets.retain(offset => offset.register != right) }
+    @replace_leader(right, left)
   } else {
-    @narrow(right, possible.flipped(), :register(left))
+    @narrow(right, possible.flipped(), @latest_values(left))
     @relate(Relation { left, right, orders: possible })
   }
 }
@@ -96,7 +102,9 @@ pub fn Facts.apply(edit self, statement: Statement) {
       @set_leader(destination, @leader(source))
     }
     :compute(destination, left, operation, right) => {
-      @assign(destination, @values(left).combined(operation, @operand_values(right)))
+      offset = @offset_after(statement)
+      @assign(destination, @latest_values(left).combined(operation, @operand_values(right)))
+      if offset is some(made) { @add_offset(made) }
     }
   }
 }
@@ -117,9 +125,11 @@ pub fn Facts.forget(edit self, register: Register) {
     @replace_leader(register, heir)
   }
 
+  @replace_base(register)
   if register < @leaders.size { @leaders[register] = register }
   @set_values(register, anything)
   @relations.retain(relation => relation.left != register and relation.right != register)
+  @offsets.retain(offset => offset.register != register and offset.base != register)
 }
 
 // Returns facts that hold on both of two paths.
@@ -163,6 +173,8 @@ pub fn Facts.joined(self, other: Facts) -> Facts {
     for relation in other.relations { joined.relate(relation.widened(self)) }
   }
 
+  joined.offsets = copy @offsets
+  if @offsets != other.offsets { joined.offsets.retain(offset => other.has_offset(offset)) }
   joined
 }
 
@@ -187,10 +199,13 @@ fn Facts.orders(self, left: Register, right: Operand) -> Orders {
   }
 
   match right {
-    :constant(value) => @values(left).orders_to(value)
+    :constant(value) => @values(left).orders_to(value).intersection(@orders_by_base(left, value))
     :register(other) if @are_equal(left, other) => only_equal
     :register(other) => {
-      @values(left).orders(@values(other)).intersection(@related(@leader(left), @leader(other)))
+      known =
+        @values(left).orders(@values(other)).intersection(@related(@leader(left), @leader(other)))
+      if @offsets.is_empty() { return known }
+      known.intersection(@latest_ends(left).orders(@latest_ends(other)))
     }
   }
 }
@@ -249,7 +264,7 @@ fn Facts.set_leader(edit self, register: Register, leader: Register) {
   @leaders[register] = leader
 }
 
-// Gives a leader's followers and relations to an equal register, and drops its range.
+// Gives a leader's followers, relations and offsets to an equal register, and drops its range.
 fn Facts.replace_leader(edit self, former: Register, heir: Register) {
   claim every state: Registers {
     if (old self).hold(state) and state[former] == state[heir] { @hold(state) }
@@ -269,6 +284,13 @@ fn Facts.replace_leader(edit self, former: Register, heir: Register) {
     if relation.left == former { relation.left = heir }
     if relation.right == former { relation.right = heir }
   }
+
+  for edit offset in @offsets {
+    if offset.register == former { offset.register = heir }
+    if offset.base == former { offset.base = heir }
+  }
+
+  @offsets.sort_by(offset => offset.register)
 }
 
 fn Facts.values(self, register: Register) -> read Values {
@@ -290,7 +312,7 @@ fn Facts.operand_values(self, operand: Operand) -> Values {
   }
 
   match operand {
-    :register(register) => @values(register)
+    :register(register) => @latest_values(register)
     :constant(value) => Values.only(value)
   }
 }
@@ -318,15 +340,17 @@ fn Facts.assign(edit self, register: Register, take known: Values) {
   @set_values(register, known)
 }
 
-fn Facts.narrow(edit self, leader: Register, possible: Orders, other: Operand) {
+fn Facts.narrow(edit self, leader: Register, possible: Orders, others: Values) {
   claim every state: Registers {
-    if (old self).hold(state) and possible.allows(state[leader], value_of(other, state)) {
-      @hold(state)
+    every other: Int {
+      if (old self).hold(state) and others.has(other) and possible.allows(state[leader], other) {
+        @hold(state)
+      }
     }
   }
 
   var narrowed = copy @values(leader)
-  narrowed.narrow(possible, @operand_values(other))
+  narrowed.narrow(possible, others)
 
   // A range that hasn't changed stays shared.
   if narrowed != @values(leader) { @set_values(leader, narrowed) }
@@ -336,7 +360,8 @@ fn Facts.narrow(edit self, leader: Register, possible: Orders, other: Operand) {
 pub spec fn Facts.hold(self, state: Registers) -> Bool {
   (every at, leader in @leaders { at < state.size and state[at] == state[leader] })
     and (every range in @ranges { range.values.has(state[range.register]) })
-    and every relation in @relations { relation.holds(state) }
+    and (every relation in @relations { relation.holds(state) })
+    and every offset in @offsets { offset.holds(state) }
 }
 
 spec fn Relation.holds(self, state: Registers) -> Bool {
@@ -347,7 +372,8 @@ spec fn Relation.holds(self, state: Registers) -> Bool {
 pub spec fn Facts.ignore(self, register: Register) -> Bool {
   (every at, leader in @leaders { (at == register) == (leader == register) })
     and (every range in @ranges { range.register != register })
-    and every relation in @relations { relation.left != register and relation.right != register }
+    and (every relation in @relations { relation.left != register and relation.right != register })
+    and every offset in @offsets { offset.register != register and offset.base != register }
 }
 
 // Whether a statement can take the registers from one state to the next. A host can answer

@@ -55,6 +55,44 @@ test "a range is carried through arithmetic, unless that could wrap" {
   expect after("if r0 > 10; r0 = r0 + 5").says("r0 > 15") is none
 }
 
+test "a test of a sum settles its base and the other sums, unless it might wrap" {
+  sums = "r1 = r0 - 5; r2 = r0 + 5; if r3 == 20"
+  facts = after("if r0 >= 0; if r0 <= 99; {sums}; if r1 >= 10; if r1 != 12")
+  expect facts.says(each("r0 >= 15", "r0 != 17", "r2 >= 20", "r2 != 22", "r2 >= r3")) == true
+  expect facts.says(each("r0 > 15", "r0 != 16", "r2 > 20", "r2 > r3")) is none
+  expect after("{sums}; if r1 >= 10").says(each("r0 >= 15", "r2 >= 20")) is none
+  expect after("{sums}; if r0 < 15").says("r1 < 10") is none
+  expect after("{sums}; if r1 >= 10; if r1 <= 99").says(each("r0 >= 15", "r2 >= 20")) == true
+}
+
+test "a sum is untied from its base when either changes, but what was learned is kept" {
+  start = "if r0 >= 0; if r0 <= 99; r1 = r0 - 5"
+  change = each("r0 = ask 1 0", "r0 = r0 + 0", "r1 = ask 1 0", "r1 = r1 * 1")
+  expect after("{start}; {change}; if r1 >= 10").says("r0 >= 15") is none
+  expect after("{start}; if r1 >= 10; r1 = 0").says("r0 >= 15") == true
+  expect after("{start}; if r0 >= 15; r0 = 0").says("r1 >= 10") == true
+}
+
+test "a sum of a sum is tied to the first one's base, unless it might undo a wrap" {
+  (sums, answer) =
+    each(("r1 = r0 - 2; r1 = r1 - 3", some(true)), ("r1 = r0 + 2; r1 = r1 - 7", none))
+  expect after("{sums}; if r0 >= 0; if r1 >= 10").says("r0 >= 15") == answer
+  expect after("if r0 >= 0; if r0 <= 99; {sums}; if r1 >= 10").says("r0 >= 15") == true
+}
+
+test "a product isn't tied to its base, and nor is a sum of two registers" {
+  step = each("r1 = r0 * 2", "r2 = 5; r1 = r0 + r2")
+  expect after("if r0 >= 0; if r0 <= 99; {step}; if r1 >= 50").says("r0 >= 1") is none
+}
+
+test "where paths meet, a sum stays tied to its base if it's the same on both" {
+  start = "if r0 >= 0; if r0 <= 99"
+  (other, answer) = each(("r2 = r0 + 1; r1 = r2 - 6", some(true)), ("r1 = r0 - 4", none))
+  var facts = after("{start}; r1 = r0 - 5").joined(after("{start}; {other}"))
+  facts.assume(condition_of("r1 >= 10"), true)
+  expect facts.says("r0 >= 15") == answer
+}
+
 test "where paths meet, just what holds on both is kept" {
   facts =
     after("if r0 == 1; if r1 < r2; r4 = r3; r5 = r3").joined(after("if r0 == 3; r1 = r2; r4 = r5"))

@@ -119,6 +119,9 @@ fn Values.intersect(edit self, other: Values) {
 
   @keep_between(other.low, other.high)
   for gap in other.gaps { @remove(gap) }
+
+  // A single value is often all that's left, and it may be kept for a long time.
+  @gaps.shrink_to_fit()
 }
 
 fn Values.keep_between(edit self, low: Int, high: Int) {
@@ -155,6 +158,8 @@ fn Values.remove(edit self, removed: Gap) {
     @gaps.insert(@gaps.partition_point(gap => gap.first < joined.first), joined)
   }
 }
+
+pub fn Values.without_gaps(self) -> Values { Values.between(@low, @high) }
 
 pub fn Values.gap_count(self) -> Size { @gaps.size }
 

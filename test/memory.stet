@@ -13,7 +13,7 @@ const memory_per_byte = 400
 const rule_count = 8000
 
 // What the rules go on to know, in registers from r2 up.
-type Knowledge = long_lists | many_ranges | many_equals
+type Knowledge = long_lists | many_ranges | many_equals | many_sums
 
 // How they leave paths waiting.
 type Exits = shared | separate | after_meeting | from_loops
@@ -23,11 +23,13 @@ fn guard(knowledge: Knowledge, rule: Int, target: Str) -> Text {
     :long_lists => "if r{2 + rule / 250} == {2 * rule} goto {target}"
     :many_ranges => "if r{2 + rule % 254} < {rule} goto {target}"
     :many_equals => "r{3 + rule % 253} = r2\nif r2 == {2 * rule} goto {target}"
+    :many_sums => "r{3 + rule % 32} = r2 + 1\nif r{3 + rule % 32} == {2 * rule} goto {target}"
   }
 }
 
 fn rule_set(knowledge: Knowledge, exits: Exits) -> List<u8> {
   var rules = "", refusals = ""
+  if knowledge == :many_sums { rules.add("if r2 < -9 goto end\nif r2 > 999999 goto end\n") }
   for rule in 0..rule_count {
     if exits == :after_meeting {
       rules.add("if r0 < {rule % 3} goto a{rule}\nact 1 r0\na{rule}:\n")

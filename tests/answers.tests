@@ -1,5 +1,6 @@
 // Works out which tests a run's path had already answered, by listing the values that each register
-// could still have. It shares no code with the pass, and only takes small numbers, which can't wrap.
+// could still have. It shares no code with the pass, and only takes small numbers, which can't
+// wrap.
 
 import ../bytecode { Instruction }
 import ./model
