@@ -99,6 +99,23 @@ test "samples take no more tests than in the roomy code" {
   expect found.old_tests == 3000 and found.new_tests <= 40
 }
 
+// The last test is answered for a total under 5000, but only samples find one so far ahead.
+fn far_rule(flags: Size) -> List<u8> {
+  between = List.filled_by(flags, n => "if r{10 + n} == 0 goto x{n}; act 9 r0; x{n}:").join("")
+  shop.code_of("""
+    if r2 == 0 goto end; if r0 < 5000 goto a; act 1 r0; a:
+    {between}
+    if r0 < 9000 goto b; act 3 r0; b: stop; end:
+    """)
+}
+
+test "saving a sample one test doesn't cost other orders their roomy code" {
+  code = far_rule(17) + country_rules(300, 20)
+  found = optimize_for(code, each(240, 300), [sample([100, 0, 1])], ample_steps)
+  expect code.size == 5757 and found.new_tests == 19
+  expect [3, 19].map(country => tests_in(found.code, [sample([0, country])])) == [5, 21]
+}
+
 test "with no samples that count, the result is the roomy code" {
   (rules, orders) = (country_rules(300, 20), [sample([0, 3], 0)])
   Optimized { code, copied_bytes, origins } = optimize(rules, 5400)
