@@ -1,11 +1,12 @@
 // The roomy code is what a limit of the old code's size gives. Checks that a smaller limit gives it
 // too, if it takes no extra space.
 
-import random
+import random { Rng }
 import ../bytecode { Damaged }
+import ../samples { Sample }
 import ../shortcut { Optimized, Tuned, optimize, optimize_for }
 import ./model
-import ./shop { ample_steps, joined_rules, sample, tests_in }
+import ./shop { ample_steps, code_of, joined_rules, sample, tests_in }
 
 fn country_rules(count: Size, countries: Int) -> List<u8> {
   joined_rules(count, k => "if r1 != {k % countries} goto end; act {k} r0; end:")
@@ -35,7 +36,7 @@ test "300 country rules get their roomy code at any small limit" {
 }
 
 test "one rule for a new country doesn't hold the roomy code back" {
-  code = country_rules(300, 20) + shop.code_of("if r1 != 20 goto end; act 300 r0; end:")
+  code = country_rules(300, 20) + code_of("if r1 != 20 goto end; act 300 r0; end:")
   found = optimize(code, each(0, 4))
   expect code.size == 5418 and found.code.size == 1598 and found.copied_bytes == 0
   expect [0, 3, 19, 20].map(country => tests_in(found.code, [sample([0, country])]))
@@ -102,7 +103,7 @@ test "samples take no more tests than in the roomy code" {
 // The last test is answered for a total under 5000, but only samples find one so far ahead.
 fn far_rule(flags: Size) -> List<u8> {
   between = List.filled_by(flags, n => "if r{10 + n} == 0 goto x{n}; act 9 r0; x{n}:").join("")
-  shop.code_of("""
+  code_of("""
     if r2 == 0 goto end; if r0 < 5000 goto a; act 1 r0; a:
     {between}
     if r0 < 9000 goto b; act 3 r0; b: stop; end:
@@ -114,6 +115,31 @@ test "saving a sample one test doesn't cost other orders their roomy code" {
   found = optimize_for(code, each(240, 300), [sample([100, 0, 1])], ample_steps)
   expect code.size == 5757 and found.new_tests == 19
   expect [3, 19].map(country => tests_in(found.code, [sample([0, country])])) == [5, 21]
+}
+
+fn random_order(edit rng: Rng) -> Sample {
+  flags = List.filled_by(20, _ => rng.below(2))
+  sample([2000 * rng.below(6), rng.below(12), rng.below(2), 0, 0, 0, 0, 0, 0, 0] + flags)
+}
+
+test "no order takes more tests with samples than in roomy code that has no copies" {
+  set_time_limit(120s)
+  for seed in 0..40 {
+    var rng = random.new(seed)
+    countries = joined_rules(100, k => "if r1 != {rng.below(10)} goto end; act {k} r0; end:")
+    far = far_rule(17 + rng.below(4))
+    code = if seed % 2 == 0 { far + countries } else { countries + code_of("r1 = 0") + far }
+    roomy = optimize(code, code.size)
+    expect roomy.code.size <= code.size and roomy.copied_bytes == 0
+
+    orders = List.filled_by(1 + rng.below(4), _ => random_order(edit rng))
+    for byte_limit in [rng.below(600), rng.below(code.size), code.size + rng.below(code.size)] {
+      tuned = optimize_for(code, byte_limit, orders, ample_steps)
+      for order in orders + List.filled_by(40, _ => random_order(edit rng)) {
+        expect tests_in(tuned.code, [order]) <= tests_in(roomy.code, [order])
+      }
+    }
+  }
 }
 
 test "with no samples that count, the result is the roomy code" {
