@@ -1,7 +1,11 @@
 # Notes
 
 ## Open questions about the spec
-None.
+- **Which gives way, where a limit over the code's size slows some order even without samples?** If
+  the roomy code has no copies, no order is to take more tests with samples than it does there. But
+  `optimize` can be slower than the roomy code for some order at a larger limit, and has to stay as
+  it is. Should its code also serve the samples better than any that's built on the roomy code, rule
+  8 wins, and `optimize_for` returns it. No input is known that does both.
 
 ## Rules that must always hold
 The first seven hold with samples or without, and for every order, sampled or not.
@@ -32,6 +36,8 @@ The first seven hold with samples or without, and for every order, sampled or no
 - In code without loops, where the limit covers the samples' path sizes added together, no sample
   takes a test that its path has answered. README.md defines a path size, and limits what's known.
   Two samples are on the same path if every test comes out the same for both.
+- Where the roomy code is no larger than the old and has no copied bytes, no order, sampled or not,
+  takes more tests with samples than it does in the roomy code. The open question has one exception.
 - A sample with a count of 0 isn't run. With no others, the code is what `optimize` gives.
 - The new code doesn't depend on the samples' order, or on whether equal ones are listed apart.
 - Damage is reported before any sample is run. Otherwise the first sample that runs out of steps or

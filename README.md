@@ -69,8 +69,12 @@ country, and then act:
 - If the roomy code is larger, or has too many copies, the pass works within your limit. A limit of
   0 then skips the tests that need no copying.
 - `optimize_for` gives the same code as `optimize`, unless it finds better for the samples.
-- At a limit below the code's size, both calls make the roomy code first. That takes its time and
-  memory, whether or not it's used.
+- If the roomy code has no copied bytes, `optimize_for` builds on it, so no order, sampled or not,
+  takes more tests than it does there. At a limit over the code's size, that code also wins a tie
+  with `optimize`'s. If `optimize`'s is better for the samples, you get it, and in contrived rules
+  it can be slower than the roomy code for some order.
+- At a limit below the code's size, both calls make the roomy code first, and `optimize_for` does at
+  a larger one too. That takes its time and memory, whether or not it's used.
 
 ## Giving it sample orders
 `optimize` takes all paths to be equally common. Give `optimize_for` yesterday's orders, and the
@@ -225,7 +229,7 @@ are about the bytes that it returns.
 - **The totals are what running the samples gives,** in the old code and the new.
   proofs/samples.stet defines such a run, from behavior.stet's steps.
 - **The samples are no worse off** than in `optimize`'s code. That's checked on every call, which
-  returns that code unless its own takes fewer tests.
+  returns that code unless its own takes fewer tests, or wins a tie as described above.
 - **A failure names the first sample that doesn't finish the old code,** and what it ran out of
   first. If there's such a sample, the call doesn't succeed. A sample with a count of 0 is ignored.
 

@@ -109,12 +109,18 @@ pub fn optimize_for(code: [u8], byte_limit: Size, orders: [Sample], max_steps: S
       and result.new_tests == samples.tests_taken(program, orders, max_steps)
   }
 
-  // The code is optimize's, unless the samples take fewer tests in it.
+  // The code is optimize's, unless the samples take fewer tests in it. They may also take as many,
+  // where the limit is over the code's size and the roomy code has no copies.
   claim if succeeds {
     optimize(code, byte_limit) returns untuned
       and bytecode.decode(untuned.code) returns program
       and (result.code == untuned.code
-        or result.new_tests < samples.tests_taken(program, orders, max_steps))
+        or result.new_tests < samples.tests_taken(program, orders, max_steps)
+        or (result.new_tests == samples.tests_taken(program, orders, max_steps)
+          and byte_limit > code.size
+          and bytecode.decode(code) returns original
+          and rewritten(original, min(code.size, bytecode.max_code_size - code.size)).copied_bytes
+            == 0))
   }
 
   claim if fails Damaged(damage) { bytecode.decode(code) fails found and found == damage }
@@ -128,9 +134,24 @@ pub fn optimize_for(code: [u8], byte_limit: Size, orders: [Sample], max_steps: S
   if plain.new_tests == 0 or byte_limit == 0 { return plain }
 
   ceiling = bytecode.max_code_size - code.size
-  graph = samples_first(input, orders, min(byte_limit, ceiling), ceiling)
+  limit = min(byte_limit, ceiling)
+
+  // A sweep only removes tests, so every order keeps its gains in the code that's built on.
+  roomy = threaded(input, min(code.size, ceiling))
+  is_roomy_free = tuning.bytes_copied(roomy, input) == 0
+  start = if is_roomy_free { roomy } else { threaded(input, 0) }
+  graph = samples_first(start, input, orders, limit, ceiling)
   tuned = measured(written(graph, input), old_tests, orders, max_steps)
-  if tuned.new_tests < plain.new_tests { tuned } else { plain }
+  if tuned.new_tests < plain.new_tests { return tuned }
+  if not is_roomy_free or byte_limit <= code.size or plain.code == written(start, input).code {
+    return plain
+  }
+
+  // The plain code wasn't built on the roomy code, so it may be slower for some order.
+  spread_graph = samples_first(start, input, [], limit, ceiling)
+  spread = measured(written(spread_graph, input), old_tests, orders, max_steps)
+  if spread.new_tests <= plain.new_tests { return spread }
+  if tuned.new_tests == plain.new_tests { tuned } else { plain }
 }
 
 // Runs the pass without samples, and never has more than `limit` bytes of copies along the way.
@@ -138,7 +159,15 @@ fn rewritten(input: [Instruction], limit: Size) -> Optimized {
   proved require bytecode.is_encodable(input),
     bytecode.size_of(input) + limit <= bytecode.max_code_size
 
-  written(nearest_first(layout.bring_in_line(blocks.divide(input)), input, limit), input)
+  written(threaded(input, limit), input)
+}
+
+fn threaded(input: [Instruction], limit: Size) -> List<Block> {
+  proved require bytecode.is_encodable(input),
+    bytecode.size_of(input) + limit <= bytecode.max_code_size
+  claim is_within(result, input, limit)
+
+  nearest_first(layout.bring_in_line(blocks.divide(input)), input, limit)
 }
 
 fn measured(
@@ -157,18 +186,18 @@ fn measured(
 
 // What the samples can't use goes to other paths. The format has room for ceiling bytes of copies.
 fn samples_first(
+  start: [Block],
   input: [Instruction],
   orders: [Sample],
   limit: Size,
   ceiling: Size,
 ) -> List<Block> {
-  proved require bytecode.is_encodable(input),
-    limit <= ceiling,
-    bytecode.size_of(input) + ceiling <= bytecode.max_code_size
+  proved require is_within(start, input, ceiling),
+    tuning.bytes_copied(start, input) == 0,
+    limit <= ceiling
   claim is_within(result, input, ceiling) and tuning.bytes_copied(result, input) <= limit
 
-  uncopied = nearest_first(layout.bring_in_line(blocks.divide(input)), input, 0)
-  tuned = tuning.spend_on_samples(uncopied, input, orders, limit, ceiling)
+  tuned = tuning.spend_on_samples(start, input, orders, limit, ceiling)
   room = limit - tuning.bytes_copied(tuned, input)
   spread = nearest_first(tuned, input, min(copies.in_blocks(tuned, input.size) + room, ceiling))
 

@@ -9,6 +9,9 @@ pub type Lane = Size
 // The lane of every path that isn't kept apart.
 pub const common_lane = 0
 
+// The lane that whole paths start in.
+const trunk_lane = 1
+
 // One way out of a block. Only a test has a false side.
 pub data Side { block: BlockId, is_false: Bool }
 
@@ -25,9 +28,17 @@ pub fn Plan.for_whole_paths() -> Plan { Plan { has_whole_paths: true } }
 
 pub fn Plan.is_empty(self) -> Bool { @turns.is_empty() }
 
+pub fn Plan.first_lane(self) -> Lane {
+  if @has_whole_paths { trunk_lane } else { common_lane }
+}
+
+// Beside whole paths, the other blocks are left as they are. To skip a test there could take a new
+// jump, which the samples' path sizes don't allow for.
+pub fn Plan.carries_facts(self, lane: Lane) -> Bool { not @has_whole_paths or lane != common_lane }
+
 // Starts a lane for the paths that leave another by any of these sides.
 pub fn Plan.branch_off(edit self, from: Lane, sides: [Side]) -> Lane {
-  lane = @turns.size + 1
+  lane = trunk_lane + 1 + @turns.size
   for side in sides { @turns[(from, side)] = lane }
   lane
 }

@@ -85,7 +85,7 @@ pub fn skip_answered_tests(
     first_room: proof_only(room),
   }
 
-  sweep.arrivals[0].push(Arrival { edges: [], facts: Facts.unknown() })
+  sweep.arrivals[0].push(Arrival { edges: [], facts: Facts.unknown(), lane: planned.first_lane() })
 
   var next: Size = 0
   for at, each_loop in found.list {
@@ -476,7 +476,9 @@ fn Sweep.wait_at(
   claim @is_sound(current + 1, current + 1) and @only_routes_edges(old self) and @is_handled(edge)
 
   side = Side { block: current, is_false: edge.is_false_side }
-  arrival = Arrival { edges: [edge], facts: known, lane: @plan.lane_after(lane, side, target) }
+  next_lane = @plan.lane_after(lane, side, target)
+  carried = if @plan.carries_facts(next_lane) { known } else { Facts.unknown() }
+  arrival = Arrival { edges: [edge], facts: carried, lane: next_lane }
   proof @notes().edge_may_wait(current, edge, target, arrival)
   @arrivals[target].push(arrival)
 }

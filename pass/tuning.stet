@@ -32,7 +32,7 @@ pub fn spend_on_samples(
   limit: Size,
   ceiling: Size,
 ) -> List<Block> {
-  proved require is_within(graph, input, 0), is_within(graph, input, ceiling), limit <= ceiling
+  proved require is_within(graph, input, ceiling), bytes_copied(graph, input) == 0, limit <= ceiling
   claim is_within(result, input, ceiling) and bytes_copied(result, input) <= limit
 
   routes = traces.routes_of(graph, input, orders)
@@ -55,7 +55,7 @@ fn spend_in_rounds(
   limit: Size,
   ceiling: Size,
 ) -> List<Block> {
-  proved require is_within(graph, input, 0), is_within(graph, input, ceiling), limit <= ceiling
+  proved require is_within(graph, input, ceiling), bytes_copied(graph, input) == 0, limit <= ceiling
   claim is_within(result, input, ceiling) and bytes_copied(result, input) <= limit
 
   // Nothing pays in the first round, which only finds the price to start from.

@@ -5,7 +5,7 @@ import ../bytecode { Instruction }
 import ../samples { Sample }
 import ./blocks { Block, Exit, statement_at }
 import ./facts { Facts }
-import ./plan { Lane, Plan, Side, common_lane }
+import ./plan { Plan, Side }
 import ./sweep
 import ./traces { Route }
 
@@ -28,7 +28,7 @@ pub fn plan_within(
 ) -> Plan? {
   var planned = Plan.for_whole_paths(), bytes = 0
   for route in routes {
-    var lane: Lane = common_lane, is_shared = true
+    var lane = planned.first_lane(), is_shared = true
     follow_alone(graph, input, orders[route.position], (side, exit) => {
       block = graph[side.block]
       if not is_shared {

@@ -6,7 +6,7 @@ import ../bytecode { Comparison }
 import ../samples { Sample }
 import ../shortcut { Tuned }
 import ./answers
-import ./shop { ample_steps, joined_rules, sample, tests_in }
+import ./shop { ample_steps, code_of, joined_rules, sample, tests_in }
 
 fn tuned(code: [u8], byte_limit: Size, orders: [Sample]) -> Tuned {
   found = shortcut.optimize_for(code, byte_limit, orders, ample_steps)
@@ -90,4 +90,26 @@ test "no sample takes an answered test, in any rules without loops" {
 
     expect_no_answered_tests(code, starts + starts[..rng.below(2)], times)
   }
+}
+
+// Once the sample has its own copy, the other orders could each skip a test, but only by a new
+// jump.
+test "the room for a sample's path isn't spent on other paths' jumps" {
+  flags = List.filled_by(17, n => "if r{10 + n} == 1 goto end;").join("")
+  choices = List.filled_by(20, n => "if r{30 + n} == 1 goto x{n};").join("")
+  other_ways_in = List.filled_by(20, n => "if r{60 + n} == 1 goto y{n};").join("")
+  offers = List
+    .filled_by(20, n => """
+      x{n}: act {n} r0; y{n}: if r{30 + n} == 1 goto z{n}; stop
+      z{n}: if r7 == 1 goto end; stop;
+      """)
+    .join("")
+  code = code_of("""
+    if r2 == 1 goto other; if r0 < 5 goto a; if r0 < 50 goto end; r7 = 1
+    a: {flags} if r0 < 10 goto end; {choices} stop
+    other: {other_ways_in} stop; {offers} end:
+    """)
+
+  expect shortcut.optimize(code, code.size).copied_bytes == 0
+  expect_no_answered_tests(code, [List.filled(80, 0)], 1)
 }

@@ -142,6 +142,28 @@ test "no order takes more tests with samples than in roomy code that has no copi
   }
 }
 
+test "nor does any order, where a larger limit would slow it down without samples" {
+  // These copies only fit a limit over the code's size, and then leave the other rules no room.
+  dear = code_of("""
+    if r8 == 0 goto a; if r9 < 5 goto a; act 1 0; a: {"act 2 r0;".repeat(500)}
+    if r9 < 5 goto b; act 3 0; b: r9 = ask 1 0
+    """)
+
+  code = dear
+    + joined_rules(12, k => "if r0 < {20 - k} goto end; act {k} r0; end:")
+    + joined_rules(43, k => "if r3 != 0 goto end; act {k} r0; end:")
+    + code_of("if r0 <= 11 goto end; if r0 > 9 goto end; act 1 0; end:")
+  (roomy, plain) = (optimize(code, code.size), optimize(code, 4100))
+  others = List.filled_by(44, n => sample([n / 2, 0, 0, n % 2]))
+  expect roomy.copied_bytes == 0
+  expect others.any(order => tests_in(plain.code, [order]) > tests_in(roomy.code, [order]))
+
+  orders = List.filled_by(22, total => sample([total, 0, 0, total % 2, 0, 0, 0, 0, 1], 1, [0]))
+  first = each(0, 9, 21)
+  tuned = optimize_for(code, 4100, orders[first..each(first + 1, 22)], ample_steps)
+  expect others.all(order => tests_in(tuned.code, [order]) <= tests_in(roomy.code, [order]))
+}
+
 test "with no samples that count, the result is the roomy code" {
   (rules, orders) = (country_rules(300, 20), [sample([0, 3], 0)])
   Optimized { code, copied_bytes, origins } = optimize(rules, 5400)
