@@ -57,6 +57,16 @@ pub fn in_program(output: Flattened, input: [Instruction]) -> Size {
   max(tally.copied, byte_size(output.program) - byte_size(input))
 }
 
+// Counts a jump that stands in for a test as a version of that test.
+pub fn with_stand_ins(output: Flattened, input_size: Size) -> Size {
+  var tally = Tally.new(input_size)
+  for at, instruction in output.program {
+    tally.add(Piece { origin: output.origins[at], size: instruction.byte_size() })
+  }
+
+  tally.copied
+}
+
 fn byte_size(program: [Instruction]) -> Size {
   proved require size_of(program) <= bytecode.max_code_size
   claim result == size_of(program)

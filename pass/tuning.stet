@@ -58,6 +58,8 @@ fn spend_in_rounds(
   proved require is_within(graph, input, ceiling), bytes_copied(graph, input) == 0, limit <= ceiling
   claim is_within(result, input, ceiling) and bytes_copied(result, input) <= limit
 
+  budget = limit + bytes_spent(graph, input)
+
   // Nothing pays in the first round, which only finds the price to start from.
   var price = F64.max_value(), room: Int = limit
   for _ in 0..max_rounds {
@@ -75,7 +77,7 @@ fn spend_in_rounds(
 
     // The plan only guessed which jumps would be left off. If it was over, the next has that much
     // less.
-    left = limit - bytes_copied(tidied, input)
+    left = min(budget - bytes_spent(tidied, input), limit - bytes_copied(tidied, input))
     if left >= 0 { (graph, room) = (tidied, left) } else { room += left }
   }
 
@@ -91,6 +93,15 @@ fn with_copies(graph: [Block], input: [Instruction], planned: Plan, ceiling: Siz
   swept = sweep.skip_answered_tests(graph, input, spare, 0, planned)
   proof faithful.well_formed_versions_agree(swept, input)
   layout.tidy(swept)
+}
+
+// The rounds pay for jumps that stand in for tests, as their plans do. If those were free, the last
+// few bytes would never run out, and would take a round for each jump.
+fn bytes_spent(graph: [Block], input: [Instruction]) -> Size {
+  proved require is_within(graph, input, copies.among(copies.block_pieces(graph)))
+
+  proof blocks.blocks_only_grow_by_copies(graph, input)
+  copies.with_stand_ins(blocks.flatten(graph, input), input.size)
 }
 
 pub fn bytes_copied(graph: [Block], input: [Instruction]) -> Size {
