@@ -30,7 +30,7 @@ The first seven hold with samples or without, and for every order, sampled or no
 - The roomy code is what `optimize` gives when the limit is the old code's size. If it's no larger
   than the old code, `optimize` gives it at every smaller limit that covers its `copied_bytes`.
 - At a limit below the old code's size, either call may also take the time and memory that making
-  the roomy code does.
+  the roomy code does. `optimize_for` may at any limit.
 - Room goes first to the copies that save the samples the most tests for their bytes, and what they
   can't use goes to other paths. One limit covers both.
 - In code without loops, where the limit covers the samples' path sizes added together, no sample
@@ -52,7 +52,8 @@ The first seven hold with samples or without, and for every order, sampled or no
 - A test that isn't settled is kept, even if both of its sides lead to the same place.
 - A copy needs room for the jump at its end, even if the layout then makes that jump needless. So
   `copied_bytes` can be well under a limit that held the pass back. Copies for samples get that room
-  back, and a run of them needs it just once.
+  back, and a run of them needs it just once. While copies are being chosen, a jump that stands in
+  for a test needs room too.
 - In the text form, a line ends at LF, CR LF or CR, and a label may have spaces before its colon.
 - Code is at most 2^31 - 1 bytes, which is a jump's reach. The pass stays within that whatever the
   limit, `decode` refuses more, and `encode` and `assemble` panic.

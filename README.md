@@ -55,8 +55,8 @@ code's growth if that's more. A jump that stands in for a skipped test repeats n
 
 The *roomy code* is what `optimize` gives when the limit is the old code's size. If it's no larger
 than the old code, you get it at every smaller limit that covers its `copied_bytes`. Rules that only
-need rearranging end up with no copies, so they get it at a limit of 0. These rules each test the
-country, and then act:
+need rearranging repeat nothing, so they get it at a limit of 0, unless their new jumps make it
+larger. These rules each test the country, and then act:
 
 | Rules | Countries | Code | New code at a limit of 0 | Tests for each order | Time |
 |-:|-:|-:|-:|-:|-:|
@@ -131,8 +131,8 @@ took 1,029 at first. To repeat it, build bench/main.stet, and run it with `1000 
 
 | Limit | Tests without samples | Tests with samples | New code | Time |
 |-:|-:|-:|-:|-:|
-| 2.3 KB | 880 | 713 | 25 KB | 0.6 s |
-| 5.8 KB | 802 | 512 | 28 KB | 0.6 s |
+| 2.3 KB | 880 | 712 | 25 KB | 0.6 s |
+| 5.8 KB | 802 | 511 | 28 KB | 0.6 s |
 | 23 KB | 563 | 76 | 44 KB | 1.1 s |
 | 92 KB | 229 | 19 | 111 KB | 1.5 s |
 
@@ -195,7 +195,10 @@ can grow to 1.7 MB. These are the checkout rules of bench/main.stet, whose roomy
 | 500,000 | 12 MB | 12 MB | 19 MB | 516,000 → 274,000 | 14 s |
 
 With samples, the same limits hold on what's known and on loops, but a test can be any distance
-ahead. The choice is greedy, so it needn't be the best, and a larger limit can do a little worse:
+ahead. In code with loops, or below the samples' path sizes, the choice is a greedy guess:
+- A larger limit can do much worse. We gave 80 lists of one to five samples to 300 rules on the
+  country and the total, at limits from 50 to 1,650. For 36 of them, some larger limit gave over 1.5
+  times the tests. The worst was 11 times, from 33 tests at a limit of 350 to 376 at 400.
 - It works in rounds, from the best copies down. There are usually 10 to 30, and at most 100. Each
   runs one sample for each different path, so the call can take hundreds of times as long as
   `optimize`. It may leave the last thousandth of the limit to other paths.
@@ -203,6 +206,8 @@ ahead. The choice is greedy, so it needn't be the best, and a larger limit can d
   one, it may plan for the common ones and a fair draw of the rest. The totals count them all.
 - It looks for far tests along about 32 of the commonest paths that differ. Where such tests are
   dense, it finds only some of them in each round.
+- In code without loops, if the rounds leave a sample an answered test, each sample gets a copy of
+  its whole path instead, provided that those fit. That's what the path sizes pay for.
 
 ## What's proved
 **Of `optimize`,** for any bytes and any limit. The claims are in shortcut.stet and proved.stet, and
@@ -258,8 +263,9 @@ would be too large. `optimize_for` would panic if a sample finished the old code
 - That the pass finds anything to skip, and all that's under "What it finds". A pass that returned
   its input would meet the claims above.
 - That `optimize_for` ends and never panics.
-- That the room goes to the samples' best copies, and the rest to other paths. REVIEWS.md has rules
-  for which it doesn't.
+- That no sample takes an answered test, where the limit covers their path sizes. With less room,
+  that it goes to the samples' best copies and the rest to other paths, which isn't always so.
+- That no order takes more tests with samples than in roomy code that has no copied bytes.
 - That the new code doesn't depend on the samples' order, or on whether equal ones are listed apart,
   and that it's `optimize`'s code if there are no samples.
 - The text form: that `assemble` reads each line rightly, and that a listing assembles to the same
@@ -272,6 +278,6 @@ The tests also check the proved rules again, on the code as it's built. Thousand
 run before and after the pass, with samples and without, in that separate interpreter. They include
 tangled and long loops, high registers, and constants at the ends of 32 bits, and their copies are
 also counted without `origins`. Other tests check that a path which skips a test on its own still
-does when other paths meet it, and wherever its rare cases are placed. The scripts in test/ optimize
-thousands of rules, with loops, all 256 registers and thousands of samples, and measure memory and
-time.
+does when other paths meet it, and wherever its rare cases are placed. A second model works out
+which tests a sample's path has answered, on drawn rules. The scripts in test/ optimize thousands of
+rules, with loops, all 256 registers and thousands of samples, and measure memory and time.

@@ -12,6 +12,7 @@ table Trial   | seconds: Int | megabytes: Int {
   many_orders | 10           | 80
   equal_laps  | 30           | 30
   varied_laps | 30           | 30
+  long_path   | 30           | 60
 }
 
 fn sample(start: [Int], count: u32) -> Sample {
@@ -64,6 +65,13 @@ fn varied_laps() {
   if tuned.old_tests - tuned.new_tests < 490_000 { panic("half of the laps should skip a test") }
 }
 
+// The limit is just the sample's path size.
+fn long_path() {
+  rules = joined_rules(10_000, k => "if r{k % 200} == 0 goto a{k}\nact {k} r0\na{k}:")
+  tuned = optimize_for(assembly.assemble(rules), 42_805, [sample(List.filled(200, 1), 1)], 99_999)
+  if tuned.new_tests != 200 { panic("the sample takes {tuned.new_tests} tests") }
+}
+
 fn main() {
   [name] = Env.args() else panic("the argument is a trial")
   trial = Trial.from_name("{name}") else panic("there's no such trial")
@@ -71,6 +79,7 @@ fn main() {
     :many_orders => many_orders()
     :equal_laps => equal_laps()
     :varied_laps => varied_laps()
+    :long_path => long_path()
   }
 
   :ok(micros, _, peak) = Process.resource_usage() else panic("the system reports its usage")
