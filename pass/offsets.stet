@@ -145,10 +145,6 @@ fn Facts.narrow_base(edit self, register: Register, possible: Orders, number: In
     sources = @values(register).combined(:subtract, Values.only(offset.amount))
     prove every state: Registers {
       if @hold(state) { sources.has(state[offset.base]) }
-    } by {
-      if @hold(state) {
-        prove machine.compute(state[register], :subtract, offset.amount) == state[offset.base]
-      }
     }
 
     @narrow(offset.base, only_equal, sources)
