@@ -23,7 +23,7 @@ fn guard(knowledge: Knowledge, rule: Int, target: Str) -> Text {
     :long_lists => "if r{2 + rule / 250} == {2 * rule} goto {target}"
     :many_ranges => "if r{2 + rule % 254} < {rule} goto {target}"
     :many_equals => "r{3 + rule % 253} = r2\nif r2 == {2 * rule} goto {target}"
-    :many_sums => "r{3 + rule % 32} = r2 + 1\nif r{3 + rule % 32} == {2 * rule} goto {target}"
+    :many_sums => "r{3 + rule % 8} = r2 + 1\nif r{3 + rule % 8} == {2 * rule} goto {target}"
   }
 }
 
