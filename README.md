@@ -123,7 +123,8 @@ limit 18: 400 tests become 300
 - A sample's *path size* is the bytes of the instructions that it runs, less the tests that its path
   has already answered, plus 5 for a jump. In code without loops, if the limit covers the samples'
   path sizes added together, no sample takes a test that its path has answered. Samples on the same
-  path count once, and the limits on what's known, under "What it finds", still hold.
+  path, where every test comes out the same for both, count once. The limits on what's known, under
+  "What it finds", still hold.
 
 These are 1,000 of the benchmark's checkout rules, in 23 KB, for a shop that gets nine orders in ten
 from one country. It gives 1,000 samples, and the tests are the average of 100 other orders, which
@@ -158,7 +159,8 @@ Without samples, the nearest tests get their copies first, all over the program.
 reached is dropped. The pass is a heuristic, and leaves some answered tests in place:
 - It copies for the 16 nearest different tests ahead, and sees those through register copies. It
   also sees a test against a number through adding or subtracting a constant, or multiplying by a
-  positive one, if the path's range shows that this can't wrap.
+  positive one, if the path's range shows that this can't wrap. So `total < 2000` doesn't settle
+  `total - 500 < 9000` until some test gives the total a floor.
 - Where a register is another plus or minus a number, as after `r9 = r0 - 500`, testing either
   against a number settles as much as testing the other would, if the path's range of either shows
   that this can't wrap. That carries through copies and further sums, and ends when either changes,
