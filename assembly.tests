@@ -36,6 +36,14 @@ test "a mistake is reported with its line" {
   expect assemble("a:\nstop\na:") fails SyntaxError { line: 3, problem: :repeated_label("a") }
 }
 
+fn message_for(source: Str) -> Text {
+  _ = assemble(source) catch mistake { return "{mistake}" }
+  panic("the source should have a mistake")
+}
+
+expect message_for("a:\ngoto b") == "line 2: there's no label b"
+expect message_for("r256 = 1") == "line 1: r256 isn't a register from r0 to r255"
+
 test "a space before a label's colon isn't part of its name" {
   expect assemble("goto a\na :\nact 1 0\na:") fails SyntaxError {
     line: 4,

@@ -1,5 +1,6 @@
 import ./assembly
 import ./machine
+import ./tests/shop { ample_steps, sample }
 
 // Assembles lines that are separated by semicolons, where a label can share its line.
 fn code_of(source: Str) -> List<u8> {
@@ -67,6 +68,14 @@ test "a test stays if its operand has changed" {
   change = each("r0 = ask 3 0", "r0 = r0 - 1", "r1 = r2")
   source = "if r0 < r1 goto a; act 1 0; a: {change}; if r0 < r1 goto b; act 2 0; b:"
   expect optimized(source, each(0, 999)) == listing(source)
+}
+
+test "a test that isn't settled stays, though both of its sides lead to the same place" {
+  (code, byte_limit) = (code_of("if r0 < 5 goto a; a: act 1 r0"), each(0, 100))
+  expect code.size == 18 and optimize(code, byte_limit).code == code
+
+  found = optimize_for(code, byte_limit, [sample([])], ample_steps)
+  expect found.code == code and found.old_tests == 1 and found.new_tests == 1
 }
 
 test "a loop keeps the facts about what it doesn't change, and only those" {
@@ -165,6 +174,24 @@ test "room isn't wasted on more copies than can be finished" {
   program = bytecode.decode(optimize(round + round, 3000).code)
   var registers = [0; bytecode.register_count]
   expect machine.run(program, edit registers, 99, (_, _) => 0).tests < 32
+}
+
+fn message_of(call: fn() fails Damaged | Unfinished) -> Text {
+  call() catch failure { return "{failure}" }
+  panic("the call should have failed")
+}
+
+test "both calls say what the damage is, and where" {
+  cases: List<(List<u8>, Text)> = [
+    ([0, 5, 1], "the instruction at byte 1 is incomplete"),
+    ([0, 255], "byte 1 isn't an opcode"),
+    ([0, 2, 1, 0, 0, 0], "the instruction at byte 1 leads to no instruction"),
+  ]
+
+  for (code, message) in cases {
+    expect message_of(() => _ = optimize(code, 99)) == message
+    expect message_of(() => _ = optimize_for(code, 99, [sample([])], ample_steps)) == message
+  }
 }
 
 expect optimize([], 99).code.is_empty()

@@ -42,6 +42,33 @@ test "a discount that might wrap settles nothing" {
   expect run.steps.all(step => step.action is none)
 }
 
+fn discount_before_loop(change: Str) -> List<u8> {
+  guard() + code_of("""
+    r9 = r0 - 500
+    top: if r9 < 1000 goto next; if r0 < 1500 goto next; act 1 r0
+    next: {change}; r5 = r5 - 1; if r5 > 0 goto top
+    """)
+}
+
+fn action_count(code: [u8], start: [Int]) -> Int {
+  model.run(bytecode.decode(code), start, [], ample_steps).steps
+    .count(step => step.action is not none)
+}
+
+test "a sum that's worked out before a loop settles a test within it" {
+  (code, order) = (discount_before_loop(""), sample([1500, 0, 0, 0, 0, 3]))
+  new_code = optimize(code, each(0, 100)).code
+  expect code.size == 89 and new_code.size == 75
+  expect tests_in(code, [order]) == 11 and tests_in(new_code, [order]) == 8
+  expect action_count(new_code, order.registers) == 3
+}
+
+test "a sum settles nothing in a loop that changes its base" {
+  (code, order) = (discount_before_loop("r0 = r0 - 1"), sample([1500, 0, 0, 0, 0, 3]))
+  expect code.size == 96 and optimize(code, each(0, 100)).code == code
+  expect action_count(code, order.registers) == 1
+}
+
 fn bounded(register: Int) -> Text { "if r{register} < 0 goto end; if r{register} > 20 goto end;" }
 
 fn random_symbol(edit rng: Rng) -> Str { Comparison.all[rng.below(6)].symbol }

@@ -44,6 +44,16 @@ test "a sample that meets every rule tests each flag once" {
   expect tuned(code, byte_limit, [sample(List.filled(flags, 1))]).new_tests == flags
 }
 
+test "samples that differ only in the host's answers are on different paths" {
+  code = joined_rules(20, n => "r{n} = ask 1 r0")
+    + joined_rules(300, k => "if r{k % 20} == 0 goto end; act {k} r0; end:")
+  orders = [sample([], 3, List.filled(20, 1)), sample([], 2, List.filled(20, 0))]
+
+  // The limit is their two path sizes.
+  found = tuned(code, 1585 + 385, orders)
+  expect code.size == 5500 and found.old_tests == 1500 and found.new_tests == 100
+}
+
 const register_count = 6
 const value_count = 12
 

@@ -1,7 +1,7 @@
 // Checks how optimize_for runs its samples: what it counts, and when it fails.
 
 import ../bytecode { Damaged }
-import ../samples { Unfinished }
+import ../samples { Sample, Unfinished }
 import ../shortcut { optimize, optimize_for }
 import ./shop { code_of, rules_with_a_loop, sample, three_laps }
 
@@ -54,6 +54,19 @@ test "a sample that lacks both steps and answers fails for the one that it needs
 test "a sample with a count of 0 isn't run" {
   tuned = optimize_for(code_of("top: if r0 == 0 goto top"), 9, [sample([], 0)], 5)
   expect tuned.old_tests == 0 and tuned.new_tests == 0
+}
+
+fn total_or_failure(orders: [Sample], max_steps: Size) -> Text {
+  program = bytecode.decode(code_of("top: r0 = ask 1 r0; if r0 > 0 goto top"))
+  total = samples.total_tests(program, orders, max_steps) catch failure { return "{failure}" }
+  "{total}"
+}
+
+test "total_tests can be called directly, and says which sample ran out of what" {
+  orders = [sample([], 7, [5, 5, 0]), sample([], 0), sample([], 1, [5])]
+  expect total_or_failure(orders[..2], 6) == "21"
+  expect total_or_failure(orders[..2], 5) == "sample 0 ran out of steps"
+  expect total_or_failure(orders, 6) == "sample 2 ran out of answers"
 }
 
 expect "{Unfinished { position: 2, ran_out_of: :answers }}" == "sample 2 ran out of answers"
