@@ -7,7 +7,7 @@ import ../bytecode { Condition, Instruction, Operand, Register, Statement }
 import ../machine { Registers, value_of }
 import ./faithful { after_body }
 import ./loops { changed_at }
-import ./orders { Orders, any_order, only_equal }
+import ./orderings { Orderings, any_ordering, only_equal }
 import ./values { Values, anything }
 
 // Older relations are forgotten, since the list is searched and copied at every test.
@@ -18,7 +18,7 @@ const max_relations = 64
 const max_new_gaps = 512
 
 type Range { register: Register, values: Values }
-type Relation { left: Register, right: Register, orders: Orders }
+type Relation { left: Register, right: Register, orderings: Orderings }
 
 // Registers that are known to be equal have the same leader, which is one of them. The other lists
 // name only leaders, so what's learned about one register applies to all of its equals. Every
@@ -46,7 +46,7 @@ pub fn Facts.answer(self, condition: Condition) -> Bool? {
     if @hold(state) and result is some(forced) { is_met(condition, state) == forced }
   }
 
-  @orders(condition.left, condition.right).answer(condition.comparison)
+  @orderings(condition.left, condition.right).answer(condition.comparison)
 }
 
 // How many gaps `answer` goes through, to see whether a condition's two registers may be equal.
@@ -66,8 +66,8 @@ pub fn Facts.assume(edit self, condition: Condition, answer: Bool) {
     if (old self).hold(state) and is_met(condition, state) == answer { @hold(state) }
   }
 
-  possible = @orders(condition.left, condition.right)
-    .intersection(Orders.giving(condition.comparison, answer))
+  possible = @orderings(condition.left, condition.right)
+    .intersection(Orderings.giving(condition.comparison, answer))
   left = @leader(condition.left)
   @narrow(left, possible, @operand_values(condition.right))
   if condition.right is :constant(number) { @narrow_base(left, possible, number) }
@@ -80,7 +80,7 @@ pub fn Facts.assume(edit self, condition: Condition, answer: Bool) {
     @replace_leader(right, left)
   } else {
     @narrow(right, possible.flipped(), @latest_values(left))
-    @relate(Relation { left, right, orders: possible })
+    @relate(Relation { left, right, orderings: possible })
   }
 }
 
@@ -190,38 +190,40 @@ fn Facts.set_union(edit self, leader: Register, a: Values, b: Values, edit spare
 
 // Weakens a relation until it holds on another path too.
 fn Relation.widened(self, path: Facts) -> Relation {
-  Relation { ..self, orders: @orders.union(path.orders(@left, :register(@right))) }
+  Relation { ..self, orderings: @orderings.union(path.orderings(@left, :register(@right))) }
 }
 
-fn Facts.orders(self, left: Register, right: Operand) -> Orders {
+fn Facts.orderings(self, left: Register, right: Operand) -> Orderings {
   claim every state: Registers {
     if @hold(state) { result.allows(state[left], value_of(right, state)) }
   }
 
   match right {
-    :constant(value) => @values(left).orders_to(value).intersection(@orders_by_base(left, value))
+    :constant(value) =>
+      @values(left).orderings_to(value).intersection(@orderings_by_base(left, value))
     :register(other) if @are_equal(left, other) => only_equal
     :register(other) => {
-      known =
-        @values(left).orders(@values(other)).intersection(@related(@leader(left), @leader(other)))
+      known = @values(left)
+        .orderings(@values(other))
+        .intersection(@related(@leader(left), @leader(other)))
       if @offsets.is_empty() { return known }
-      known.intersection(@latest_ends(left).orders(@latest_ends(other)))
+      known.intersection(@latest_ends(left).orderings(@latest_ends(other)))
     }
   }
 }
 
 // What the relations alone say about two leaders.
-fn Facts.related(self, left: Register, right: Register) -> Orders {
+fn Facts.related(self, left: Register, right: Register) -> Orderings {
   claim every state: Registers {
     if @hold(state) { result.allows(state[left], state[right]) }
   }
 
-  var possible = any_order
+  var possible = any_ordering
   for relation in @relations {
     if relation.left == left and relation.right == right {
-      possible = possible.intersection(relation.orders)
+      possible = possible.intersection(relation.orderings)
     } else if relation.left == right and relation.right == left {
-      possible = possible.intersection(relation.orders.flipped())
+      possible = possible.intersection(relation.orderings.flipped())
     }
   }
 
@@ -236,9 +238,9 @@ fn Facts.relate(edit self, relation: Relation) {
 
   (left, right) = (@leader(relation.left), @leader(relation.right))
   known = @related(left, right)
-  if known.intersection(relation.orders) == known { return }
+  if known.intersection(relation.orderings) == known { return }
   if @relations.size >= max_relations { @relations.remove(0) }
-  @relations.push(Relation { left, right, orders: relation.orders })
+  @relations.push(Relation { left, right, orderings: relation.orderings })
 }
 
 fn Facts.leader(self, register: Register) -> Register { @leaders.get(register) else register }
@@ -340,7 +342,7 @@ fn Facts.assign(edit self, register: Register, take known: Values) {
   @set_values(register, known)
 }
 
-fn Facts.narrow(edit self, leader: Register, possible: Orders, others: Values) {
+fn Facts.narrow(edit self, leader: Register, possible: Orderings, others: Values) {
   claim every state: Registers {
     every other: Int {
       if (old self).hold(state) and others.has(other) and possible.allows(state[leader], other) {
@@ -365,7 +367,7 @@ pub spec fn Facts.hold(self, state: Registers) -> Bool {
 }
 
 spec fn Relation.holds(self, state: Registers) -> Bool {
-  @orders.allows(state[@left], state[@right])
+  @orderings.allows(state[@left], state[@right])
 }
 
 // Whether the facts say nothing about a register.

@@ -121,18 +121,18 @@ fn Facts.cannot_wrap(self, offset: Offset) -> Bool {
 }
 
 // What a register's base says about how it stands to a number.
-fn Facts.orders_by_base(self, register: Register, number: Int) -> Orders {
+fn Facts.orderings_by_base(self, register: Register, number: Int) -> Orderings {
   claim every state: Registers {
     if @hold(state) { result.allows(state[register], number) }
   }
 
-  offset = @offset_of(register) else return any_order
-  moved = number.checked_sub(offset.amount) else return any_order
-  if @cannot_wrap(offset) { @values(offset.base).orders_to(moved) } else { any_order }
+  offset = @offset_of(register) else return any_ordering
+  moved = number.checked_sub(offset.amount) else return any_ordering
+  if @cannot_wrap(offset) { @values(offset.base).orderings_to(moved) } else { any_ordering }
 }
 
 // Passes on to a register's base how the register stands to a number.
-fn Facts.narrow_base(edit self, register: Register, possible: Orders, number: Int) {
+fn Facts.narrow_base(edit self, register: Register, possible: Orderings, number: Int) {
   claim every state: Registers {
     if (old self).hold(state) and possible.allows(state[register], number) { @hold(state) }
   }

@@ -3,7 +3,7 @@
 
 import ../bytecode { Operation }
 import ../machine
-import ./orders { Orders }
+import ./orderings { Orderings }
 
 // Further gaps are forgotten, so that a long list of unequal tests isn't quadratic. There's room
 // to rule out every country.
@@ -35,12 +35,12 @@ pub fn Values.has(self, value: Int) -> Bool {
 pub fn Values.are_within(self, low: Int, high: Int) -> Bool { low <= @low and @high <= high }
 
 // How one of these values may stand to a number.
-pub fn Values.orders_to(self, number: Int) -> Orders {
+pub fn Values.orderings_to(self, number: Int) -> Orderings {
   claim every x: Int {
     if @has(x) { result.allows(x, number) }
   }
 
-  Orders {
+  Orderings {
     less: @low < number,
     equal: @low <= number <= @high and not @is_in_gap(number),
     greater: @high > number,
@@ -53,16 +53,16 @@ fn Values.is_in_gap(self, number: Int) -> Bool {
 }
 
 // How one of these values may stand to one of the others.
-pub fn Values.orders(self, other: Values) -> Orders {
+pub fn Values.orderings(self, other: Values) -> Orderings {
   claim every x: Int {
     every y: Int {
       if @has(x) and other.has(y) { result.allows(x, y) }
     }
   }
 
-  if other.low == other.high { return @orders_to(other.low) }
+  if other.low == other.high { return @orderings_to(other.low) }
 
-  Orders { less: @low < other.high, equal: @overlap(other).is_found, greater: @high > other.low }
+  Orderings { less: @low < other.high, equal: @overlap(other).is_found, greater: @high > other.low }
 }
 
 // Looks for a value that both may hold, going up through the gaps until it finds one.
@@ -91,23 +91,23 @@ pub fn Values.overlap(self, other: Values) -> Overlap {
   Overlap { is_found: false, gaps_passed }
 }
 
-// Keeps the values that stand in one of these orders to one of the others.
-pub fn Values.narrow(edit self, orders: Orders, other: Values) {
+// Keeps the values that stand in one of these orderings to one of the others.
+pub fn Values.narrow(edit self, orderings: Orderings, other: Values) {
   claim every x: Int {
     every y: Int {
-      if (old self).has(x) and other.has(y) and orders.allows(x, y) { @has(x) }
+      if (old self).has(x) and other.has(y) and orderings.allows(x, y) { @has(x) }
     }
   }
 
-  if not orders.less and not orders.greater {
+  if not orderings.less and not orderings.greater {
     @intersect(other)
-  } else if not orders.less {
+  } else if not orderings.less {
     @keep_between(other.low, Int.max_value())
-    if not orders.equal { @remove(Gap { first: other.low, last: other.low }) }
-  } else if not orders.greater {
+    if not orderings.equal { @remove(Gap { first: other.low, last: other.low }) }
+  } else if not orderings.greater {
     @keep_between(Int.min_value(), other.high)
-    if not orders.equal { @remove(Gap { first: other.high, last: other.high }) }
-  } else if not orders.equal and other.low == other.high {
+    if not orderings.equal { @remove(Gap { first: other.high, last: other.high }) }
+  } else if not orderings.equal and other.low == other.high {
     @remove(Gap { first: other.low, last: other.low })
   }
 }

@@ -40,26 +40,31 @@ test "a small set includes just its subsets" {
   })
 }
 
-test "the orders of small sets are exact" {
+test "the orderings of small sets are exact" {
   each_pair_of_sets((xs, ys) => {
-    expected = Orders {
+    expected = Orderings {
       less: xs.any(x => ys.any(y => x < y)),
       equal: xs.any(x => ys.has(x)),
       greater: xs.any(x => ys.any(y => x > y)),
     }
 
-    expect values_of(xs).orders(values_of(ys)) == expected
-    if ys is [only] { expect values_of(xs).orders_to(only) == expected }
+    expect values_of(xs).orderings(values_of(ys)) == expected
+    if ys is [only] { expect values_of(xs).orderings_to(only) == expected }
   })
 }
 
 test "narrowing a small set is exact" {
-  orders = Orders { less: each(false, true), equal: each(false, true), greater: each(false, true) }
-  if not (orders.less or orders.equal or orders.greater) { return }
+  orderings = Orderings {
+    less: each(false, true),
+    equal: each(false, true),
+    greater: each(false, true),
+  }
+
+  if not (orderings.less or orderings.equal or orderings.greater) { return }
   each_pair_of_sets((xs, ys) => {
     var values = values_of(xs)
-    values.narrow(orders, values_of(ys))
-    kept = xs.filter(x => ys.any(y => orders.allows(x, y)))
+    values.narrow(orderings, values_of(ys))
+    kept = xs.filter(x => ys.any(y => orderings.allows(x, y)))
     if kept.is_empty() { expect values.low > values.high } else { expect values == values_of(kept) }
   })
 }
@@ -70,7 +75,8 @@ test "arithmetic that keeps a small set's order keeps all that's known of it" {
     xs = members(-2, bits)
     results = values_of(xs).combined(operation, Values.only(number))
     for x in -3..=3 {
-      expect results.orders_to(machine.compute(x, operation, number)) == values_of(xs).orders_to(x)
+      expect results.orderings_to(machine.compute(x, operation, number))
+        == values_of(xs).orderings_to(x)
     }
   }
 }
@@ -90,7 +96,7 @@ expect Values.between(-2, 3).combined(:multiply, Values.between(-7, 4)) == Value
 test "past the limit on gaps, no possible value is lost" {
   var odd = anything, even = Values.only(0)
   for i in 0..2 * max_gaps {
-    odd.narrow(Orders.giving(:equal, false), Values.only(2 * i))
+    odd.narrow(Orderings.giving(:equal, false), Values.only(2 * i))
     even = even.union(Values.only(2 * i))
   }
 
