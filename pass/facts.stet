@@ -1,6 +1,6 @@
 // What's known about the registers at one point on a path.
 
-part offsets
+part sums
 
 import ../behavior { State, is_met }
 import ../bytecode { Condition, Instruction, Operand, Register, Statement }
@@ -26,7 +26,7 @@ type Relation { left: Register, right: Register, orderings: Orderings }
 pub type Facts {
   leaders: List<Register> = [],      // A register beyond the end of this list leads itself.
   ranges: List<Frozen<Range>> = [],  // These are sorted by register.
-  offsets: List<Offset> = [],        // So are these, and a register has at most one.
+  sums: List<Sum> = [],              // So are these, and a register has at most one.
   relations: List<Relation> = [],
 }
   claim @leaders.size <= bytecode.register_count
@@ -76,7 +76,7 @@ pub fn Facts.assume(edit self, condition: Condition, answer: Bool) {
   right = @leader(register)
   if possible == only_equal {
     if left == right { return }
-    if @offset_of(left) is not none { @offsets.retain(offset => offset.register != right) }
+    if @sum_of(left) is not none { @sums.retain(sum => sum.register != right) }
     @replace_leader(right, left)
   } else {
     @narrow(right, possible.flipped(), @latest_values(left))
@@ -102,9 +102,9 @@ pub fn Facts.apply(edit self, statement: Statement) {
       @set_leader(destination, @leader(source))
     }
     :compute(destination, left, operation, right) => {
-      offset = @offset_after(statement)
+      sum = @sum_after(statement)
       @assign(destination, @latest_values(left).combined(operation, @operand_values(right)))
-      if offset is some(made) { @add_offset(made) }
+      if sum is some(made) { @add_sum(made) }
     }
   }
 }
@@ -129,7 +129,7 @@ pub fn Facts.forget(edit self, register: Register) {
   if register < @leaders.size { @leaders[register] = register }
   @set_values(register, anything)
   @relations.retain(relation => relation.left != register and relation.right != register)
-  @offsets.retain(offset => offset.register != register and offset.base != register)
+  @sums.retain(sum => sum.register != register and sum.base != register)
 }
 
 // Returns facts that hold on both of two paths.
@@ -173,8 +173,8 @@ pub fn Facts.joined(self, other: Facts) -> Facts {
     for relation in other.relations { joined.relate(relation.widened(self)) }
   }
 
-  joined.offsets = copy @offsets
-  if @offsets != other.offsets { joined.offsets.retain(offset => other.has_offset(offset)) }
+  joined.sums = copy @sums
+  if @sums != other.sums { joined.sums.retain(sum => other.has_sum(sum)) }
   joined
 }
 
@@ -206,7 +206,7 @@ fn Facts.orderings(self, left: Register, right: Operand) -> Orderings {
       known = @values(left)
         .orderings(@values(other))
         .intersection(@related(@leader(left), @leader(other)))
-      if @offsets.is_empty() { return known }
+      if @sums.is_empty() { return known }
       known.intersection(@latest_ends(left).orderings(@latest_ends(other)))
     }
   }
@@ -266,7 +266,7 @@ fn Facts.set_leader(edit self, register: Register, leader: Register) {
   @leaders[register] = leader
 }
 
-// Gives a leader's followers, relations and offsets to an equal register, and drops its range.
+// Gives a leader's followers, relations and sums to an equal register, and drops its range.
 fn Facts.replace_leader(edit self, former: Register, heir: Register) {
   claim every state: Registers {
     if (old self).hold(state) and state[former] == state[heir] { @hold(state) }
@@ -287,12 +287,12 @@ fn Facts.replace_leader(edit self, former: Register, heir: Register) {
     if relation.right == former { relation.right = heir }
   }
 
-  for edit offset in @offsets {
-    if offset.register == former { offset.register = heir }
-    if offset.base == former { offset.base = heir }
+  for edit sum in @sums {
+    if sum.register == former { sum.register = heir }
+    if sum.base == former { sum.base = heir }
   }
 
-  @offsets.sort_by(offset => offset.register)
+  @sums.sort_by(sum => sum.register)
 }
 
 fn Facts.values(self, register: Register) -> read Values {
@@ -363,7 +363,7 @@ pub spec fn Facts.hold(self, state: Registers) -> Bool {
   (every at, leader in @leaders { at < state.size and state[at] == state[leader] })
     and (every range in @ranges { range.values.has(state[range.register]) })
     and (every relation in @relations { relation.holds(state) })
-    and every offset in @offsets { offset.holds(state) }
+    and every sum in @sums { sum.holds(state) }
 }
 
 spec fn Relation.holds(self, state: Registers) -> Bool {
@@ -375,7 +375,7 @@ pub spec fn Facts.ignore(self, register: Register) -> Bool {
   (every at, leader in @leaders { (at == register) == (leader == register) })
     and (every range in @ranges { range.register != register })
     and (every relation in @relations { relation.left != register and relation.right != register })
-    and every offset in @offsets { offset.register != register and offset.base != register }
+    and every sum in @sums { sum.register != register and sum.base != register }
 }
 
 // Whether a statement can take the registers from one state to the next. A host can answer

@@ -5,26 +5,24 @@
 part of facts
 
 // The sum wraps at 64 bits, so it's true whatever the base's range is.
-type Offset { register: Register, base: Register, amount: Int }
+type Sum { register: Register, base: Register, amount: Int }
 
-fn Facts.offset_of(self, register: Register) -> Offset? {
+fn Facts.sum_of(self, register: Register) -> Sum? {
   claim every state: Registers {
-    if @hold(state) and result is some(offset) {
-      state[register] == state[offset.base] +% offset.amount
-    }
+    if @hold(state) and result is some(sum) { state[register] == state[sum.base] +% sum.amount }
   }
 
   leader = @leader(register)
-  nearest = try @offsets.get(@offsets.partition_point(offset => offset.register < leader))
+  nearest = try @sums.get(@sums.partition_point(sum => sum.register < leader))
   if nearest.register == leader { nearest } else { none }
 }
 
-// Returns the offset that a statement's destination has after it.
-fn Facts.offset_after(self, statement: Statement) -> Offset? {
+// Returns the sum that a statement's destination has after it.
+fn Facts.sum_after(self, statement: Statement) -> Sum? {
   claim every state: Registers {
     every next: Registers {
-      if @hold(state) and leads_to(state, statement, next) and result is some(offset) {
-        offset.holds(next)
+      if @hold(state) and leads_to(state, statement, next) and result is some(sum) {
+        sum.holds(next)
       }
     }
   }
@@ -36,23 +34,23 @@ fn Facts.offset_after(self, statement: Statement) -> Offset? {
     :multiply => return none
   }
 
-  if source != register { return Offset { register, base: source, amount } }
+  if source != register { return Sum { register, base: source, amount } }
 
   // The old value is gone, so the base has to be another register that it was tied to.
   equal = if @leader(source) != source { some(@leader(source)) } else { @follower(source) }
-  if equal is some(base) { return Offset { register, base, amount } }
+  if equal is some(base) { return Sum { register, base, amount } }
   (base, total) = @on_first_base(source, amount)
-  if base == register { none } else { Offset { register, base, amount: total } }
+  if base == register { none } else { Sum { register, base, amount: total } }
 }
 
-fn Facts.add_offset(edit self, offset: Offset) {
+fn Facts.add_sum(edit self, sum: Sum) {
   claim every state: Registers {
-    if (old self).hold(state) and offset.holds(state) { @hold(state) }
+    if (old self).hold(state) and sum.holds(state) { @hold(state) }
   }
 
-  (base, amount) = @on_first_base(offset.base, offset.amount)
-  at = @offsets.partition_point(other => other.register < offset.register)
-  @offsets.insert(at, Offset { ..offset, base, amount })
+  (base, amount) = @on_first_base(sum.base, sum.amount)
+  at = @sums.partition_point(other => other.register < sum.register)
+  @sums.insert(at, Sum { ..sum, base, amount })
 }
 
 // Restates a sum of a sum as one on the first's base, unless the second might undo a wrap in the
@@ -62,7 +60,7 @@ fn Facts.on_first_base(self, register: Register, amount: Int) -> (Register, Int)
     if @hold(state) { state[result.0] +% result.1 == state[register] +% amount }
   }
 
-  if @offset_of(register) is some(first)
+  if @sum_of(register) is some(first)
       and (first.amount.sign() * amount.sign() >= 0 or @cannot_wrap(first)) {
     return (first.base, first.amount +% amount)
   }
@@ -80,44 +78,40 @@ fn Facts.replace_base(edit self, former: Register) {
     if (old self).ignore(other) { @ignore(other) }
   }
 
-  heir = copy (@offsets.first_where(offset => offset.base == former) else return)
+  heir = copy (@sums.first_where(sum => sum.base == former) else return)
   @set_values(heir.register, @latest_values(heir.register))
-  @offsets = @offsets.map(offset => if offset.base == former and offset != heir {
-    Offset { ..offset, base: heir.register, amount: offset.amount -% heir.amount }
+  @sums = @sums.map(sum => if sum.base == former and sum != heir {
+    Sum { ..sum, base: heir.register, amount: sum.amount -% heir.amount }
   } else {
-    offset
+    sum
   })
 }
 
-// Whether these facts tie an offset's two registers in the same way.
-fn Facts.has_offset(self, offset: Offset) -> Bool {
+// Whether these facts tie a sum's two registers in the same way.
+fn Facts.has_sum(self, sum: Sum) -> Bool {
   claim every state: Registers {
-    if @hold(state) and result { offset.holds(state) }
+    if @hold(state) and result { sum.holds(state) }
   }
 
-  (base, amount) = @base_and_amount(offset.register)
-  (other_base, other_amount) = @base_and_amount(offset.base)
-  base == other_base and amount == other_amount +% offset.amount
+  (base, amount) = @base_and_amount(sum.register)
+  (other_base, other_amount) = @base_and_amount(sum.base)
+  base == other_base and amount == other_amount +% sum.amount
 }
 
 fn Facts.base_and_amount(self, register: Register) -> (Register, Int) {
-  if @offset_of(register) is some(offset) {
-    (offset.base, offset.amount)
-  } else {
-    (@leader(register), 0)
-  }
+  if @sum_of(register) is some(sum) { (sum.base, sum.amount) } else { (@leader(register), 0) }
 }
 
-fn Facts.cannot_wrap(self, offset: Offset) -> Bool {
+fn Facts.cannot_wrap(self, sum: Sum) -> Bool {
   claim every state: Registers {
     if @hold(state) and result {
-      state[offset.base] +% offset.amount == state[offset.base] + offset.amount
+      state[sum.base] +% sum.amount == state[sum.base] + sum.amount
     }
   }
 
-  low = Int.min_value().saturating_sub(offset.amount)
-  high = Int.max_value().saturating_sub(offset.amount)
-  @values(offset.base).are_within(low, high)
+  low = Int.min_value().saturating_sub(sum.amount)
+  high = Int.max_value().saturating_sub(sum.amount)
+  @values(sum.base).are_within(low, high)
 }
 
 // What a register's base says about how it stands to a number.
@@ -126,9 +120,9 @@ fn Facts.orderings_by_base(self, register: Register, number: Int) -> Orderings {
     if @hold(state) { result.allows(state[register], number) }
   }
 
-  offset = @offset_of(register) else return any_ordering
-  moved = number.checked_sub(offset.amount) else return any_ordering
-  if @cannot_wrap(offset) { @values(offset.base).orderings_to(moved) } else { any_ordering }
+  sum = @sum_of(register) else return any_ordering
+  moved = number.checked_sub(sum.amount) else return any_ordering
+  if @cannot_wrap(sum) { @values(sum.base).orderings_to(moved) } else { any_ordering }
 }
 
 // Passes on to a register's base how the register stands to a number.
@@ -137,17 +131,17 @@ fn Facts.narrow_base(edit self, register: Register, possible: Orderings, number:
     if (old self).hold(state) and possible.allows(state[register], number) { @hold(state) }
   }
 
-  offset = @offset_of(register) else return
-  if @cannot_wrap(offset) and number.checked_sub(offset.amount) is some(moved) {
-    @narrow(offset.base, possible, Values.only(moved))
+  sum = @sum_of(register) else return
+  if @cannot_wrap(sum) and number.checked_sub(sum.amount) is some(moved) {
+    @narrow(sum.base, possible, Values.only(moved))
   } else {
     // The register's own range may show that nothing wraps.
-    sources = @values(register).combined(:subtract, Values.only(offset.amount))
+    sources = @values(register).combined(:subtract, Values.only(sum.amount))
     prove every state: Registers {
-      if @hold(state) { sources.has(state[offset.base]) }
+      if @hold(state) { sources.has(state[sum.base]) }
     }
 
-    @narrow(offset.base, only_equal, sources)
+    @narrow(sum.base, only_equal, sources)
   }
 }
 
@@ -157,10 +151,10 @@ fn Facts.latest_values(self, register: Register) -> Values {
     if @hold(state) { result.has(state[register]) }
   }
 
-  offset = @offset_of(register) else return @values(register)
-  var sums = @values(offset.base).combined(:add, Values.only(offset.amount))
-  if not @values(register).include(sums) { sums.narrow(only_equal, @values(register)) }
-  sums
+  sum = @sum_of(register) else return @values(register)
+  var latest = @values(sum.base).combined(:add, Values.only(sum.amount))
+  if not @values(register).include(latest) { latest.narrow(only_equal, @values(register)) }
+  latest
 }
 
 // The same without their gaps, which is quick however many there are.
@@ -170,12 +164,12 @@ fn Facts.latest_ends(self, register: Register) -> Values {
   }
 
   var ends = @values(register).without_gaps()
-  if @offset_of(register) is some(offset) {
-    sums = @values(offset.base).without_gaps().combined(:add, Values.only(offset.amount))
-    ends.narrow(only_equal, sums)
+  if @sum_of(register) is some(sum) {
+    from_base = @values(sum.base).without_gaps().combined(:add, Values.only(sum.amount))
+    ends.narrow(only_equal, from_base)
   }
 
   ends
 }
 
-spec fn Offset.holds(self, state: Registers) -> Bool { state[@register] == state[@base] +% @amount }
+spec fn Sum.holds(self, state: Registers) -> Bool { state[@register] == state[@base] +% @amount }
