@@ -17,12 +17,18 @@ pub type Exit = fall(BlockId) | jump(BlockId) | test(Condition, BlockId, BlockId
 // at end. Blocks with the same start are versions of one block of the input.
 pub data Block { start: Target, end: Target, body_size: u32, exit: Exit }
 
+// One way out of a block. Only a test has a false side.
+pub data Side { block: BlockId, is_false: Bool = false }
+
 // For each instruction, origins has the position in the input of the one that it came from.
 pub data Flattened { program: List<Instruction>, origins: List<Target> }
 
 pub fn Block.has_body(self) -> Bool { @start < @end }
 
 pub fn Block.byte_size(self) -> Size { @body_size + (@exit.instruction()?.byte_size() else 0) }
+
+// No two sides have the same number.
+pub fn Side.number(self) -> Size { 2 * Int(@block) + Int(@is_false) }
 
 pub fn all_ids(block_count: Size) -> List<BlockId> {
   proved require block_count <= 1 << 32
@@ -51,11 +57,10 @@ pub fn Exit.each_target(self, visit: fn(BlockId)) {
   if self is :test(_, _, target) { visit(target) }
 }
 
-// Only a test has a false side.
-pub fn Exit.target(self, is_false_side: Bool) -> BlockId? {
+pub fn Exit.target(self, is_false: Bool) -> BlockId? {
   match self {
-    :test(_, if_true, if_false) => if is_false_side { if_false } else { if_true }
-    :fall(target) | :jump(target) if not is_false_side => target
+    :test(_, if_true, if_false) => if is_false { if_false } else { if_true }
+    :fall(target) | :jump(target) if not is_false => target
     else => none
   }
 }

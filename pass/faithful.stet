@@ -102,10 +102,10 @@ pub spec fn takes_false_side(exit: Exit, registers: Registers) -> Bool {
   exit is :test(condition, _, _) and not is_met(condition, registers)
 }
 
-pub spec fn target_of(exit: Exit, is_false_side: Bool) -> BlockId? {
+pub spec fn target_of(exit: Exit, is_false: Bool) -> BlockId? {
   match exit {
-    :test(_, if_true, if_false) => if is_false_side { if_false } else { if_true }
-    :fall(target) | :jump(target) if not is_false_side => target
+    :test(_, if_true, if_false) => if is_false { if_false } else { if_true }
+    :fall(target) | :jump(target) if not is_false => target
     else => none
   }
 }

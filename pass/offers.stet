@@ -1,7 +1,7 @@
 // Weighs copies that could be made, by the tests that they save and the bytes that they take.
 
-import ./blocks { BlockId }
-import ./plan { Lane, Plan, Side, common_lane }
+import ./blocks { BlockId, Side }
+import ./plan { Lane, Plan, common_lane }
 
 // A copy of a block. It comes later in its list than its parent, and is no use without it.
 pub data Copied {

@@ -2,7 +2,7 @@
 // for each lane that goes through it. This only guides what's copied: a wrong plan can waste bytes,
 // but can't change what an order does.
 
-import ./blocks { BlockId }
+import ./blocks { BlockId, Side }
 
 pub type Lane = Size
 
@@ -11,9 +11,6 @@ pub const common_lane = 0
 
 // The lane that whole paths start in.
 const trunk_lane = 1
-
-// One way out of a block. Only a test has a false side.
-pub data Side { block: BlockId, is_false: Bool }
 
 pub type Plan {
   turns: Map<(Lane, Side), Lane> = Map(),

@@ -14,7 +14,7 @@ const rules = """
 
 fn swept(copied: [BlockId], room: Size) -> Text {
   var planned = Plan.new()
-  lane = planned.branch_off(common_lane, [Side { block: 0, is_false: false }])
+  lane = planned.branch_off(common_lane, [Side { block: 0 }])
   for id in copied { planned.add_copy(lane, id) }
 
   input = bytecode.decode(code_of(rules))
@@ -40,7 +40,7 @@ test "a lane that stops short of its test, or runs out of room, changes nothing"
 
 test "no room goes to a path that the plan leaves out" {
   var planned = Plan.new()
-  _ = planned.branch_off(common_lane, [Side { block: 2, is_false: false }])
+  _ = planned.branch_off(common_lane, [Side { block: 2 }])
   input = bytecode.decode(code_of("if r0 < 9 goto a; act 1 r0; a: if r0 < 5 goto b; act 2 r0; b:"))
   graph = blocks.divide(input)
   expect sweep.skip_answered_tests(graph, input, 99, 0).size == graph.size + 1

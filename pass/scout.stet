@@ -3,9 +3,8 @@
 // enough.
 
 import bitset { BitSet }
-import ./blocks { BlockId }
+import ./blocks { BlockId, Side }
 import ./facts { Facts }
-import ./plan { Side }
 import ./survey { Survey }
 import ./traces { Trace }
 
@@ -24,8 +23,8 @@ pub fn horizons(seen: Survey) -> List<BlockId> {
   for at in List.filled_by(seen.traces.size, at => at).sorted_by(at => -seen.traces[at].weight) {
     if steps_left <= 0 { break }
     steps = steps_of(seen, seen.traces[at])
-    if steps.all(step => taken.has(number_of(step))) { continue }
-    for step in steps { taken.add(number_of(step)) }
+    if steps.all(step => taken.has(step.number())) { continue }
+    for step in steps { taken.add(step.number()) }
 
     steps_left -= steps.size
     var known = known_at(seen, steps[0].block)
@@ -40,8 +39,6 @@ pub fn horizons(seen: Survey) -> List<BlockId> {
 
   furthest
 }
-
-fn number_of(side: Side) -> Size { 2 * Int(side.block) + Int(side.is_false) }
 
 fn steps_of(seen: Survey, followed: Trace) -> List<Side> {
   var steps = List<Side>(), id = followed.start

@@ -3,11 +3,10 @@
 
 import ../bytecode { Instruction }
 import ../samples { Sample }
-import ./blocks { Block, BlockId, Exit, statement_at }
+import ./blocks { Block, BlockId, Exit, Side, statement_at }
 import ./faithful { is_well_formed }
 import ./facts { Facts }
 import ./loops { Loops }
-import ./plan { Side }
 import ./sweep
 import ./traces { Route, Trace }
 
@@ -86,7 +85,8 @@ fn on_side(take known: Facts, exit: Exit, is_false: Bool) -> Facts {
   known
 }
 
-// One side of a block's exit. It's a fork if some of the block's traffic took the other.
+// The traffic that leaves a block by one side, and where it goes. It's a fork if some of the
+// block's traffic took the other side.
 pub data Edge { side: Side, exit: Exit, is_fork: Bool, target: BlockId, flow: Flow }
 
 // Calls visit with each side of a block's exit that some of the traffic takes.

@@ -1,4 +1,4 @@
-// Goes through the blocks in order, carrying facts along each edge, and builds new blocks in which
+// Goes through the blocks in order, carrying facts along each path, and builds new blocks in which
 // a path skips the tests that it has already answered. Where paths meet that answer later tests
 // differently, each gets its own version of the block, for as long as there's room. So does
 // each path that a plan puts in a lane of its own.
@@ -8,7 +8,7 @@ part proofs/arrivals, proofs/room, proofs/sweep
 import ../behavior { State }
 import ../bytecode { Instruction }
 import ../machine { Registers }
-import ./blocks { Block, BlockId, Exit, statement_at }
+import ./blocks { Block, BlockId, Exit, Side, statement_at }
 import ./copies { Piece, among, block_pieces, largest_of }
 import ./faithful {
   after_body, are_alike, enters, has_target, is_faithful, is_well_formed, successor, target_of,
@@ -16,23 +16,21 @@ import ./faithful {
 import ./facts { Facts }
 import ./lookahead { Lookahead, Question, max_questions }
 import ./loops { Loop, Loops }
-import ./plan { Lane, Plan, Side, common_lane }
+import ./plan { Lane, Plan, common_lane }
 
-// An edge is followed past this many blocks, and then travels on with the others that get there.
+// A path is followed past this many blocks, and then travels on with the others that get there.
 // Otherwise a long run of answered tests would be quadratic, and an empty loop would never end.
 const max_skips = 256
 
-// A test of two registers can take hundreds of gaps to answer, so an edge also stops once its tests
+// A test of two registers can take hundreds of gaps to answer, so a path also stops once its tests
 // have taken this many.
 const max_gaps_passed = 2048
 
-// One way out of a new block. Only a test has a false side.
-type Edge { source: BlockId, is_false_side: Bool = false }
+// Sides of new blocks that lead to one old block, and what's known on all of them. Arrivals are
+// grouped by their answers.
+type Arrival { sides: List<Side>, facts: Facts, lane: Lane = common_lane, answers: u64 = 0 }
 
-// Edges that lead to one block, and what's known on all of them. They're grouped by their answers.
-type Arrival { edges: List<Edge>, facts: Facts, lane: Lane = common_lane, answers: u64 = 0 }
-
-// Where an edge ends up, and how many tests it skipped on the way.
+// Where a path ends up, and how many tests it skipped on the way.
 pub data Landing { block: BlockId, tests_passed: Size = 0 }
 
 type Sweep {
@@ -85,7 +83,7 @@ pub fn skip_answered_tests(
     first_room: proof_only(room),
   }
 
-  sweep.arrivals[0].push(Arrival { edges: [], facts: Facts.unknown(), lane: planned.first_lane() })
+  sweep.arrivals[0].push(Arrival { sides: [], facts: Facts.unknown(), lane: planned.first_lane() })
 
   var next: Size = 0
   for at, each_loop in found.list {
@@ -147,10 +145,10 @@ fn Sweep.visit(edit self, id: BlockId) {
     invariant @has_paid_since(old self, start) and @has_ids_for(id)
     invariant @notes().is_right(original, id, end)
     invariant every later in at..others.size { @notes().is_right(others[later], id, end) }
-    invariant every edge: Edge {
-      @is_handled(edge)
-        or original.edges.has(edge)
-        or any later in at..others.size { others[later].edges.has(edge) }
+    invariant every side: Side {
+      @is_handled(side)
+        or original.sides.has(side)
+        or any later in at..others.size { others[later].sides.has(side) }
     }
 
     invariant (id == 0) == @output.is_empty()
@@ -247,7 +245,7 @@ fn answer_bits(known: Facts, questions: [Question]) -> u64 {
 // Counts the questions before the first one that two arrivals answer differently.
 fn shared_answers(a: Arrival, b: Arrival) -> Int { (a.answers ^ b.answers).leading_zeros() / 2 }
 
-// A head is built before the edges that lead back to it are seen. So it can only assume what held
+// A head is built before the exits that lead back to it are seen. So it can only assume what held
 // on every way into the loop, about registers that the loop never changes.
 fn Sweep.visit_loop(edit self, visited: Loop) {
   proved require @has_reached(visited.first), @region == no_loop(@graph)
@@ -297,14 +295,14 @@ fn Sweep.visit_head(edit self, id: BlockId, lasting: Facts) {
     lasting == @region.lasting
   claim @has_reached(id + 1) and @has_setting_of(old self) and @region == old @region
 
-  var merged = Arrival { edges: [], facts: lasting }
+  var merged = Arrival { sides: [], facts: lasting }
   arrivals = @arrivals[id].take()
   proof Sweep.takes_arrivals(old self, self, id)
   for at, arrival in arrivals {
     invariant merged.facts == lasting
-      and every edge: Edge { merged.edges.has(edge) == has_edge(arrivals[..at], edge) }
+      and every side: Side { merged.sides.has(side) == has_side(arrivals[..at], side) }
 
-    merged.edges.extend(arrival.edges)
+    merged.sides.extend(arrival.sides)
   }
 
   spec arrived = merged
@@ -340,7 +338,7 @@ fn Sweep.facts_on_entry(self, entered: Loop) -> Facts? {
 fn Arrival.absorb(edit self, other: Arrival, pairs: [Question]) {
   claim has_absorbed(old self, other, self)
 
-  @edges.extend(other.edges)
+  @sides.extend(other.sides)
   @facts = common_facts(@facts, other.facts, pairs)
 }
 
@@ -378,8 +376,8 @@ fn Sweep.add_version(edit self, id: BlockId, take arrival: Arrival) {
     Block { ..old @graph[id], exit: settled(old @graph[id].exit, old arrival.facts) }.byte_size()
   claim @pieces() == (old self).pieces() + [Piece { origin: @graph[id].start, size }]
   claim @is_sound(id + 1, id + 1) and @continues(old self) and @output.size == old @output.size + 1
-  claim every edge: Edge {
-    if (old self).is_handled(edge) or arrival.edges.has(edge) { @is_handled(edge) }
+  claim every side: Side {
+    if (old self).is_handled(side) or arrival.sides.has(side) { @is_handled(side) }
   }
 
   source = BlockId(@output.size)
@@ -392,11 +390,11 @@ fn Sweep.add_version(edit self, id: BlockId, take arrival: Arrival) {
   proof Sweep.adds_version(old self, self, id, arrival)
 
   spec added = self
-  for at, edge in arrival.edges {
-    invariant @is_sound(id + 1, id + 1) and @only_routes_edges(added)
-    invariant every done in 0..at { @is_handled(arrival.edges[done]) }
+  for at, side in arrival.sides {
+    invariant @is_sound(id + 1, id + 1) and @only_routes_sides(added)
+    invariant every done in 0..at { @is_handled(arrival.sides[done]) }
 
-    @connect(edge, source)
+    @connect(side, source)
   }
 
   @leave(id, arrival.lane, source, block.exit, take arrival.facts)
@@ -413,27 +411,29 @@ fn Sweep.leave(
 ) {
   proved require @is_sound(current + 1, current + 1), @notes().can_leave(current, source)
   proved require @versions[source].block.exit == exit, @versions[source].known == known
-  claim @is_sound(current + 1, current + 1) and @only_routes_edges(old self)
-  claim every is_false_side: Bool { @is_handled(Edge { source, is_false_side }) }
+  claim @is_sound(current + 1, current + 1) and @only_routes_sides(old self)
+  claim every is_false: Bool { @is_handled(Side { block: source, is_false }) }
 
+  side = Side { block: source }
   match exit {
-    // This edge has no instruction, so it can't be pointed anywhere else.
+    // This exit has no instruction, so it can't be pointed anywhere else.
     :fall(target) => {
-      proof @notes().exit_is_taken(current, Edge { source }, target, known)
-      @wait_at(current, lane, Edge { source }, target, known)
+      proof @notes().exit_is_taken(current, side, target, known)
+      @wait_at(current, lane, side, target, known)
     }
     :jump(target) => {
-      proof @notes().exit_is_taken(current, Edge { source }, target, known)
-      @send(current, lane, Edge { source }, target, known)
+      proof @notes().exit_is_taken(current, side, target, known)
+      @send(current, lane, side, target, known)
     }
     :test(condition, if_true, if_false) => {
+      false_side = Side { ..side, is_false: true }
       var when_true = copy known
       when_true.assume(condition, true)
       known.assume(condition, false)
-      proof @notes().exit_is_taken(current, Edge { source }, if_true, when_true)
-      proof @notes().exit_is_taken(current, Edge { source, is_false_side: true }, if_false, known)
-      @send(current, lane, Edge { source }, if_true, when_true)
-      @send(current, lane, Edge { source, is_false_side: true }, if_false, known)
+      proof @notes().exit_is_taken(current, side, if_true, when_true)
+      proof @notes().exit_is_taken(current, false_side, if_false, known)
+      @send(current, lane, side, if_true, when_true)
+      @send(current, lane, false_side, if_false, known)
     }
     :stop | :end => {}
   }
@@ -443,23 +443,23 @@ fn Sweep.send(
   edit self,
   current: BlockId,
   lane: Lane,
-  edge: Edge,
+  side: Side,
   target: BlockId,
   take known: Facts,
 ) {
-  proved require @is_sound(current + 1, current + 1), @notes().can_leave(current, edge.source)
-  proved require @notes().is_sent(edge, target, known), has_target(@graph[current].exit, target)
-  proved require @versions[edge.source].block.exit is not :fall(_)
-  claim @is_sound(current + 1, current + 1) and @only_routes_edges(old self) and @is_handled(edge)
+  proved require @is_sound(current + 1, current + 1), @notes().can_leave(current, side.block)
+  proved require @notes().is_sent(side, target, known), has_target(@graph[current].exit, target)
+  proved require @versions[side.block].block.exit is not :fall(_)
+  claim @is_sound(current + 1, current + 1) and @only_routes_sides(old self) and @is_handled(side)
 
   landing = landing_of(@graph, @is_head, current, target, known).block
-  proof @notes().edge_may_skip(edge, target, landing, known)
+  proof @notes().side_may_skip(side, target, landing, known)
   if landing > current {
-    @wait_at(current, lane, edge, landing, known)
+    @wait_at(current, lane, side, landing, known)
   } else {
     head = @new_heads.get(landing) else panic("a head is built before its loop")
-    proof @notes().edge_may_go_back(current, edge, landing, known, head)
-    @connect(edge, head)
+    proof @notes().side_may_go_back(current, side, landing, known, head)
+    @connect(side, head)
   }
 }
 
@@ -467,23 +467,22 @@ fn Sweep.wait_at(
   edit self,
   current: BlockId,
   lane: Lane,
-  edge: Edge,
+  side: Side,
   target: BlockId,
   take known: Facts,
 ) {
-  proved require @is_sound(current + 1, current + 1), @notes().can_leave(current, edge.source)
-  proved require @notes().is_sent(edge, target, known), target > current
-  claim @is_sound(current + 1, current + 1) and @only_routes_edges(old self) and @is_handled(edge)
+  proved require @is_sound(current + 1, current + 1), @notes().can_leave(current, side.block)
+  proved require @notes().is_sent(side, target, known), target > current
+  claim @is_sound(current + 1, current + 1) and @only_routes_sides(old self) and @is_handled(side)
 
-  side = Side { block: current, is_false: edge.is_false_side }
-  next_lane = @plan.lane_after(lane, side, target)
+  next_lane = @plan.lane_after(lane, Side { ..side, block: current }, target)
   carried = if @plan.carries_facts(next_lane) { known } else { Facts.unknown() }
-  arrival = Arrival { edges: [edge], facts: carried, lane: next_lane }
-  proof @notes().edge_may_wait(current, edge, target, arrival)
+  arrival = Arrival { sides: [side], facts: carried, lane: next_lane }
+  proof @notes().side_may_wait(current, side, target, arrival)
   @arrivals[target].push(arrival)
 }
 
-// Follows an edge past jumps and answered tests that have no statements before them, which takes no
+// Follows a path past jumps and answered tests that have no statements before them, which takes no
 // copying. Of the blocks that have been visited, it can only land on a head, since the others were
 // built on facts that this path may not share.
 pub fn landing_of(
@@ -549,14 +548,14 @@ pub fn settled(exit: Exit, known: Facts) -> Exit {
   :jump(if answer { if_true } else { if_false })
 }
 
-fn Sweep.connect(edit self, edge: Edge, target: BlockId) {
-  proved require has_shapes(@versions, @output), @notes().may_join(edge, target)
+fn Sweep.connect(edit self, side: Side, target: BlockId) {
+  proved require has_shapes(@versions, @output), @notes().may_join(side, target)
   claim identical(self, Sweep { ..old self, output: @output }) and has_shapes(@versions, @output)
-  claim @only_routes_edges(old self) and @is_handled(edge)
+  claim @only_routes_sides(old self) and @is_handled(side)
 
-  edit exit = @output[edge.source].exit
+  edit exit = @output[side.block].exit
   exit = match exit {
-    :test(condition, if_true, _) if edge.is_false_side => :test(condition, if_true, target)
+    :test(condition, if_true, _) if side.is_false => :test(condition, if_true, target)
     :test(condition, _, if_false) => :test(condition, target, if_false)
     else => exit.redirected(_ => target)
   }

@@ -4,7 +4,7 @@
 import bitset { BitSet }
 import ../bytecode { Instruction }
 import ../samples { Replay, Sample }
-import ./blocks { Block, BlockId, statement_at }
+import ./blocks { Block, BlockId, Side, statement_at }
 
 // On average, at most this many traces pass each block. So memory doesn't grow with the samples'
 // steps.
@@ -42,7 +42,7 @@ pub fn routes_of(graph: [Block], input: [Instruction], orders: [Sample]) -> List
   for position, sample in orders {
     if sample.count == 0 { continue }
     var path: u64 = 0
-    follow(graph, input, sample, (id, is_false_side) => path = hashed(path, id, is_false_side))
+    follow(graph, input, sample, side => path = hashed(path, side))
 
     edit route = routes.get_or_insert(path, Route { position, count: 0 })
     route.count += sample.count
@@ -66,14 +66,14 @@ pub fn record(
 ) -> List<Trace> {
   var recording = Recording { spare_bits: traces_per_block * max(graph.size, min_blocks) }
   for Route { position, count } in routes {
-    var steps = List<(BlockId, Bool)>()
-    follow(graph, input, orders[position], (id, is_false_side) => {
-      if is_head[id] {
+    var steps = List<Side>()
+    follow(graph, input, orders[position], side => {
+      if is_head[side.block] {
         recording.add(steps, F64(count))
         steps.clear()
       }
 
-      steps.push((id, is_false_side))
+      steps.push(side)
     })
 
     recording.add(steps, F64(count))
@@ -83,8 +83,8 @@ pub fn record(
   recording.traces.map((_, kept) => Trace { ..kept, weight: max(kept.count, recording.threshold) })
 }
 
-// Calls visit with each block that a sample runs, and whether it left by the false side of a test.
-pub fn follow(graph: [Block], input: [Instruction], sample: Sample, visit: fn(BlockId, Bool)) {
+// Calls visit with the side by which a sample leaves each block that it runs.
+pub fn follow(graph: [Block], input: [Instruction], sample: Sample, visit: fn(Side)) {
   var replay = Replay.of(sample), id: BlockId = 0
   loop {
     block = graph[id]
@@ -92,25 +92,25 @@ pub fn follow(graph: [Block], input: [Instruction], sample: Sample, visit: fn(Bl
       if not replay.run(statement_at(input, at)) { panic("the sample has enough answers") }
     }
 
-    is_false_side = block.exit is :test(condition, _, _) and not replay.meets(condition)
-    visit(id, is_false_side)
-    id = block.exit.target(is_false_side) else return
+    is_false = block.exit is :test(condition, _, _) and not replay.meets(condition)
+    visit(Side { block: id, is_false })
+    id = block.exit.target(is_false) else return
   }
 }
 
-fn Recording.add(edit self, steps: [(BlockId, Bool)], count: F64) {
-  (start, _) = steps.first() else return
+fn Recording.add(edit self, steps: [Side], count: F64) {
+  start = steps.first()?.block else return
   var path: u64 = 0
-  for (id, is_false_side) in steps { path = hashed(path, id, is_false_side) }
+  for side in steps { path = hashed(path, side) }
 
   if edit @traces.get(path) is some(known) {
     known.count += count
     return
   }
 
-  var added = Trace { start, last: steps[steps.size - 1].0, false_sides: BitSet.new(), count }
-  for (id, is_false_side) in reverse steps {
-    if is_false_side { added.false_sides.add(id - start) }
+  var added = Trace { start, last: steps[steps.size - 1].block, false_sides: BitSet.new(), count }
+  for side in reverse steps {
+    if side.is_false { added.false_sides.add(side.block - start) }
   }
 
   @spare_bits -= added.bits()
@@ -139,8 +139,7 @@ fn priority(path: u64, counted: Trace) -> F64 {
 }
 
 // The constants are SplitMix64's.
-fn hashed(path: u64, id: BlockId, is_false_side: Bool) -> u64 {
-  mixed =
-    (path +% 0x9e37_79b9_7f4a_7c15 +% (2 * u64(id) + u64(is_false_side))) *% 0xbf58_476d_1ce4_e5b9
+fn hashed(path: u64, side: Side) -> u64 {
+  mixed = (path +% 0x9e37_79b9_7f4a_7c15 +% u64(side.number())) *% 0xbf58_476d_1ce4_e5b9
   (mixed ^ (mixed >> 27)) *% 0x94d0_49bb_1331_11eb
 }

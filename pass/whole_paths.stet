@@ -3,9 +3,9 @@
 
 import ../bytecode { Instruction }
 import ../samples { Sample }
-import ./blocks { Block, Exit, statement_at }
+import ./blocks { Block, Exit, Side, statement_at }
 import ./facts { Facts }
-import ./plan { Plan, Side }
+import ./plan { Plan }
 import ./sweep
 import ./traces { Route }
 
@@ -51,11 +51,13 @@ pub fn plan_within(
 // for a path that no other joins.
 fn follow_alone(graph: [Block], input: [Instruction], sample: Sample, visit: fn(Side, Exit)) {
   var known = Facts.unknown()
-  traces.follow(graph, input, sample, (id, is_false) => {
-    for at in graph[id].start..graph[id].end { known.apply(statement_at(input, at)) }
+  traces.follow(graph, input, sample, side => {
+    for at in graph[side.block].start..graph[side.block].end {
+      known.apply(statement_at(input, at))
+    }
 
-    exit = sweep.settled(graph[id].exit, known)
-    if exit is :test(condition, _, _) { known.assume(condition, not is_false) }
-    visit(Side { block: id, is_false }, exit)
+    exit = sweep.settled(graph[side.block].exit, known)
+    if exit is :test(condition, _, _) { known.assume(condition, not side.is_false) }
+    visit(side, exit)
   })
 }

@@ -26,8 +26,8 @@ spec fn has_no_repeats(ids: [BlockId]) -> Bool {
 // Whether no exit leads out of these blocks.
 spec fn is_closed(ids: [BlockId], graph: [Block]) -> Bool {
   every id in ids {
-    id < graph.size and every side: Bool {
-      if target_of(graph[id].exit, side) is some(target) { ids.has(target) }
+    id < graph.size and every is_false: Bool {
+      if target_of(graph[id].exit, is_false) is some(target) { ids.has(target) }
     }
   }
 }
@@ -42,8 +42,8 @@ spec fn is_reachable(graph: [Block], id: BlockId) -> Bool {
 
 proof fn targets_are_reachable(graph: [Block], id: BlockId) {
   require is_linked(graph), is_reachable(graph, id)
-  claim id < graph.size and every side: Bool {
-    if target_of(graph[id].exit, side) is some(target) { is_reachable(graph, target) }
+  claim id < graph.size and every is_false: Bool {
+    if target_of(graph[id].exit, is_false) is some(target) { is_reachable(graph, target) }
   }
 }
 
@@ -53,8 +53,8 @@ spec fn marks_reached(is_reached: [Bool], graph: [Block]) -> Bool {
     and is_reached[0]
     and every id, block in graph {
       if is_reached[id] {
-        is_reachable(graph, BlockId(id)) and is_named(graph, id) and every side: Bool {
-          if target_of(block.exit, side) is some(target) { is_reached.get(target) == true }
+        is_reachable(graph, BlockId(id)) and is_named(graph, id) and every is_false: Bool {
+          if target_of(block.exit, is_false) is some(target) { is_reached.get(target) == true }
         }
       }
     }
@@ -261,17 +261,17 @@ proof fn target_has_moved(
   new_ids: [BlockId],
   moved: [Block],
   at: Int,
-  side: Bool,
+  is_false: Bool,
 ) {
   require is_reordering(graph, order, new_ids, moved), 0 <= at < order.size
   claim are_alike(graph[order[at]], moved[at])
-  claim if target_of(moved[at].exit, side) is some(target) {
+  claim if target_of(moved[at].exit, is_false) is some(target) {
     target < order.size
-      and target_of(graph[order[at]].exit, side) == order[target]
+      and target_of(graph[order[at]].exit, is_false) == order[target]
       and are_alike(graph[order[target]], moved[target])
   }
 
-  if target_of(graph[order[at]].exit, side) is some(former) { prove order.has(former) }
+  if target_of(graph[order[at]].exit, is_false) is some(former) { prove order.has(former) }
 }
 
 proof fn reordering_lays_out(graph: [Block], order: [BlockId], new_ids: [BlockId], moved: [Block]) {

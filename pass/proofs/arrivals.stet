@@ -1,5 +1,5 @@
-// Shows that the facts that travel with an edge are true whenever a run takes it, however the
-// arrivals are merged, and wherever the edge lands.
+// Shows that the facts that travel from a side are true whenever a run takes it, however the
+// arrivals are merged, and wherever the path lands.
 
 part of sweep
 
@@ -16,7 +16,7 @@ spec fn no_loop(graph: [Block]) -> Region {
   Region { first: Size(graph.size), last: Size(graph.size), lasting: Facts.unknown() }
 }
 
-// All that the proof needs to know to judge an edge.
+// All that the proof needs to know to judge a side.
 spec data Notes {
   graph: List<Block>,
   input: List<Instruction>,
@@ -33,20 +33,20 @@ spec fn Version.admits(self, graph: [Block], input: [Instruction], state: State)
 
 spec fn Version.takes(
   self,
-  side: Bool,
+  is_false: Bool,
   graph: [Block],
   input: [Instruction],
   state: State,
 ) -> Bool {
   @admits(graph, input, state)
-    and faithful.takes_false_side(@block.exit, state.cpu.registers) == side
+    and faithful.takes_false_side(@block.exit, state.cpu.registers) == is_false
 }
 
 // Whether a run that takes one side of this exit may go on at an old block, and the facts are then
 // true at a position in its body.
 spec fn Version.brings(
   self,
-  side: Bool,
+  is_false: Bool,
   graph: [Block],
   input: [Instruction],
   target: Int,
@@ -56,14 +56,14 @@ spec fn Version.brings(
   opaque
 
   claim if result {
-    0 <= target < graph.size and target_of(@block.exit, side) is not none
+    0 <= target < graph.size and target_of(@block.exit, is_false) is not none
   }
 
   next = graph.get(target) else return false
-  target_of(@block.exit, side) is not none
+  target_of(@block.exit, is_false) is not none
     and (@block.exit is not :fall(_) or (target > @origin and next.start == @block.end))
     and every state: State {
-      if @takes(side, graph, input, state) {
+      if @takes(is_false, graph, input, state) {
         enters(graph, input, faithful.past_exit(input, @block, state.cpu.registers), target, state)
           and known.hold(after_body(input, next.start, at, state).cpu.registers)
       }
@@ -73,19 +73,19 @@ spec fn Version.brings(
 // Whether one side of this exit may lead to another new block.
 spec fn Version.may_join(
   self,
-  side: Bool,
+  is_false: Bool,
   graph: [Block],
   input: [Instruction],
   next: Version,
 ) -> Bool {
   opaque
 
-  claim if result { target_of(@block.exit, side) is not none }
+  claim if result { target_of(@block.exit, is_false) is not none }
 
-  target_of(@block.exit, side) is not none
+  target_of(@block.exit, is_false) is not none
     and (@block.exit is not :fall(_) or (next.origin > @origin and next.block.start == @block.end))
     and every state: State {
-      if @takes(side, graph, input, state) {
+      if @takes(is_false, graph, input, state) {
         faithful.leads(
           input,
           faithful.past_exit(input, @block, state.cpu.registers),
@@ -96,34 +96,34 @@ spec fn Version.may_join(
     }
 }
 
-spec fn Notes.brings(self, edge: Edge, target: Int, at: Int, known: Facts) -> Bool {
-  edge.source < @versions.size
-    and @versions[edge.source].brings(edge.is_false_side, @graph, @input, target, at, known)
+spec fn Notes.brings(self, side: Side, target: Int, at: Int, known: Facts) -> Bool {
+  side.block < @versions.size
+    and @versions[side.block].brings(side.is_false, @graph, @input, target, at, known)
 }
 
-spec fn Notes.is_sent(self, edge: Edge, target: BlockId, known: Facts) -> Bool {
-  target < @graph.size and @brings(edge, target, @graph[target].start, known)
+spec fn Notes.is_sent(self, side: Side, target: BlockId, known: Facts) -> Bool {
+  target < @graph.size and @brings(side, target, @graph[target].start, known)
 }
 
-spec fn Notes.may_join(self, edge: Edge, target: BlockId) -> Bool {
-  edge.source < @versions.size
+spec fn Notes.may_join(self, side: Side, target: BlockId) -> Bool {
+  side.block < @versions.size
     and target < @versions.size
-    and @versions[edge.source].may_join(edge.is_false_side, @graph, @input, @versions[target])
+    and @versions[side.block].may_join(side.is_false, @graph, @input, @versions[target])
 }
 
-// Whether all of an arrival's edges bring its facts, and the loop's, to a position in a block.
+// Whether all of an arrival's sides bring its facts, and the loop's, to a position in a block.
 spec fn Notes.is_right(self, arrival: Arrival, id: Int, at: Int) -> Bool {
-  every edge in arrival.edges {
-    @brings(edge, id, at, arrival.facts)
-      and (id > @region.last or @brings(edge, id, at, @region.lasting))
+  every side in arrival.sides {
+    @brings(side, id, at, arrival.facts)
+      and (id > @region.last or @brings(side, id, at, @region.lasting))
   }
 }
 
 // Whether no exit leads from this block, or a later one, to an earlier one.
 spec fn is_floor(graph: [Block], floor: Int) -> Bool {
   every id in max(floor, 0)..graph.size {
-    every side: Bool {
-      if target_of(graph[id].exit, side) is some(target) { target >= floor }
+    every is_false: Bool {
+      if target_of(graph[id].exit, is_false) is some(target) { target >= floor }
     }
   }
 }
@@ -133,8 +133,8 @@ spec fn Notes.can_visit(self, id: BlockId) -> Bool {
   id < @graph.size
     and id <= @region.last
     and is_floor(@graph, floor)
-    and (every side: Bool {
-      if target_of(@graph[id].exit, side) is some(target) { target >= floor }
+    and (every is_false: Bool {
+      if target_of(@graph[id].exit, is_false) is some(target) { target >= floor }
     })
     and @region.lasting.follow(@region.lasting, @input, @graph[id].start, @graph[id].end)
 }
@@ -173,8 +173,8 @@ spec fn is_always_true(known: Facts, input: [Instruction], at: Int) -> Bool {
   every state: State { known.hold(after_body(input, 0, at, state).cpu.registers) }
 }
 
-spec fn has_edge(arrivals: [Arrival], edge: Edge) -> Bool {
-  any arrival in arrivals { arrival.edges.has(edge) }
+spec fn has_side(arrivals: [Arrival], side: Side) -> Bool {
+  any arrival in arrivals { arrival.sides.has(side) }
 }
 
 spec fn are_covered(arrivals: [Arrival], common: Facts?) -> Bool {
@@ -182,25 +182,25 @@ spec fn are_covered(arrivals: [Arrival], common: Facts?) -> Bool {
 }
 
 spec fn has_absorbed(first: Arrival, second: Arrival, both: Arrival) -> Bool {
-  (every edge: Edge {
-    both.edges.has(edge) == (first.edges.has(edge) or second.edges.has(edge))
+  (every side: Side {
+    both.sides.has(side) == (first.sides.has(side) or second.sides.has(side))
   })
     and implies(first.facts, both.facts)
     and implies(second.facts, both.facts)
 }
 
-// Whether the groups have the arrivals' edges, and each knows no more than it did.
+// Whether the groups have the arrivals' sides, and each knows no more than it did.
 spec fn is_regrouping(arrivals: [Arrival], groups: [Arrival]) -> Bool {
   (every arrival in arrivals {
-    every edge in arrival.edges { has_edge(groups, edge) }
+    every side in arrival.sides { has_side(groups, side) }
   })
     and every group in groups {
-      every edge in group.edges { came_with(arrivals, edge, group.facts) }
+      every side in group.sides { came_with(arrivals, side, group.facts) }
     }
 }
 
-spec fn came_with(arrivals: [Arrival], edge: Edge, known: Facts) -> Bool {
-  any arrival in arrivals { arrival.edges.has(edge) and implies(arrival.facts, known) }
+spec fn came_with(arrivals: [Arrival], side: Side, known: Facts) -> Bool {
+  any arrival in arrivals { arrival.sides.has(side) and implies(arrival.facts, known) }
 }
 
 proof fn one_more_grouped(sorted: [Arrival], at: Int, before: [Arrival], groups: [Arrival]) {
@@ -212,7 +212,7 @@ proof fn one_more_grouped(sorted: [Arrival], at: Int, before: [Arrival], groups:
   claim is_regrouping(sorted[at..], groups)
 
   prove every k, arrival in sorted[at..] {
-    every edge in arrival.edges { has_edge(groups, edge) }
+    every side in arrival.sides { has_side(groups, side) }
   } by {
     if k > 0 { prove sorted[at + 1..][k - 1] == arrival }
   }
@@ -220,14 +220,14 @@ proof fn one_more_grouped(sorted: [Arrival], at: Int, before: [Arrival], groups:
 
 proof fn Notes.weaker_facts_are_brought(
   self,
-  edge: Edge,
+  side: Side,
   target: Int,
   at: Int,
   known: Facts,
   weaker: Facts,
 ) {
-  require @brings(edge, target, at, known), implies(known, weaker)
-  claim @brings(edge, target, at, weaker)
+  require @brings(side, target, at, known), implies(known, weaker)
+  claim @brings(side, target, at, weaker)
 }
 
 proof fn Notes.survive_regrouping(self, arrivals: [Arrival], groups: [Arrival], id: BlockId) {
@@ -255,7 +255,7 @@ spec fn has_run(
   start: Int,
   end: Int,
 ) -> Bool {
-  after.edges == before.edges and after.facts.follow(before.facts, input, start, end)
+  after.sides == before.sides and after.facts.follow(before.facts, input, start, end)
 }
 
 proof fn Notes.survive_body(self, before: [Arrival], after: [Arrival], id: BlockId) {
@@ -307,24 +307,24 @@ proof fn one_more_statement(
 }
 
 // The facts may be any that are true on this side of the exit.
-proof fn Notes.exit_is_taken(self, current: BlockId, edge: Edge, target: BlockId, known: Facts) {
-  require is_well_formed(@graph, @input), @can_leave(current, edge.source)
+proof fn Notes.exit_is_taken(self, current: BlockId, side: Side, target: BlockId, known: Facts) {
+  require is_well_formed(@graph, @input), @can_leave(current, side.block)
 
-  spec version = @versions[edge.source]
+  spec version = @versions[side.block]
 
-  require target_of(version.block.exit, edge.is_false_side) == target
+  require target_of(version.block.exit, side.is_false) == target
   require every registers: Registers {
     if version.known.hold(registers)
-        and faithful.takes_false_side(version.block.exit, registers) == edge.is_false_side {
+        and faithful.takes_false_side(version.block.exit, registers) == side.is_false {
       known.hold(registers)
     }
   }
 
-  claim @is_sent(edge, target, known) and has_target(@graph[current].exit, target)
+  claim @is_sent(side, target, known) and has_target(@graph[current].exit, target)
   claim version.block.exit is not :fall(_) or target > current
 
   prove every state: State {
-    if version.takes(edge.is_false_side, @graph, @input, state) {
+    if version.takes(side.is_false, @graph, @input, state) {
       enters(
         @graph,
         @input,
@@ -384,28 +384,28 @@ proof fn one_more_skip(
   }
 }
 
-proof fn Notes.edge_may_skip(self, edge: Edge, target: BlockId, landing: BlockId, known: Facts) {
-  require @is_sent(edge, target, known),
+proof fn Notes.side_may_skip(self, side: Side, target: BlockId, landing: BlockId, known: Facts) {
+  require @is_sent(side, target, known),
     landing < @graph.size,
     may_skip(@graph, @input, known, target, landing)
 
-  spec version = @versions[edge.source]
+  spec version = @versions[side.block]
 
   require version.block.exit is not :fall(_)
 
-  claim @is_sent(edge, landing, known)
+  claim @is_sent(side, landing, known)
 }
 
-proof fn Notes.edge_may_wait(
+proof fn Notes.side_may_wait(
   self,
   current: BlockId,
-  edge: Edge,
+  side: Side,
   target: BlockId,
   arrival: Arrival,
 ) {
-  require @can_leave(current, edge.source),
-    @is_sent(edge, target, arrival.facts),
-    arrival.edges == [edge]
+  require @can_leave(current, side.block),
+    @is_sent(side, target, arrival.facts),
+    arrival.sides == [side]
   claim @is_right(arrival, target, @graph[target].start)
 }
 
@@ -419,28 +419,28 @@ spec fn Notes.is_new_head(self, id: Int, new_id: BlockId) -> Bool {
     and head.lasting.follow(head.lasting, @input, head.block.start, head.block.end)
 }
 
-proof fn Notes.edge_may_go_back(
+proof fn Notes.side_may_go_back(
   self,
   current: BlockId,
-  edge: Edge,
+  side: Side,
   landing: BlockId,
   known: Facts,
   head: BlockId,
 ) {
-  require @can_leave(current, edge.source),
-    @is_sent(edge, landing, known),
+  require @can_leave(current, side.block),
+    @is_sent(side, landing, known),
     @is_new_head(landing, head)
-  claim @may_join(edge, head)
+  claim @may_join(side, head)
 }
 
-proof fn Notes.edge_may_join(self, edge: Edge, target: BlockId) {
+proof fn Notes.side_may_join(self, side: Side, target: BlockId) {
   require target < @versions.size
 
   spec next = @versions[target]
 
   require next.is_of(@graph),
-    @brings(edge, next.origin, next.block.end, next.known),
-    @brings(edge, next.origin, next.block.end, next.lasting)
+    @brings(side, next.origin, next.block.end, next.known),
+    @brings(side, next.origin, next.block.end, next.lasting)
 
-  claim @may_join(edge, target)
+  claim @may_join(side, target)
 }

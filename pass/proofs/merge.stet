@@ -41,9 +41,9 @@ spec fn can_stand_in(graph: [Block], id: Int, other: Int) -> Bool {
 }
 
 spec fn has_stand_in_targets(graph: [Block], before: Block, after: Block) -> Bool {
-  are_alike(before, after) and every side: Bool {
-    if target_of(before.exit, side) is some(target) {
-      target_of(after.exit, side) is some(other) and can_stand_in(graph, target, other)
+  are_alike(before, after) and every is_false: Bool {
+    if target_of(before.exit, is_false) is some(target) {
+      target_of(after.exit, is_false) is some(other) and can_stand_in(graph, target, other)
     }
   }
 }
@@ -67,9 +67,9 @@ proof fn stand_ins_are_faithful(before: [Block], after: [Block], input: [Instruc
     }
   } by {
     faithful.safe_means_safe_exit(before, input, id, state)
-    side = faithful.takes_false_side(before[id].exit, state.cpu.registers)
-    if target_of(before[id].exit, side) is some(target)
-        and target_of(after[id].exit, side) is some(other) {
+    is_false = faithful.takes_false_side(before[id].exit, state.cpu.registers)
+    if target_of(before[id].exit, is_false) is some(target)
+        and target_of(after[id].exit, is_false) is some(other) {
       stand_in_is_entered(
         before,
         input,
@@ -141,8 +141,8 @@ spec fn is_visited(
     and id <= jumps[id] < graph.size
     and falls[jumps[id]] == jumps[id]
     and can_stand_in(graph, id, jumps[id])
-    and every side: Bool {
-      if target_of(graph[id].exit, side) is some(target) and target > id {
+    and every is_false: Bool {
+      if target_of(graph[id].exit, is_false) is some(target) and target > id {
         falls.get(target) == target
       }
     }
@@ -206,9 +206,9 @@ proof fn one_more_stand_in(
 }
 
 spec fn has_back_edges_merged(before: Block, after: Block, id: Int, jumps: [BlockId]) -> Bool {
-  are_alike(before, after) and every side: Bool {
-    if target_of(before.exit, side) is some(target) {
-      target_of(after.exit, side) == if target <= id { jumps.get(target) } else { some(target) }
+  are_alike(before, after) and every is_false: Bool {
+    if target_of(before.exit, is_false) is some(target) {
+      target_of(after.exit, is_false) == if target <= id { jumps.get(target) } else { some(target) }
     }
   }
 }
@@ -232,8 +232,8 @@ proof fn back_edges_finish_the_merge(
   }
 
   prove every id in 0..after.size {
-    every side: Bool {
-      if target_of(after[id].exit, side) is some(other) {
+    every is_false: Bool {
+      if target_of(after[id].exit, is_false) is some(other) {
         other < after.size and falls[other] == other
       }
     }

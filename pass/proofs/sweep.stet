@@ -1,4 +1,4 @@
-// Shows that a sweep joins every edge to a new block that it may join, so its result is faithful.
+// Shows that a sweep joins every side to a new block that it may join, so its result is faithful.
 
 part of sweep
 
@@ -11,8 +11,8 @@ spec fn is_setting(graph: [Block], input: [Instruction], is_head: [Bool]) -> Boo
     and faithful.is_laid_out(graph)
     and is_head.size == graph.size
     and every id, block in graph {
-      every side: Bool {
-        if target_of(block.exit, side) is some(target) and target <= id { is_head[target] }
+      every is_false: Bool {
+        if target_of(block.exit, is_false) is some(target) and target <= id { is_head[target] }
       }
     }
 }
@@ -37,12 +37,12 @@ spec fn Sweep.continues(self, earlier: Sweep) -> Bool {
     and earlier.versions.is_prefix_of(@versions)
 }
 
-spec fn Sweep.only_routes_edges(self, earlier: Sweep) -> Bool {
+spec fn Sweep.only_routes_sides(self, earlier: Sweep) -> Bool {
   @continues(earlier)
     and @versions == earlier.versions
     and @output.size == earlier.output.size
-    and every edge: Edge {
-      if earlier.is_handled(edge) { @is_handled(edge) }
+    and every side: Side {
+      if earlier.is_handled(side) { @is_handled(side) }
     }
 }
 
@@ -97,28 +97,28 @@ spec fn Notes.has_arrivals(self, arrivals: [List<Arrival>], taken: Int) -> Bool 
   }
 }
 
-spec fn Notes.is_joined(self, edge: Edge, output: [Block]) -> Bool {
-  edge.source < output.size
-    and target_of(output[edge.source].exit, edge.is_false_side) is some(target)
-    and @may_join(edge, target)
+spec fn Notes.is_joined(self, side: Side, output: [Block]) -> Bool {
+  side.block < output.size
+    and target_of(output[side.block].exit, side.is_false) is some(target)
+    and @may_join(side, target)
 }
 
-spec fn is_waiting(arrivals: [List<Arrival>], edge: Edge) -> Bool {
+spec fn is_waiting(arrivals: [List<Arrival>], side: Side) -> Bool {
   opaque
 
-  any waiting in arrivals { has_edge(waiting, edge) }
+  any waiting in arrivals { has_side(waiting, side) }
 }
 
-// Whether an edge, if there is one, has been joined or will be.
-spec fn Sweep.is_handled(self, edge: Edge) -> Bool {
-  edge.source >= @versions.size
-    or target_of(@versions[edge.source].block.exit, edge.is_false_side) is none
-    or @notes().is_joined(edge, @output)
-    or is_waiting(@arrivals, edge)
+// Whether a side, if there is one, has been joined or will be.
+spec fn Sweep.is_handled(self, side: Side) -> Bool {
+  side.block >= @versions.size
+    or target_of(@versions[side.block].block.exit, side.is_false) is none
+    or @notes().is_joined(side, @output)
+    or is_waiting(@arrivals, side)
 }
 
-spec fn Sweep.has_all_edges(self, held: [Arrival]) -> Bool {
-  every edge: Edge { @is_handled(edge) or has_edge(held, edge) }
+spec fn Sweep.has_all_sides(self, held: [Arrival]) -> Bool {
+  every side: Side { @is_handled(side) or has_side(held, side) }
 }
 
 // What's true between one block's visit and the next.
@@ -126,7 +126,7 @@ spec fn Sweep.has_reached(self, next: Int) -> Bool {
   @is_sound(next, next)
     and @has_paid(next)
     and @has_ids_for(next)
-    and (every edge: Edge { @is_handled(edge) })
+    and (every side: Side { @is_handled(side) })
     and (next == 0) == @output.is_empty()
     and (next > 0
       or (@arrivals[0].size == 1
@@ -165,11 +165,13 @@ proof fn nothing_leads_back_over(
   claim every id in start..end { not has_target(graph[id].exit, id) }
 
   prove every id in start..graph.size {
-    every side: Bool {
-      if target_of(graph[id].exit, side) is some(target) and target <= id { target >= end }
+    every is_false: Bool {
+      if target_of(graph[id].exit, is_false) is some(target) and target <= id { target >= end }
     }
   } by {
-    if target_of(graph[id].exit, side) is some(head) and head <= id { prove found.span(head, id) }
+    if target_of(graph[id].exit, is_false) is some(head) and head <= id {
+      prove found.span(head, id)
+    }
   }
 }
 
@@ -182,12 +184,12 @@ proof fn Sweep.takes_arrivals(self, after: Sweep, id: BlockId) {
     other == id or after.arrivals[other] == @arrivals[other]
   }
 
-  claim after.is_sound(id + 1, id) and after.has_all_edges(@arrivals[id])
+  claim after.is_sound(id + 1, id) and after.has_all_sides(@arrivals[id])
   claim every arrival in @arrivals[id] { @notes().is_right(arrival, id, @graph[id].start) }
 
-  prove every edge: Edge {
-    if is_waiting(@arrivals, edge) {
-      is_waiting(after.arrivals, edge) or has_edge(@arrivals[id], edge)
+  prove every side: Side {
+    if is_waiting(@arrivals, side) {
+      is_waiting(after.arrivals, side) or has_side(@arrivals[id], side)
     }
   }
 }
@@ -212,15 +214,15 @@ proof fn Sweep.adds_version(self, after: Sweep, id: BlockId, arrival: Arrival) {
   }
 
   claim after.is_sound(id + 1, id + 1) and after.notes().can_leave(id, source)
-  claim every edge in arrival.edges { after.notes().may_join(edge, source) }
-  claim every edge: Edge {
-    if @is_handled(edge) and edge.source != source { after.is_handled(edge) }
+  claim every side in arrival.sides { after.notes().may_join(side, source) }
+  claim every side: Side {
+    if @is_handled(side) and side.block != source { after.is_handled(side) }
   }
 
   prove after.notes().has_arrivals(@arrivals, id + 1)
 
-  prove every edge in arrival.edges { after.notes().may_join(edge, source) } by {
-    after.notes().edge_may_join(edge, source)
+  prove every side in arrival.sides { after.notes().may_join(side, source) } by {
+    after.notes().side_may_join(side, source)
   }
 }
 
@@ -235,13 +237,13 @@ proof fn Sweep.enters_loop(self, after: Sweep, common: Facts) {
 
   prove every id, waiting in @arrivals {
     every arrival in waiting {
-      every edge in arrival.edges {
-        id > region.last or @notes().brings(edge, id, @graph[id].start, region.lasting)
+      every side in arrival.sides {
+        id > region.last or @notes().brings(side, id, @graph[id].start, region.lasting)
       }
     }
   } by {
     if id <= region.last {
-      @notes().weaker_facts_are_brought(edge, id, @graph[id].start, arrival.facts, region.lasting)
+      @notes().weaker_facts_are_brought(side, id, @graph[id].start, arrival.facts, region.lasting)
     }
   }
 
@@ -257,13 +259,13 @@ proof fn Sweep.leaves_loop(self, after: Sweep, next: Int) {
 
   prove every id, waiting in @arrivals {
     every arrival in waiting {
-      every edge in arrival.edges {
-        @notes().brings(edge, id, @graph[id].start, after.region.lasting)
+      every side in arrival.sides {
+        @notes().brings(side, id, @graph[id].start, after.region.lasting)
       }
     }
   } by {
     @notes()
-      .weaker_facts_are_brought(edge, id, @graph[id].start, arrival.facts, after.region.lasting)
+      .weaker_facts_are_brought(side, id, @graph[id].start, arrival.facts, after.region.lasting)
   }
 
   prove after.notes().has_arrivals(@arrivals, next)
@@ -273,16 +275,17 @@ proof fn Sweep.ends_faithful(self) {
   require @has_reached(@graph.size)
   claim is_faithful(@output, @input) and block_pieces(@output) == @pieces()
 
-  // Every block's arrivals have been taken, so each edge has been joined.
-  prove every edge: Edge { not is_waiting(@arrivals, edge) }
+  // Every block's arrivals have been taken, so each side has been joined.
+  prove every side: Side { not is_waiting(@arrivals, side) }
   prove every id in 0..@output.size {
-    every side: Bool {
-      if target_of(@output[id].exit, side) is some(target) {
-        target < @versions.size and @versions[id].may_join(side, @graph, @input, @versions[target])
+    every is_false: Bool {
+      if target_of(@output[id].exit, is_false) is some(target) {
+        target < @versions.size
+          and @versions[id].may_join(is_false, @graph, @input, @versions[target])
       }
     }
   } by {
-    prove @is_handled(Edge { source: BlockId(id), is_false_side: side })
+    prove @is_handled(Side { block: BlockId(id), is_false })
       and are_alike(@versions[id].block, @output[id])
   }
 
@@ -302,9 +305,9 @@ spec fn are_joined(
     and has_versions(versions, graph, input, graph.size)
     and has_shapes(versions, output)
     and every id in 0..output.size {
-      every side: Bool {
-        if target_of(output[id].exit, side) is some(target) {
-          target < versions.size and versions[id].may_join(side, graph, input, versions[target])
+      every is_false: Bool {
+        if target_of(output[id].exit, is_false) is some(target) {
+          target < versions.size and versions[id].may_join(is_false, graph, input, versions[target])
         }
       }
     }
