@@ -10,6 +10,7 @@ import ./plan { Plan }
 import ./probe { Finding, Terms }
 import ./scout
 import ./survey { Edge, Survey, Traffic }
+import ./walk
 
 // Every probe may go this many blocks before it has to pay its way.
 const min_patience = 8
@@ -55,7 +56,7 @@ pub fn propose(seen: Survey, price: F64, room: Size) -> Proposal {
     }
 
     var known = copy (seen.facts[id] else edges[0].flow.facts)
-    exit = seen.pass_through(id, edit known)
+    exit = walk.pass_through(seen.graph[id], seen.input, edit known)
     seen.each_edge(id, exit, seen.flow(traffic, known), edge => {
       if not seen.loops.is_head[edge.target] { arriving[edge.target].push(edge) }
     })

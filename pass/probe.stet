@@ -8,6 +8,7 @@ import ./blocks { Block, BlockId }
 import ./offers { Copied, Offer }
 import ./survey { Edge, Survey, Traffic }
 import ./sweep { Landing }
+import ./walk
 
 // A path counts only this share of what it saves toward going on. Otherwise, at just the wrong
 // price, every probe would go to the end of the code, and none would pay.
@@ -114,7 +115,7 @@ fn Probe.send(edit self, take edge: Edge, parent: Size?) -> F64 {
 fn Probe.copy_block(edit self, take path: Path) {
   id = path.edge.target
   weight = path.edge.flow.weight
-  exit = @survey.pass_through(id, edit path.edge.flow.facts)
+  exit = walk.pass_through(@survey.graph[id], @survey.input, edit path.edge.flow.facts)
   size = Block { ..@survey.graph[id], exit }.byte_size()
 
   // A copy is laid out just after the one that jumps to it, which then needs no jump.

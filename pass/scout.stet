@@ -7,6 +7,7 @@ import ./blocks { BlockId, Side }
 import ./facts { Facts }
 import ./survey { Survey }
 import ./traces { Trace }
+import ./walk
 
 // It follows each trace that goes somewhere new, until they add up to this many times the program's
 // length.
@@ -30,7 +31,7 @@ pub fn horizons(seen: Survey) -> List<BlockId> {
     var known = known_at(seen, steps[0].block)
     for count, step in steps {
       credit += steps_back
-      if take_step(seen, step, edit known) and credit > 0 {
+      if answers_step(seen, step, edit known) and credit > 0 {
         start = steps[latest_start(seen, steps[..count + 1], edit credit)].block
         furthest[start] = max(furthest[start], step.block)
       }
@@ -71,16 +72,14 @@ fn answers_last(seen: Survey, steps: [Side], from: Size, edit credit: Int) -> Bo
   met = steps[..from + 1].find_last_where(step => seen.facts[step.block] is not none) else 0
   credit -= steps.size - met
   var known = known_at(seen, steps[met].block), is_answered = false
-  for step in steps[met..] { is_answered = take_step(seen, step, edit known) }
+  for step in steps[met..] { is_answered = answers_step(seen, step, edit known) }
 
   is_answered
 }
 
 fn known_at(seen: Survey, id: BlockId) -> Facts { seen.facts[id] else Facts.unknown() }
 
-// Returns whether the facts answered the block's test.
-fn take_step(seen: Survey, step: Side, edit known: Facts) -> Bool {
-  exit = seen.pass_through(step.block, edit known)
-  if exit is :test(condition, _, _) { known.assume(condition, not step.is_false) }
-  exit != seen.graph[step.block].exit
+// Takes a step, and returns whether the facts answered the block's test.
+fn answers_step(seen: Survey, step: Side, edit known: Facts) -> Bool {
+  walk.take_step(seen.graph, seen.input, step, edit known) != seen.graph[step.block].exit
 }

@@ -3,12 +3,12 @@
 
 import ../bytecode { Instruction }
 import ../samples { Sample }
-import ./blocks { Block, BlockId, Exit, Side, statement_at }
+import ./blocks { Block, BlockId, Exit, Side }
 import ./faithful { is_well_formed }
 import ./facts { Facts }
 import ./loops { Loops }
-import ./sweep
 import ./traces { Route, Trace }
+import ./walk
 
 // The positions of some traces in a survey's list.
 pub type Traffic = List<u32>
@@ -62,27 +62,15 @@ fn Survey.find_facts(edit self) {
     if @loops.is_head[id] { @facts[id] = lasting }
     var known = @facts[id].take() else continue
     if id == 0 or @loops.is_head[id] or ways_in[id] > 1 { @facts[id] = known }
-    exit = @pass_through(BlockId(id), edit known)
+    exit = walk.pass_through(@graph[id], @input, edit known)
     for is_false in [false, true] {
       target = exit.target(is_false) else continue
       if target <= id { continue }
-      sent = on_side(known, exit, is_false)
+      var sent = copy known
+      walk.leave_by(exit, is_false, edit sent)
       @facts[target] = if @facts[target] is some(others) { others.joined(sent) } else { sent }
     }
   }
-}
-
-// Moves the facts past a block's body, and returns the exit that it has for a path that knows them.
-pub fn Survey.pass_through(self, id: BlockId, edit known: Facts) -> Exit {
-  for at in @graph[id].start..@graph[id].end { known.apply(statement_at(@input, at)) }
-
-  sweep.settled(@graph[id].exit, known)
-}
-
-// Adds what a path learns by taking one side of an exit.
-fn on_side(take known: Facts, exit: Exit, is_false: Bool) -> Facts {
-  if exit is :test(condition, _, _) { known.assume(condition, not is_false) }
-  known
 }
 
 // The traffic that leaves a block by one side, and where it goes. It's a fork if some of the
@@ -100,7 +88,7 @@ pub fn Survey.each_edge(self, source: BlockId, exit: Exit, take flow: Flow, visi
   if turning == 0 or turning == flow.traffic.size {
     is_false = turning > 0
     target = exit.target(is_false) else return
-    flow.facts = on_side(take flow.facts, exit, is_false)
+    walk.leave_by(exit, is_false, edit flow.facts)
     visit(Edge { side: Side { block: source, is_false }, exit, is_fork: false, target, flow })
     return
   }
@@ -108,7 +96,8 @@ pub fn Survey.each_edge(self, source: BlockId, exit: Exit, take flow: Flow, visi
   for is_false in [false, true] {
     target = exit.target(is_false) else continue
     traffic = flow.traffic.filter(at => @traces[at].takes_false_side(source) == is_false)
-    part = @flow(traffic, on_side(flow.facts, exit, is_false))
+    var part = @flow(traffic, flow.facts)
+    walk.leave_by(exit, is_false, edit part.facts)
     visit(Edge { side: Side { block: source, is_false }, exit, is_fork: true, target, flow: part })
   }
 }

@@ -8,7 +8,7 @@ part proofs/arrivals, proofs/room, proofs/sweep
 import ../behavior { State }
 import ../bytecode { Instruction }
 import ../machine { Registers }
-import ./blocks { Block, BlockId, Exit, Side, statement_at }
+import ./blocks { Block, BlockId, Exit, Side }
 import ./copies { Piece, among, block_pieces, largest_of }
 import ./faithful {
   after_body, are_alike, enters, has_target, is_faithful, is_well_formed, successor, target_of,
@@ -17,6 +17,7 @@ import ./facts { Facts }
 import ./lookahead { Lookahead, Question, max_questions }
 import ./loops { Loop, Loops }
 import ./plan { Lane, Plan, common_lane }
+import ./walk { settled }
 
 // A path is followed past this many blocks, and then travels on with the others that get there.
 // Otherwise a long run of answered tests would be quadratic, and an empty loop would never end.
@@ -130,7 +131,7 @@ fn Sweep.visit(edit self, id: BlockId) {
   proof @notes().survive_regrouping((old @arrivals)[id], groups, id)
 
   spec arrived = groups
-  for edit group in groups { @run_body(id, edit group.facts) }
+  for edit group in groups { walk.run_body(@graph[id], @input, edit group.facts) }
 
   proof @notes().survive_body(arrived, groups, id)
 
@@ -306,7 +307,7 @@ fn Sweep.visit_head(edit self, id: BlockId, lasting: Facts) {
   }
 
   spec arrived = merged
-  @run_body(id, edit merged.facts)
+  walk.run_body(@graph[id], @input, edit merged.facts)
   proof @notes().survive_body([arrived], [merged], id)
   @add_version(id, merged)
   proof Sweep.original_is_free(old self, old self, self, id)
@@ -356,17 +357,6 @@ fn common_facts(a: Facts, b: Facts, pairs: [Question]) -> Facts {
   }
 
   common
-}
-
-fn Sweep.run_body(self, id: BlockId, edit known: Facts) {
-  proved require id < @graph.size, faithful.is_version(@graph[id], @input)
-  claim known.follow(old known, @input, @graph[id].start, @graph[id].end)
-
-  for at in @graph[id].start..@graph[id].end {
-    spec before = known
-    known.apply(statement_at(@input, at))
-    proof one_more_statement(old known, before, known, @input, @graph[id].start, at)
-  }
 }
 
 // The arrival's facts are those at the end of the block's body.
@@ -532,20 +522,6 @@ pub fn landing_of(
   }
 
   landing
-}
-
-// Turns a test into a jump if the facts force its result. No test is skipped in any other way.
-pub fn settled(exit: Exit, known: Facts) -> Exit {
-  claim every state: Registers {
-    if known.hold(state) { successor(result, state) == successor(exit, state) }
-  }
-
-  claim result == exit
-    or (exit is :test(_, _, _) and result is :jump(target) and has_target(exit, target))
-
-  :test(condition, if_true, if_false) = exit else return exit
-  answer = known.answer(condition) else return exit
-  :jump(if answer { if_true } else { if_false })
 }
 
 fn Sweep.connect(edit self, side: Side, target: BlockId) {

@@ -3,13 +3,16 @@
 
 import ../bytecode { Instruction }
 import ../samples { Sample }
-import ./blocks { Block, Exit, Side, statement_at }
+import ./blocks { Block, Exit, Side }
 import ./facts { Facts }
+import ./faithful { is_well_formed }
 import ./plan { Plan }
-import ./sweep
 import ./traces { Route }
+import ./walk
 
 pub fn has_answered_test(graph: [Block], input: [Instruction], sample: Sample) -> Bool {
+  proved require is_well_formed(graph, input)
+
   var is_found = false
   follow_alone(graph, input, sample, (side, exit) => {
     if exit != graph[side.block].exit { is_found = true }
@@ -26,6 +29,8 @@ pub fn plan_within(
   routes: [Route],
   limit: Size,
 ) -> Plan? {
+  proved require is_well_formed(graph, input)
+
   var planned = Plan.for_whole_paths(), bytes = 0
   for route in routes {
     var lane = planned.first_lane(), is_shared = true
@@ -50,14 +55,10 @@ pub fn plan_within(
 // Calls visit with the side by which a sample leaves each block, and the exit that the block has
 // for a path that no other joins.
 fn follow_alone(graph: [Block], input: [Instruction], sample: Sample, visit: fn(Side, Exit)) {
+  proved require is_well_formed(graph, input)
+
   var known = Facts.unknown()
   traces.follow(graph, input, sample, side => {
-    for at in graph[side.block].start..graph[side.block].end {
-      known.apply(statement_at(input, at))
-    }
-
-    exit = sweep.settled(graph[side.block].exit, known)
-    if exit is :test(condition, _, _) { known.assume(condition, not side.is_false) }
-    visit(side, exit)
+    visit(side, walk.take_step(graph, input, side, edit known))
   })
 }

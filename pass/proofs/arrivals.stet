@@ -268,44 +268,6 @@ proof fn Notes.survive_body(self, before: [Arrival], after: [Arrival], id: Block
   claim every arrival in after { @is_right(arrival, id, @graph[id].end) }
 }
 
-proof fn body_runs_on(input: [Instruction], start: Int, at: Int, state: State) {
-  require 0 <= start <= at < input.size, every each in start..=at { input[each] is :statement(_) }
-  decreases at - start
-  claim input[at] is :statement(last)
-    and after_body(input, start, at + 1, state) == after_body(input, start, at, state).after(last)
-
-  if start < at and input[start] is :statement(first) {
-    body_runs_on(input, start + 1, at, state.after(first))
-  }
-}
-
-proof fn one_more_statement(
-  first: Facts,
-  before: Facts,
-  after: Facts,
-  input: [Instruction],
-  start: Int,
-  at: Int,
-) {
-  require 0 <= start <= at < input.size, every each in start..=at { input[each] is :statement(_) }
-  require before.follow(first, input, start, at)
-  require input[at] is :statement(statement) and every registers: Registers {
-    every next: Registers {
-      if before.hold(registers) and facts.leads_to(registers, statement, next) { after.hold(next) }
-    }
-  }
-
-  claim after.follow(first, input, start, at + 1)
-
-  prove every state: State {
-    if first.hold(state.cpu.registers) {
-      after.hold(after_body(input, start, at + 1, state).cpu.registers)
-    }
-  } by {
-    body_runs_on(input, start, at, state)
-  }
-}
-
 // The facts may be any that are true on this side of the exit.
 proof fn Notes.exit_is_taken(self, current: BlockId, side: Side, target: BlockId, known: Facts) {
   require is_well_formed(@graph, @input), @can_leave(current, side.block)
