@@ -217,7 +217,7 @@ fn nearest_first(take graph: List<Block>, input: [Instruction], limit: Size) -> 
     invariant copies.among(copies.block_pieces(graph)) + room <= limit
 
     proof blocks.blocks_only_grow_by_copies(graph, input)
-    swept = sweep.skip_answered_tests(graph, input, room, min(reach, room))
+    swept = sweep.skip_answered_tests(graph, input, room, :lookahead(min(reach, room)))
     proof faithful.well_formed_versions_agree(swept, input)
     graph = layout.tidy(swept)
     prove copies.among(copies.block_pieces(graph)) <= limit

@@ -20,6 +20,11 @@ pub data Span { low: Int = Int.min_value(), high: Int = Int.max_value() }
 // The questions of block id are from bounds[id + 1] up to bounds[id], since they're found backward.
 pub type Lookahead { questions: List<Question>, bounds: List<Size> }
 
+// Has no questions for any block.
+pub fn Lookahead.empty(graph: [Block]) -> Lookahead {
+  Lookahead { questions: [], bounds: List.filled(graph.size + 1, Size(0)) }
+}
+
 // Looks at most reach bytes ahead, and not past a loop's head, which is never copied.
 pub fn Lookahead.of(graph: [Block], input: [Instruction], found: Loops, reach: Size) -> Lookahead {
   proved require faithful.is_well_formed(graph, input), found.is_head.size == graph.size
@@ -49,7 +54,7 @@ fn find_questions(
   proved require faithful.is_well_formed(graph, input), reach <= bytecode.max_code_size
   claim result.covers(0, graph.size)
 
-  var ahead = Lookahead { questions: [], bounds: List.filled(graph.size + 1, Size(0)) }
+  var ahead = Lookahead.empty(graph)
   var at_exit = List<Question>()
   for id, block in reverse graph {
     invariant ahead.covers(id, graph.size) and ahead.bounds[id] == ahead.questions.size

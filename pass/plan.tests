@@ -18,7 +18,7 @@ fn swept(copied: [BlockId], room: Size) -> Text {
   for id in copied { planned.add_copy(lane, id) }
 
   input = bytecode.decode(code_of(rules))
-  graph = layout.tidy(sweep.skip_answered_tests(blocks.divide(input), input, room, 0, planned))
+  graph = layout.tidy(sweep.skip_answered_tests(blocks.divide(input), input, room, :plan(planned)))
   assembly.disassemble(bytecode.encode(blocks.flatten(graph, input).program))
 }
 
@@ -43,6 +43,6 @@ test "no room goes to a path that the plan leaves out" {
   _ = planned.branch_off(common_lane, [Side { block: 2 }])
   input = bytecode.decode(code_of("if r0 < 9 goto a; act 1 r0; a: if r0 < 5 goto b; act 2 r0; b:"))
   graph = blocks.divide(input)
-  expect sweep.skip_answered_tests(graph, input, 99, 0).size == graph.size + 1
-  expect sweep.skip_answered_tests(graph, input, 99, 0, planned) == graph
+  expect sweep.skip_answered_tests(graph, input, 99, :lookahead(0)).size == graph.size + 1
+  expect sweep.skip_answered_tests(graph, input, 99, :plan(planned)) == graph
 }

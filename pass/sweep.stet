@@ -1,7 +1,6 @@
 // Goes through the blocks in order, carrying facts along each path, and builds new blocks in which
-// a path skips the tests that it has already answered. Where paths meet that answer later tests
-// differently, each gets its own version of the block, for as long as there's room. So does
-// each path that a plan puts in a lane of its own.
+// a path skips the tests that it has already answered. Where paths meet that its guide keeps apart,
+// each gets its own version of the block, for as long as there's room.
 
 part proofs/arrivals, proofs/room, proofs/sweep
 
@@ -14,9 +13,10 @@ import ./faithful {
   after_body, are_alike, enters, has_target, is_faithful, is_well_formed, successor, target_of,
 }
 import ./facts { Facts }
+import ./guide { Guide }
 import ./lookahead { Lookahead, Question, max_questions }
 import ./loops { Loop, Loops }
-import ./plan { Lane, Plan, common_lane }
+import ./plan { Lane, common_lane }
 import ./walk { settled }
 
 // A path is followed past this many blocks, and then travels on with the others that get there.
@@ -38,10 +38,11 @@ type Sweep {
   input: [Instruction],
   graph: [Block],
   is_head: [Bool],
+  guide: read Guide,
+  // The guide's questions for each block.
   ahead: Lookahead,
   // The later tests between two registers, whose answers have to outlast a meeting of paths.
   pairs: Lookahead,
-  plan: read Plan,
   // How many more bytes may be copied.
   room: Size,
   // For each block that's still to be visited, the paths that have reached it.
@@ -55,17 +56,15 @@ type Sweep {
   first_room: ProofOnly<Size>,
 }
 
-// Copies at most room bytes, for the plan if there is one, or else for tests that are at most reach
-// bytes ahead. The result has to be tidied before it's flattened or swept again.
+// Copies at most room bytes. The result has to be tidied before it's flattened or swept again.
 pub fn skip_answered_tests(
   graph: [Block],
   input: [Instruction],
   room: Size,
-  reach: Size,
-  planned: Plan = Plan.new(),
+  guide: Guide,
 ) -> List<Block> {
   proved require is_faithful(graph, input), faithful.is_laid_out(graph)
-  proved require reach <= bytecode.max_code_size, graph.size + room <= 1 << 32
+  proved require graph.size + room <= 1 << 32
   claim is_faithful(result, input)
   claim among(block_pieces(result)) <= among(block_pieces(graph)) + room
   claim never panics
@@ -75,16 +74,16 @@ pub fn skip_answered_tests(
     input,
     graph,
     is_head: found.is_head,
-    ahead: Lookahead.of(graph, input, found, reach),
+    guide,
+    ahead: guide.questions(graph, input, found),
     pairs: Lookahead.of_pairs(graph, input),
-    plan: planned,
     room,
     arrivals: List.filled(graph.size, List<Arrival>()),
     region: proof_only(no_loop(graph)),
     first_room: proof_only(room),
   }
 
-  sweep.arrivals[0].push(Arrival { sides: [], facts: Facts.unknown(), lane: planned.first_lane() })
+  sweep.arrivals[0].push(Arrival { sides: [], facts: Facts.unknown(), lane: guide.first_lane() })
 
   var next: Size = 0
   for at, each_loop in found.list {
@@ -125,8 +124,7 @@ fn Sweep.visit(edit self, id: BlockId) {
   claim @has_reached(id + 1) and @has_setting_of(old self) and @region == old @region
 
   spec (start, end) = (@graph[id].start, @graph[id].end)
-  questions: [Question] = if @plan.is_empty() { @ahead.at(id) } else { [] }
-  var groups = grouped(@arrivals[id].take(), questions, @pairs.at(id), @room)
+  var groups = grouped(@arrivals[id].take(), @ahead.at(id), @pairs.at(id), @room)
   proof Sweep.takes_arrivals(old self, self, id)
   proof @notes().survive_regrouping((old @arrivals)[id], groups, id)
 
@@ -465,8 +463,8 @@ fn Sweep.wait_at(
   proved require @notes().is_sent(side, target, known), target > current
   claim @is_sound(current + 1, current + 1) and @only_routes_sides(old self) and @is_handled(side)
 
-  next_lane = @plan.lane_after(lane, Side { ..side, block: current }, target)
-  carried = if @plan.carries_facts(next_lane) { known } else { Facts.unknown() }
+  next_lane = @guide.lane_after(lane, Side { ..side, block: current }, target)
+  carried = if @guide.carries_facts(next_lane) { known } else { Facts.unknown() }
   arrival = Arrival { sides: [side], facts: carried, lane: next_lane }
   proof @notes().side_may_wait(current, side, target, arrival)
   @arrivals[target].push(arrival)

@@ -7,9 +7,9 @@ import ../samples { Sample }
 import ./blocks { Block }
 import ./copies { is_within }
 import ./faithful
+import ./guide { Guide }
 import ./layout
 import ./loops { Loops }
-import ./plan { Plan }
 import ./planner
 import ./survey { Survey }
 import ./sweep
@@ -42,8 +42,8 @@ pub fn spend_on_samples(
     return greedy
   }
 
-  planned = whole_paths.plan_within(graph, input, orders, routes, limit) else return greedy
-  whole = with_copies(graph, input, planned, ceiling)
+  tree = whole_paths.tree_within(graph, input, orders, routes, limit) else return greedy
+  whole = with_copies(graph, input, :whole_paths(tree), ceiling)
   if bytes_copied(whole, input) <= limit { whole } else { greedy }
 }
 
@@ -73,7 +73,7 @@ fn spend_in_rounds(
     price = price_step * min(price, proposal.best_rate)
     if proposal.plan.is_empty() { continue }
 
-    tidied = with_copies(graph, input, proposal.plan, ceiling)
+    tidied = with_copies(graph, input, :plan(take proposal.plan), ceiling)
 
     // The plan only guessed which jumps would be left off. If it was over, the next has that much
     // less.
@@ -84,13 +84,13 @@ fn spend_in_rounds(
   graph
 }
 
-fn with_copies(graph: [Block], input: [Instruction], planned: Plan, ceiling: Size) -> List<Block> {
+fn with_copies(graph: [Block], input: [Instruction], guide: Guide, ceiling: Size) -> List<Block> {
   proved require is_within(graph, input, ceiling)
   claim is_within(result, input, ceiling)
 
   spare = ceiling - copies.in_blocks(graph, input.size)
   proof blocks.blocks_only_grow_by_copies(graph, input)
-  swept = sweep.skip_answered_tests(graph, input, spare, 0, planned)
+  swept = sweep.skip_answered_tests(graph, input, spare, guide)
   proof faithful.well_formed_versions_agree(swept, input)
   layout.tidy(swept)
 }

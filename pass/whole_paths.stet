@@ -6,9 +6,26 @@ import ../samples { Sample }
 import ./blocks { Block, Exit, Side }
 import ./facts { Facts }
 import ./faithful { is_well_formed }
-import ./plan { Plan }
+import ./plan { Lane, common_lane }
 import ./traces { Route }
 import ./walk
+
+// The lane that all of the paths start in.
+pub const trunk_lane = common_lane + 1
+
+// The samples' paths, which share a lane until they part. Each side that a sample takes, of a test
+// that its path hasn't answered, starts a new lane.
+pub type PathTree { branches: Map<(Lane, Side), Lane> = Map() }
+
+// A path leaves the tree where it goes a way that no sample does. A tree with no branches has no
+// paths to tell apart, so it keeps none.
+pub fn PathTree.lane_after(self, from: Lane, side: Side) -> Lane {
+  if @branches.is_empty() { return common_lane }
+  if @branches.get((from, side)) is some(lane) { return lane }
+
+  other_side = Side { ..side, is_false: not side.is_false }
+  if @branches.has((from, other_side)) { common_lane } else { from }
+}
 
 pub fn has_answered_test(graph: [Block], input: [Instruction], sample: Sample) -> Bool {
   proved require is_well_formed(graph, input)
@@ -22,18 +39,18 @@ pub fn has_answered_test(graph: [Block], input: [Instruction], sample: Sample) -
 }
 
 // Returns none if the paths have over `limit` bytes, without their jumps or what they share.
-pub fn plan_within(
+pub fn tree_within(
   graph: [Block],
   input: [Instruction],
   orders: [Sample],
   routes: [Route],
   limit: Size,
-) -> Plan? {
+) -> PathTree? {
   proved require is_well_formed(graph, input)
 
-  var planned = Plan.for_whole_paths(), bytes = 0
+  var tree = PathTree {}, bytes = 0
   for route in routes {
-    var lane = planned.first_lane(), is_shared = true
+    var lane: Lane = trunk_lane, is_shared = true
     follow_alone(graph, input, orders[route.position], (side, exit) => {
       block = graph[side.block]
       if not is_shared {
@@ -41,15 +58,15 @@ pub fn plan_within(
       }
 
       if exit is not :test(_, _, _) { return }
-      taken = planned.turn(lane, side)
-      is_shared = taken is not none
-      lane = taken else planned.branch_off(lane, [side])
+      new_lane = trunk_lane + 1 + tree.branches.size
+      lane = tree.branches.get_or_insert((lane, side), new_lane)
+      is_shared = lane != new_lane
     })
 
     if bytes > limit { return none }
   }
 
-  planned
+  tree
 }
 
 // Calls visit with the side by which a sample leaves each block, and the exit that the block has
