@@ -6,7 +6,7 @@ pub module
 import ./behavior
 import ./bytecode { Damaged, Instruction, Target }
 import ./pass/blocks { Block }
-import ./pass/copies { is_within }
+import ./pass/copies { can_flatten, fits_limit, is_within }
 import ./pass/faithful
 import ./pass/layout
 import ./pass/sweep
@@ -138,7 +138,7 @@ pub fn optimize_for(code: [u8], byte_limit: Size, orders: [Sample], max_steps: S
 
   // A sweep only removes tests, so every order keeps its gains in the code that's built on.
   roomy = threaded(input, min(code.size, ceiling))
-  is_roomy_free = tuning.bytes_copied(roomy, input) == 0
+  is_roomy_free = fits_limit(roomy, input, 0)
   start = if is_roomy_free { roomy } else { threaded(input, 0) }
   graph = samples_first(start, input, orders, limit, ceiling)
   tuned = measured(written(graph, input), old_tests, orders, max_steps)
@@ -192,17 +192,17 @@ fn samples_first(
   limit: Size,
   ceiling: Size,
 ) -> List<Block> {
-  proved require is_within(start, input, ceiling),
-    tuning.bytes_copied(start, input) == 0,
-    limit <= ceiling
-  claim is_within(result, input, ceiling) and tuning.bytes_copied(result, input) <= limit
+  proved require is_within(start, input, ceiling), fits_limit(start, input, 0), limit <= ceiling
+  claim is_within(result, input, ceiling) and fits_limit(result, input, limit)
 
   tuned = tuning.spend_on_samples(start, input, orders, limit, ceiling)
-  room = limit - tuning.bytes_copied(tuned, input)
-  spread = nearest_first(tuned, input, min(copies.in_blocks(tuned, input.size) + room, ceiling))
+  proof blocks.blocks_only_grow_by_copies(tuned, input)
+  room = limit - copies.copied_bytes(blocks.flatten(tuned, input), input)
+  spread =
+    nearest_first(tuned, input, min(copies.reserved_bytes(tuned, input.size) + room, ceiling))
 
   // A new layout might need some of the jumps that the samples' copies had left off.
-  if tuning.bytes_copied(spread, input) <= limit { spread } else { tuned }
+  if fits_limit(spread, input, limit) { spread } else { tuned }
 }
 
 // Spends what's left of the limit as if all paths were equally common.
@@ -211,7 +211,7 @@ fn nearest_first(take graph: List<Block>, input: [Instruction], limit: Size) -> 
   claim is_within(result, input, limit)
   claim never panics
 
-  var room: Size = limit - copies.in_blocks(graph, input.size)
+  var room: Size = limit - copies.reserved_bytes(graph, input.size)
   for reach in reaches {
     invariant faithful.is_faithful(graph, input) and faithful.is_laid_out(graph)
     invariant copies.among(copies.block_pieces(graph)) + room <= limit
@@ -223,7 +223,7 @@ fn nearest_first(take graph: List<Block>, input: [Instruction], limit: Size) -> 
     prove copies.among(copies.block_pieces(graph)) <= limit
 
     // Counting afresh gives back the room of copies that were merged again.
-    room = Size.of(limit - copies.in_blocks(graph, input.size)) else panic("a sweep overspent")
+    room = Size.of(limit - copies.reserved_bytes(graph, input.size)) else panic("a sweep overspent")
     if room <= reach { break }
   }
 
@@ -231,11 +231,14 @@ fn nearest_first(take graph: List<Block>, input: [Instruction], limit: Size) -> 
 }
 
 fn written(graph: [Block], input: [Instruction]) -> Optimized {
-  proved require is_within(graph, input, copies.among(copies.block_pieces(graph)))
+  proved require can_flatten(graph, input)
   claim bytecode.decode(result.code) returns program
     and behavior.is_shortcut(program, result.origins, input)
     and result.copied_bytes == copies.duplicated_bytes(program, result.origins, input)
-  claim result.copied_bytes == tuning.bytes_copied(graph, input)
+  claim every limit: Size {
+    fits_limit(graph, input, limit) == (result.copied_bytes <= limit)
+  }
+
   claim result.code.size <= bytecode.size_of(input) + result.copied_bytes
   claim never panics
 
@@ -247,7 +250,7 @@ fn written(graph: [Block], input: [Instruction]) -> Optimized {
   proof bytecode.valid_code_is_read(new_code, output.program)
   Optimized {
     code: new_code,
-    copied_bytes: copies.in_program(output, input),
+    copied_bytes: copies.copied_bytes(output, input),
     origins: output.origins,
   }
 }

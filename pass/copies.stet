@@ -1,4 +1,12 @@
-// Measures duplicated code. Of the pieces that have one origin, all but the largest are copies.
+// Counts the bytes of copies. Of the pieces that have one origin, all but the largest are copies,
+// and the three counts differ in what they take for a piece.
+//
+//   copied_bytes     The old instructions in the code as it's written, or else the code's growth if
+//                    that's more. This is the caller's count, and the one that their limit bounds.
+//   charged_bytes    All of its instructions, including the jumps that stand in for skipped tests.
+//                    This is what the rounds for samples pay.
+//   reserved_bytes   Whole blocks, including the jumps that flattening will leave off. This is what
+//                    a sweep needs room for, and it's the largest of the three.
 
 part proofs/copies
 
@@ -13,9 +21,7 @@ pub data Piece { origin: Target, size: Size }
 // For each origin, this has the size of its largest piece so far.
 type Tally { largest: List<Size>, copied: Size = 0 }
 
-// This counts jumps that stand in for tests, and those that flattening may leave off. So it's never
-// less than in_program.
-pub fn in_blocks(graph: [Block], input_size: Size) -> Size {
+pub fn reserved_bytes(graph: [Block], input_size: Size) -> Size {
   spec pieces = block_pieces(graph)
   proved require can_tally(pieces, input_size)
   claim result == among(pieces)
@@ -32,8 +38,7 @@ pub fn in_blocks(graph: [Block], input_size: Size) -> Size {
   tally.copied
 }
 
-// The bytes of old instructions that are repeated, or the code's growth if that's more.
-pub fn in_program(output: Flattened, input: [Instruction]) -> Size {
+pub fn copied_bytes(output: Flattened, input: [Instruction]) -> Size {
   spec most = among(instruction_pieces(output.program, output.origins))
   proved require behavior.is_shortcut(output.program, output.origins, input)
   proved require max(input.size, size_of(input) + most) <= bytecode.max_code_size
@@ -57,14 +62,23 @@ pub fn in_program(output: Flattened, input: [Instruction]) -> Size {
   max(tally.copied, byte_size(output.program) - byte_size(input))
 }
 
-// Counts a jump that stands in for a test as a version of that test.
-pub fn with_stand_ins(output: Flattened, input_size: Size) -> Size {
+pub fn charged_bytes(output: Flattened, input_size: Size) -> Size {
   var tally = Tally.new(input_size)
   for at, instruction in output.program {
     tally.add(Piece { origin: output.origins[at], size: instruction.byte_size() })
   }
 
   tally.copied
+}
+
+// Whether the blocks would have at most `limit` copied bytes, if they were written out.
+pub fn fits_limit(graph: [Block], input: [Instruction], limit: Size) -> Bool {
+  proved require can_flatten(graph, input)
+  claim if among(block_pieces(graph)) <= limit { result }
+  claim never panics
+
+  proof blocks.blocks_only_grow_by_copies(graph, input)
+  copied_bytes(blocks.flatten(graph, input), input) <= limit
 }
 
 fn byte_size(program: [Instruction]) -> Size {
@@ -81,12 +95,16 @@ fn Tally.add(edit self, piece: Piece) {
   @largest[piece.origin] = max(piece.size, @largest[piece.origin])
 }
 
-// Whether blocks can be swept or written out, and have at most `limit` bytes of copies, which the
+// Whether blocks can be swept or written out, and have at most `limit` reserved bytes, which the
 // format has room for.
 pub spec fn is_within(graph: [Block], input: [Instruction], limit: Int) -> Bool {
   faithful.is_faithful(graph, input)
     and faithful.is_laid_out(graph)
     and among(block_pieces(graph)) <= limit <= bytecode.max_code_size - size_of(input)
+}
+
+pub spec fn can_flatten(graph: [Block], input: [Instruction]) -> Bool {
+  is_within(graph, input, among(block_pieces(graph)))
 }
 
 // What the limit bounds: the bytes of the old instructions in a program, once one of each has been

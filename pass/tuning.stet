@@ -5,7 +5,7 @@
 import ../bytecode { Instruction }
 import ../samples { Sample }
 import ./blocks { Block }
-import ./copies { is_within }
+import ./copies { can_flatten, fits_limit, is_within }
 import ./faithful
 import ./guide { Guide }
 import ./layout
@@ -23,8 +23,13 @@ const price_step = 0.7
 // About 20 is usual. This is enough for counts that are as far apart as they can be.
 const max_rounds = 100
 
-// The result's copies take at most `limit` bytes once it's flattened, and `ceiling` as blocks. The
-// two differ by the jumps that are left off, which are about half of a long run of copies.
+// The most that the rounds may leave in the code, by two of the counts in copies.stet.
+type Budget { max_copied: Size, max_charged: Int }
+
+type Balance = spare(Int) | over(Int)
+
+// The result has at most `limit` copied bytes. Its reserved bytes can be about twice that, since a
+// long run of copies needs few of its jumps, so those are held only to the format's `ceiling`.
 pub fn spend_on_samples(
   graph: [Block],
   input: [Instruction],
@@ -32,8 +37,8 @@ pub fn spend_on_samples(
   limit: Size,
   ceiling: Size,
 ) -> List<Block> {
-  proved require is_within(graph, input, ceiling), bytes_copied(graph, input) == 0, limit <= ceiling
-  claim is_within(result, input, ceiling) and bytes_copied(result, input) <= limit
+  proved require is_within(graph, input, ceiling), fits_limit(graph, input, 0), limit <= ceiling
+  claim is_within(result, input, ceiling) and fits_limit(result, input, limit)
 
   routes = traces.routes_of(graph, input, orders)
   greedy = spend_in_rounds(graph, input, orders, routes, limit, ceiling)
@@ -44,7 +49,7 @@ pub fn spend_on_samples(
 
   tree = whole_paths.tree_within(graph, input, orders, routes, limit) else return greedy
   whole = with_copies(graph, input, :whole_paths(tree), ceiling)
-  if bytes_copied(whole, input) <= limit { whole } else { greedy }
+  if fits_limit(whole, input, limit) { whole } else { greedy }
 }
 
 fn spend_in_rounds(
@@ -55,15 +60,15 @@ fn spend_in_rounds(
   limit: Size,
   ceiling: Size,
 ) -> List<Block> {
-  proved require is_within(graph, input, ceiling), bytes_copied(graph, input) == 0, limit <= ceiling
-  claim is_within(result, input, ceiling) and bytes_copied(result, input) <= limit
+  proved require is_within(graph, input, ceiling), fits_limit(graph, input, 0), limit <= ceiling
+  claim is_within(result, input, ceiling) and fits_limit(result, input, limit)
 
-  budget = limit + bytes_spent(graph, input)
+  budget = Budget.of(graph, input, limit)
 
   // Nothing pays in the first round, which only finds the price to start from.
   var price = F64.max_value(), room: Int = limit
   for _ in 0..max_rounds {
-    invariant is_within(graph, input, ceiling) and bytes_copied(graph, input) <= limit
+    invariant is_within(graph, input, ceiling) and fits_limit(graph, input, limit)
     invariant room <= limit
 
     // The last few bytes of a large limit aren't worth more rounds.
@@ -77,39 +82,47 @@ fn spend_in_rounds(
 
     // The plan only guessed which jumps would be left off. If it was over, the next has that much
     // less.
-    left = min(budget - bytes_spent(tidied, input), limit - bytes_copied(tidied, input))
-    if left >= 0 { (graph, room) = (tidied, left) } else { room += left }
+    match budget.balance(tidied, input) {
+      :spare(bytes) => (graph, room) = (tidied, bytes)
+      :over(bytes) => room -= bytes
+    }
   }
 
   graph
+}
+
+// The rounds are charged for new jumps that stand in for tests, as their plans are. If those were
+// free, the last few bytes would never run out, and would take a round for each jump.
+fn Budget.of(start: [Block], input: [Instruction], limit: Size) -> Budget {
+  proved require can_flatten(start, input)
+
+  proof blocks.blocks_only_grow_by_copies(start, input)
+  already_charged = copies.charged_bytes(blocks.flatten(start, input), input.size)
+  Budget { max_copied: limit, max_charged: already_charged + limit }
+}
+
+// Goes by whichever count leaves less.
+fn Budget.balance(self, graph: [Block], input: [Instruction]) -> Balance {
+  proved require can_flatten(graph, input)
+  claim if result is :spare(_) { fits_limit(graph, input, @max_copied) }
+
+  proof blocks.blocks_only_grow_by_copies(graph, input)
+  output = blocks.flatten(graph, input)
+  spare = min(
+    @max_copied - copies.copied_bytes(output, input),
+    @max_charged - copies.charged_bytes(output, input.size),
+  )
+
+  if spare >= 0 { :spare(spare) } else { :over(-spare) }
 }
 
 fn with_copies(graph: [Block], input: [Instruction], guide: Guide, ceiling: Size) -> List<Block> {
   proved require is_within(graph, input, ceiling)
   claim is_within(result, input, ceiling)
 
-  spare = ceiling - copies.in_blocks(graph, input.size)
+  spare = ceiling - copies.reserved_bytes(graph, input.size)
   proof blocks.blocks_only_grow_by_copies(graph, input)
   swept = sweep.skip_answered_tests(graph, input, spare, guide)
   proof faithful.well_formed_versions_agree(swept, input)
   layout.tidy(swept)
-}
-
-// The rounds pay for jumps that stand in for tests, as their plans do. If those were free, the last
-// few bytes would never run out, and would take a round for each jump.
-fn bytes_spent(graph: [Block], input: [Instruction]) -> Size {
-  proved require is_within(graph, input, copies.among(copies.block_pieces(graph)))
-
-  proof blocks.blocks_only_grow_by_copies(graph, input)
-  copies.with_stand_ins(blocks.flatten(graph, input), input.size)
-}
-
-pub fn bytes_copied(graph: [Block], input: [Instruction]) -> Size {
-  spec in_blocks = copies.among(copies.block_pieces(graph))
-  proved require is_within(graph, input, in_blocks)
-  claim result <= in_blocks
-  claim never panics
-
-  proof blocks.blocks_only_grow_by_copies(graph, input)
-  copies.in_program(blocks.flatten(graph, input), input)
 }
