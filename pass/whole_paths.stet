@@ -17,10 +17,8 @@ pub const trunk_lane = common_lane + 1
 // that its path hasn't answered, starts a new lane.
 pub type PathTree { branches: Map<(Lane, Side), Lane> = Map() }
 
-// A path leaves the tree where it goes a way that no sample does. A tree with no branches has no
-// paths to tell apart, so it keeps none.
+// A path leaves the tree where it goes a way that no sample does.
 pub fn PathTree.lane_after(self, from: Lane, side: Side) -> Lane {
-  if @branches.is_empty() { return common_lane }
   if @branches.get((from, side)) is some(lane) { return lane }
 
   other_side = Side { ..side, is_false: not side.is_false }
