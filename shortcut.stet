@@ -7,15 +7,9 @@ import ./behavior
 import ./bytecode { Damaged, Instruction, Target }
 import ./pass/blocks { Block }
 import ./pass/copies { can_flatten, fits_limit, is_within }
-import ./pass/faithful
-import ./pass/layout
-import ./pass/sweep
+import ./pass/nearest
 import ./pass/tuning
 import ./samples { Sample, Unfinished }
-
-// How many bytes ahead each sweep looks. Near tests are the cheapest to skip, so all over the
-// program they get their copies before any far ones do.
-const reaches = [0, 16, 32, 64, 256, bytecode.max_code_size]
 
 pub data Optimized {
   code: List<u8>,
@@ -36,6 +30,11 @@ pub data Tuned {
   new_tests: i128,
 }
 
+// The blocks that optimize_for builds on, which have no copied bytes. They're the roomy code's if
+// that has none. A sweep only removes tests, so every order then keeps its gains there.
+type Base { input: [Instruction], graph: List<Block>, is_roomy: Bool, limit: Size, ceiling: Size }
+  claim is_within(@graph, @input, @ceiling) and fits_limit(@graph, @input, 0) and @limit <= @ceiling
+
 // Returns code that performs the same actions in the same order, and in which no path is longer.
 // It has at most byte_limit bytes of copies, and so is at most that much larger.
 pub fn optimize(code: [u8], byte_limit: Size) -> Optimized fails Damaged {
@@ -54,11 +53,11 @@ pub fn optimize(code: [u8], byte_limit: Size) -> Optimized fails Damaged {
 
   // The result is the pass's own at this limit, unless it's roomy code that takes no extra space.
   claim if succeeds {
-    most = bytecode.max_code_size - code.size
+    limit = min(byte_limit, bytecode.max_code_size - code.size)
     bytecode.decode(code) returns original
-      and (result == rewritten(original, min(byte_limit, most))
+      and (result == encoded(nearest.run_pass(original, limit), original)
         or (byte_limit < code.size
-          and result == rewritten(original, min(code.size, most))
+          and result == roomy_code(original, code.size)
           and result.code.size <= code.size))
   }
 
@@ -70,17 +69,14 @@ pub fn optimize(code: [u8], byte_limit: Size) -> Optimized fails Damaged {
 
   input = bytecode.decode(code)
 
-  // The result has to fit the format too.
-  ceiling = bytecode.max_code_size - code.size
-
-  // A sweep needs room even for a copy whose original is dropped later. So the roomy code, which is
-  // what a limit of the code's own size gives, may fit a limit that's too small to make it in.
+  // A sweep needs room even for a copy whose original is dropped later. So the roomy code may fit a
+  // limit that's too small to make it in.
   if byte_limit < code.size {
-    roomy = rewritten(input, min(code.size, ceiling))
+    roomy = roomy_code(input, code.size)
     if roomy.code.size <= code.size and roomy.copied_bytes <= byte_limit { return roomy }
   }
 
-  rewritten(input, min(byte_limit, ceiling))
+  code_within(input, code.size, byte_limit)
 }
 
 // Does what optimize does, but spends the limit first where it saves these orders the most tests.
@@ -119,8 +115,7 @@ pub fn optimize_for(code: [u8], byte_limit: Size, orders: [Sample], max_steps: S
         or (result.new_tests == samples.tests_taken(program, orders, max_steps)
           and byte_limit > code.size
           and bytecode.decode(code) returns original
-          and rewritten(original, min(code.size, bytecode.max_code_size - code.size)).copied_bytes
-            == 0))
+          and roomy_code(original, code.size).copied_bytes == 0))
   }
 
   claim if fails Damaged(damage) { bytecode.decode(code) fails found and found == damage }
@@ -130,47 +125,91 @@ pub fn optimize_for(code: [u8], byte_limit: Size, orders: [Sample], max_steps: S
 
   input = bytecode.decode(code)
   old_tests = samples.total_tests(input, orders, max_steps)
-  plain = measured(optimize(code, byte_limit), old_tests, orders, max_steps)
+  plain = with_totals(optimize(code, byte_limit), old_tests, orders, max_steps)
   if plain.new_tests == 0 or byte_limit == 0 { return plain }
 
-  ceiling = bytecode.max_code_size - code.size
-  limit = min(byte_limit, ceiling)
+  base = Base.of(input, code.size, byte_limit)
+  tuned = with_totals(base.tuned_to(orders), old_tests, orders, max_steps)
 
-  // A sweep only removes tests, so every order keeps its gains in the code that's built on.
-  roomy = threaded(input, min(code.size, ceiling))
-  is_roomy_free = fits_limit(roomy, input, 0)
-  start = if is_roomy_free { roomy } else { threaded(input, 0) }
-  graph = samples_first(start, input, orders, limit, ceiling)
-  tuned = measured(written(graph, input), old_tests, orders, max_steps)
-  if tuned.new_tests < plain.new_tests { return tuned }
-  if not is_roomy_free or byte_limit <= code.size or plain.code == written(start, input).code {
-    return plain
+  // Over the code's size, the plain code isn't built on the roomy code, and may slow some order.
+  may_lose_gains =
+    base.is_roomy and byte_limit > code.size and plain.code != encoded(base.graph, input).code
+  winner(
+    plain,
+    tuned,
+    may_lose_gains,
+    () => with_totals(base.spread(), old_tests, orders, max_steps),
+  )
+}
+
+// The rule for which of three candidates optimize_for returns.
+//
+//   tuned    Spends the room on the samples first. It wins if they take fewer tests than in plain.
+//   plain    Is optimize's code. It wins otherwise, unless it may lose the roomy code's gains.
+//   spread   Keeps those gains, as tuned does, but spends the room as plain does. So it can match
+//            plain where tuned falls short. It's only made if it could win.
+fn winner(
+  take plain: Tuned,
+  take tuned: Tuned,
+  may_lose_gains: Bool,
+  spread: fn() -> Tuned,
+) -> Tuned {
+  if tuned.new_tests < plain.new_tests {
+    tuned
+  } else if may_lose_gains {
+    // The gains are kept only if the samples are no worse off for it.
+    [spread(), tuned].first_where(built => built.new_tests <= plain.new_tests) else plain
+  } else {
+    plain
   }
-
-  // The plain code wasn't built on the roomy code, so it may be slower for some order.
-  spread_graph = samples_first(start, input, [], limit, ceiling)
-  spread = measured(written(spread_graph, input), old_tests, orders, max_steps)
-  if spread.new_tests <= plain.new_tests { return spread }
-  if tuned.new_tests == plain.new_tests { tuned } else { plain }
 }
 
-// Runs the pass without samples, and never has more than `limit` bytes of copies along the way.
-fn rewritten(input: [Instruction], limit: Size) -> Optimized {
-  proved require bytecode.is_encodable(input),
-    bytecode.size_of(input) + limit <= bytecode.max_code_size
+fn Base.of(input: [Instruction], code_size: Size, byte_limit: Size) -> Base {
+  proved require has_size(input, code_size)
 
-  written(threaded(input, limit), input)
+  roomy = roomy_blocks(input, code_size)
+  is_roomy = fits_limit(roomy, input, 0)
+  graph = if is_roomy { roomy } else { nearest.run_pass(input, 0) }
+  ceiling = max_growth(code_size)
+  Base { input, graph, is_roomy, limit: min(byte_limit, ceiling), ceiling }
 }
 
-fn threaded(input: [Instruction], limit: Size) -> List<Block> {
-  proved require bytecode.is_encodable(input),
-    bytecode.size_of(input) + limit <= bytecode.max_code_size
-  claim is_within(result, input, limit)
-
-  nearest_first(layout.bring_in_line(blocks.divide(input)), input, limit)
+// What the samples can't use goes to other paths.
+fn Base.tuned_to(self, orders: [Sample]) -> Optimized {
+  graph = tuning.spend_on_samples(@graph, @input, orders, @limit, @ceiling)
+  encoded(nearest.spend_the_rest(graph, @input, @limit, @ceiling), @input)
 }
 
-fn measured(
+fn Base.spread(self) -> Optimized {
+  encoded(nearest.spend_the_rest(@graph, @input, @limit, @ceiling), @input)
+}
+
+// The roomy code is what the pass makes when the limit is the old code's own size.
+fn roomy_code(input: [Instruction], code_size: Size) -> Optimized {
+  proved require has_size(input, code_size)
+  claim result == code_within(input, code_size, code_size)
+
+  encoded(roomy_blocks(input, code_size), input)
+}
+
+fn roomy_blocks(input: [Instruction], code_size: Size) -> List<Block> {
+  proved require has_size(input, code_size)
+
+  nearest.run_pass(input, min(code_size, max_growth(code_size)))
+}
+
+// What the pass makes without samples, if it's held to the limit all along the way.
+fn code_within(input: [Instruction], code_size: Size, byte_limit: Size) -> Optimized {
+  proved require has_size(input, code_size)
+
+  encoded(nearest.run_pass(input, min(byte_limit, max_growth(code_size))), input)
+}
+
+// Whatever the limit is, the new code has to fit the format.
+fn max_growth(code_size: Size) -> Size { bytecode.max_code_size - code_size }
+
+// Runs the samples in the new code, and adds both of their totals to it.
+fn with_totals(
   take optimized: Optimized,
   old_tests: i128,
   orders: [Sample],
@@ -184,53 +223,8 @@ fn measured(
   Tuned { code, copied_bytes, origins, old_tests, new_tests }
 }
 
-// What the samples can't use goes to other paths. The format has room for ceiling bytes of copies.
-fn samples_first(
-  start: [Block],
-  input: [Instruction],
-  orders: [Sample],
-  limit: Size,
-  ceiling: Size,
-) -> List<Block> {
-  proved require is_within(start, input, ceiling), fits_limit(start, input, 0), limit <= ceiling
-  claim is_within(result, input, ceiling) and fits_limit(result, input, limit)
-
-  tuned = tuning.spend_on_samples(start, input, orders, limit, ceiling)
-  proof blocks.blocks_only_grow_by_copies(tuned, input)
-  room = limit - copies.copied_bytes(blocks.flatten(tuned, input), input)
-  spread =
-    nearest_first(tuned, input, min(copies.reserved_bytes(tuned, input.size) + room, ceiling))
-
-  // A new layout might need some of the jumps that the samples' copies had left off.
-  if fits_limit(spread, input, limit) { spread } else { tuned }
-}
-
-// Spends what's left of the limit as if all paths were equally common.
-fn nearest_first(take graph: List<Block>, input: [Instruction], limit: Size) -> List<Block> {
-  proved require is_within(graph, input, limit)
-  claim is_within(result, input, limit)
-  claim never panics
-
-  var room: Size = limit - copies.reserved_bytes(graph, input.size)
-  for reach in reaches {
-    invariant faithful.is_faithful(graph, input) and faithful.is_laid_out(graph)
-    invariant copies.among(copies.block_pieces(graph)) + room <= limit
-
-    proof blocks.blocks_only_grow_by_copies(graph, input)
-    swept = sweep.skip_answered_tests(graph, input, room, :lookahead(min(reach, room)))
-    proof faithful.well_formed_versions_agree(swept, input)
-    graph = layout.tidy(swept)
-    prove copies.among(copies.block_pieces(graph)) <= limit
-
-    // Counting afresh gives back the room of copies that were merged again.
-    room = Size.of(limit - copies.reserved_bytes(graph, input.size)) else panic("a sweep overspent")
-    if room <= reach { break }
-  }
-
-  graph
-}
-
-fn written(graph: [Block], input: [Instruction]) -> Optimized {
+// Turns blocks into bytes, and counts their copies.
+fn encoded(graph: [Block], input: [Instruction]) -> Optimized {
   proved require can_flatten(graph, input)
   claim bytecode.decode(result.code) returns program
     and behavior.is_shortcut(program, result.origins, input)
@@ -253,4 +247,8 @@ fn written(graph: [Block], input: [Instruction]) -> Optimized {
     copied_bytes: copies.copied_bytes(output, input),
     origins: output.origins,
   }
+}
+
+spec fn has_size(input: [Instruction], code_size: Int) -> Bool {
+  bytecode.is_encodable(input) and bytecode.size_of(input) == code_size
 }

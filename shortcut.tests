@@ -9,10 +9,14 @@ fn code_of(source: Str) -> List<u8> {
 
 fn listing(source: Str) -> Text { assembly.disassemble(code_of(source)) }
 
+fn held_to(code: [u8], byte_limit: Size) -> Optimized {
+  code_within(bytecode.decode(code), code.size, byte_limit)
+}
+
 // The pass has to get there within the limit too, or the roomy code could hide what it missed.
 fn optimized(source: Str, byte_limit: Size = 0) -> Text {
   code = optimize(code_of(source), byte_limit).code
-  expect rewritten(bytecode.decode(code_of(source)), byte_limit).code == code
+  expect held_to(code_of(source), byte_limit).code == code
   assembly.disassemble(code)
 }
 
@@ -55,13 +59,13 @@ test "a path skips tests of long lists up to 2,048 gaps, or all if it's alone or
   // Each test takes 498 gaps, so after five the path joins one that knows nothing.
   code = code_of("if r0 == 1 goto check; {lists} goto check; check: {checks} {rest}")
   (byte_limit, checks_left) = each((0, 3), (999, 0))
-  program = bytecode.decode(rewritten(bytecode.decode(code), byte_limit).code)
+  program = bytecode.decode(held_to(code, byte_limit).code)
   var registers = [0; bytecode.register_count]
   registers[2..4].copy_from([1, 2])
   expect machine.run(program, edit registers, 999, (_, _) => 0).tests == 505 + checks_left
 
   // The copy is gone by the end, so optimize gives that code at any limit.
-  expect optimize(code, byte_limit) == rewritten(bytecode.decode(code), 999)
+  expect optimize(code, byte_limit) == held_to(code, 999)
 }
 
 test "a test stays if its operand has changed" {
@@ -174,6 +178,30 @@ test "room isn't wasted on more copies than can be finished" {
   program = bytecode.decode(optimize(round + round, 3000).code)
   var registers = [0; bytecode.register_count]
   expect machine.run(program, edit registers, 99, (_, _) => 0).tests < 32
+}
+
+// Names the candidate that wins, given the tests that the samples take in each.
+fn winner_among(plain: Int, tuned: Int, spread: Int?, may_lose_gains: Bool) -> Text {
+  found = winner(candidate("plain", plain), candidate("tuned", tuned), may_lose_gains, () => {
+    candidate("spread", spread else panic("this candidate needn't be made"))
+  })
+
+  found.code.utf8_lossy()
+}
+
+fn candidate(name: Str, new_tests: Int) -> Tuned {
+  Tuned { code: name.bytes, copied_bytes: 0, origins: [], old_tests: 9, new_tests }
+}
+
+test winner_among {
+  5, 4, none, false => "tuned"
+  5, 5, none, false => "plain"
+  5, 6, none, false => "plain"
+  5, 4, none, true  => "tuned"
+  5, 5, 5, true     => "spread"
+  5, 6, 4, true     => "spread"
+  5, 5, 6, true     => "tuned"
+  5, 6, 6, true     => "plain"
 }
 
 fn message_of(call: fn() fails Damaged | Unfinished) -> Text {
