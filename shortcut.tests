@@ -1,6 +1,6 @@
 import ./assembly
 import ./machine
-import ./tests/shop { ample_steps, sample }
+import ./test/helpers/shop { ample_steps, sample }
 
 // Assembles lines that are separated by semicolons, where a label can share its line.
 fn code_of(source: Str) -> List<u8> {

@@ -1,6 +1,6 @@
 import random
 import ../bytecode { Condition }
-import ../tests/programs { Shape }
+import ../test/helpers/programs { Shape }
 import ./blocks { Exit }
 
 const is_small = Condition { left: 0, comparison: :less, right: :constant(5) }

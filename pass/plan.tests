@@ -1,6 +1,6 @@
 import ../assembly
 import ../bytecode
-import ../tests/shop { code_of }
+import ../test/helpers/shop { code_of }
 import ./blocks
 import ./layout
 import ./sweep

@@ -1,5 +1,5 @@
 import ../bytecode
-import ../tests/shop { code_of, sample, three_laps }
+import ../test/helpers/shop { code_of, sample, three_laps }
 import ./loops { Loops }
 
 fn traces_of(code: [u8], orders: [Sample]) -> List<Trace> {

@@ -4,8 +4,8 @@
 import ../assembly
 import ../bytecode { Instruction }
 import ../shortcut
-import ./model
-import ./shop
+import ./helpers/model
+import ./helpers/shop
 
 type Outcome { actions: List<(Int, Int)>, tests: Int }
 

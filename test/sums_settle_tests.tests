@@ -4,9 +4,9 @@
 import random { Rng }
 import ../bytecode { Comparison }
 import ../shortcut { optimize, optimize_for }
-import ./answers
-import ./model
-import ./shop { ample_steps, code_of, joined_rules, sample, tests_in }
+import ./helpers/path_model
+import ./helpers/model
+import ./helpers/shop { ample_steps, code_of, joined_rules, sample, tests_in }
 
 fn guard() -> List<u8> {
   code_of("if r0 < 0 goto bad; if r0 <= 1000000 goto ok; bad: stop; ok:")
@@ -125,7 +125,7 @@ test "no sample takes an answered test, however the registers are made from each
     }
 
     (code, start) = (code_of("{source} end:"), List.filled_by(4, _ => rng.below(12)))
-    path = answers.path_of(bytecode.decode(code), start)
+    path = path_model.path_of(bytecode.decode(code), start)
     found = optimize_for(code, path.size, [sample(start, 1, List.filled(30, 0))], ample_steps)
     expect found.new_tests == path.open_tests
   }

@@ -1,11 +1,11 @@
 // Checks the time and memory of optimize_for, for many samples and for long ones.
-// test/large_samples.sh runs it for each kind.
+// test/time_and_memory_samples.sh runs it for each kind.
 
 import unix { Process }
-import ../assembly
-import ../bytecode { register_count }
-import ../samples { Sample }
-import ../shortcut { optimize_for }
+import ../../assembly
+import ../../bytecode { register_count }
+import ../../samples { Sample }
+import ../../shortcut { optimize_for }
 
 // Each has a limit on the processor's time, in seconds, and on memory, in MB.
 table Trial   | seconds: Int | megabytes: Int {

@@ -1,9 +1,9 @@
 // Builds rules and sample orders, for the other tests.
 
-import ../assembly
-import ../bytecode { register_count }
-import ../machine
-import ../samples { Sample }
+import ../../assembly
+import ../../bytecode { register_count }
+import ../../machine
+import ../../samples { Sample }
 
 pub const ample_steps = 1_000_000
 

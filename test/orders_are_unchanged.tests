@@ -5,9 +5,9 @@ import random { Rng }
 import ../bytecode { Condition, Instruction }
 import ../samples { Sample }
 import ../shortcut { Optimized, Tuned }
-import ./model { Step }
-import ./programs { Palette, Shape, small_palette }
-import ./shop
+import ./helpers/model { Step }
+import ./helpers/programs { Palette, Shape, small_palette }
+import ./helpers/shop
 
 // The new run has to be the old run with some tests and jumps left out. So it performs the same
 // actions, goes the way that each skipped test would have sent it, and is no longer.

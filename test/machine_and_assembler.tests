@@ -4,8 +4,8 @@ import random
 import ../assembly
 import ../bytecode { Instruction, register_count }
 import ../machine { OutOfSteps, Usage }
-import ./model
-import ./programs { Shape }
+import ./helpers/model
+import ./helpers/programs { Shape }
 
 const max_steps = 30
 

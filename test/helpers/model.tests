@@ -1,7 +1,7 @@
 // A plain interpreter that records everything that a run does. It shares no code with the package,
 // and is the judge of whether new code behaves like the old.
 
-import ../bytecode { Condition, Instruction, Operand }
+import ../../bytecode { Condition, Instruction, Operand }
 
 // The registers are as the instruction found them. An action is its number and its value.
 pub data Step { position: Int, registers: List<Int>, action: (Int, Int)? = none }

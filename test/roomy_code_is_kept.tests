@@ -5,8 +5,8 @@ import random { Rng }
 import ../bytecode { Damaged }
 import ../samples { Sample }
 import ../shortcut { Optimized, Tuned, optimize, optimize_for }
-import ./model
-import ./shop { ample_steps, code_of, joined_rules, sample, tests_in }
+import ./helpers/model
+import ./helpers/shop { ample_steps, code_of, joined_rules, sample, tests_in }
 
 fn country_rules(count: Size, countries: Int) -> List<u8> {
   joined_rules(count, k => "if r1 != {k % countries} goto end; act {k} r0; end:")

@@ -4,7 +4,7 @@ import random
 import ../bytecode
 import ../samples { total_tests }
 import ../shortcut { optimize_for }
-import ./shop { ample_steps, code_of, joined_rules, sample }
+import ./helpers/shop { ample_steps, code_of, joined_rules, sample }
 
 // What lies between the test that gives an answer and the one that needs it.
 type Filler = actions | other_registers | same_register | host_answers

@@ -2,7 +2,7 @@
 // could still have. It shares no code with the pass, and only takes small numbers, which can't
 // wrap.
 
-import ../bytecode { Instruction }
+import ../../bytecode { Instruction }
 import ./model
 
 // A path's size is the bytes that it runs, less its answered tests, plus one jump.

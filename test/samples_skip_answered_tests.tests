@@ -5,8 +5,8 @@ import random { Rng }
 import ../bytecode { Comparison }
 import ../samples { Sample }
 import ../shortcut { Tuned }
-import ./answers
-import ./shop { ample_steps, code_of, joined_rules, sample, tests_in }
+import ./helpers/path_model
+import ./helpers/shop { ample_steps, code_of, joined_rules, sample, tests_in }
 
 fn tuned(code: [u8], byte_limit: Size, orders: [Sample]) -> Tuned {
   found = shortcut.optimize_for(code, byte_limit, orders, ample_steps)
@@ -80,7 +80,7 @@ fn random_rule(edit rng: Rng, k: Int) -> Text {
 // The limit is so many times the samples' path sizes, and the host always answers 0.
 fn expect_no_answered_tests(code: [u8], starts: [List<Int>], times: Size) {
   program = bytecode.decode(code)
-  paths = starts.map(start => answers.path_of(program, start))
+  paths = starts.map(start => path_model.path_of(program, start))
   sizes = Map.of(paths, path => (path.positions, path.size))
   orders = starts.map(start => sample(start, 1, List.filled(program.size, 0)))
   found = tuned(code, times * sizes.values().sum(), orders)

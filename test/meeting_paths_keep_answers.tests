@@ -6,7 +6,7 @@ import ../assembly
 import ../bytecode { Comparison, Condition, Instruction, Operation }
 import ../machine
 import ../shortcut
-import ./shop
+import ./helpers/shop
 
 // These actions stand for the two answers.
 const if_true = 8

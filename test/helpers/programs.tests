@@ -2,7 +2,7 @@
 // other.
 
 import random { Rng }
-import ../bytecode { Comparison, Condition, Instruction, Operand, Operation, Statement }
+import ../../bytecode { Comparison, Condition, Instruction, Operand, Operation, Statement }
 
 // The registers and constants that one program uses.
 pub data Palette { registers: List<u8>, constants: List<i32> }

@@ -2,7 +2,7 @@
 
 import ../assembly
 import ../shortcut { Optimized, optimize, optimize_for }
-import ./shop { code_of, sample }
+import ./helpers/shop { code_of, sample }
 
 fn shipping_and_gift() -> List<u8> {
   code_of("if r0 < 5000 goto end; act 1 r0; end:")

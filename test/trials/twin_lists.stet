@@ -1,11 +1,12 @@
 // Checks that memory is in proportion to the code plus the limit, when thousands of pairs of paths
-// meet that know nearly the same about many registers. test/twin_lists.sh runs it for each kind.
+// meet that know nearly the same about many registers.
+// test/memory_twin_lists.sh runs it for each kind.
 
 import unix { Process }
-import ../assembly
-import ../bytecode { register_count }
-import ../samples { Sample }
-import ../shortcut
+import ../../assembly
+import ../../bytecode { register_count }
+import ../../samples { Sample }
+import ../../shortcut
 
 const memory_per_byte = 400
 
