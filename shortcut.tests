@@ -1,6 +1,5 @@
 import ./assembly
-import ./machine
-import ./test/helpers/shop { ample_steps, sample }
+import ./test/helpers/checkout { ample_steps, sample }
 
 // Assembles lines that are separated by semicolons, where a label can share its line.
 fn code_of(source: Str) -> List<u8> {
@@ -60,9 +59,7 @@ test "a path skips tests of long lists up to 2,048 gaps, or all if it's alone or
   code = code_of("if r0 == 1 goto check; {lists} goto check; check: {checks} {rest}")
   (byte_limit, checks_left) = each((0, 3), (999, 0))
   program = bytecode.decode(held_to(code, byte_limit).code)
-  var registers = [0; bytecode.register_count]
-  registers[2..4].copy_from([1, 2])
-  expect machine.run(program, edit registers, 999, (_, _) => 0).tests == 505 + checks_left
+  expect checkout.run(program, [0, 0, 1, 2], 999).usage.tests == 505 + checks_left
 
   // The copy is gone by the end, so optimize gives that code at any limit.
   expect optimize(code, byte_limit) == held_to(code, 999)
@@ -120,10 +117,7 @@ test "a path skips a test after a discount, though another path's total might wr
   tiers = code_of("if r0 < 2000 goto end; act 1 0; if r0 < 5000 goto end; act 2 0; end:")
   discount = code_of("r1 = r0 - 500; if r1 < 9000 goto end; act 3 0; end:")
   code = optimize(tiers + discount, 999).code
-
-  var registers = [0; bytecode.register_count]
-  registers[0] = 3000
-  expect machine.run(bytecode.decode(code), edit registers, 99, (_, _) => 0).tests == 2
+  expect checkout.run(bytecode.decode(code), [3000], 99).usage.tests == 2
 }
 
 test "a whole rule about something else is copied, with its own test" {
@@ -176,8 +170,7 @@ test "room isn't wasted on more copies than can be finished" {
   round =
     List.filled_by(16, i => code_of("if r{i} == 0 goto a; act 1 r0; a:")).flat_map(rule => rule)
   program = bytecode.decode(optimize(round + round, 3000).code)
-  var registers = [0; bytecode.register_count]
-  expect machine.run(program, edit registers, 99, (_, _) => 0).tests < 32
+  expect checkout.run(program, [], 99).usage.tests < 32
 }
 
 // Names the candidate that wins, given the tests that the samples take in each.

@@ -1,5 +1,6 @@
 import ../bytecode
-import ../test/helpers/shop { code_of, sample, three_laps }
+import ../test/helpers/checkout { sample }
+import ../test/helpers/shop { code_of, three_laps }
 import ./loops { Loops }
 
 fn traces_of(code: [u8], orders: [Sample]) -> List<Trace> {

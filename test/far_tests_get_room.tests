@@ -4,7 +4,8 @@ import random
 import ../bytecode
 import ../samples { total_tests }
 import ../shortcut { optimize_for }
-import ./helpers/shop { ample_steps, code_of, joined_rules, sample }
+import ./helpers/checkout { ample_steps, sample }
+import ./helpers/shop { code_of, joined_rules }
 
 // What lies between the test that gives an answer and the one that needs it.
 type Filler = actions | other_registers | same_register | host_answers

@@ -3,9 +3,9 @@
 
 import random { Rng }
 import ../assembly
-import ../bytecode { Action, Instruction, register_count }
-import ../machine { Registers, Usage }
+import ../bytecode { Instruction, register_count }
 import ../shortcut
+import ./helpers/checkout { Outcome, ample_steps }
 
 const loop_count = 10
 const rules_per_loop = 400
@@ -13,8 +13,6 @@ const laps = 3
 const order_count = 60
 
 const constants = [i32.min_value(), -1, 0, 1, i32.max_value()]
-
-type Outcome { actions: List<(Action, Int)>, registers: Registers, usage: Usage }
 
 fn constant(edit rng: Rng) -> Int { constants[rng.below(constants.size)] }
 
@@ -56,7 +54,7 @@ fn ordered_pairs() -> List<u8> {
 }
 
 fn run_order(program: [Instruction], seed: Int) -> Outcome {
-  var rng = random.new(seed), registers = [0; register_count], actions = List<(Action, Int)>()
+  var rng = random.new(seed), registers = [0; register_count]
   for edit value in registers { value = constant(edit rng) + rng.below(3) - 1 }
   if seed % 2 == 0 {
     for low in 1..=100 {
@@ -64,12 +62,7 @@ fn run_order(program: [Instruction], seed: Int) -> Outcome {
     }
   }
 
-  usage = machine.run(program, edit registers, 1_000_000, (action, value) => {
-    actions.push((action, value))
-    constant(edit rng)
-  })
-
-  Outcome { actions, registers, usage }
+  checkout.run_with_answers(program, registers, ample_steps, () => constant(edit rng))
 }
 
 fn main() {

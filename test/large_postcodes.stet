@@ -2,9 +2,9 @@
 // a range, and on the tests that one edge skips, which small programs never reach.
 
 import ../assembly
-import ../bytecode { Instruction, register_count }
-import ../machine
+import ../bytecode { Instruction }
 import ../shortcut
+import ./helpers/checkout
 
 const rule_count = 5000
 
@@ -13,13 +13,8 @@ fn postcode_of(rule: Int) -> Int { 2 * (rule * 7919 % (rule_count / 2)) }
 
 // Returns how many tests the order took.
 fn check_order(program: [Instruction], postcode: Int) -> Int {
-  var registers = [0; register_count], actions = List<Int>()
-  registers[0] = postcode
-  usage = machine.run(program, edit registers, program.size, (action, _) => {
-    actions.push(action)
-    0
-  })
-
+  outcome = checkout.run(program, [postcode], program.size)
+  (actions, usage) = (outcome.action_numbers(), outcome.usage)
   expected = List.filled_by(rule_count, rule => rule).filter(rule => postcode_of(rule) == postcode)
   if actions != expected { panic("postcode {postcode} got the wrong actions") }
   if usage.steps > rule_count + actions.size { panic("postcode {postcode} has a longer path") }

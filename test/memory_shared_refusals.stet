@@ -1,11 +1,11 @@
 // Optimizes two sets of 64 blocklists that share their refusals. Each list differs from its twin in
 // one entry, so the two paths into a refusal agree on almost all that they know.
 
-import unix { Process }
 import ../assembly
-import ../bytecode { Instruction, register_count }
-import ../machine
+import ../bytecode { Instruction }
 import ../shortcut
+import ./helpers/checkout
+import ./helpers/resources { peak_bytes }
 
 const memory_per_byte = 400
 
@@ -29,20 +29,13 @@ fn blocklists() -> List<u8> {
 }
 
 fn actions_of(program: [Instruction], r0: Int, r2: Int) -> List<Int> {
-  var registers = [0; register_count], actions = List<Int>()
-  registers[..3].copy_from([r0, 0, r2])
-  _ = machine.run(program, edit registers, program.size, (action, _) => {
-    actions.push(action)
-    0
-  })
-
-  actions
+  checkout.run(program, [r0, 0, r2], program.size).action_numbers()
 }
 
 fn main() {
   code = blocklists()
   optimized = shortcut.optimize(code, 0)
-  :ok(_, _, peak) = Process.resource_usage() else panic("the system reports peak memory")
+  peak = peak_bytes()
   if peak > memory_per_byte * code.size { panic("{code.size} bytes of code took {peak >> 20} MB") }
 
   program = bytecode.decode(optimized.code)

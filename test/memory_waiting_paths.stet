@@ -1,11 +1,11 @@
 // Checks that the pass's memory is in proportion to the code plus the limit, however much is known
 // on each path, and however many paths are waiting for a block that's far ahead.
 
-import unix { Process }
 import ../assembly
 import ../bytecode { register_count }
 import ../samples { Sample }
 import ../shortcut
+import ./helpers/resources { peak_bytes }
 
 // Ordinary checkout rules take less than a quarter of this.
 const memory_per_byte = 400
@@ -64,7 +64,7 @@ fn main() {
   for (name, code, byte_limit) in trials {
     _ = shortcut.optimize(code, byte_limit)
     _ = shortcut.optimize_for(code, max(byte_limit, 9), orders, code.size)
-    :ok(_, _, peak) = Process.resource_usage() else panic("the system reports peak memory")
+    peak = peak_bytes()
 
     // At a small limit, a call also tries a limit of the code's size.
     if peak > memory_per_byte * (code.size + max(byte_limit, code.size)) {

@@ -5,9 +5,9 @@ import random { Rng }
 import ../bytecode { Condition, Instruction }
 import ../samples { Sample }
 import ../shortcut { Optimized, Tuned }
+import ./helpers/checkout { sample }
 import ./helpers/model { Step }
 import ./helpers/programs { Palette, Shape, small_palette }
-import ./helpers/shop
 
 // The new run has to be the old run with some tests and jumps left out. So it performs the same
 // actions, goes the way that each skipped test would have sent it, and is no longer.
@@ -110,7 +110,7 @@ fn tuned_to_random_orders(
     start = programs.random_registers(edit rng, palette)
     run = model.run(input, start, palette.values(), max_steps)
     if not run.has_stopped { continue }
-    orders.push(shop.sample(start, u32(rng.below(1 << rng.below(33))), answers_given(run, input)))
+    orders.push(sample(start, u32(rng.below(1 << rng.below(33))), answers_given(run, input)))
     starts.push(start)
   }
 

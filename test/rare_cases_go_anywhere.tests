@@ -6,8 +6,8 @@ import ../assembly
 import ../bytecode { Instruction }
 import ../samples { Sample }
 import ../shortcut
+import ./helpers/checkout { sample }
 import ./helpers/model
-import ./helpers/shop { sample }
 
 type Place = in_line | after_its_rule | after_all | before_all
 

@@ -2,7 +2,8 @@
 
 import ../assembly
 import ../shortcut { Optimized, optimize, optimize_for }
-import ./helpers/shop { code_of, sample }
+import ./helpers/checkout { sample }
+import ./helpers/shop { code_of }
 
 fn shipping_and_gift() -> List<u8> {
   code_of("if r0 < 5000 goto end; act 1 r0; end:")

@@ -5,8 +5,9 @@ import random { Rng }
 import ../bytecode { Damaged }
 import ../samples { Sample }
 import ../shortcut { Optimized, Tuned, optimize, optimize_for }
+import ./helpers/checkout { ample_steps, sample }
 import ./helpers/model
-import ./helpers/shop { ample_steps, code_of, joined_rules, sample, tests_in }
+import ./helpers/shop { code_of, joined_rules, tests_in }
 
 fn country_rules(count: Size, countries: Int) -> List<u8> {
   joined_rules(count, k => "if r1 != {k % countries} goto end; act {k} r0; end:")

@@ -3,7 +3,8 @@
 import ../bytecode { Damaged }
 import ../samples { Sample, Unfinished }
 import ../shortcut { optimize, optimize_for }
-import ./helpers/shop { code_of, rules_with_a_loop, sample, three_laps }
+import ./helpers/checkout { sample }
+import ./helpers/shop { code_of, rules_with_a_loop, three_laps }
 
 test "each sample's tests are multiplied by its count, and spare answers are ignored" {
   orders = [three_laps([10, 10, 10, 10], u32.max_value()), three_laps([10, 60, 95], 2)]

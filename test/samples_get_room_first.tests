@@ -5,8 +5,9 @@ import ../assembly
 import ../bytecode
 import ../samples { Sample }
 import ../shortcut { Tuned, optimize }
+import ./helpers/checkout { ample_steps, sample }
 import ./helpers/model
-import ./helpers/shop { ample_steps, code_of, joined_rules, sample, tests_in }
+import ./helpers/shop { code_of, joined_rules, tests_in }
 
 fn tuned(code: [u8], byte_limit: Size, orders: [Sample]) -> Tuned {
   shortcut.optimize_for(code, byte_limit, orders, ample_steps)

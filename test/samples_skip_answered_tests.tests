@@ -5,8 +5,9 @@ import random { Rng }
 import ../bytecode { Comparison }
 import ../samples { Sample }
 import ../shortcut { Tuned }
+import ./helpers/checkout { ample_steps, sample }
 import ./helpers/path_model
-import ./helpers/shop { ample_steps, code_of, joined_rules, sample, tests_in }
+import ./helpers/shop { code_of, joined_rules, tests_in }
 
 fn tuned(code: [u8], byte_limit: Size, orders: [Sample]) -> Tuned {
   found = shortcut.optimize_for(code, byte_limit, orders, ample_steps)

@@ -4,9 +4,10 @@
 import random { Rng }
 import ../bytecode { Comparison }
 import ../shortcut { optimize, optimize_for }
-import ./helpers/path_model
+import ./helpers/checkout { ample_steps, sample }
 import ./helpers/model
-import ./helpers/shop { ample_steps, code_of, joined_rules, sample, tests_in }
+import ./helpers/path_model
+import ./helpers/shop { code_of, joined_rules, tests_in }
 
 fn guard() -> List<u8> {
   code_of("if r0 < 0 goto bad; if r0 <= 1000000 goto ok; bad: stop; ok:")

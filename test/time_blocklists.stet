@@ -1,9 +1,9 @@
 // Checks that the pass's time is in proportion to the code plus the limit, wherever it has to
 // compare registers that have long blocklists.
 
-import unix { Process }
 import ../assembly
 import ../shortcut
+import ./helpers/resources { micros_used }
 
 // The dearest trial takes about a quarter of this, which leaves room for a slower machine.
 const micros_per_byte = 30
@@ -44,11 +44,6 @@ fn rule_set(overlap: Overlap, use: Use) -> List<u8> {
       "if r1 == 0 goto other\n{lists}{paths}stop\nother:\n{comparisons}{paths}{refusals}end:"
     }
   })
-}
-
-fn micros_used() -> Int {
-  :ok(micros, _, _) = Process.resource_usage() else panic("the system reports processor time")
-  micros
 }
 
 fn main() {

@@ -1,11 +1,11 @@
 // Times a test that's repeated between two blocklisted registers, with thousands of paths into it.
 // One register is odd and the other even, so it takes every gap to show that they differ.
 
-import unix { Process }
 import ../assembly
-import ../bytecode { register_count }
-import ../machine
+import ../bytecode
 import ../shortcut
+import ./helpers/checkout
+import ./helpers/resources { micros_used }
 
 fn rules() -> List<u8> {
   var source =
@@ -19,15 +19,9 @@ fn rules() -> List<u8> {
 
 fn main() {
   optimized = shortcut.optimize(rules(), 0)
-  :ok(micros, _, _) = Process.resource_usage() else panic("the system reports processor time")
+  micros = micros_used()
   if micros > 1_000_000 { panic("the pass took {micros / 1000} ms") }
 
-  var registers = [0; register_count], actions = List<Int>()
-  registers[..4].copy_from([0, 0, 1, 2])
-  _ = machine.run(bytecode.decode(optimized.code), edit registers, 9999, (action, _) => {
-    actions.push(action)
-    0
-  })
-
-  if actions != [1] { panic("the order got the wrong actions") }
+  outcome = checkout.run(bytecode.decode(optimized.code), [0, 0, 1, 2], 9999)
+  if outcome.action_numbers() != [1] { panic("the order got the wrong actions") }
 }

@@ -1,15 +1,10 @@
 // Times 30,000 country rules at a limit of 0, which gives their roomy code.
 
-import unix { Process }
 import ../assembly
-import ../bytecode { register_count }
-import ../machine
+import ../bytecode
 import ../shortcut
-
-fn micros_used() -> Int {
-  :ok(micros, _, _) = Process.resource_usage() else panic("the system reports processor time")
-  micros
-}
+import ./helpers/checkout
+import ./helpers/resources { micros_used }
 
 fn main() {
   var code = List<u8>()
@@ -25,9 +20,7 @@ fn main() {
 
   program = bytecode.decode(optimized.code)
   for (country, expected) in [(0, 1), (199, 200)] {
-    var registers = [0; register_count]
-    registers[1] = country
-    tests = machine.run(program, edit registers, program.size, (_, _) => 0).tests
+    tests = checkout.run(program, [0, country], program.size).usage.tests
     if tests != expected { panic("country {country} took {tests} tests") }
   }
 }

@@ -1,22 +1,13 @@
-// Builds rules and sample orders, for the other tests.
+// Builds rules for the tests, and counts the tests that orders take in them.
 
 import ../../assembly
-import ../../bytecode { register_count }
-import ../../machine
+import ../../bytecode
 import ../../samples { Sample }
-
-pub const ample_steps = 1_000_000
+import ./checkout { ample_steps, sample }
 
 // Assembles lines that are separated by semicolons, where a label can share its line.
 pub fn code_of(source: Str) -> List<u8> {
   assembly.assemble(source.replace(";", "\n").replace(":", ":\n"))
-}
-
-// The registers after those that are given are 0.
-pub fn sample(start: [Int], count: u32 = 1, answers: [Int] = []) -> Sample {
-  var registers = [0; register_count]
-  registers[..start.size].copy_from(start)
-  Sample { registers, answers, count }
 }
 
 // The copy repeats 4 bytes, so code with this rule doesn't get its roomy code at a smaller limit.
@@ -45,8 +36,5 @@ pub fn joined_rules(count: Size, rule: fn(Int) -> Text) -> List<u8> {
 // The host always answers 0.
 pub fn tests_in(code: [u8], orders: [Sample]) -> Int {
   program = bytecode.decode(code)
-  orders.sum(order => {
-    var registers = order.registers
-    machine.run(program, edit registers, ample_steps, (_, _) => 0).tests * order.count
-  })
+  orders.sum(order => checkout.run(program, order.registers, ample_steps).usage.tests * order.count)
 }

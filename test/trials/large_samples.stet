@@ -1,11 +1,10 @@
 // Checks the time and memory of optimize_for, for many samples and for long ones.
 // test/time_and_memory_samples.sh runs it for each kind.
 
-import unix { Process }
 import ../../assembly
-import ../../bytecode { register_count }
-import ../../samples { Sample }
 import ../../shortcut { optimize_for }
+import ../helpers/checkout { sample }
+import ../helpers/resources { micros_used, peak_bytes }
 
 // Each has a limit on the processor's time, in seconds, and on memory, in MB.
 table Trial   | seconds: Int | megabytes: Int {
@@ -15,18 +14,8 @@ table Trial   | seconds: Int | megabytes: Int {
   long_path   | 30           | 60
 }
 
-fn sample(start: [Int], count: u32) -> Sample {
-  var registers = [0; register_count]
-  registers[..start.size].copy_from(start)
-  Sample { registers, count }
-}
-
-fn joined_rules(count: Size, rule: fn(Int) -> Text) -> Text {
-  List.filled_by(count, rule).join("\n")
-}
-
 fn many_orders() {
-  code = assembly.assemble(joined_rules(1000, k => """
+  rules = List.filled_by(1000, k => """
     if r1 != {k % 20} goto next{k}
     act 1 r0
     next{k}:
@@ -34,8 +23,9 @@ fn many_orders() {
     if r0 < {1000 * (1 + k % 7)} goto end{k}
     act 2 r0
     end{k}:
-    """))
+    """)
 
+  code = assembly.assemble(rules.join("\n"))
   tuned =
     optimize_for(code, 50_000, List.filled_by(10_000, i => sample([i, i % 20, i % 3], 1)), 9999)
   if 4 * tuned.new_tests > 3 * tuned.old_tests { panic("less than a quarter of the tests went") }
@@ -58,17 +48,18 @@ fn equal_laps() {
 
 // Each lap tosses 30 coins, so hardly any two take the same path. The last coin is tested twice.
 fn varied_laps() {
-  tosses = joined_rules(30, k => "r0 = r0 * 1664525\nif r0 < 0 goto a{k}\nact 1 r0\na{k}:")
+  tosses = List.filled_by(30, k => "r0 = r0 * 1664525\nif r0 < 0 goto a{k}\nact 1 r0\na{k}:")
   again = "act 2 r0\nif r0 < 5 goto next\nact 3 r0\nnext:"
-  code = assembly.assemble("top:\n{tosses}\n{again}\nr1 = r1 - 1\nif r1 > 0 goto top")
+  code = assembly.assemble("top:\n{tosses.join("\n")}\n{again}\nr1 = r1 - 1\nif r1 > 0 goto top")
   tuned = optimize_for(code, 9, [sample([1, 1_000_000], 1)], 200_000_000)
   if tuned.old_tests - tuned.new_tests < 490_000 { panic("half of the laps should skip a test") }
 }
 
 // The limit is just the sample's path size.
 fn long_path() {
-  rules = joined_rules(10_000, k => "if r{k % 200} == 0 goto a{k}\nact {k} r0\na{k}:")
-  tuned = optimize_for(assembly.assemble(rules), 42_805, [sample(List.filled(200, 1), 1)], 99_999)
+  rules = List.filled_by(10_000, k => "if r{k % 200} == 0 goto a{k}\nact {k} r0\na{k}:")
+  code = assembly.assemble(rules.join("\n"))
+  tuned = optimize_for(code, 42_805, [sample(List.filled(200, 1), 1)], 99_999)
   if tuned.new_tests != 200 { panic("the sample takes {tuned.new_tests} tests") }
 }
 
@@ -82,7 +73,7 @@ fn main() {
     :long_path => long_path()
   }
 
-  :ok(micros, _, peak) = Process.resource_usage() else panic("the system reports its usage")
+  (micros, peak) = (micros_used(), peak_bytes())
   if micros > 1_000_000 * trial.seconds or peak > 1_000_000 * trial.megabytes {
     panic("{name} took {micros / 1000} ms and {peak / 1_000_000} MB")
   }

@@ -2,11 +2,11 @@
 // meet that know nearly the same about many registers.
 // test/memory_twin_lists.sh runs it for each kind.
 
-import unix { Process }
 import ../../assembly
 import ../../bytecode { register_count }
 import ../../samples { Sample }
 import ../../shortcut
+import ../helpers/resources { peak_bytes }
 
 const memory_per_byte = 400
 
@@ -58,7 +58,7 @@ fn main() {
   for byte_limit in [0, code.size] {
     _ = shortcut.optimize(code, byte_limit)
     _ = shortcut.optimize_for(code, max(byte_limit, 9), orders, code.size)
-    :ok(_, _, peak) = Process.resource_usage() else panic("the system reports peak memory")
+    peak = peak_bytes()
     if peak > memory_per_byte * (code.size + byte_limit) {
       panic("{name}: {code.size} bytes of code took {peak >> 20} MB, at a limit of {byte_limit}")
     }
