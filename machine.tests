@@ -1,6 +1,4 @@
-import ./assembly
-
-fn program_of(source: Str) -> List<Instruction> { bytecode.decode(assembly.assemble(source)) }
+import ./test/helpers/shop { program_of }
 
 test "a loop adds up the host's answers" {
   program = program_of("""

@@ -1,10 +1,6 @@
 import ./assembly
 import ./test/helpers/checkout { ample_steps, sample }
-
-// Assembles lines that are separated by semicolons, where a label can share its line.
-fn code_of(source: Str) -> List<u8> {
-  assembly.assemble(source.replace(";", "\n").replace(":", ":\n"))
-}
+import ./test/helpers/shop { code_of }
 
 fn listing(source: Str) -> Text { assembly.disassemble(code_of(source)) }
 

@@ -1,6 +1,4 @@
-import ../assembly
-
-fn program_of(source: Str) -> List<Instruction> { bytecode.decode(assembly.assemble(source)) }
+import ../test/helpers/shop { program_of }
 
 test "a block ends at a test, a jump, a stop or a label, and flattening undoes that" {
   input = program_of("""

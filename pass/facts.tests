@@ -1,7 +1,8 @@
 import random { Rng }
-import ../assembly
 import ../bytecode { Comparison, Operation, register_count }
 import ../machine { Registers }
+import ../test/helpers/model { is_true }
+import ../test/helpers/shop { program_of }
 
 // Follows a path such as "if r0 < 5; r1 = r0", on which each test comes out true.
 fn after(path: Str) -> Facts {
@@ -10,7 +11,7 @@ fn after(path: Str) -> Facts {
     if step.trim().strip_prefix("if ") is some(condition) {
       facts.assume(condition_of(condition), true)
     } else {
-      [:statement(statement)] = bytecode.decode(assembly.assemble(step)) else panic("a statement")
+      [:statement(statement)] = program_of(step) else panic("a statement")
       facts.apply(statement)
     }
   }
@@ -19,7 +20,7 @@ fn after(path: Str) -> Facts {
 }
 
 fn condition_of(text: Str) -> Condition {
-  program = bytecode.decode(assembly.assemble("if {text} goto end\nend:"))
+  program = program_of("if {text} goto end\nend:")
   [:test(condition, _, _)] = program else panic("a test")
   condition
 }
@@ -122,11 +123,6 @@ test "where paths meet, a range that includes the other's is kept whole" {
   for facts in [wide.joined(narrow), narrow.joined(wide)] {
     expect facts.says("r3 != 399") == true and facts.says("r3 != 500") is none
   }
-}
-
-fn is_true(condition: Condition, registers: Registers) -> Bool {
-  right = machine.value_of(condition.right, registers)
-  machine.compare(registers[condition.left], condition.comparison, right)
 }
 
 const operands: List<Operand> = List.filled_by(4, i => Operand.register(u8(i)))

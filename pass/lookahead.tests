@@ -1,10 +1,11 @@
-import ../assembly
 import ../bytecode { Operation, register_count }
-import ../machine { Registers }
+import ../machine
+import ../test/helpers/model { is_true }
+import ../test/helpers/shop { program_of }
 
 // Returns the first block's questions, for lines whose tests all go to the end.
 fn first_questions(lines: Str, reach: Size) -> List<Question> {
-  input = bytecode.decode(assembly.assemble("{lines}\nend:"))
+  input = program_of("{lines}\nend:")
   graph = blocks.divide(input)
   Lookahead.of(graph, input, Loops.of(graph), reach).at(0)
 }
@@ -28,11 +29,6 @@ test "only the nearest questions are kept" {
 
 expect first_questions("r0 = ask 1 0\nif r0 < 1 goto end", 99).is_empty()
 expect first_questions("act 1 0\nhead:\nif r0 < 1 goto end\ngoto head", 99).is_empty()
-
-fn is_true(condition: Condition, registers: Registers) -> Bool {
-  right = machine.value_of(condition.right, registers)
-  machine.compare(registers[condition.left], condition.comparison, right)
-}
 
 fn expect_same_answer(condition: Condition, statement: Statement) {
   earlier = before(condition, statement) else panic("there should be a question")

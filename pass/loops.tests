@@ -1,7 +1,7 @@
-import ../assembly
+import ../test/helpers/shop { program_of }
 
 test "loops that overlap count as one, and those that follow each other don't" {
-  input = bytecode.decode(assembly.assemble("""
+  input = program_of("""
       r9 = 0
     a:
       r1 = r1 + 1
@@ -14,7 +14,7 @@ test "loops that overlap count as one, and those that follow each other don't" {
       r3 = r4
       if r3 < 9 goto c
       r5 = 0
-    """))
+    """)
 
   graph = blocks.divide(input)
   found = Loops.of(graph)

@@ -1,6 +1,6 @@
 import ../assembly
 import ../bytecode
-import ../test/helpers/shop { code_of }
+import ../test/helpers/shop { code_of, program_of }
 import ./blocks
 import ./layout
 import ./sweep
@@ -17,7 +17,7 @@ fn swept(copied: [BlockId], room: Size) -> Text {
   lane = planned.branch_off(common_lane, [Side { block: 0 }])
   for id in copied { planned.add_copy(lane, id) }
 
-  input = bytecode.decode(code_of(rules))
+  input = program_of(rules)
   graph = layout.tidy(sweep.skip_answered_tests(blocks.divide(input), input, room, :plan(planned)))
   assembly.disassemble(bytecode.encode(blocks.flatten(graph, input).program))
 }
@@ -41,7 +41,7 @@ test "a lane that stops short of its test, or runs out of room, changes nothing"
 test "no room goes to a path that the plan leaves out" {
   var planned = Plan.new()
   _ = planned.branch_off(common_lane, [Side { block: 2 }])
-  input = bytecode.decode(code_of("if r0 < 9 goto a; act 1 r0; a: if r0 < 5 goto b; act 2 r0; b:"))
+  input = program_of("if r0 < 9 goto a; act 1 r0; a: if r0 < 5 goto b; act 2 r0; b:")
   graph = blocks.divide(input)
   expect sweep.skip_answered_tests(graph, input, 99, :lookahead(0)).size == graph.size + 1
   expect sweep.skip_answered_tests(graph, input, 99, :plan(planned)) == graph

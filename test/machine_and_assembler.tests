@@ -13,12 +13,7 @@ const max_steps = 30
 fn answers_in(run: model.Run, program: [Instruction]) -> List<Int> {
   var answers = List<Int>()
   for at, step in run.steps {
-    match program[step.position] {
-      :statement(:act(_, _)) => answers.push(99)
-      :statement(:ask(to, _, _)) =>
-        answers.push((run.steps.get(at + 1)?.registers else run.registers)[to])
-      else => {}
-    }
+    if step.action is not none { answers.push(run.answer_at(at, program) else 99) }
   }
 
   answers
@@ -43,10 +38,10 @@ test "the machine agrees with the model, even when it runs out of steps" {
       none
     }
 
-    tests = expected.steps.count(step => program[step.position] is :test(_, _, _))
+    tests = expected.test_count(program)
     expect usage
       == if expected.has_stopped { some(Usage { steps: expected.steps.size, tests }) } else { none }
-    expect actions == expected.steps.filter_map(step => step.action)
+    expect actions == expected.actions()
     expect registers[..start.size] == expected.registers
   }
 }

@@ -3,9 +3,10 @@
 
 import random { Rng }
 import ../assembly
-import ../bytecode { Comparison, Condition, Instruction, Operation }
+import ../bytecode { Condition, Instruction, Operation }
 import ../machine
 import ../shortcut
+import ./helpers/programs { random_symbol }
 import ./helpers/shop
 
 // These actions stand for the two answers.
@@ -69,8 +70,6 @@ fn Meeting.expect_common_answer_is_kept(self) {
   for at in 0..@paths.size { expect possible.has_all(open_answers(program, at)) }
 }
 
-fn symbol(edit rng: Rng) -> Str { Comparison.all[rng.below(6)].symbol }
-
 fn operand(edit rng: Rng) -> Text {
   if rng.chance(0.3) { "r{rng.below(3)}" } else { "{rng.below(7)}" }
 }
@@ -84,7 +83,7 @@ fn random_paths(edit rng: Rng) -> List<Text> {
       if rng.chance(0.4) {
         path.add("{left} = {right}\n")
       } else {
-        path.add("if {left} {symbol(edit rng)} {right} goto end\n")
+        path.add("if {left} {random_symbol(edit rng)} {right} goto end\n")
       }
     }
   }
@@ -104,7 +103,7 @@ test "paths that meet keep their answers, through copies and other rules" {
     }
 
     right = if rng.chance(0.7) { "r1" } else { operand(edit rng) }
-    condition = "r0 {symbol(edit rng)} {right}"
+    condition = "r0 {random_symbol(edit rng)} {right}"
     meeting = Meeting { paths: random_paths(edit rng), between, condition }
     meeting.expect_each_path_skips()
     meeting.expect_common_answer_is_kept()
@@ -119,7 +118,7 @@ test "an answer that all paths give is kept into a loop, and past many other tes
     meeting = Meeting {
       paths: random_paths(edit rng),
       between,
-      condition: "r0 {symbol(edit rng)} r1",
+      condition: "r0 {random_symbol(edit rng)} r1",
     }
 
     meeting.expect_common_answer_is_kept()
@@ -136,7 +135,11 @@ fn random_arithmetic(edit rng: Rng) -> Meeting {
     bound = machine.compute(bound, operation, amount)
   }
 
-  Meeting { paths: random_paths(edit rng), between, condition: "r0 {symbol(edit rng)} {bound}" }
+  Meeting {
+    paths: random_paths(edit rng),
+    between,
+    condition: "r0 {random_symbol(edit rng)} {bound}",
+  }
 }
 
 test "an answer that all paths give is kept through arithmetic" {

@@ -122,8 +122,8 @@ fn tuned_to_random_orders(
     var total: i128 = 0
     program = bytecode.decode(bytes)
     for at, start in starts {
-      steps = model.run(program, start, palette.values(), max_steps).steps
-      total += steps.count(step => program[step.position] is :test(_, _, _)) * orders[at].count
+      run = model.run(program, start, palette.values(), max_steps)
+      total += run.test_count(program) * orders[at].count
     }
 
     total
@@ -135,13 +135,7 @@ fn tuned_to_random_orders(
 }
 
 fn answers_given(run: model.Run, program: [Instruction]) -> List<Int> {
-  var answers = List<Int>()
-  for at, step in run.steps {
-    :statement(:ask(to, _, _)) = program[step.position] else continue
-    answers.push((run.steps.get(at + 1)?.registers else run.registers)[to])
-  }
-
-  answers
+  List.filled_by(run.steps.size, at => at).filter_map(at => run.answer_at(at, program))
 }
 
 fn expect_kept(
@@ -208,10 +202,10 @@ test "rules that are joined on run after the first, optimized or not, unless it 
     before = model.run(first, start, [1], 99)
     has_met_stop = before.steps.any(step => first[step.position] is :stop)
     after = model.run(second, before.registers, [1], if has_met_stop { 0 } else { 99 })
-    actions = (before.steps + after.steps).filter_map(step => step.action)
+    actions = before.actions() + after.actions()
     for code in [bytecode.encode(first), shortcut.optimize(bytecode.encode(first), 500).code] {
       joined = model.run(bytecode.decode(code + bytecode.encode(second)), start, [1], 99)
-      expect joined.steps.filter_map(step => step.action) == actions
+      expect joined.actions() == actions
       expect joined.has_stopped and joined.registers == after.registers
     }
   }

@@ -2,12 +2,12 @@
 // the same tests wherever they are.
 
 import random { Rng }
-import ../assembly
 import ../bytecode { Instruction }
 import ../samples { Sample }
 import ../shortcut
 import ./helpers/checkout { sample }
 import ./helpers/model
+import ./helpers/shop { code_of }
 
 type Place = in_line | after_its_rule | after_all | before_all
 
@@ -81,8 +81,7 @@ fn Writer.rule_loop(edit self, name: Str, depth: Int) -> Text {
 fn tests_taken(seed: Int, places: [Place], orders: [Sample]) -> List<Int> {
   var writer = Writer { rng: random.new(seed), places }
   rules = writer.rules(2, "end")
-  source = "goto start; {writer.first} start: {rules} goto end; {writer.last} end:"
-  code = assembly.assemble(source.replace(";", "\n").replace(":", ":\n"))
+  code = code_of("goto start; {writer.first} start: {rules} goto end; {writer.last} end:")
   program = bytecode.decode(
     if orders.is_empty() {
       shortcut.optimize(code, 1_000_000).code
@@ -92,7 +91,7 @@ fn tests_taken(seed: Int, places: [Place], orders: [Sample]) -> List<Int> {
   )
   List.filled_by(9, order => {
     run = model.run(program, [order / 3, order % 3, 0, 0], [0, 1, 2, 3], 9999)
-    Int(run.steps.count(step => program[step.position] is :test(_, _, _)))
+    run.test_count(program)
   })
 }
 

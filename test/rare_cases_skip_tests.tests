@@ -5,16 +5,11 @@ import ../assembly
 import ../bytecode { Instruction }
 import ../shortcut
 import ./helpers/model
-import ./helpers/shop
+import ./helpers/shop { code_of }
 
 type Outcome { actions: List<(Int, Int)>, tests: Int }
 
 type Trial { before: List<Instruction>, after: List<Instruction> }
-
-// Assembles lines that are separated by semicolons, where a label can share its line.
-fn code_of(source: Str) -> List<u8> {
-  assembly.assemble(source.replace(";", "\n").replace(":", ":\n"))
-}
 
 fn Trial.new(source: Str, byte_limit: Size) -> Trial {
   code = code_of(source)
@@ -27,11 +22,11 @@ fn Trial.new(source: Str, byte_limit: Size) -> Trial {
 // Runs an order through the new code, which has to do what the old does.
 fn Trial.run(self, order: [Int]) -> Outcome {
   (before, after) = (model.run(@before, order, [], 9999), model.run(@after, order, [], 9999))
-  actions = after.steps.filter_map(step => step.action)
-  expect actions == before.steps.filter_map(step => step.action)
+  actions = after.actions()
+  expect actions == before.actions()
   expect after.has_stopped and after.registers == before.registers
   expect after.steps.size <= before.steps.size
-  Outcome { actions, tests: after.steps.count(step => @after[step.position] is :test(_, _, _)) }
+  Outcome { actions, tests: after.test_count(@after) }
 }
 
 const country_rule = """

@@ -15,7 +15,7 @@ fn country_rules(count: Size, countries: Int) -> List<u8> {
 
 fn actions_for(code: [u8], country: Int) -> List<Int> {
   run = model.run(bytecode.decode(code), [0, country], [], ample_steps)
-  run.steps.filter_map(step => step.action).map(((action, _)) => action)
+  run.actions().map(((action, _)) => action)
 }
 
 test "four country rules shrink, with no room for a copy" {

@@ -4,7 +4,7 @@ import ../bytecode { Damaged }
 import ../samples { Sample, Unfinished }
 import ../shortcut { optimize, optimize_for }
 import ./helpers/checkout { sample }
-import ./helpers/shop { code_of, rules_with_a_loop, three_laps }
+import ./helpers/shop { code_of, program_of, rules_with_a_loop, three_laps }
 
 test "each sample's tests are multiplied by its count, and spare answers are ignored" {
   orders = [three_laps([10, 10, 10, 10], u32.max_value()), three_laps([10, 60, 95], 2)]
@@ -58,7 +58,7 @@ test "a sample with a count of 0 isn't run" {
 }
 
 fn total_or_failure(orders: [Sample], max_steps: Size) -> Text {
-  program = bytecode.decode(code_of("top: r0 = ask 1 r0; if r0 > 0 goto top"))
+  program = program_of("top: r0 = ask 1 r0; if r0 > 0 goto top")
   total = samples.total_tests(program, orders, max_steps) catch failure { return "{failure}" }
   "{total}"
 }

@@ -7,11 +7,7 @@ import ../samples { Sample }
 import ../shortcut { Tuned, optimize }
 import ./helpers/checkout { ample_steps, sample }
 import ./helpers/model
-import ./helpers/shop { code_of, joined_rules, tests_in }
-
-fn tuned(code: [u8], byte_limit: Size, orders: [Sample]) -> Tuned {
-  shortcut.optimize_for(code, byte_limit, orders, ample_steps)
-}
+import ./helpers/shop { code_of, joined_rules, tests_in, tuned }
 
 fn two_branches() -> List<u8> {
   code_of("""
@@ -53,7 +49,7 @@ test "orders that are unlike the sample get the same actions" {
   order = [each(100, 4999, 5000, 8999, 9000), each(0, 1)]
   before = model.run(bytecode.decode(two_branches()), order, [], 99)
   after = model.run(bytecode.decode(code), order, [], 99)
-  expect after.steps.filter_map(step => step.action) == before.steps.filter_map(step => step.action)
+  expect after.actions() == before.actions()
 }
 
 test "a test in a loop counts each time that it's run" {

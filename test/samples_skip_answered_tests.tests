@@ -2,18 +2,13 @@
 // path sizes.
 
 import random { Rng }
-import ../bytecode { Comparison }
+import ../bytecode
 import ../samples { Sample }
-import ../shortcut { Tuned }
+import ../shortcut
 import ./helpers/checkout { ample_steps, sample }
 import ./helpers/path_model
-import ./helpers/shop { code_of, joined_rules, tests_in }
-
-fn tuned(code: [u8], byte_limit: Size, orders: [Sample]) -> Tuned {
-  found = shortcut.optimize_for(code, byte_limit, orders, ample_steps)
-  expect found.copied_bytes <= byte_limit
-  found
-}
+import ./helpers/programs { random_symbol }
+import ./helpers/shop { code_of, joined_rules, tests_in, tuned }
 
 fn countries_and_bands() -> List<u8> {
   joined_rules(300, k => {
@@ -59,7 +54,7 @@ const register_count = 6
 const value_count = 12
 
 fn random_test(edit rng: Rng) -> Text {
-  symbol = Comparison.all[rng.below(6)].symbol
+  symbol = random_symbol(edit rng)
   "if r{rng.below(register_count)} {symbol} {rng.below(value_count)}"
 }
 

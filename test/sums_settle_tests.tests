@@ -2,11 +2,12 @@
 // the other would.
 
 import random { Rng }
-import ../bytecode { Comparison }
+import ../bytecode
 import ../shortcut { optimize, optimize_for }
 import ./helpers/checkout { ample_steps, sample }
 import ./helpers/model
 import ./helpers/path_model
+import ./helpers/programs { random_symbol }
 import ./helpers/shop { code_of, joined_rules, tests_in }
 
 fn guard() -> List<u8> {
@@ -52,8 +53,7 @@ fn discount_before_loop(change: Str) -> List<u8> {
 }
 
 fn action_count(code: [u8], start: [Int]) -> Int {
-  model.run(bytecode.decode(code), start, [], ample_steps).steps
-    .count(step => step.action is not none)
+  model.run(bytecode.decode(code), start, [], ample_steps).actions().size
 }
 
 test "a sum that's worked out before a loop settles a test within it" {
@@ -71,8 +71,6 @@ test "a sum settles nothing in a loop that changes its base" {
 }
 
 fn bounded(register: Int) -> Text { "if r{register} < 0 goto end; if r{register} > 20 goto end;" }
-
-fn random_symbol(edit rng: Rng) -> Str { Comparison.all[rng.below(6)].symbol }
 
 // Returns lines that work out a total plus some amount, and the register and amount.
 fn random_sum(edit rng: Rng, total: Int) -> (Text, Int, Int) {

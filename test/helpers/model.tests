@@ -8,6 +8,18 @@ pub data Step { position: Int, registers: List<Int>, action: (Int, Int)? = none 
 
 pub data Run { steps: List<Step>, registers: List<Int>, has_stopped: Bool }
 
+pub fn Run.actions(self) -> List<(Int, Int)> { @steps.filter_map(step => step.action) }
+
+pub fn Run.test_count(self, program: [Instruction]) -> Int {
+  @steps.count(step => program[step.position] is :test(_, _, _))
+}
+
+// What the host answered at one of the steps, if that was an `ask`.
+pub fn Run.answer_at(self, at: Size, program: [Instruction]) -> Int? {
+  :statement(:ask(to, _, _)) = program[@steps[at].position] else return none
+  (@steps.get(at + 1)?.registers else @registers)[to]
+}
+
 // The host picks its answers from choices.
 pub fn run(program: [Instruction], start: [Int], choices: [Int], max_steps: Int) -> Run {
   var registers = copy start, steps = List<Step>(), at = 0, answers = 0

@@ -120,6 +120,8 @@ pub fn random_registers(edit rng: Rng, palette: Palette) -> List<Int> {
   registers
 }
 
+pub fn random_symbol(edit rng: Rng) -> Str { Comparison.all[rng.below(6)].symbol }
+
 fn target(edit rng: Rng, shape: Shape, at: Int, size: Int) -> u32 {
   if shape == :tangle { return u32(rng.below(size + 1)) }
   if shape == :loops and rng.chance(0.15) { return u32(max(at - rng.below(8), 0)) }

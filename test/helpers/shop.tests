@@ -1,14 +1,17 @@
 // Builds rules for the tests, and counts the tests that orders take in them.
 
 import ../../assembly
-import ../../bytecode
+import ../../bytecode { Instruction }
 import ../../samples { Sample }
+import ../../shortcut { Tuned }
 import ./checkout { ample_steps, sample }
 
 // Assembles lines that are separated by semicolons, where a label can share its line.
 pub fn code_of(source: Str) -> List<u8> {
   assembly.assemble(source.replace(";", "\n").replace(":", ":\n"))
 }
+
+pub fn program_of(source: Str) -> List<Instruction> { bytecode.decode(code_of(source)) }
 
 // The copy repeats 4 bytes, so code with this rule doesn't get its roomy code at a smaller limit.
 pub fn rule_with_a_copy() -> List<u8> {
@@ -31,6 +34,12 @@ pub fn three_laps(answers: [Int], count: u32 = 1) -> Sample {
 
 pub fn joined_rules(count: Size, rule: fn(Int) -> Text) -> List<u8> {
   List.filled_by(count, k => code_of(rule(k))).flat_map(code => code)
+}
+
+pub fn tuned(code: [u8], byte_limit: Size, orders: [Sample]) -> Tuned {
+  found = shortcut.optimize_for(code, byte_limit, orders, ample_steps)
+  expect found.copied_bytes <= byte_limit
+  found
 }
 
 // The host always answers 0.
