@@ -53,9 +53,8 @@ pub fn optimize(code: [u8], byte_limit: Size) -> Optimized fails Damaged {
 
   // The result is the pass's own at this limit, unless it's roomy code that takes no extra space.
   claim if succeeds {
-    limit = min(byte_limit, bytecode.max_code_size - code.size)
     bytecode.decode(code) returns original
-      and (result == encoded(nearest.run_pass(original, limit), original)
+      and (result == code_within(original, min(byte_limit, bytecode.max_code_size - code.size))
         or (byte_limit < code.size
           and result == roomy_code(original, code.size)
           and result.code.size <= code.size))
@@ -76,7 +75,7 @@ pub fn optimize(code: [u8], byte_limit: Size) -> Optimized fails Damaged {
     if roomy.code.size <= code.size and roomy.copied_bytes <= byte_limit { return roomy }
   }
 
-  code_within(input, code.size, byte_limit)
+  code_within(input, min(byte_limit, ceiling_for(code.size)))
 }
 
 // Does what optimize does, but spends the limit first where it saves these orders the most tests.
@@ -170,7 +169,7 @@ fn Base.of(input: [Instruction], code_size: Size, byte_limit: Size) -> Base {
   roomy = roomy_blocks(input, code_size)
   is_roomy = fits_limit(roomy, input, 0)
   graph = if is_roomy { roomy } else { nearest.run_pass(input, 0) }
-  ceiling = max_growth(code_size)
+  ceiling = ceiling_for(code_size)
   Base { input, graph, is_roomy, limit: min(byte_limit, ceiling), ceiling }
 }
 
@@ -187,7 +186,7 @@ fn Base.spread(self) -> Optimized {
 // The roomy code is what the pass makes when the limit is the old code's own size.
 fn roomy_code(input: [Instruction], code_size: Size) -> Optimized {
   proved require has_size(input, code_size)
-  claim result == code_within(input, code_size, code_size)
+  claim result == code_within(input, min(code_size, bytecode.max_code_size - code_size))
 
   encoded(roomy_blocks(input, code_size), input)
 }
@@ -195,18 +194,19 @@ fn roomy_code(input: [Instruction], code_size: Size) -> Optimized {
 fn roomy_blocks(input: [Instruction], code_size: Size) -> List<Block> {
   proved require has_size(input, code_size)
 
-  nearest.run_pass(input, min(code_size, max_growth(code_size)))
+  nearest.run_pass(input, min(code_size, ceiling_for(code_size)))
 }
 
 // What the pass makes without samples, if it's held to the limit all along the way.
-fn code_within(input: [Instruction], code_size: Size, byte_limit: Size) -> Optimized {
-  proved require has_size(input, code_size)
+fn code_within(input: [Instruction], limit: Size) -> Optimized {
+  proved require bytecode.is_encodable(input),
+    bytecode.size_of(input) + limit <= bytecode.max_code_size
 
-  encoded(nearest.run_pass(input, min(byte_limit, max_growth(code_size))), input)
+  encoded(nearest.run_pass(input, limit), input)
 }
 
-// Whatever the limit is, the new code has to fit the format.
-fn max_growth(code_size: Size) -> Size { bytecode.max_code_size - code_size }
+// The ceiling is how far code can grow and still fit the format, whatever the limit is.
+fn ceiling_for(code_size: Size) -> Size { bytecode.max_code_size - code_size }
 
 // Runs the samples in the new code, and adds both of their totals to it.
 fn with_totals(

@@ -5,7 +5,7 @@ import ./test/helpers/shop { code_of }
 fn listing(source: Str) -> Text { assembly.disassemble(code_of(source)) }
 
 fn held_to(code: [u8], byte_limit: Size) -> Optimized {
-  code_within(bytecode.decode(code), code.size, byte_limit)
+  code_within(bytecode.decode(code), byte_limit)
 }
 
 // The pass has to get there within the limit too, or the roomy code could hide what it missed.
