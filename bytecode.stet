@@ -127,7 +127,6 @@ pub fn encode(program: [Instruction]) -> List<u8> {
     invariant code.size == offset_of(program, at)
     invariant every done in 0..at { has_instruction(code, program, done) }
 
-    spec before = code
     end = offsets[at + 1]
     put_instruction(edit code, match instruction {
       :jump(target) => :jump(u32.wrap(offsets[target] - end))
@@ -136,8 +135,6 @@ pub fn encode(program: [Instruction]) -> List<u8> {
       }
       :statement(_) | :stop => instruction
     })
-
-    proof appending_keeps_instructions(before, code, program, at)
   }
 
   code

@@ -120,7 +120,6 @@ fn cut_at(input: [Instruction], is_label: [Bool]) -> List<Block> {
 
     proof bytecode.offsets_rise(input, at + 1, input.size)
     next = Target(at + 1)
-    prove is_boundary(input, next) == (is_label[next] or instruction is not :statement(_))
     exit: Exit = match instruction {
       :statement(_) => {
         body_size += u32(instruction.byte_size())

@@ -152,9 +152,6 @@ fn merge_equal_versions(edit graph: [Block]) {
   // An exit that leads backward was visited before its target.
   spec forward = graph
   for id, edit block in graph {
-    invariant graph.size == forward.size
-      and every later in id..graph.size { graph[later] == forward[later] }
-
     block.exit =
       block.exit.redirected(target => if target <= id { jump_targets[target] } else { target })
   }

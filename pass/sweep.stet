@@ -321,8 +321,6 @@ fn Sweep.facts_on_entry(self, entered: Loop) -> Facts? {
     invariant every done in entered.first..id { are_covered(@arrivals[done], common) }
 
     for arrival in @arrivals[id] {
-      invariant every done in entered.first..id { are_covered(@arrivals[done], common) }
-
       common = if common is some(so_far) {
         common_facts(so_far, arrival.facts, @pairs.at(BlockId(id)))
       } else {

@@ -7,16 +7,6 @@ pub proof fn offset_is_size(program: [Instruction], at: Int) {
   claim offset_of(program, at) == size_of(program[..at])
 }
 
-proof fn appending_keeps_instructions(
-  before: [u8],
-  code: [u8],
-  program: [Instruction],
-  count: Int,
-) {
-  require before.is_prefix_of(code), every at in 0..count { has_instruction(before, program, at) }
-  claim every at in 0..count { has_instruction(code, program, at) }
-}
-
 // Whether positions numbers the starts up to the one after count instructions, and no other byte.
 spec fn lists_starts(positions: [Target], code: [u8], count: Int) -> Bool {
   (every at in 0..=count {

@@ -227,8 +227,6 @@ proof fn Chains.make_an_arrangement(self) {
   prove is_closed(order, @graph)
   prove every at, id in order {
     if @graph[id].exit is :fall(target) { order.get(at + 1) == target }
-  } by {
-    prove @is_reached[id] and @next(id) is not none
   }
 
   // If the first chain runs to the end, it has no test, so no other block can be reached.
@@ -270,8 +268,6 @@ proof fn target_has_moved(
       and target_of(graph[order[at]].exit, is_false) == order[target]
       and are_alike(graph[order[target]], moved[target])
   }
-
-  if target_of(graph[order[at]].exit, is_false) is some(former) { prove order.has(former) }
 }
 
 proof fn reordering_lays_out(graph: [Block], order: [BlockId], new_ids: [BlockId], moved: [Block]) {

@@ -210,12 +210,6 @@ proof fn one_more_grouped(sorted: [Arrival], at: Int, before: [Arrival], groups:
       and groups[..groups.size - 1] == before[..before.size - 1]
       and has_absorbed(before[before.size - 1], sorted[at], groups[groups.size - 1]))
   claim is_regrouping(sorted[at..], groups)
-
-  prove every k, arrival in sorted[at..] {
-    every side in arrival.sides { has_side(groups, side) }
-  } by {
-    if k > 0 { prove sorted[at + 1..][k - 1] == arrival }
-  }
 }
 
 proof fn Notes.weaker_facts_are_brought(

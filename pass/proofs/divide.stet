@@ -94,7 +94,5 @@ proof fn division_is_faithful(
   }
 
   faithful.admitted_states_are_safe(graph, input, (_, _) => true)
-  prove every state: State { faithful.enters(graph, input, 0, 0, state) } by {
-    faithful.leads_to_itself(input, 0, state.cpu.registers)
-  }
+  prove every state: State { faithful.enters(graph, input, 0, 0, state) }
 }

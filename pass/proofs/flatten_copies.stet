@@ -23,8 +23,6 @@ proof fn instruction_is_in_block(
   claim origin < block.end or (origin == block.end and block.exit is not :fall(_))
   claim bytes_before(block, input, origin) + output.program[at].byte_size()
     <= min(bytes_before(block, input, origin + 1), block.byte_size())
-
-  prove is_version(block, input) and has_block(output, graph, input, id)
 }
 
 // An instruction can only repeat one in an earlier version of its block, which is at least as long.

@@ -40,6 +40,8 @@ proof fn Sweep.original_is_free(self, copied: Sweep, after: Sweep, id: BlockId) 
 
   visited = block_pieces(@graph)[..id]
   unfold has_versions(@versions, @graph, @input, id)
+
+  // No new block is larger than the old one that it was made from.
   prove every at, piece in @pieces() { piece.size <= largest_of(visited, piece.origin) } by {
     version = @versions[at]
     prove version.is_of(@graph) and version.origin < id

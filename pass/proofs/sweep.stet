@@ -186,12 +186,6 @@ proof fn Sweep.takes_arrivals(self, after: Sweep, id: BlockId) {
 
   claim after.is_sound(id + 1, id) and after.has_all_sides(@arrivals[id])
   claim every arrival in @arrivals[id] { @notes().is_right(arrival, id, @graph[id].start) }
-
-  prove every side: Side {
-    if is_waiting(@arrivals, side) {
-      is_waiting(after.arrivals, side) or has_side(@arrivals[id], side)
-    }
-  }
 }
 
 proof fn Sweep.adds_version(self, after: Sweep, id: BlockId, arrival: Arrival) {
