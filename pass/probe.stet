@@ -112,7 +112,8 @@ fn Probe.send(edit self, take edge: Edge, parent: Size?) -> F64 {
   saved
 }
 
-fn Probe.copy_block(edit self, take path: Path) {
+// Without `inline` here and on walk.run_body, optimize_for runs about 4% more instructions.
+inline fn Probe.copy_block(edit self, take path: Path) {
   id = path.edge.target
   weight = path.edge.flow.weight
   exit = walk.pass_through(@survey.graph[id], @survey.input, edit path.edge.flow.facts)

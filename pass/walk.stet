@@ -30,7 +30,7 @@ pub fn leave_by(exit: Exit, is_false: Bool, edit known: Facts) {
   if exit is :test(condition, _, _) { known.assume(condition, not is_false) }
 }
 
-pub fn run_body(block: Block, input: [Instruction], edit known: Facts) {
+pub inline fn run_body(block: Block, input: [Instruction], edit known: Facts) {
   proved require is_version(block, input)
   claim known.follow(old known, input, block.start, block.end)
 
