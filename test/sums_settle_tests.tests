@@ -53,7 +53,7 @@ fn discount_before_loop(change: Str) -> List<u8> {
 }
 
 fn action_count(code: [u8], start: [Int]) -> Int {
-  model.run(bytecode.decode(code), start, [], ample_steps).actions().size
+  model.run(bytecode.decode(code), start, [], 99).actions().size
 }
 
 test "a sum that's worked out before a loop settles a test within it" {
