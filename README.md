@@ -248,7 +248,8 @@ rules, with loops, all 256 registers and thousands of samples, and measure memor
 To check it all, run `stet prove --thorough`, and then `stet test --thorough --scripts`. A module's
 own tests are beside it, and the rest are in test/, where each file is named for what it checks.
 test/helpers/ has the helpers and the two models, and test/trials/ has the programs that the shell
-scripts build.
+scripts build and run. Stet lists those two programs as not tested, since it doesn't run them
+itself.
 
 ## The fine print
 ### What it finds
